@@ -1,0 +1,19 @@
+// Values that the tests of several modules start from.
+import time
+import ./outline
+import ./part { Millimetres, Name, Offset, Part, Placed, Spot }
+
+// A titanium part with no clearance. In its picture, a slash ends a row.
+pub fn shaped(name: Name, picture: Str, height: Millimetres = 10) -> Part {
+  Part {
+    name,
+    alloy: "Ti64",
+    height,
+    due: time.Date { year: 2027, month: 3, day: 15 },
+    clearance: 0,
+    outline: outline.parse(picture.replace("/", "\n")),
+  }
+}
+
+pub fn at(x: Offset, y: Offset) -> Spot { Spot { x, y, turn: :unturned } }
+pub fn loose(part: Part, spot: Spot) -> Placed { Placed { part, spot, is_pinned: false } }
