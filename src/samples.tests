@@ -1,7 +1,9 @@
 // Values that the tests of several modules start from.
 import time
+import ./grid { Side }
 import ./outline
 import ./part { Millimetres, Name, Offset, Part, Placed, Spot }
+import ./printer { Printer }
 
 // A titanium part with no clearance. In its picture, a slash ends a row.
 pub fn shaped(name: Name, picture: Str, height: Millimetres = 10) -> Part {
@@ -17,3 +19,18 @@ pub fn shaped(name: Name, picture: Str, height: Millimetres = 10) -> Part {
 
 pub fn at(x: Offset, y: Offset) -> Spot { Spot { x, y, turn: :unturned } }
 pub fn loose(part: Part, spot: Spot) -> Placed { Placed { part, spot, is_pinned: false } }
+
+// It takes an hour to set up, and 100 seconds to recoat each millimetre of height.
+pub fn printer_of(width: Side, depth: Side) -> Printer {
+  Printer {
+    width,
+    depth,
+    cell: 1,
+    clearance: 0,
+    max_height: 300,
+    layer: 0.1,
+    setup_minutes: 60,
+    recoat_seconds: 10,
+    melt_rate: 5,
+  }
+}
