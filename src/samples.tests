@@ -3,6 +3,7 @@ import time
 import ./grid { Side }
 import ./outline
 import ./part { Millimetres, Name, Offset, Part, Placed, Spot }
+import ./plate { Plate }
 import ./printer { Printer }
 
 // A titanium part with no clearance. In its picture, a slash ends a row.
@@ -19,6 +20,7 @@ pub fn shaped(name: Name, picture: Str, height: Millimetres = 10) -> Part {
 
 pub fn at(x: Offset, y: Offset) -> Spot { Spot { x, y, turn: :unturned } }
 pub fn loose(part: Part, spot: Spot) -> Placed { Placed { part, spot, is_pinned: false } }
+pub fn pinned(part: Part, spot: Spot) -> Placed { Placed { part, spot, is_pinned: true } }
 
 // It takes an hour to set up, and 100 seconds to recoat each millimetre of height.
 pub fn printer_of(width: Side, depth: Side) -> Printer {
@@ -33,4 +35,8 @@ pub fn printer_of(width: Side, depth: Side) -> Printer {
     recoat_seconds: 10,
     melt_rate: 5,
   }
+}
+
+pub fn plate_of(width: Side, depth: Side, parts: [Placed]) -> Plate {
+  Plate.checked(printer_of(width, depth), copy parts) else panic("the sample breaks a rule")
 }

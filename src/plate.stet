@@ -1,0 +1,118 @@
+// A plate and its rules. Only this module can make or change a Plate, so the rules hold for every
+// one in the program, whatever the search proposes and whatever a file holds.
+import time
+import ./part { Millimetres, Name, Part, Placed, Spot, keep_clearance }
+import ./printer { Printer }
+
+// Parts are listed in the order of their acceptance, so each keeps its index for good.
+pub type Plate { pub readonly printer: Printer, pub readonly parts: List<Placed> }
+  claim @parts.size > 0
+  claim is_sound(@printer, @parts)
+
+spec fn is_sound(printer: Printer, parts: [Placed]) -> Bool {
+  every i in 0..parts.size {
+    is_printable(printer, parts[i]) and every j in 0..i {
+      parts[i].part.alloy == parts[j].part.alloy
+        and parts[i].part.name != parts[j].part.name
+        and keep_clearance(parts[i], parts[j])
+    }
+  }
+}
+
+fn is_printable(printer: Printer, placed: Placed) -> Bool {
+  // Nothing hangs over the plate's edge.
+  claim every x: Int, y: Int {
+    if result and placed.part.lies_on(placed.spot, x, y) {
+      0 <= x < printer.width and 0 <= y < printer.depth
+    }
+  }
+
+  placed.bounds().right <= printer.width
+    and placed.bounds().bottom <= printer.depth
+    and placed.part.height <= printer.max_height
+    and placed.part.clearance >= printer.clearance
+}
+
+fn can_share(a: Placed, b: Placed) -> Bool {
+  a.part.alloy == b.part.alloy and a.part.name != b.part.name and a.is_clear_of(b)
+}
+
+pub fn Plate.checked(printer: Printer, take parts: List<Placed>) -> Plate? {
+  claim (result is not none) == ((old parts).size > 0 and is_sound(printer, old parts))
+  claim if result is some(plate) { plate.printer == printer and plate.parts == old parts }
+
+  if parts.is_empty() { return none }
+  for i in 0..parts.size {
+    if not is_printable(printer, parts[i]) { return none }
+    for j in 0..i {
+      if not can_share(parts[i], parts[j]) { return none }
+    }
+  }
+
+  Plate { printer, parts }
+}
+
+// Every part is still there, unaltered, and each one that was pinned lies as it did.
+pub spec fn keeps_parts(was: [Placed], now: [Placed]) -> Bool {
+  was.size <= now.size and every i in 0..was.size {
+    now[i].part == was[i].part and (not was[i].is_pinned or now[i].spot == was[i].spot)
+  }
+}
+
+pub data Move { index: Size, to: Spot }
+
+// A new part, and the moves that make room for it.
+pub data Proposal { newcomer: Placed, moves: List<Move> }
+
+// Returns the plate with the proposal carried out, or none if that would break a rule. The proposal
+// may have been made for an earlier state of the plate.
+pub fn Plate.accepting(self, proposal: Proposal) -> Plate? {
+  claim if result is some(now) {
+    keeps_parts(@parts, now.parts)
+      and now.parts.size == @parts.size + 1
+      and now.parts[@parts.size] == proposal.newcomer
+      and every i in 0..@parts.size { now.parts[i].is_pinned == @parts[i].is_pinned }
+  }
+
+  var parts = copy @parts
+  for move in proposal.moves {
+    invariant parts.size == @parts.size and keeps_parts(@parts, parts)
+    invariant every i in 0..parts.size { parts[i].is_pinned == @parts[i].is_pinned }
+
+    if move.index >= parts.size or parts[move.index].is_pinned { return none }
+    parts[move.index].spot = move.to
+  }
+
+  parts.push(proposal.newcomer)
+  Plate.checked(@printer, parts)
+}
+
+pub fn Plate.find(self, name: Str) -> Size? {
+  @parts.find_where(placed => placed.part.name == name)
+}
+
+pub fn Plate.alloy(self) -> Name { @parts[0].part.alloy }
+
+pub fn Plate.tallest(self) -> Millimetres {
+  claim every placed in @parts { placed.part.height <= result }
+  claim any placed in @parts { placed.part.height == result }
+
+  tallest = @parts.max_by(placed => placed.part.height.units) else panic("no plate is empty")
+  tallest.part.height
+}
+
+// A plate is due when its most urgent part is.
+pub fn Plate.due(self) -> time.Date {
+  first = @parts.min_by(placed => placed.part.due) else panic("no plate is empty")
+  first.part.due
+}
+
+pub fn Plate.run_seconds(self) -> Int {
+  @printer.shared_seconds(@tallest()) + @parts.sum(placed => @printer.melt_seconds(placed.part))
+}
+
+// How much longer the plate would run with this part on it.
+pub fn Plate.added_seconds(self, part: Part) -> Int {
+  taller = @printer.shared_seconds(part.height) - @printer.shared_seconds(@tallest())
+  max(taller, 0) + @printer.melt_seconds(part)
+}

@@ -1,0 +1,43 @@
+import ./samples { at, loose, pinned, plate_of, shaped }
+
+// The plate is "a.b..", and b is pinned.
+fn strip() -> Plate {
+  plate_of(5, 1, [loose(shaped("a", "#"), at(0, 0)), pinned(shaped("b", "#", 20), at(2, 0))])
+}
+
+fn offer(part: Part, spot: Spot, moves: [Move] = []) -> Plate? {
+  strip().accepting(Proposal { newcomer: loose(part, spot), moves: copy moves })
+}
+
+test "an unpinned part can be moved to make room" {
+  now = offer(shaped("c", "##"), at(0, 0), [Move { index: 0, to: at(4, 0) }]) else panic("it fits")
+  expect now.parts.map(placed => placed.spot) == [at(4, 0), at(2, 0), at(0, 0)]
+}
+
+test "a proposal that breaks any rule is refused" {
+  peg = shaped("c", "#")
+  expect offer(peg, at(3, 0)) is not none
+  expect offer(peg, at(2, 0)) is none
+  expect offer(peg, at(5, 0)) is none
+  expect offer(peg, at(3, 1)) is none
+  expect offer(Part { ..peg, clearance: 1 }, at(3, 0)) is none
+  expect offer(Part { ..peg, alloy: "316L" }, at(3, 0)) is none
+  expect offer(Part { ..peg, name: "a" }, at(3, 0)) is none
+  expect offer(Part { ..peg, height: 301 }, at(3, 0)) is none
+  expect offer(peg, at(3, 0), [Move { index: 1, to: at(4, 0) }]) is none
+  expect offer(peg, at(3, 0), [Move { index: 0, to: at(2, 0) }]) is none
+  expect offer(peg, at(3, 0), [Move { index: 2, to: at(4, 0) }]) is none
+}
+
+test "the time that a part adds is what the plate's run grows by" (height: Millimetres) {
+  part = shaped("c", "##", height)
+  if offer(part, at(3, 0)) is some(now) {
+    expect now.run_seconds() - strip().run_seconds() == strip().added_seconds(part)
+  } else {
+    expect height > 300
+  }
+}
+
+test "a plate runs for its setup, its tallest part's layers and all the melting" {
+  expect strip().run_seconds() == 3600 + 2000 + 2 + 4
+}
