@@ -2,7 +2,7 @@
 import time
 import ./grid { Side }
 import ./outline
-import ./part { Millimetres, Name, Offset, Part, Placed, Spot }
+import ./part { Millimetres, Name, Offset, Part, Placed, Spot, Turn }
 import ./plate { Plate }
 import ./printer { Printer }
 
@@ -39,4 +39,38 @@ pub fn printer_of(width: Side, depth: Side) -> Printer {
 
 pub fn plate_of(width: Side, depth: Side, parts: [Placed]) -> Plate {
   Plate.checked(printer_of(width, depth), copy parts) else panic("the sample breaks a rule")
+}
+
+pub table Figure | picture: Str {
+  peg            | "#"
+  bar            | "####"
+  square         | "###/###/###"
+  ell            | "#./#./##"
+  cup            | "#...#/#...#/#####"
+  step           | ".##/##."
+}
+
+pub type Near = Int where 0 <= it <= 7
+pub type Gap = Int where 0 <= it <= 2
+
+// A small part and a spot for it, for tests to generate.
+pub data Sketch { figure: Figure, clearance: Gap, x: Near, y: Near, turn: Turn, is_pinned: Bool }
+
+pub fn Sketch.placed(self, name: Name) -> Placed {
+  Placed {
+    part: Part { ..shaped(name, @figure.picture), clearance: @clearance },
+    spot: Spot { x: @x, y: @y, turn: @turn },
+    is_pinned: @is_pinned,
+  }
+}
+
+// A plate of 9 by 8 cells, with a peg and each of the sketches that fits where it's drawn.
+pub fn scattered(sketches: [Sketch]) -> Plate {
+  var plate = plate_of(9, 8, [loose(shaped("peg", "#"), at(3, 2))])
+  for index, sketch in sketches {
+    parts = plate.parts + [sketch.placed("p{index}")]
+    if Plate.checked(plate.printer, parts) is some(fuller) { plate = fuller }
+  }
+
+  plate
 }
