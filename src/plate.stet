@@ -107,6 +107,8 @@ pub fn Plate.due(self) -> time.Date {
   first.part.due
 }
 
+pub fn Plate.covered_cells(self) -> Int { @parts.sum(placed => placed.part.outline.area()) }
+
 pub fn Plate.run_seconds(self) -> Int {
   @printer.shared_seconds(@tallest()) + @parts.sum(placed => @printer.melt_seconds(placed.part))
 }
