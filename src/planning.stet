@@ -1,0 +1,68 @@
+// Chooses the plate for a part.
+import time
+import ./packing
+import ./part { Part, Placed, Spot, Turn }
+import ./plate { Plate, Proposal }
+import ./printer { Printer }
+
+pub data Choice { index: Size, proposal: Proposal }
+
+spec fn has_room(plate: Plate, part: Part, is_pinned: Bool) -> Bool {
+  plate.alloy() == part.alloy and packing.find_room(plate, part, is_pinned) is not none
+}
+
+// Returns the plate with room to which the part adds the least time. A tie goes to the plate whose
+// due date is nearest the part's, and then to the first. Returns none if it takes a new plate,
+// which is never quicker than one that has room.
+pub fn choose(plates: [Plate], part: Part, is_pinned: Bool) -> Choice? {
+  claim if result is some(choice) {
+    choice.index < plates.size
+      and packing.find_room(plates[choice.index], part, is_pinned) == choice.proposal
+  }
+
+  claim every plate in plates {
+    if has_room(plate, part, is_pinned) {
+      result is some(choice)
+        and plates[choice.index].added_seconds(part) <= plate.added_seconds(part)
+    }
+  }
+
+  for index in cheapest_first(plates, part) {
+    if plates[index].alloy() != part.alloy { continue }
+    if packing.find_room(plates[index], part, is_pinned) is some(proposal) {
+      return Choice { index, proposal }
+    }
+  }
+
+  none
+}
+
+fn cheapest_first(plates: [Plate], part: Part) -> List<Int> {
+  claim every index in result { 0 <= index < plates.size }
+  claim every index in 0..plates.size { result.has(index) }
+  claim every i in 0..result.size {
+    every j in 0..i {
+      plates[result[j]].added_seconds(part) <= plates[result[i]].added_seconds(part)
+    }
+  }
+
+  costs =
+    plates.map(plate => (plate.added_seconds(part), time.days_between(plate.due(), part.due).abs()))
+  List.filled_by(plates.size, index => index).sorted_by(index => costs[index])
+}
+
+// Returns a new plate with the part in its corner, or fails if the printer can't make that part.
+pub fn new_plate(printer: Printer, part: Part, is_pinned: Bool) -> Plate {
+  if printer.misfit(part) is some(reason) { fail reason }
+  plates = Turn.all.filter_map(turn => {
+    Plate.checked(printer, [Placed { part, spot: Spot { x: 0, y: 0, turn }, is_pinned }])
+  })
+
+  plates.first() else panic("a part that's no misfit goes on an empty plate")
+}
+
+// Sharing a plate never takes more of the printer's time than a plate of one's own would.
+pub proof fn sharing_is_never_slower(plate: Plate, part: Part) {
+  claim plate.added_seconds(part)
+    <= plate.printer.shared_seconds(part.height) + plate.printer.melt_seconds(part)
+}
