@@ -1,4 +1,5 @@
 // The machine: what fits in it, and how long it takes.
+import json { Json }
 import ./grid { Clearance, Side }
 import ./part { Millimetres, Part, Thousandths, Turn }
 
@@ -17,6 +18,8 @@ pub data Printer {
   recoat_seconds: Delay,
   melt_rate: MeltRate,  // This is in cubic millimetres a second.
 }
+
+pub Printer is Json { is_saved = true }
 
 pub table Misfit | message: LogLine {
   too_tall       | "it's taller than the printer can build"

@@ -1,0 +1,151 @@
+// The folder that the engineers' and the operator's commands share.
+//
+//   printer.json
+//   open/N/plate.json
+//   sealed/N/plate.json
+//   next/                  a new plate, until it's renamed into open/
+//
+// A plate is a folder, and its lock is an flock on that folder, which stays with it through a
+// rename. Files are only ever replaced whole, so reading one needs no lock.
+import io
+import json { Json }
+import ./part { Placed }
+import ./plate { Plate, Proposal, keeps_parts }
+import ./printer { Printer }
+
+const printer_file = "printer.json"
+const plate_file = "plate.json"
+
+data SavedPlate { parts: List<Placed> }
+SavedPlate is Json { is_saved = true }
+
+pub type PlateNumber = Int where it >= 1
+pub type Status = open | sealed
+
+pub data Damaged { file: Text, why: LogLine }
+pub data NoShop {}
+pub data OtherPrinter {}
+
+pub program_only type Shop { root: io.Folder, pub readonly printer: Printer }
+
+// Doing this again with the same printer changes nothing.
+pub fn create(path: Path, printer: Printer) {
+  root = io.Folder.open_or_create(path)
+  for status in Status.all { root.make_folders(status.name) }
+  root.save_new(
+    printer_file,
+    json.pretty(json.encode(printer)) + "\n",
+  ) catch io.Error { reason: :exists, .. } {
+    if read_json<Printer>(root, printer_file) != printer { fail OtherPrinter {} }
+    root.sync()
+  }
+}
+
+pub fn Shop.at(path: Path) -> Shop {
+  {
+    root = io.Folder.open_to_edit(path)
+    printer = read_json<Printer>(root, printer_file)
+    Shop { root, printer }
+  } catch io.Error { reason: :missing, .. } {
+    fail NoShop {}
+  }
+}
+
+fn read_json<T: Json + Owned>(folder: io.Folder, name: Str) -> T {
+  json.decode_saved<T>(folder.read(name)) catch json.Error(e) {
+    fail Damaged { file: folder.name_of(name), why: "{e}" }
+  }
+}
+
+fn load_plate(folder: io.Folder, printer: Printer) -> Plate {
+  saved = read_json<SavedPlate>(folder, plate_file)
+  Plate.checked(printer, saved.parts)
+    else fail Damaged { file: folder.name_of(plate_file), why: "its parts break a plate's rules" }
+}
+
+fn save_plate(folder: io.Folder, plate: Plate) {
+  folder.save(plate_file, json.encode(SavedPlate { parts: plate.parts }) + "\n")
+}
+
+fn Shop.plate_folder(self, status: Status, number: PlateNumber) -> io.Folder? {
+  @root.subfolder("{status.name}/{number}") catch io.Error { reason: :missing, .. } { return none }
+}
+
+fn Shop.numbers(self, status: Status) -> List<PlateNumber> {
+  @root.list_names(status.name).filter_map(name => number_named(name)).sorted()
+}
+
+// Only a name that this program could have given is a plate's, so 07 and 7.bak aren't.
+fn number_named(name: Str) -> PlateNumber? {
+  number = try PlateNumber.of(try name.to_int())
+  if "{number}" == name and number < Int.max_value() { number } else { none }
+}
+
+// Listing open/ first means that a plate which is sealed meanwhile is seen at least once.
+fn Shop.next_number(self) -> PlateNumber {
+  open = @numbers(:open)
+  ((open + @numbers(:sealed)).max() else 0) + 1
+}
+
+// Whoever last renamed a plate may have been killed before making that durable, or may have used
+// mv.
+fn Shop.sync_plate_names(self) {
+  for folder in ["sealed", "open", ""] { @root.sync(folder) }
+}
+
+// The open plates, as read with no lock. They may have changed since.
+pub data Survey { numbers: List<PlateNumber>, plates: List<Plate>, next_number: PlateNumber }
+
+pub fn Shop.survey(self) -> Survey {
+  claim never uses files except [files.read]
+
+  var survey = Survey { numbers: [], plates: [], next_number: @next_number() }
+  for number in @numbers(:open) {
+    folder = @plate_folder(:open, number) else continue
+    survey.plates.push(load_plate(folder, @printer))
+    survey.numbers.push(number)
+  }
+
+  survey
+}
+
+fn Shop.is_still_open(self, number: PlateNumber, folder: io.Folder) -> Bool {
+  @root.stat("open/{number}") is some(named)
+    and folder.stat() is some(held)
+    and named.is_same_file(held)
+}
+
+// Locks the plate, and carries out the proposal if it still fits. Returns the plate as it was just
+// before. Returns none, and changes nothing, if it doesn't fit or the plate has been sealed.
+pub fn Shop.change_plate(self, number: PlateNumber, proposal: Proposal) -> Plate? {
+  // The steps are: lock, see that it's open, read it, and save what keeps all that was read.
+  claim before Shop.is_still_open { io.Folder.lock returned _ }
+  claim before load_plate { Shop.is_still_open returned true }
+  claim before save_plate(_, now) {
+    last load_plate returned was and keeps_parts(was.parts, now.parts)
+  }
+
+  claim if succeeds { (result is not none) == (save_plate returned _) }
+
+  folder = try @plate_folder(:open, number)
+  _lock = folder.lock()
+  if not @is_still_open(number, folder) { return none }
+
+  was = load_plate(folder, @printer)
+  save_plate(folder, try was.accepting(proposal))
+  @sync_plate_names()
+  was
+}
+
+// Opens a new plate, unless someone else has taken that number, whose plate may well have room.
+pub fn Shop.add_plate(self, number: PlateNumber, plate: Plate) -> Bool {
+  open = @root.subfolder("open")
+  _lock = open.lock()
+  if @next_number() != number { return false }
+
+  @root.make_folders("next")
+  save_plate(@root.subfolder("next"), plate)
+  @root.rename_new("next", "open/{number}")
+  @sync_plate_names()
+  true
+}
