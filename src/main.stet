@@ -8,7 +8,7 @@ import ./outline
 import ./part { Millimetres, Name, Part }
 import ./printer { CellSize, Delay, MeltRate, Misfit, Printer }
 import ./report
-import ./shop { Damaged, NoShop, OtherPrinter, Shop }
+import ./shop { Damaged, NoShop, NoSuchPlate, OtherPrinter, PlateNumber, Shop }
 import ./submission
 
 // Places parts on shared metal printing plates.
@@ -21,6 +21,7 @@ type Command =
   | init(PrinterOptions)  // make a shop for a printer
   // place a part where it adds the least time
   | submit(name: Name, outline: cli.FileOrDash, PartOptions)
+  | seal(plate: PlateNumber)  // close a plate, and print the name of its drawing
 
 data PrinterOptions {
   width: Side = 250,              // cells across a plate
@@ -89,6 +90,7 @@ fn run(folder: Path, command: Command) {
   match command {
     :init(options) => shop.create(folder, options.printer())
     :submit(name, file, options) => Console.print(submit(Shop.at(folder), name, file, options))
+    :seal(number) => Console.print(Shop.at(folder).seal(number))
   }
 }
 
@@ -102,6 +104,7 @@ fn main() -> u8 {
   run(folder, arguments.command) catch failure {
     return match failure {
       Misfit(reason) => io.report(refused, "plate: the part is refused: {reason.message}")
+      NoSuchPlate(e) => io.report(refused, "plate: there's no plate {e.number}")
       OtherPrinter(_) => io.report(refused, "plate: that shop exists, with other settings")
       BadOutline(e) => io.report(bad_input, "plate: {e.message}")
       NoShop(_) => io.report(bad_input, "plate: there's no shop at {folder}. Make one with init")

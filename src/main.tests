@@ -1,6 +1,9 @@
 // These tests run the real main on a simulated machine.
+import io
+import sim
 import server/scenarios {
-  CommandResult, check_all_or_nothing, check_concurrent, read_file, run_command, write_file,
+  CommandResult, check_all_or_nothing, check_concurrent, main_host, read_file, run_command,
+  write_file,
 }
 
 // Runs a scene in a shop whose plates are 8 by 2 cells, with a clearance of 1.
@@ -75,8 +78,62 @@ test "a damaged plate is reported, and left as it is" with scenarios {
   })
 }
 
+fn drawing_of(number: Int) -> Text {
+  read_file("shop/sealed/{number}/layout.svg") else panic("the plate has no drawing")
+}
+
+fn is_drawn(name: Str, number: Int) -> Bool { drawing_of(number).contains("<title>{name}</title>") }
+
+test "a sealed plate is drawn, and takes no more parts" with scenarios {
+  with_shop(() => {
+    output(submitting("a", "cube"))
+    expect output("seal 1") == "shop/sealed/1/layout.svg"
+    expect is_drawn("a", 1)
+    drawing = drawing_of(1)
+    expect output(submitting("b", "cube")).contains("plate=2")
+    output("seal 1")
+    expect drawing_of(1) == drawing
+    expect run_command("seal 3") == failure(1, "there's no plate 3")
+  })
+}
+
+// Seals plate 1. By hand, the operator first renames it with no lock, as mv does.
+fn seal_first_plate(by_hand: Bool) {
+  if by_hand {
+    main_host().run_function(() => {
+      io.rename("shop/open/1", "shop/sealed/1", durable: false) catch e { panic("{e}") }
+    })
+  }
+
+  output("seal 1")
+}
+
+test "a submission that's overtaken by a seal is on the drawing or on another plate"
+    with scenarios {
+  with_shop(() => {
+    output(submitting("a", "cube"))
+    by_hand = each(false, true)
+    operation = each(1..=150)
+    (receipt, sealing) = sim.pause_at_file_operation(
+      operation,
+      5s,
+      () => output(submitting("b", "cube")),
+      _ => seal_first_plate(by_hand),
+    )
+
+    if operation == 150 { expect sealing is none }  // So no operation was left out.
+    if sealing is none { return }
+    expect is_drawn("a", 1)
+    expect is_drawn("b", 1) == receipt.contains("plate=1")
+    if not is_drawn("b", 1) {
+      output("seal 2")
+      expect is_drawn("b", 2) and receipt.contains("plate=2")
+    }
+  })
+}
+
 // Commands to race and to interrupt, in a shop where plate 1 has the cube a.
-type Action = add_cube | add_bar | add_steel | add_more_steel
+type Action = add_cube | add_bar | add_steel | add_more_steel | seal
 
 fn Action.arguments(self) -> Text {
   match self {
@@ -84,6 +141,7 @@ fn Action.arguments(self) -> Text {
     :add_bar => submitting("c", "bar", "20")
     :add_steel => submitting("d", "cube", alloy: "316L")
     :add_more_steel => submitting("e", "cube", alloy: "316L")
+    :seal => "seal 1"
   }
 }
 

@@ -3,18 +3,21 @@
 //   printer.json
 //   open/N/plate.json
 //   sealed/N/plate.json
+//   sealed/N/layout.svg
 //   next/                  a new plate, until it's renamed into open/
 //
 // A plate is a folder, and its lock is an flock on that folder, which stays with it through a
 // rename. Files are only ever replaced whole, so reading one needs no lock.
 import io
 import json { Json }
+import ./drawing
 import ./part { Placed }
 import ./plate { Plate, Proposal, keeps_parts }
 import ./printer { Printer }
 
 const printer_file = "printer.json"
 const plate_file = "plate.json"
+const drawing_file = "layout.svg"
 
 data SavedPlate { parts: List<Placed> }
 SavedPlate is Json { is_saved = true }
@@ -24,6 +27,7 @@ pub type Status = open | sealed
 
 pub data Damaged { file: Text, why: LogLine }
 pub data NoShop {}
+pub data NoSuchPlate { number: PlateNumber }
 pub data OtherPrinter {}
 
 pub program_only type Shop { root: io.Folder, pub readonly printer: Printer }
@@ -148,4 +152,35 @@ pub fn Shop.add_plate(self, number: PlateNumber, plate: Plate) -> Bool {
   @root.rename_new("next", "open/{number}")
   @sync_plate_names()
   true
+}
+
+// Seals the plate, saves its drawing and returns that file's name. If the plate is sealed already,
+// as by a plain mv, this only draws it.
+//
+// The rename needs no lock. Whoever gets the lock after it sees that the plate isn't open, so only
+// a command that holds the lock already can still change the plate, and the drawing waits for that
+// one.
+pub fn Shop.seal(self, number: PlateNumber) -> Text {
+  // The steps are: find it under its sealed name, lock, read it, and draw what was read.
+  claim before io.Folder.lock {
+    any Shop.plate_folder(_, status, _) returned some(_) { status == :sealed }
+  }
+
+  claim before load_plate { io.Folder.lock returned _ }
+  claim before drawing.layout(_, drawn) {
+    last load_plate returned plate and drawn.parts == plate.parts
+  }
+
+  @root.rename_new("open/{number}", "sealed/{number}") catch io.Error { reason: :missing, .. } {}
+  folder = @plate_folder(:sealed, number) else fail NoSuchPlate { number }
+  _lock = folder.lock()
+  @make_durable(folder)
+  folder.save(drawing_file, drawing.layout(number, load_plate(folder, @printer)))
+  folder.name_of(drawing_file)
+}
+
+// Call this before telling anyone of a change that another command made, and may not have synced.
+fn Shop.make_durable(self, plate_folder: io.Folder) {
+  plate_folder.sync()
+  @sync_plate_names()
 }
