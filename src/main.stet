@@ -8,8 +8,8 @@ import ./outline
 import ./part { Millimetres, Name, Part }
 import ./printer { CellSize, Delay, MeltRate, Misfit, Printer }
 import ./report
-import ./shop { Damaged, NoShop, NoSuchPlate, OtherPrinter, PlateNumber, Shop }
-import ./submission
+import ./shop { Damaged, NoShop, NoSuchPart, NoSuchPlate, OtherPrinter, PlateNumber, Shop }
+import ./submission { NameTaken }
 
 // Places parts on shared metal printing plates.
 data Arguments {
@@ -21,6 +21,7 @@ type Command =
   | init(PrinterOptions)  // make a shop for a printer
   // place a part where it adds the least time
   | submit(name: Name, outline: cli.FileOrDash, PartOptions)
+  | find(name: Name)          // print where a part is now
   | seal(plate: PlateNumber)  // close a plate, and print the name of its drawing
 
 data PrinterOptions {
@@ -90,6 +91,10 @@ fn run(folder: Path, command: Command) {
   match command {
     :init(options) => shop.create(folder, options.printer())
     :submit(name, file, options) => Console.print(submit(Shop.at(folder), name, file, options))
+    :find(name) => {
+      location = Shop.at(folder).locate(name) else fail NoSuchPart { name }
+      Console.print(report.location_line(location))
+    }
     :seal(number) => Console.print(Shop.at(folder).seal(number))
   }
 }
@@ -104,6 +109,8 @@ fn main() -> u8 {
   run(folder, arguments.command) catch failure {
     return match failure {
       Misfit(reason) => io.report(refused, "plate: the part is refused: {reason.message}")
+      NameTaken(e) => io.report(refused, "plate: a different {e.name} is on plate {e.number}")
+      NoSuchPart(e) => io.report(refused, "plate: there's no part {e.name}")
       NoSuchPlate(e) => io.report(refused, "plate: there's no plate {e.number}")
       OtherPrinter(_) => io.report(refused, "plate: that shop exists, with other settings")
       BadOutline(e) => io.report(bad_input, "plate: {e.message}")

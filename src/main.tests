@@ -38,9 +38,9 @@ fn failure(exit_code: Int, message: Str) -> CommandResult {
 test "parts share a plate if they have its alloy and there's room" with scenarios {
   with_shop(() => {
     expect output(submitting("a", "cube"))
-      == "part=a plate=1 x=0 y=0 turn=0 pinned=no added_seconds=9008 moved=0"
+      == "part=a plate=1 status=open x=0 y=0 turn=0 pinned=no added_seconds=9008 moved=0"
     expect output(submitting("b", "cube", "10.5") + " --pin")
-      == "part=b plate=1 x=3 y=0 turn=0 pinned=yes added_seconds=99 moved=0"
+      == "part=b plate=1 status=open x=3 y=0 turn=0 pinned=yes added_seconds=99 moved=0"
     expect output(submitting("c", "peg", alloy: "316L")).contains("plate=2")
     expect output(submitting("d", "bar", "80")).contains("plate=3")
     expect output(submitting("e", "peg", "70")).contains("plate=3")
@@ -75,6 +75,20 @@ test "a damaged plate is reported, and left as it is" with scenarios {
     result = run_command(submitting("c", "peg"))
     expect result.exit_code == 3 and result.stderr.contains("is damaged")
     expect read_file("shop/open/1/plate.json") == damaged
+  })
+}
+
+test "a part that's submitted again stays where it is, even on a sealed plate" with scenarios {
+  with_shop(() => {
+    expect run_command("find a") == failure(1, "there's no part a")
+    output(submitting("a", "cube"))
+    expect output(submitting("a", "cube"))
+      == "part=a plate=1 status=open x=0 y=0 turn=0 pinned=no added_seconds=0 moved=0"
+    expect run_command(submitting("a", "cube", alloy: "316L"))
+      == failure(1, "a different a is on plate 1")
+    output("seal 1")
+    expect output(submitting("a", "cube")).contains("plate=1 status=sealed")
+    expect output("find a") == "part=a plate=1 status=sealed x=0 y=0 turn=0 pinned=no"
   })
 }
 
@@ -133,7 +147,7 @@ test "a submission that's overtaken by a seal is on the drawing or on another pl
 }
 
 // Commands to race and to interrupt, in a shop where plate 1 has the cube a.
-type Action = add_cube | add_bar | add_steel | add_more_steel | seal
+type Action = add_cube | add_bar | add_steel | add_more_steel | add_namesake | seal
 
 fn Action.arguments(self) -> Text {
   match self {
@@ -141,14 +155,24 @@ fn Action.arguments(self) -> Text {
     :add_bar => submitting("c", "bar", "20")
     :add_steel => submitting("d", "cube", alloy: "316L")
     :add_more_steel => submitting("e", "cube", alloy: "316L")
+    :add_namesake => submitting("b", "cube", alloy: "316L")
     :seal => "seal 1"
   }
 }
+
+const state: List<Text> = ["find a", "find b", "find c", "find d", "find e"]
 
 test "two commands at once act as if one ran after the other" (first: Action, second: Action)
     with scenarios {
   with_shop(() => {
     output(submitting("a", "cube"))
-    if first != second { check_concurrent(first.arguments(), second.arguments()) }
+    check_concurrent(first.arguments(), second.arguments(), reads: state)
+  })
+}
+
+test "whatever fails, a command happens wholly or not at all, and can be run again" with scenarios {
+  with_shop(() => {
+    output(submitting("a", "cube"))
+    check_all_or_nothing(each(Action.all).arguments(), reads: state)
   })
 }

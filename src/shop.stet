@@ -4,6 +4,7 @@
 //   open/N/plate.json
 //   sealed/N/plate.json
 //   sealed/N/layout.svg
+//   parts/NAME/last.json   the last plate that the part was offered to
 //   next/                  a new plate, until it's renamed into open/
 //
 // A plate is a folder, and its lock is an flock on that folder, which stays with it through a
@@ -11,16 +12,20 @@
 import io
 import json { Json }
 import ./drawing
-import ./part { Placed }
+import ./part { Name, Placed }
 import ./plate { Plate, Proposal, keeps_parts }
 import ./printer { Printer }
 
 const printer_file = "printer.json"
 const plate_file = "plate.json"
 const drawing_file = "layout.svg"
+const pointer_file = "last.json"
 
 data SavedPlate { parts: List<Placed> }
 SavedPlate is Json { is_saved = true }
+
+data Pointer { plate: PlateNumber }
+Pointer is Json { is_saved = true }
 
 pub type PlateNumber = Int where it >= 1
 pub type Status = open | sealed
@@ -28,6 +33,7 @@ pub type Status = open | sealed
 pub data Damaged { file: Text, why: LogLine }
 pub data NoShop {}
 pub data NoSuchPlate { number: PlateNumber }
+pub data NoSuchPart { name: Name }
 pub data OtherPrinter {}
 
 pub program_only type Shop { root: io.Folder, pub readonly printer: Printer }
@@ -35,7 +41,7 @@ pub program_only type Shop { root: io.Folder, pub readonly printer: Printer }
 // Doing this again with the same printer changes nothing.
 pub fn create(path: Path, printer: Printer) {
   root = io.Folder.open_or_create(path)
-  for status in Status.all { root.make_folders(status.name) }
+  for folder in ["open", "sealed", "parts"] { root.make_folders(folder) }
   root.save_new(
     printer_file,
     json.pretty(json.encode(printer)) + "\n",
@@ -183,4 +189,43 @@ pub fn Shop.seal(self, number: PlateNumber) -> Text {
 fn Shop.make_durable(self, plate_folder: io.Folder) {
   plate_folder.sync()
   @sync_plate_names()
+}
+
+// One submission's turn at a part's name. Take it before a plate's lock, and never after.
+pub program_only type NameLock { folder: io.Folder, lock: io.Lock }
+
+pub fn Shop.lock_name(self, name: Name) -> NameLock {
+  @root.make_folders("parts/{name}")
+  folder = @root.subfolder("parts/{name}")
+  lock = folder.lock()
+  NameLock { folder, lock }
+}
+
+// Call this before each try at a plate. The part is then on that plate or on none, whatever fails,
+// so finding it doesn't take a search of every plate that was ever sealed.
+pub fn NameLock.point_to(self, number: PlateNumber) {
+  @folder.save(pointer_file, json.encode(Pointer { plate: number }) + "\n")
+}
+
+pub data Location { number: PlateNumber, status: Status, placed: Placed }
+
+pub fn Shop.locate(self, name: Name) -> Location? {
+  pointer = read_json<Pointer>(
+    @root,
+    "parts/{name}/{pointer_file}",
+  ) catch io.Error { reason: :missing, .. } {
+    return none
+  }
+
+  (status, plate) = try @read_plate(pointer.plate)
+  Location { number: pointer.plate, status, placed: plate.parts[try plate.find(name)] }
+}
+
+// Reads a plate once any change that's under way is done, so what's read as sealed is final.
+pub fn Shop.read_plate(self, number: PlateNumber) -> (Status, Plate)? {
+  folder = try (@plate_folder(:open, number) else @plate_folder(:sealed, number))
+  _lock = folder.lock()
+  @make_durable(folder)
+  status: Status = if @is_still_open(number, folder) { :open } else { :sealed }
+  (status, load_plate(folder, @printer))
 }

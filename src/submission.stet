@@ -1,33 +1,44 @@
 // What an engineer's commands do.
-import ./part { Part, Placed }
+import ./part { Name, Part }
 import ./planning
-import ./shop { PlateNumber, Shop }
+import ./shop { Location, PlateNumber, Shop }
 
-pub data Receipt { number: PlateNumber, placed: Placed, added_seconds: Int, moved_count: Int }
+pub data Receipt { location: Location, added_seconds: Int = 0, moved_count: Int = 0 }
+pub data NameTaken { name: Name, number: PlateNumber }
 
 // Searches with no lock, and searches again if the spot is gone by the time that the plate is
 // locked. That only happens when another command has got its own work done, so there's no limit on
-// the tries.
+// the tries. Submitting the same part again changes nothing, and says where it is.
 pub fn submit(shop: Shop, part: Part, is_pinned: Bool) -> Receipt {
   own_plate = planning.new_plate(shop.printer, part, is_pinned)
   loop {
     survey = shop.survey()
-    if planning.choose(survey.plates, part, is_pinned) is some(choice) {
-      number = survey.numbers[choice.index]
-      if shop.change_plate(number, choice.proposal) is some(was) {
-        return Receipt {
-          number,
-          placed: choice.proposal.newcomer,
-          added_seconds: was.added_seconds(part),
-          moved_count: choice.proposal.moves.size,
-        }
+    best = planning.choose(survey.plates, part, is_pinned)
+
+    name_lock = shop.lock_name(part.name)
+    if shop.locate(part.name) is some(location) {
+      if location.placed.part != part {
+        fail NameTaken { name: part.name, number: location.number }
       }
-    } else if shop.add_plate(survey.next_number, own_plate) {
+
+      return Receipt { location }
+    }
+
+    number = if best is some(choice) { survey.numbers[choice.index] } else { survey.next_number }
+    name_lock.point_to(number)
+    if best is some(choice) {
+      was = shop.change_plate(number, choice.proposal) else continue
       return Receipt {
-        number: survey.next_number,
-        placed: own_plate.parts[0],
+        location: Location { number, status: :open, placed: choice.proposal.newcomer },
+        added_seconds: was.added_seconds(part),
+        moved_count: choice.proposal.moves.size,
+      }
+    }
+
+    if shop.add_plate(number, own_plate) {
+      return Receipt {
+        location: Location { number, status: :open, placed: own_plate.parts[0] },
         added_seconds: own_plate.run_seconds(),
-        moved_count: 0,
       }
     }
   }
