@@ -9,7 +9,7 @@ import ./part { Millimetres, Name, Part }
 import ./printer { CellSize, Delay, MeltRate, Misfit, Printer }
 import ./report
 import ./shop { Damaged, NoShop, NoSuchPart, NoSuchPlate, OtherPrinter, PlateNumber, Shop }
-import ./submission { NameTaken }
+import ./submission { NameTaken, PlateSealed }
 
 // Places parts on shared metal printing plates.
 data Arguments {
@@ -22,6 +22,8 @@ type Command =
   // place a part where it adds the least time
   | submit(name: Name, outline: cli.FileOrDash, PartOptions)
   | find(name: Name)          // print where a part is now
+  | pin(name: Name)           // keep a part where it is now
+  | unpin(name: Name)         // let a part be moved again
   | seal(plate: PlateNumber)  // close a plate, and print the name of its drawing
 
 data PrinterOptions {
@@ -87,14 +89,15 @@ fn submit(shop: Shop, name: Name, file: cli.FileOrDash, options: PartOptions) ->
   report.receipt_line(submission.submit(shop, part, options.pin))
 }
 
+fn print_location(location: shop.Location) { Console.print(report.location_line(location)) }
+
 fn run(folder: Path, command: Command) {
   match command {
     :init(options) => shop.create(folder, options.printer())
     :submit(name, file, options) => Console.print(submit(Shop.at(folder), name, file, options))
-    :find(name) => {
-      location = Shop.at(folder).locate(name) else fail NoSuchPart { name }
-      Console.print(report.location_line(location))
-    }
+    :find(name) => print_location(submission.find(Shop.at(folder), name))
+    :pin(name) => print_location(submission.set_pin(Shop.at(folder), name, true))
+    :unpin(name) => print_location(submission.set_pin(Shop.at(folder), name, false))
     :seal(number) => Console.print(Shop.at(folder).seal(number))
   }
 }
@@ -110,6 +113,7 @@ fn main() -> u8 {
     return match failure {
       Misfit(reason) => io.report(refused, "plate: the part is refused: {reason.message}")
       NameTaken(e) => io.report(refused, "plate: a different {e.name} is on plate {e.number}")
+      PlateSealed(e) => io.report(refused, "plate: plate {e.number} is sealed")
       NoSuchPart(e) => io.report(refused, "plate: there's no part {e.name}")
       NoSuchPlate(e) => io.report(refused, "plate: there's no plate {e.number}")
       OtherPrinter(_) => io.report(refused, "plate: that shop exists, with other settings")

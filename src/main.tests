@@ -92,6 +92,41 @@ test "a part that's submitted again stays where it is, even on a sealed plate" w
   })
 }
 
+// Leaves a flat part on plate 1, which has to be stood up before the beam can fit.
+fn block_the_beam() {
+  write_file("beam", "######\n######\n")
+  write_file("flat", "##\n")
+  output(submitting("a", "flat"))
+}
+
+test "a part is moved to make room, except while it's pinned" with scenarios {
+  with_shop(() => {
+    block_the_beam()
+    expect output("pin a") == "part=a plate=1 status=open x=0 y=0 turn=0 pinned=yes"
+    expect output(submitting("b", "beam") + " --pin").contains("plate=2")
+    expect output("unpin a") == "part=a plate=1 status=open x=0 y=0 turn=0 pinned=no"
+    expect output(submitting("c", "beam"))
+      == "part=c plate=1 status=open x=0 y=0 turn=0 pinned=no added_seconds=24 moved=1"
+    expect output("find a") == "part=a plate=1 status=open x=7 y=0 turn=90 pinned=no"
+
+    output("seal 1")
+    expect run_command("pin a") == failure(1, "plate 1 is sealed")
+    expect run_command("pin z") == failure(1, "there's no part z")
+  })
+}
+
+test "a pin that comes during a search stops the move that it planned" with scenarios {
+  with_shop(() => {
+    block_the_beam()
+    (first, second) = (submitting("b", "beam"), "pin a")
+    if each(false, true) {
+      check_concurrent(first, second, reads: state)
+    } else {
+      check_concurrent(second, first, reads: state)
+    }
+  })
+}
+
 fn drawing_of(number: Int) -> Text {
   read_file("shop/sealed/{number}/layout.svg") else panic("the plate has no drawing")
 }
@@ -147,7 +182,7 @@ test "a submission that's overtaken by a seal is on the drawing or on another pl
 }
 
 // Commands to race and to interrupt, in a shop where plate 1 has the cube a.
-type Action = add_cube | add_bar | add_steel | add_more_steel | add_namesake | seal
+type Action = add_cube | add_bar | add_steel | add_more_steel | add_namesake | pin | seal
 
 fn Action.arguments(self) -> Text {
   match self {
@@ -156,6 +191,7 @@ fn Action.arguments(self) -> Text {
     :add_steel => submitting("d", "cube", alloy: "316L")
     :add_more_steel => submitting("e", "cube", alloy: "316L")
     :add_namesake => submitting("b", "cube", alloy: "316L")
+    :pin => "pin a"
     :seal => "seal 1"
   }
 }

@@ -87,6 +87,34 @@ pub fn Plate.accepting(self, proposal: Proposal) -> Plate? {
   Plate.checked(@printer, parts)
 }
 
+pub type Change = add(Proposal) | set_pin(name: Name, is_pinned: Bool)
+
+// Returns the plate after the change, or none if the change can't be made.
+pub fn Plate.changed(self, change: Change) -> Plate? {
+  claim if result is some(now) { keeps_parts(@parts, now.parts) }
+
+  match change {
+    :add(proposal) => @accepting(proposal)
+    :set_pin(name, is_pinned) => @with_pin(name, is_pinned)
+  }
+}
+
+fn Plate.with_pin(self, name: Str, is_pinned: Bool) -> Plate? {
+  // Nothing moves, and nobody else's pin changes.
+  claim if result is some(now) {
+    now.parts.size == @parts.size and every i in 0..@parts.size {
+      now.parts[i].part == @parts[i].part
+        and now.parts[i].spot == @parts[i].spot
+        and now.parts[i].is_pinned
+          == if @parts[i].part.name == name { is_pinned } else { @parts[i].is_pinned }
+    }
+  }
+
+  var parts = copy @parts
+  parts[try @find(name)].is_pinned = is_pinned
+  Plate.checked(@printer, parts)
+}
+
 pub fn Plate.find(self, name: Str) -> Size? {
   @parts.find_where(placed => placed.part.name == name)
 }

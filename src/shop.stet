@@ -13,7 +13,7 @@ import io
 import json { Json }
 import ./drawing
 import ./part { Name, Placed }
-import ./plate { Plate, Proposal, keeps_parts }
+import ./plate { Change, Plate, keeps_parts }
 import ./printer { Printer }
 
 const printer_file = "printer.json"
@@ -125,9 +125,9 @@ fn Shop.is_still_open(self, number: PlateNumber, folder: io.Folder) -> Bool {
     and named.is_same_file(held)
 }
 
-// Locks the plate, and carries out the proposal if it still fits. Returns the plate as it was just
+// Locks the plate, and makes the change if it still fits. Returns the plate as it was just
 // before. Returns none, and changes nothing, if it doesn't fit or the plate has been sealed.
-pub fn Shop.change_plate(self, number: PlateNumber, proposal: Proposal) -> Plate? {
+pub fn Shop.change_plate(self, number: PlateNumber, change: Change) -> Plate? {
   // The steps are: lock, see that it's open, read it, and save what keeps all that was read.
   claim before Shop.is_still_open { io.Folder.lock returned _ }
   claim before load_plate { Shop.is_still_open returned true }
@@ -142,7 +142,7 @@ pub fn Shop.change_plate(self, number: PlateNumber, proposal: Proposal) -> Plate
   if not @is_still_open(number, folder) { return none }
 
   was = load_plate(folder, @printer)
-  save_plate(folder, try was.accepting(proposal))
+  save_plate(folder, try was.changed(change))
   @sync_plate_names()
   was
 }

@@ -1,10 +1,11 @@
 // What an engineer's commands do.
-import ./part { Name, Part }
+import ./part { Name, Part, Placed }
 import ./planning
-import ./shop { Location, PlateNumber, Shop }
+import ./shop { Location, NoSuchPart, PlateNumber, Shop }
 
 pub data Receipt { location: Location, added_seconds: Int = 0, moved_count: Int = 0 }
 pub data NameTaken { name: Name, number: PlateNumber }
+pub data PlateSealed { number: PlateNumber }
 
 // Searches with no lock, and searches again if the spot is gone by the time that the plate is
 // locked. That only happens when another command has got its own work done, so there's no limit on
@@ -27,7 +28,7 @@ pub fn submit(shop: Shop, part: Part, is_pinned: Bool) -> Receipt {
     number = if best is some(choice) { survey.numbers[choice.index] } else { survey.next_number }
     name_lock.point_to(number)
     if best is some(choice) {
-      was = shop.change_plate(number, choice.proposal) else continue
+      was = shop.change_plate(number, :add(choice.proposal)) else continue
       return Receipt {
         location: Location { number, status: :open, placed: choice.proposal.newcomer },
         added_seconds: was.added_seconds(part),
@@ -42,4 +43,14 @@ pub fn submit(shop: Shop, part: Part, is_pinned: Bool) -> Receipt {
       }
     }
   }
+}
+
+pub fn find(shop: Shop, name: Name) -> Location { shop.locate(name) else fail NoSuchPart { name } }
+
+// Returns where the part lay when the plate was locked, since it may be moved until then.
+pub fn set_pin(shop: Shop, name: Name, is_pinned: Bool) -> Location {
+  number = find(shop, name).number
+  was = shop.change_plate(number, :set_pin(name, is_pinned)) else fail PlateSealed { number }
+  index = was.find(name) else panic("no part leaves its plate")
+  Location { number, status: :open, placed: Placed { ..was.parts[index], is_pinned } }
 }
