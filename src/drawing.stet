@@ -15,7 +15,8 @@ const list_left = plate_size + 2 * margin
 const loose_color = "#9cc3e6"
 const pinned_color = "#f2b066"
 
-pub fn layout(number: Int, plate: Plate) -> Text {
+pub fn layout(number: Int, plate: Plate, is_sealed: Bool) -> Text {
+  status = if is_sealed { "sealed" } else { "open, so it may still change" }
   printer = plate.printer
   scale = F64(plate_size) / F64(max(printer.width, printer.depth))
   summary = "{plate.parts.size.with_noun("part", "parts")}, tallest {millimetres(plate.tallest())},"
@@ -35,7 +36,7 @@ pub fn layout(number: Int, plate: Plate) -> Text {
   drawing: Html = """
     <svg xmlns="http://www.w3.org/2000/svg" viewBox="0 0 {width} {height}" font-family="monospace" font-size="13">
     <rect width="{width}" height="{height}" fill="white"/>
-    <text x="{margin}" y="36" font-size="22" font-weight="bold">Plate {number}: {plate.alloy()}</text>
+    <text x="{margin}" y="36" font-size="22" font-weight="bold">Plate {number}: {plate.alloy()} ({status})</text>
     <text x="{margin}" y="60">{summary}</text>
     <text x="{margin}" y="80">{printer.width} by {printer.depth} cells of {millimetres(printer.cell)}, counted from the top left. Turns are clockwise.</text>
     <g transform="translate({margin} {header_height})">

@@ -3,8 +3,9 @@ import ./samples { at, loose, pinned, plate_of, shaped }
 
 test "each part is drawn where it lies, and listed" {
   ell = loose(shaped("ell", "#./#./##"), Spot { x: 1, y: 2, turn: :quarter })
-  drawing = layout(7, plate_of(9, 9, [ell, pinned(shaped("peg", "#", 12.5), at(8, 0))]))
-  expect drawing.contains("Plate 7: Ti64")
+  drawing =
+    layout(7, plate_of(9, 9, [ell, pinned(shaped("peg", "#", 12.5), at(8, 0))]), is_sealed: true)
+  expect drawing.contains("Plate 7: Ti64 (sealed)")
   expect drawing.contains("2 parts, tallest 12.5 mm, runs 1h22m, due 2027-03-15")
   expect drawing.contains(`d="M2 2H4V3H2zM1 2H2V4H1z"><title>ell</title>`)
   expect drawing.contains(`d="M8 0H9V1H8z"><title>peg</title>`)

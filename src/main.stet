@@ -3,6 +3,7 @@ import cli
 import io
 import settings
 import time
+import ./drawing
 import ./grid { Clearance, Side }
 import ./outline
 import ./part { Millimetres, Name, Part }
@@ -24,6 +25,8 @@ type Command =
   | find(name: Name)          // print where a part is now
   | pin(name: Name)           // keep a part where it is now
   | unpin(name: Name)         // let a part be moved again
+  | list                      // list the open plates, most urgent first
+  | draw(plate: PlateNumber)  // print a plate's layout as SVG, without sealing it
   | seal(plate: PlateNumber)  // close a plate, and print the name of its drawing
 
 data PrinterOptions {
@@ -98,6 +101,11 @@ fn run(folder: Path, command: Command) {
     :find(name) => print_location(submission.find(Shop.at(folder), name))
     :pin(name) => print_location(submission.set_pin(Shop.at(folder), name, true))
     :unpin(name) => print_location(submission.set_pin(Shop.at(folder), name, false))
+    :list => Console.print(report.plate_table(Shop.at(folder).survey()))
+    :draw(number) => {
+      (status, plate) = Shop.at(folder).read_plate(number) else fail NoSuchPlate { number }
+      Console.print(drawing.layout(number, plate, is_sealed: status == :sealed).trim_end())
+    }
     :seal(number) => Console.print(Shop.at(folder).seal(number))
   }
 }

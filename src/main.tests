@@ -146,6 +146,31 @@ test "a sealed plate is drawn, and takes no more parts" with scenarios {
   })
 }
 
+test "a plate can be drawn before it's sealed" with scenarios {
+  with_shop(() => {
+    output(submitting("a", "cube"))
+    expect output("draw 1").contains("Plate 1: Ti64 (open, so it may still change)")
+    output("seal 1")
+    expect run_command("draw 1").stdout == drawing_of(1)
+    expect run_command("draw 2") == failure(1, "there's no plate 2")
+  })
+}
+
+test "the open plates are listed by their most urgent parts" with scenarios {
+  with_shop(() => {
+    output(submitting("a", "slab"))
+    output(submitting("b", "slab"))
+    output(submitting("c", "cube", "42.5", "316L"))
+    output(submitting("d", "peg", alloy: "316L") + " --due 2027-03-02")
+    output("seal 1")
+    expect output("list") == """
+      plate  alloy  parts  covered  tallest   runs  due
+          3  316L       2      37%  42.5 mm  4h09m  2027-03-02
+          2  Ti64       1     100%    10 mm  2h31m  2027-03-15
+      """
+  })
+}
+
 // Seals plate 1. By hand, the operator first renames it with no lock, as mv does.
 fn seal_first_plate(by_hand: Bool) {
   if by_hand {
@@ -196,7 +221,7 @@ fn Action.arguments(self) -> Text {
   }
 }
 
-const state: List<Text> = ["find a", "find b", "find c", "find d", "find e"]
+const state: List<Text> = ["list", "find a", "find b", "find c", "find d", "find e"]
 
 test "two commands at once act as if one ran after the other" (first: Action, second: Action)
     with scenarios {

@@ -1,6 +1,9 @@
 // What the commands print.
-import ./shop { Location }
+import unicode
+import ./plate { Plate }
+import ./shop { Location, PlateNumber, Survey }
 import ./submission { Receipt }
+import ./units { hours_and_minutes, millimetres }
 
 pub fn location_line(location: Location) -> Text {
   placed = location.placed
@@ -16,4 +19,28 @@ pub fn receipt_line(receipt: Receipt) -> Text {
 
 fn yes_or_no(answer: Bool) -> Str {
   if answer { "yes" } else { "no" }
+}
+
+// The most urgent plate comes first.
+pub fn plate_table(survey: Survey) -> Text {
+  var rows: List<List<Text>> = [["plate", "alloy", "parts", "covered", "tallest", "runs", "due"]]
+  indexes = List.filled_by(survey.plates.size, index => index)
+  for index in indexes.sorted_by(index => survey.plates[index].due()) {
+    rows.push(plate_row(survey.numbers[index], survey.plates[index]))
+  }
+
+  unicode.format_table(rows, [:right, :left, :right, :right, :right, :right]).trim_end()
+}
+
+fn plate_row(number: PlateNumber, plate: Plate) -> List<Text> {
+  percent = 100 * plate.covered_cells() / (plate.printer.width * plate.printer.depth)
+  [
+    "{number}",
+    plate.alloy(),
+    "{plate.parts.size}",
+    "{percent}%",
+    millimetres(plate.tallest()),
+    hours_and_minutes(plate.run_seconds()),
+    "{plate.due()}",
+  ]
 }

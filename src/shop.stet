@@ -173,7 +173,7 @@ pub fn Shop.seal(self, number: PlateNumber) -> Text {
   }
 
   claim before load_plate { io.Folder.lock returned _ }
-  claim before drawing.layout(_, drawn) {
+  claim before drawing.layout(_, drawn, _) {
     last load_plate returned plate and drawn.parts == plate.parts
   }
 
@@ -181,7 +181,7 @@ pub fn Shop.seal(self, number: PlateNumber) -> Text {
   folder = @plate_folder(:sealed, number) else fail NoSuchPlate { number }
   _lock = folder.lock()
   @make_durable(folder)
-  folder.save(drawing_file, drawing.layout(number, load_plate(folder, @printer)))
+  folder.save(drawing_file, drawing.layout(number, load_plate(folder, @printer), is_sealed: true))
   folder.name_of(drawing_file)
 }
 
