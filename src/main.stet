@@ -12,6 +12,21 @@ import ./report
 import ./shop { Damaged, NoShop, NoSuchPart, NoSuchPlate, OtherPrinter, PlateNumber, Shop }
 import ./submission { NameTaken, PlateSealed }
 
+// A new command can't get around the locks: these are the only ways to write a plate, or anything.
+claim never uses shop.save_plate except [Shop.change_plate, Shop.add_plate]
+
+claim never uses files except [
+  files.read,
+  shop.create,
+  Shop.at,
+  Shop.change_plate,
+  Shop.add_plate,
+  Shop.seal,
+  Shop.read_plate,
+  Shop.lock_name,
+  shop.NameLock.point_to,
+]
+
 // Places parts on shared metal printing plates.
 data Arguments {
   shop: cli.File?,  // the shared folder (default: $PLATE_SHOP, or else ./shop)

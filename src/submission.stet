@@ -1,7 +1,7 @@
 // What an engineer's commands do.
 import ./part { Name, Part, Placed }
 import ./planning
-import ./shop { Location, NoSuchPart, PlateNumber, Shop }
+import ./shop { Location, NameLock, NoSuchPart, PlateNumber, Shop }
 
 pub data Receipt { location: Location, added_seconds: Int = 0, moved_count: Int = 0 }
 pub data NameTaken { name: Name, number: PlateNumber }
@@ -11,6 +11,14 @@ pub data PlateSealed { number: PlateNumber }
 // locked. That only happens when another command has got its own work done, so there's no limit on
 // the tries. Submitting the same part again changes nothing, and says where it is.
 pub fn submit(shop: Shop, part: Part, is_pinned: Bool) -> Receipt {
+  // The part is only offered to a plate after it was found on none, and its name was pointed there.
+  claim before NameLock.point_to { last Shop.locate returned none }
+  claim before Shop.change_plate(_, offered, _) {
+    last NameLock.point_to(number: offered) returned _
+  }
+
+  claim before Shop.add_plate(_, offered, _) { last NameLock.point_to(number: offered) returned _ }
+
   own_plate = planning.new_plate(shop.printer, part, is_pinned)
   loop {
     survey = shop.survey()
