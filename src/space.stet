@@ -27,30 +27,39 @@ fn Obstacles.close(edit self, rect: Rect, margin: Clearance) {
   }
 }
 
-// If the block, moved by x and y, meets an obstacle, returns the least x that takes it past that
-// one.
-fn Obstacles.way_past(self, block: Rect, x: Int, y: Int) -> Int? {
-  for row in @rows[block.top + y..block.bottom + y] {
-    after = row.partition_point(span => span.left < block.right + x)
-    if after > 0 and row[after - 1].right > block.left + x {
-      return row[after - 1].right - block.left
+// A run of cells in one of a shape's rows.
+data Strip { y: Int, left: Int, right: Int }
+
+// The order is scattered, as 0, 8, 4, 12, 2 is, so that the first few strips sample the whole
+// shape. In row order, a collision is found late, and a sloping edge is passed one cell at a time.
+fn scattered_strips(blocks: [Rect]) -> List<Strip> {
+  var strips = List<Strip>()
+  for block in blocks {
+    for y in block.top..block.bottom {
+      strips.push(Strip { y, left: block.left, right: block.right })
     }
   }
 
-  none
+  order = List.filled_by(strips.size, index => index).sorted_by(index => u64(index).reverse_bits())
+  order.map(index => strips[index])
 }
 
 // Slides the shape along row y, and returns the first x up to last_x at which it's free.
-fn Obstacles.slide(self, edit blocks: [Rect], y: Int, last_x: Int) -> Int? {
-  var x = 0, clear_count = 0
-  while clear_count < blocks.size {
-    if @way_past(blocks[clear_count], x, y) is some(next) {
-      blocks.swap(0, clear_count)  // The block that hit is the likeliest to hit again.
-      if next > last_x { return none }
-      (x, clear_count) = (next, 0)
-    } else {
-      clear_count += 1
+fn Obstacles.slide(self, edit strips: [Strip], y: Int, last_x: Int) -> Int? {
+  var x = 0, free_count = 0
+  while free_count < strips.size {
+    strip = strips[free_count]
+    row = @rows[strip.y + y]
+    after = row.partition_point(span => span.left < strip.right + x)
+    if after == 0 or row[after - 1].right <= strip.left + x {
+      free_count += 1
+      continue
     }
+
+    x = row[after - 1].right - strip.left
+    strips.swap(free_count / 2, free_count)  // A strip that hit is likely to hit again.
+    if x > last_x { return none }
+    free_count = 0
   }
 
   x
@@ -87,9 +96,9 @@ pub fn Space.first_spot(edit self, part: Part, turn: Turn) -> Spot? {
 
   obstacles.part_count = @occupants.size
 
-  var blocks = part.footprint(Spot { x: 0, y: 0, turn })
+  var strips = scattered_strips(part.footprint(Spot { x: 0, y: 0, turn }))
   for y in 0..=last_y {
-    if obstacles.slide(edit blocks, y, last_x) is some(x) { return Spot { x, y, turn } }
+    if obstacles.slide(edit strips, y, last_x) is some(x) { return Spot { x, y, turn } }
   }
 
   none
