@@ -12,3 +12,8 @@ test "each part is drawn where it lies, and listed" {
   expect drawing.contains(">1. ell: 10 mm, due 2027-03-15, at 1,2, turn 90<")
   expect drawing.contains(">2. peg: 12.5 mm, due 2027-03-15, at 8,0, turn 0, pinned<")
 }
+
+test "a rim goes around the shape, and not between its blocks" {
+  expect rim(shaped("ell", "#./##").outline.blocks)
+    == "M0 0L0 1M0 1L0 2M1 0L1 1M2 1L2 2" + "M0 0L1 0M1 1L2 1M0 2L2 2"
+}

@@ -72,7 +72,8 @@ def laid(cells, degrees, left, top):
 
 
 def check_drawing(number, drawing):
-    shapes = [(path[0].text, drawn_cells(path)) for path in drawing.iter(SVG + "path")]
+    paths = drawing.findall(f".//{SVG}path[{SVG}title]")
+    shapes = [(path[0].text, drawn_cells(path)) for path in paths]
     accepted = [name for name, receipt in receipts.items() if receipt["plate"] == number]
     assert sorted(name for name, _ in shapes) == sorted(accepted), f"plate {number}'s parts"
 
