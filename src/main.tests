@@ -31,6 +31,11 @@ fn output(arguments: Str) -> ignorable Text {
   result.stdout.trim_end()
 }
 
+// Renames with no lock and no sync, as mv does.
+fn rename_by_hand(from: Path, to: Path) {
+  main_host().run_function(() => io.rename(from, to, durable: false) catch e { panic("{e}") })
+}
+
 fn failure(exit_code: Int, message: Str) -> CommandResult {
   CommandResult { exit_code, stderr: "plate: {message}\n" }
 }
@@ -75,6 +80,19 @@ test "a damaged plate is reported, and left as it is" with scenarios {
     result = run_command(submitting("c", "peg"))
     expect result.exit_code == 3 and result.stderr.contains("is damaged")
     expect read_file("shop/open/1/plate.json") == damaged
+  })
+}
+
+test "a plate that was given the wrong name is reported, and other files are ignored"
+    with scenarios {
+  with_shop(() => {
+    write_file("shop/open/notes.txt", "")
+    output(submitting("a", "cube"))
+    rename_by_hand("shop/open/1", "shop/sealed/monday")
+    expect run_command(submitting("a", "cube"))
+      == failure(3, "shop/sealed/monday is damaged: a plate's name has to be just its number")
+    rename_by_hand("shop/sealed/monday", "shop/sealed/1")
+    expect output(submitting("a", "cube")).contains("plate=1 status=sealed")
   })
 }
 
@@ -171,14 +189,8 @@ test "the open plates are listed by their most urgent parts" with scenarios {
   })
 }
 
-// Seals plate 1. By hand, the operator first renames it with no lock, as mv does.
 fn seal_first_plate(by_hand: Bool) {
-  if by_hand {
-    main_host().run_function(() => {
-      io.rename("shop/open/1", "shop/sealed/1", durable: false) catch e { panic("{e}") }
-    })
-  }
-
+  if by_hand { rename_by_hand("shop/open/1", "shop/sealed/1") }
   output("seal 1")
 }
 

@@ -81,8 +81,20 @@ fn Shop.plate_folder(self, status: Status, number: PlateNumber) -> io.Folder? {
   @root.subfolder("{status.name}/{number}") catch io.Error { reason: :missing, .. } { return none }
 }
 
+// Fails if a plate was renamed to something other than a number. Passing over it would lose its
+// parts, and give its number to another plate.
 fn Shop.numbers(self, status: Status) -> List<PlateNumber> {
-  @root.list_names(status.name).filter_map(name => number_named(name)).sorted()
+  var numbers = List<PlateNumber>()
+  for name in @root.list_names(status.name) {
+    path = "{status.name}/{name}"
+    if number_named(name) is some(number) {
+      numbers.push(number)
+    } else if @root.stat(path)?.kind == :folder and @root.exists("{path}/{plate_file}") {
+      fail Damaged { file: @root.name_of(path), why: "a plate's name has to be just its number" }
+    }
+  }
+
+  numbers.sorted()
 }
 
 // Only a name that this program could have given is a plate's, so 07 and 7.bak aren't.
