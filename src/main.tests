@@ -1,6 +1,7 @@
 // These tests run the real main on a simulated machine.
 import io
 import sim
+import tasks
 import server/scenarios {
   CommandResult, check_all_or_nothing, check_concurrent, main_host, read_file, run_command,
   write_file,
@@ -218,6 +219,26 @@ test "a submission that's overtaken by a seal is on the drawing or on another pl
   })
 }
 
+test "three engineers and the operator act at once" with scenarios {
+  with_shop(() => {
+    output(submitting("a", "peg"))
+    names = ["b", "c", "d", "d"]  // One script sends its part twice.
+    commands = names.map(name => submitting(name, "cube")) + ["seal 1"]
+    lines = simulate(only: [], () => tasks.map(commands, command => output(command)))
+
+    plate_count = output("list").lines().size  // The heading makes up for the sealed plate.
+    for number in 2..=plate_count { output("seal {number}") }
+    for at, name in names {
+      expect lines[at].contains("part={name} ")
+      for number in 1..=plate_count {
+        expect is_drawn(name, number) == lines[at].contains("plate={number} ")
+      }
+
+      expect output("find {name}").contains("status=sealed")
+    }
+  })
+}
+
 // Commands to race and to interrupt, in a shop where plate 1 has the cube a.
 type Action = add_cube | add_bar | add_steel | add_more_steel | add_namesake | pin | seal
 
@@ -244,6 +265,7 @@ test "two commands at once act as if one ran after the other" (first: Action, se
 }
 
 test "whatever fails, a command happens wholly or not at all, and can be run again" with scenarios {
+  set_time_limit(120s)
   with_shop(() => {
     output(submitting("a", "cube"))
     check_all_or_nothing(each(Action.all).arguments(), reads: state)

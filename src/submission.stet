@@ -36,7 +36,15 @@ pub fn submit(shop: Shop, part: Part, is_pinned: Bool) -> Receipt {
     number = if best is some(choice) { survey.numbers[choice.index] } else { survey.next_number }
     name_lock.point_to(number)
     if best is some(choice) {
-      was = shop.change_plate(number, :add(choice.proposal)) else continue
+      was = shop.change_plate(number, :add(choice.proposal)) else {
+        // A proposal that never fitted would be made again and again.
+        if survey.plates[choice.index].accepting(choice.proposal) is none {
+          panic("the search only proposes what fits the plate that it saw")
+        }
+
+        continue
+      }
+
       return Receipt {
         location: Location { number, status: :open, placed: choice.proposal.newcomer },
         added_seconds: was.added_seconds(part),
