@@ -23,3 +23,22 @@ The spec is silent on these. Each says what the program does today.
 7. Of the plates where the search finds room, my part goes on the one where it adds the least time.
 
 ## Other rules
+- Between plates that would gain the same time, a part takes the one whose due date is nearest its
+  own, and then the oldest. A plate is due when its earliest part is.
+- Plates are compared as they were when the search read them. A spot that still fits is taken, even
+  if another plate has become quicker meanwhile.
+- A plate is rearranged only if the part doesn't fit as it lies. Any of its unpinned parts may move.
+- A part's name is unique in the shop, sealed plates included. The same part sent again gets its
+  present place, with `added_seconds=0`, and its pin is left alone. A different part is refused.
+- Names and alloys are compared exactly, so Ti64 and ti64 never share a plate. Each is 1 to 200 ASCII
+  letters, digits, dots, dashes or underscores, and starts with a letter or a digit.
+- A clearance of N means N empty columns or N empty rows between any two cells of different parts.
+- An outline's empty margins are cut off. Separate pieces in one outline move as one part.
+- The time to melt a part is that for its whole outline, solid to its full height.
+- Plates and outlines are at most 2000 cells on a side, and heights at most 10,000 mm.
+- Anyone may pin, unpin or seal. Pins on a sealed plate can't be changed.
+- A shop's printer is fixed. `init` may be repeated only with the same settings.
+- A new plate's number is one more than the highest in the shop. Taking a sealed plate out of the
+  shop frees its parts' names, and its number too if that was the highest.
+- A damaged open plate, or a plate that was renamed to anything but a number, stops `submit` and
+  `list` until it's mended or taken out. It's never overwritten.
