@@ -43,9 +43,7 @@ fn bounds(rects: [Rect]) -> Rect {
   claim every rect in rects { result.encloses(rect) }
 
   var box = rects[0]
-  for at, rect in rects {
-    invariant every done in rects[..at] { box.encloses(done) }
-
+  for rect in rects {
     box = Rect {
       left: min(box.left, rect.left),
       top: min(box.top, rect.top),

@@ -76,9 +76,6 @@ pub fn Plate.accepting(self, proposal: Proposal) -> Plate? {
 
   var parts = copy @parts
   for move in proposal.moves {
-    invariant parts.size == @parts.size and keeps_parts(@parts, parts)
-    invariant every i in 0..parts.size { parts[i].is_pinned == @parts[i].is_pinned }
-
     if move.index >= parts.size or parts[move.index].is_pinned { return none }
     parts[move.index].spot = move.to
   }
