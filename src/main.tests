@@ -111,6 +111,15 @@ test "a part that's submitted again stays where it is, even on a sealed plate" w
   })
 }
 
+test "a part whose pointer is damaged isn't placed again" with scenarios {
+  with_shop(() => {
+    output(submitting("a", "cube"))
+    write_file("shop/parts/a/last.json", `{"plate":2}`)
+    expect run_command(submitting("a", "cube"))
+      == failure(3, "shop/parts/a/last.json is damaged: it doesn't name the part's plate")
+  })
+}
+
 // Leaves a flat part on plate 1, which has to be stood up before the beam can fit.
 fn block_the_beam() {
   write_file("beam", "######\n######\n")

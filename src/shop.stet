@@ -219,6 +219,11 @@ pub fn NameLock.point_to(self, number: PlateNumber) {
   @folder.save(pointer_file, json.encode(Pointer { plate: number }) + "\n")
 }
 
+// The failure for a part that was seen on a plate, but that `locate` doesn't find.
+pub fn NameLock.misdirected(self) -> Damaged {
+  Damaged { file: @folder.name_of(pointer_file), why: "it doesn't name the part's plate" }
+}
+
 pub data Location { number: PlateNumber, status: Status, placed: Placed }
 
 pub fn Shop.locate(self, name: Name) -> Location? {

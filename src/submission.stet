@@ -33,6 +33,10 @@ pub fn submit(shop: Shop, part: Part, is_pinned: Bool) -> Receipt {
       return Receipt { location }
     }
 
+    if survey.plates.any(plate => plate.find(part.name) is not none) {
+      fail name_lock.misdirected()
+    }
+
     number = if best is some(choice) { survey.numbers[choice.index] } else { survey.next_number }
     name_lock.point_to(number)
     if best is some(choice) {
