@@ -64,31 +64,75 @@ pub data Move { index: Size, to: Spot }
 // A new part, and the moves that make room for it.
 pub data Proposal { newcomer: Placed, moves: List<Move> }
 
+// The newcomer is there as proposed. Nobody else's pin has changed, and each other part lies where
+// the proposal put it, or else where it did.
+pub spec fn is_added(was: [Placed], proposal: Proposal, now: [Placed]) -> Bool {
+  now.size == was.size + 1 and now[was.size] == proposal.newcomer and every i in 0..was.size {
+    now[i] == Placed { ..was[i], spot: spot_after(proposal.moves, i, was[i].spot) }
+  }
+}
+
+spec fn spot_after(moves: [Move], index: Int, start: Spot) -> Spot {
+  move = moves.last() else return start
+  if move.index == index { move.to } else { spot_after(moves[..moves.size - 1], index, start) }
+}
+
 // Returns the plate with the proposal carried out, or none if that would break a rule. The proposal
 // may have been made for an earlier state of the plate.
 pub fn Plate.accepting(self, proposal: Proposal) -> Plate? {
   claim if result is some(now) {
-    keeps_parts(@parts, now.parts)
-      and now.parts.size == @parts.size + 1
-      and now.parts[@parts.size] == proposal.newcomer
-      and every i in 0..@parts.size { now.parts[i].is_pinned == @parts[i].is_pinned }
+    now.printer == @printer
+      and is_added(@parts, proposal, now.parts)
+      and keeps_parts(@parts, now.parts)
+  }
+
+  // A proposal that moves only unpinned parts, and breaks no rule, is never refused.
+  claim every now: List<Placed> {
+    if @can_move(proposal.moves) and is_added(@parts, proposal, now) and is_sound(@printer, now) {
+      result is not none
+    }
   }
 
   var parts = copy @parts
-  for move in proposal.moves {
+  for done, move in proposal.moves {
+    invariant parts.size == @parts.size and every i in 0..parts.size {
+      parts[i]
+        == Placed { ..@parts[i], spot: spot_after(proposal.moves[..done], i, @parts[i].spot) }
+    }
+
     if move.index >= parts.size or parts[move.index].is_pinned { return none }
     parts[move.index].spot = move.to
   }
 
   parts.push(proposal.newcomer)
+  prove every now: List<Placed> {
+    if is_added(@parts, proposal, now) { now == parts }
+  }
+
   Plate.checked(@printer, parts)
+}
+
+spec fn Plate.can_move(self, moves: [Move]) -> Bool {
+  every move in moves {
+    move.index < @parts.size and not @parts[move.index].is_pinned
+  }
 }
 
 pub type Change = add(Proposal) | set_pin(name: Name, is_pinned: Bool)
 
+// The change has been made, and nothing else has.
+pub spec fn is_made(was: [Placed], change: Change, now: [Placed]) -> Bool {
+  match change {
+    :add(proposal) => is_added(was, proposal, now)
+    :set_pin(name, is_pinned) => is_pin_set(was, name, is_pinned, now)
+  }
+}
+
 // Returns the plate after the change, or none if the change can't be made.
 pub fn Plate.changed(self, change: Change) -> Plate? {
-  claim if result is some(now) { keeps_parts(@parts, now.parts) }
+  claim if result is some(now) {
+    is_made(@parts, change, now.parts) and keeps_parts(@parts, now.parts)
+  }
 
   match change {
     :add(proposal) => @accepting(proposal)
@@ -96,16 +140,16 @@ pub fn Plate.changed(self, change: Change) -> Plate? {
   }
 }
 
-fn Plate.with_pin(self, name: Str, is_pinned: Bool) -> Plate? {
-  // Nothing moves, and nobody else's pin changes.
-  claim if result is some(now) {
-    now.parts.size == @parts.size and every i in 0..@parts.size {
-      now.parts[i].part == @parts[i].part
-        and now.parts[i].spot == @parts[i].spot
-        and now.parts[i].is_pinned
-          == if @parts[i].part.name == name { is_pinned } else { @parts[i].is_pinned }
-    }
+// Nothing has moved, and nobody else's pin has changed.
+pub spec fn is_pin_set(was: [Placed], name: Str, is_pinned: Bool, now: [Placed]) -> Bool {
+  now.size == was.size and every i in 0..was.size {
+    now[i] == if was[i].part.name == name { Placed { ..was[i], is_pinned } } else { was[i] }
   }
+}
+
+fn Plate.with_pin(self, name: Str, is_pinned: Bool) -> Plate? {
+  claim if result is some(now) { is_pin_set(@parts, name, is_pinned, now.parts) }
+  claim (result is not none) == any placed in @parts { placed.part.name == name }
 
   var parts = copy @parts
   parts[try @find(name)].is_pinned = is_pinned

@@ -13,7 +13,7 @@ import io
 import json { Json }
 import ./drawing
 import ./part { Name, Placed }
-import ./plate { Change, Plate, keeps_parts }
+import ./plate { Change, Plate, is_made, keeps_parts }
 import ./printer { Printer }
 
 const printer_file = "printer.json"
@@ -140,11 +140,13 @@ fn Shop.is_still_open(self, number: PlateNumber, folder: io.Folder) -> Bool {
 // Locks the plate, and makes the change if it still fits. Returns the plate as it was just
 // before. Returns none, and changes nothing, if it doesn't fit or the plate has been sealed.
 pub fn Shop.change_plate(self, number: PlateNumber, change: Change) -> Plate? {
-  // The steps are: lock, see that it's open, read it, and save what keeps all that was read.
+  // The steps are: lock, see that it's open, read it, and save what was read with just this change.
   claim before Shop.is_still_open { io.Folder.lock returned _ }
   claim before load_plate { Shop.is_still_open returned true }
   claim before save_plate(_, now) {
-    last load_plate returned was and keeps_parts(was.parts, now.parts)
+    last load_plate returned was
+      and is_made(was.parts, change, now.parts)
+      and keeps_parts(was.parts, now.parts)
   }
 
   claim if succeeds { (result is not none) == (save_plate returned _) }
