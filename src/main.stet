@@ -13,7 +13,9 @@ import ./shop { Damaged, NoShop, NoSuchPart, NoSuchPlate, OtherPrinter, PlateNum
 import ./submission { NameTaken, PlateSealed }
 
 // A new command can't get around the locks: these are the only ways to write a plate, or anything.
-claim never uses shop.save_plate except [Shop.change_plate, Shop.add_plate]
+claim never uses shop.save_plate except [Shop.change_plate, Shop.add_if_next]
+claim never uses shop.save_drawing except [Shop.seal]
+claim never uses io.Folder.save except [shop.save_plate, shop.save_drawing, shop.NameLock.point_to]
 
 claim never uses files except [
   files.read,

@@ -12,6 +12,7 @@
 import io
 import json { Json }
 import ./drawing
+import ./locking { Locked }
 import ./part { Name, Placed }
 import ./plate { Change, Plate, is_made, keeps_parts }
 import ./printer { Printer }
@@ -73,12 +74,35 @@ fn load_plate(folder: io.Folder, printer: Printer) -> Plate {
     else fail Damaged { file: folder.name_of(plate_file), why: "its parts break a plate's rules" }
 }
 
-fn save_plate(folder: io.Folder, plate: Plate) {
-  folder.save(plate_file, json.encode(SavedPlate { parts: plate.parts }) + "\n")
+fn Shop.load_locked(self, locked: Locked) -> Plate {
+  claim if succeeds {
+    last load_plate(locked.folder, @printer) returned plate and plate == result
+  }
+
+  load_plate(locked.folder, @printer)
+}
+
+fn plate_text(plate: Plate) -> Text { json.encode(SavedPlate { parts: plate.parts }) + "\n" }
+
+fn save_plate(locked: Locked, plate: Plate) {
+  claim before io.Folder.save(folder, name, text, _, durable) {
+    folder == locked.folder and name == plate_file and text == plate_text(plate) and durable
+  }
+
+  claim if succeeds { io.Folder.save returned _ }
+
+  locked.folder.save(plate_file, plate_text(plate))
 }
 
 fn Shop.plate_folder(self, status: Status, number: PlateNumber) -> io.Folder? {
   @root.subfolder("{status.name}/{number}") catch io.Error { reason: :missing, .. } { return none }
+}
+
+// Whether this is the folder that was found under that plate's name.
+spec fn is_plate(locked: Locked, status: Status, number: PlateNumber) -> Bool {
+  any Shop.plate_folder(_, under, named) returned some(found) {
+    under == status and named == number and found == locked.folder
+  }
 }
 
 // Fails if a plate was renamed to something other than a number. Passing over it would lose its
@@ -131,44 +155,80 @@ pub fn Shop.survey(self) -> Survey {
   survey
 }
 
-fn Shop.is_still_open(self, number: PlateNumber, folder: io.Folder) -> Bool {
+fn Shop.is_still_open(self, number: PlateNumber, locked: Locked) -> Bool {
   @root.stat("open/{number}") is some(named)
-    and folder.stat() is some(held)
+    and locked.folder.stat() is some(held)
     and named.is_same_file(held)
 }
 
 // Locks the plate, and makes the change if it still fits. Returns the plate as it was just
 // before. Returns none, and changes nothing, if it doesn't fit or the plate has been sealed.
 pub fn Shop.change_plate(self, number: PlateNumber, change: Change) -> Plate? {
-  // The steps are: lock, see that it's open, read it, and save what was read with just this change.
-  claim before Shop.is_still_open { io.Folder.lock returned _ }
-  claim before load_plate { Shop.is_still_open returned true }
-  claim before save_plate(_, now) {
-    last load_plate returned was
+  // Under one hold of this plate's lock, the steps are: see that it's open, read it, and save what
+  // was read with just this change.
+  claim Locked.new.calls.size <= 1
+  claim before Shop.load_locked(_, held) {
+    is_plate(held, :open, number)
+      and last Shop.is_still_open(number: number, locked: held) returned true
+  }
+
+  claim before save_plate(held, now) {
+    last Shop.load_locked(locked: held) returned was
       and is_made(was.parts, change, now.parts)
       and keeps_parts(was.parts, now.parts)
   }
 
   claim if succeeds { (result is not none) == (save_plate returned _) }
 
-  folder = try @plate_folder(:open, number)
-  _lock = folder.lock()
-  if not @is_still_open(number, folder) { return none }
+  // Unless the plate isn't open, only its own rules refuse the change.
+  claim if succeeds {
+    Shop.plate_folder returned none
+      or Shop.is_still_open returned false
+      or Shop.load_locked returned _
+  }
 
-  was = load_plate(folder, @printer)
-  save_plate(folder, try was.changed(change))
+  claim if succeeds and last Shop.load_locked returned was {
+    if was.changed(change) is none { result is none } else { result == was }
+  }
+
+  locked = Locked(try @plate_folder(:open, number))
+  if not @is_still_open(number, locked) { return none }
+
+  was = @load_locked(locked)
+  save_plate(locked, try was.changed(change))
   @sync_plate_names()
   was
 }
 
 // Opens a new plate, unless someone else has taken that number, whose plate may well have room.
 pub fn Shop.add_plate(self, number: PlateNumber, plate: Plate) -> Bool {
-  open = @root.subfolder("open")
-  _lock = open.lock()
+  claim before Shop.add_if_next(_, held, _, _) {
+    any io.Folder.subfolder(_, path) returned found { path == "open" and found == held.folder }
+  }
+
+  claim if succeeds {
+    last Shop.add_if_next(number: number, plate: plate) returned is_added and result == is_added
+  }
+
+  @add_if_next(Locked(@root.subfolder("open")), number, plate)
+}
+
+// The lock on open/ keeps others from taking the number, or using next/, until this returns.
+fn Shop.add_if_next(self, _open: Locked, number: PlateNumber, plate: Plate) -> Bool {
+  claim before save_plate(_, saved) {
+    saved == plate and last Shop.next_number returned next and next == number
+  }
+
+  claim before io.Folder.rename_new(_, _, to, _, _) {
+    save_plate returned _ and to == "open/{number}"
+  }
+
+  claim if succeeds { result == (io.Folder.rename_new returned _) }
+
   if @next_number() != number { return false }
 
   @root.make_folders("next")
-  save_plate(@root.subfolder("next"), plate)
+  save_plate(Locked(@root.subfolder("next")), plate)
   @root.rename_new("next", "open/{number}")
   @sync_plate_names()
   true
@@ -181,22 +241,35 @@ pub fn Shop.add_plate(self, number: PlateNumber, plate: Plate) -> Bool {
 // a command that holds the lock already can still change the plate, and the drawing waits for that
 // one.
 pub fn Shop.seal(self, number: PlateNumber) -> Text {
-  // The steps are: find it under its sealed name, lock, read it, and draw what was read.
-  claim before io.Folder.lock {
-    any Shop.plate_folder(_, status, _) returned some(_) { status == :sealed }
+  // The steps are: find it under its sealed name, and then under one hold of its lock, read it and
+  // draw what was read.
+  claim Locked.new.calls.size <= 1
+  claim before Shop.load_locked(_, held) { is_plate(held, :sealed, number) }
+  claim before save_drawing(held, titled, drawn) {
+    titled == number and last Shop.load_locked(locked: held) returned plate and drawn == plate
   }
 
-  claim before load_plate { io.Folder.lock returned _ }
-  claim before drawing.layout(_, drawn, _) {
-    last load_plate returned plate and drawn.parts == plate.parts
-  }
+  claim if succeeds { save_drawing returned _ }
 
   @root.rename_new("open/{number}", "sealed/{number}") catch io.Error { reason: :missing, .. } {}
-  folder = @plate_folder(:sealed, number) else fail NoSuchPlate { number }
-  _lock = folder.lock()
-  @make_durable(folder)
-  folder.save(drawing_file, drawing.layout(number, load_plate(folder, @printer), is_sealed: true))
-  folder.name_of(drawing_file)
+  locked = Locked(@plate_folder(:sealed, number) else fail NoSuchPlate { number })
+  @make_durable(locked.folder)
+  save_drawing(locked, number, @load_locked(locked))
+  locked.folder.name_of(drawing_file)
+}
+
+fn save_drawing(locked: Locked, number: PlateNumber, plate: Plate) {
+  claim before io.Folder.save(folder, name, text, _, durable) {
+    folder == locked.folder
+      and name == drawing_file
+      and durable
+      and last drawing.layout(number, plate, true) returned svg
+      and text == svg
+  }
+
+  claim if succeeds { io.Folder.save returned _ }
+
+  locked.folder.save(drawing_file, drawing.layout(number, plate, is_sealed: true))
 }
 
 // Call this before telling anyone of a change that another command made, and may not have synced.
@@ -206,24 +279,22 @@ fn Shop.make_durable(self, plate_folder: io.Folder) {
 }
 
 // One submission's turn at a part's name. Take it before a plate's lock, and never after.
-pub program_only type NameLock { folder: io.Folder, lock: io.Lock }
+pub program_only type NameLock { locked: Locked }
 
 pub fn Shop.lock_name(self, name: Name) -> NameLock {
   @root.make_folders("parts/{name}")
-  folder = @root.subfolder("parts/{name}")
-  lock = folder.lock()
-  NameLock { folder, lock }
+  NameLock { locked: Locked(@root.subfolder("parts/{name}")) }
 }
 
 // Call this before each try at a plate. The part is then on that plate or on none, whatever fails,
 // so finding it doesn't take a search of every plate that was ever sealed.
 pub fn NameLock.point_to(self, number: PlateNumber) {
-  @folder.save(pointer_file, json.encode(Pointer { plate: number }) + "\n")
+  @locked.folder.save(pointer_file, json.encode(Pointer { plate: number }) + "\n")
 }
 
 // The failure for a part that was seen on a plate, but that `locate` doesn't find.
 pub fn NameLock.misdirected(self) -> Damaged {
-  Damaged { file: @folder.name_of(pointer_file), why: "it doesn't name the part's plate" }
+  Damaged { file: @locked.folder.name_of(pointer_file), why: "it doesn't name the part's plate" }
 }
 
 pub data Location { number: PlateNumber, status: Status, placed: Placed }
@@ -242,9 +313,21 @@ pub fn Shop.locate(self, name: Name) -> Location? {
 
 // Reads a plate once any change that's under way is done, so what's read as sealed is final.
 pub fn Shop.read_plate(self, number: PlateNumber) -> (Status, Plate)? {
-  folder = try (@plate_folder(:open, number) else @plate_folder(:sealed, number))
-  _lock = folder.lock()
-  @make_durable(folder)
-  status: Status = if @is_still_open(number, folder) { :open } else { :sealed }
-  (status, load_plate(folder, @printer))
+  claim Locked.new.calls.size <= 1
+  claim before Shop.load_locked(_, held) {
+    (is_plate(held, :open, number) or is_plate(held, :sealed, number))
+      and Shop.is_still_open(number: number, locked: held) returned _
+  }
+
+  claim if succeeds and result is some((status, plate)) {
+    last Shop.load_locked returned loaded
+      and plate == loaded
+      and last Shop.is_still_open returned is_open
+      and is_open == (status == :open)
+  }
+
+  locked = Locked(try (@plate_folder(:open, number) else @plate_folder(:sealed, number)))
+  @make_durable(locked.folder)
+  status: Status = if @is_still_open(number, locked) { :open } else { :sealed }
+  (status, @load_locked(locked))
 }

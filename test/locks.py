@@ -1,0 +1,56 @@
+#!/usr/bin/env python3
+"""Holds a plate's real flock, to see what the commands do without it and what they wait for."""
+import fcntl
+import os
+import subprocess
+import time
+from pathlib import Path
+
+
+def start(*arguments):
+    command = ["timeout", "120", os.environ["PROGRAM"], *arguments]
+    return subprocess.Popen(command, stdout=subprocess.PIPE, text=True)
+
+
+def output(process):
+    printed, _ = process.communicate()
+    assert process.returncode == 0, process.args
+    return printed.strip()
+
+
+def submit(name):
+    return start("submit", name, "peg", "--height=10", "--alloy=Ti64", "--due=2027-03-15")
+
+
+def wait_for(path):
+    deadline = time.monotonic() + 50
+    while not os.path.exists(path):
+        assert time.monotonic() < deadline, f"{path} never appeared"
+        time.sleep(0.01)
+
+
+Path("peg").write_text("#")
+output(start("init"))
+output(submit("a"))
+saved = Path("shop/open/1/plate.json").read_text()
+
+# A shared lock only keeps out those who ask for an exclusive one.
+folder = os.open("shop/open/1", os.O_RDONLY)
+fcntl.flock(folder, fcntl.LOCK_SH)
+
+# Neither the search nor the rename needs the lock.
+submission = submit("b")
+wait_for("shop/parts/b/last.json")
+sealing = start("seal", "1")
+wait_for("shop/sealed/1")
+
+# Saving and drawing both wait for it.
+time.sleep(0.5)
+assert submission.poll() is None and sealing.poll() is None
+assert os.listdir("shop/sealed/1") == ["plate.json"]
+
+os.close(folder)
+assert "plate=2 " in output(submission)
+drawing = Path(output(sealing)).read_text()
+assert "<title>a</title>" in drawing and "<title>b</title>" not in drawing
+assert Path("shop/sealed/1/plate.json").read_text() == saved
