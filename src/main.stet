@@ -29,6 +29,10 @@ claim never uses files except [
   shop.NameLock.point_to,
 ]
 
+// Nor can it place a part without looking for its name first.
+claim never uses Shop.change_plate except [submission.try_to_place, submission.set_pin]
+claim never uses Shop.add_plate except [submission.try_to_place]
+
 // Places parts on shared metal printing plates.
 data Arguments {
   shop: cli.File?,  // the shared folder (default: $PLATE_SHOP, or else ./shop)

@@ -17,6 +17,7 @@ spec fn has_room(plate: Plate, part: Part, is_pinned: Bool) -> Bool {
 pub fn choose(plates: [Plate], part: Part, is_pinned: Bool) -> Choice? {
   claim if result is some(choice) {
     choice.index < plates.size
+      and plates[choice.index].alloy() == part.alloy
       and packing.find_room(plates[choice.index], part, is_pinned) == choice.proposal
   }
 
@@ -53,6 +54,12 @@ fn cheapest_first(plates: [Plate], part: Part) -> List<Int> {
 
 // Returns a new plate with the part in its corner, or fails if the printer can't make that part.
 pub fn new_plate(printer: Printer, part: Part, is_pinned: Bool) -> Plate {
+  claim if succeeds {
+    result.parts.size == 1
+      and result.parts[0].part == part
+      and result.parts[0].is_pinned == is_pinned
+  }
+
   if printer.misfit(part) is some(reason) { fail reason }
   plates = Turn.all.filter_map(turn => {
     Plate.checked(printer, [Placed { part, spot: Spot { x: 0, y: 0, turn }, is_pinned }])

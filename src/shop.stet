@@ -99,9 +99,9 @@ fn Shop.plate_folder(self, status: Status, number: PlateNumber) -> io.Folder? {
 }
 
 // Whether this is the folder that was found under that plate's name.
-spec fn is_plate(locked: Locked, status: Status, number: PlateNumber) -> Bool {
+spec fn is_plate(folder: io.Folder, status: Status, number: PlateNumber) -> Bool {
   any Shop.plate_folder(_, under, named) returned some(found) {
-    under == status and named == number and found == locked.folder
+    under == status and named == number and found == folder
   }
 }
 
@@ -145,14 +145,36 @@ pub data Survey { numbers: List<PlateNumber>, plates: List<Plate>, next_number: 
 pub fn Shop.survey(self) -> Survey {
   claim never uses files except [files.read]
 
+  // Each plate is listed under its own number, and none that was read is left out.
+  claim if succeeds { result.is_what_was_read() }
+
   var survey = Survey { numbers: [], plates: [], next_number: @next_number() }
   for number in @numbers(:open) {
-    folder = @plate_folder(:open, number) else continue
-    survey.plates.push(load_plate(folder, @printer))
+    invariant survey.is_what_was_read()
+
+    plate = @peek(number) else continue
+    survey.plates.push(plate)
     survey.numbers.push(number)
   }
 
   survey
+}
+
+spec fn Survey.is_what_was_read(self) -> Bool {
+  @numbers.size == @plates.size
+    and (every i in 0..@plates.size {
+      any Shop.peek(_, number) returned some(plate) {
+        @numbers[i] == number and @plates[i] == plate
+      }
+    })
+    and every Shop.peek(_, number) returned found { found is none or @numbers.has(number) }
+}
+
+// Reads an open plate with no lock.
+fn Shop.peek(self, number: PlateNumber) -> Plate? {
+  claim before load_plate(folder, _) { is_plate(folder, :open, number) }
+
+  load_plate(try @plate_folder(:open, number), @printer)
 }
 
 fn Shop.is_still_open(self, number: PlateNumber, locked: Locked) -> Bool {
@@ -168,7 +190,7 @@ pub fn Shop.change_plate(self, number: PlateNumber, change: Change) -> Plate? {
   // was read with just this change.
   claim Locked.new.calls.size <= 1
   claim before Shop.load_locked(_, held) {
-    is_plate(held, :open, number)
+    is_plate(held.folder, :open, number)
       and last Shop.is_still_open(number: number, locked: held) returned true
   }
 
@@ -244,7 +266,7 @@ pub fn Shop.seal(self, number: PlateNumber) -> Text {
   // The steps are: find it under its sealed name, and then under one hold of its lock, read it and
   // draw what was read.
   claim Locked.new.calls.size <= 1
-  claim before Shop.load_locked(_, held) { is_plate(held, :sealed, number) }
+  claim before Shop.load_locked(_, held) { is_plate(held.folder, :sealed, number) }
   claim before save_drawing(held, titled, drawn) {
     titled == number and last Shop.load_locked(locked: held) returned plate and drawn == plate
   }
@@ -279,11 +301,11 @@ fn Shop.make_durable(self, plate_folder: io.Folder) {
 }
 
 // One submission's turn at a part's name. Take it before a plate's lock, and never after.
-pub program_only type NameLock { locked: Locked }
+pub program_only type NameLock { pub readonly name: Name, locked: Locked }
 
 pub fn Shop.lock_name(self, name: Name) -> NameLock {
   @root.make_folders("parts/{name}")
-  NameLock { locked: Locked(@root.subfolder("parts/{name}")) }
+  NameLock { name, locked: Locked(@root.subfolder("parts/{name}")) }
 }
 
 // Call this before each try at a plate. The part is then on that plate or on none, whatever fails,
@@ -315,7 +337,7 @@ pub fn Shop.locate(self, name: Name) -> Location? {
 pub fn Shop.read_plate(self, number: PlateNumber) -> (Status, Plate)? {
   claim Locked.new.calls.size <= 1
   claim before Shop.load_locked(_, held) {
-    (is_plate(held, :open, number) or is_plate(held, :sealed, number))
+    (is_plate(held.folder, :open, number) or is_plate(held.folder, :sealed, number))
       and Shop.is_still_open(number: number, locked: held) returned _
   }
 

@@ -1,7 +1,8 @@
 // What an engineer's commands do.
 import ./part { Name, Part, Placed }
-import ./planning
-import ./shop { Location, NameLock, NoSuchPart, PlateNumber, Shop }
+import ./planning { Choice }
+import ./shop { Location, NameLock, NoSuchPart, PlateNumber, Shop, Survey }
+import ./plate { Plate }
 
 pub data Receipt { location: Location, added_seconds: Int = 0, moved_count: Int = 0 }
 pub data NameTaken { name: Name, number: PlateNumber }
@@ -11,64 +12,137 @@ pub data PlateSealed { number: PlateNumber }
 // locked. That only happens when another command has got its own work done, so there's no limit on
 // the tries. Submitting the same part again changes nothing, and says where it is.
 pub fn submit(shop: Shop, part: Part, is_pinned: Bool) -> Receipt {
+  // Each try acts on the choice that was made for this part from the latest survey.
+  claim before try_to_place(_, name_lock, offered, seen, best, _) {
+    name_lock.name == part.name
+      and offered == part
+      and last Shop.survey returned survey
+      and seen == survey
+      and best == planning.choose(survey.plates, part, is_pinned)
+  }
+
+  claim before Shop.add_plate(_, _, plate) {
+    last planning.new_plate(part: part, is_pinned: is_pinned) returned own and plate == own
+  }
+
+  // The first try that succeeds is the last, and gives the receipt.
+  claim before try_to_place { not try_to_place returned some(_) }
+  claim if succeeds {
+    last try_to_place returned some(receipt) and result == receipt
+  }
+
+  claim if succeeds { result.location.placed.part == part }
+
+  own_plate = planning.new_plate(shop.printer, part, is_pinned)
+  loop {
+    survey = shop.survey()
+    best = planning.choose(survey.plates, part, is_pinned)
+    name_lock = shop.lock_name(part.name)
+    if try_to_place(shop, name_lock, part, survey, best, own_plate) is some(receipt) {
+      return receipt
+    }
+  }
+}
+
+// Puts the part on the plate that was chosen, or opens its own plate if none was. Returns none, and
+// places nothing, if another command got in first.
+fn try_to_place(
+  shop: Shop,
+  name_lock: NameLock,
+  part: Part,
+  survey: Survey,
+  best: Choice?,
+  own_plate: Plate,
+) -> Receipt? {
   // The part is only offered to a plate after it was found on none, and its name was pointed there.
-  claim before NameLock.point_to { last Shop.locate returned none }
+  claim before NameLock.point_to { last Shop.locate(name: part.name) returned none }
   claim before Shop.change_plate(_, offered, _) {
     last NameLock.point_to(number: offered) returned _
   }
 
   claim before Shop.add_plate(_, offered, _) { last NameLock.point_to(number: offered) returned _ }
 
-  own_plate = planning.new_plate(shop.printer, part, is_pinned)
-  loop {
-    survey = shop.survey()
-    best = planning.choose(survey.plates, part, is_pinned)
+  // It's offered to the plate that was chosen, and to no other.
+  claim Shop.change_plate.calls.size + Shop.add_plate.calls.size <= 1
+  claim before Shop.change_plate(_, offered, change) {
+    best is some(choice)
+      and survey.numbers.get(choice.index) == offered
+      and change == :add(choice.proposal)
+  }
 
-    name_lock = shop.lock_name(part.name)
-    if shop.locate(part.name) is some(location) {
-      if location.placed.part != part {
-        fail NameTaken { name: part.name, number: location.number }
-      }
+  claim before Shop.add_plate(_, _, plate) { best is none and plate == own_plate }
 
-      return Receipt { location }
-    }
-
-    if survey.plates.any(plate => plate.find(part.name) is not none) {
-      fail name_lock.misdirected()
-    }
-
-    number = if best is some(choice) { survey.numbers[choice.index] } else { survey.next_number }
-    name_lock.point_to(number)
-    if best is some(choice) {
-      was = shop.change_plate(number, :add(choice.proposal)) else {
-        // A proposal that never fitted would be made again and again.
-        if survey.plates[choice.index].accepting(choice.proposal) is none {
-          panic("the search only proposes what fits the plate that it saw")
-        }
-
-        continue
-      }
-
-      return Receipt {
-        location: Location { number, status: :open, placed: choice.proposal.newcomer },
-        added_seconds: was.added_seconds(part),
-        moved_count: choice.proposal.moves.size,
-      }
-    }
-
-    if shop.add_plate(number, own_plate) {
-      return Receipt {
-        location: Location { number, status: :open, placed: own_plate.parts[0] },
-        added_seconds: own_plate.run_seconds(),
-      }
+  // There's a receipt just when the part is on a plate, and it names that plate and that spot.
+  claim if succeeds {
+    match result {
+      some(receipt) => is_confirmed(receipt.location)
+      none => Shop.change_plate returned none or Shop.add_plate returned false
     }
   }
+
+  if shop.locate(part.name) is some(location) {
+    if location.placed.part != part { fail NameTaken { name: part.name, number: location.number } }
+
+    return Receipt { location }
+  }
+
+  if survey.plates.any(plate => plate.find(part.name) is not none) { fail name_lock.misdirected() }
+
+  number = if best is some(choice) { survey.numbers[choice.index] } else { survey.next_number }
+  name_lock.point_to(number)
+  if best is some(choice) {
+    was = shop.change_plate(number, :add(choice.proposal)) else {
+      // A proposal that never fitted would be made again and again.
+      if survey.plates[choice.index].accepting(choice.proposal) is none {
+        panic("the search only proposes what fits the plate that it saw")
+      }
+
+      return none
+    }
+
+    return Receipt {
+      location: Location { number, status: :open, placed: choice.proposal.newcomer },
+      added_seconds: was.added_seconds(part),
+      moved_count: choice.proposal.moves.size,
+    }
+  }
+
+  if not shop.add_plate(number, own_plate) { return none }
+  Receipt {
+    location: Location { number, status: :open, placed: own_plate.parts[0] },
+    added_seconds: own_plate.run_seconds(),
+  }
+}
+
+// Whether the shop has found the part there, or has saved it there.
+spec fn is_confirmed(location: Location) -> Bool {
+  (any Shop.locate(_, _) returned some(found) { found == location })
+    or (any Shop.change_plate(_, number, change) returned some(_) {
+      number == location.number
+        and change is :add(proposal)
+        and proposal.newcomer == location.placed
+    })
+    or any Shop.add_plate(_, number, plate) returned true {
+      number == location.number and plate.parts.has(location.placed)
+    }
 }
 
 pub fn find(shop: Shop, name: Name) -> Location { shop.locate(name) else fail NoSuchPart { name } }
 
 // Returns where the part lay when the plate was locked, since it may be moved until then.
 pub fn set_pin(shop: Shop, name: Name, is_pinned: Bool) -> Location {
+  claim before Shop.change_plate(_, number, change) {
+    last Shop.locate(name: name) returned some(found)
+      and number == found.number
+      and change == :set_pin(name, is_pinned)
+  }
+
+  claim if succeeds {
+    last Shop.change_plate(number: result.number) returned some(was) and any placed in was.parts {
+      placed.part.name == name and result.placed == Placed { ..placed, is_pinned }
+    }
+  }
+
   number = find(shop, name).number
   was = shop.change_plate(number, :set_pin(name, is_pinned)) else fail PlateSealed { number }
   index = was.find(name) else panic("no part leaves its plate")
