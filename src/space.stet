@@ -1,38 +1,106 @@
 // Finds the first free spot for a part among others that stay where they are.
 import ./grid { Clearance, Rect, Side }
-import ./part { Part, Placed, Spot, Turn }
+import ./part { Part, Placed, Spot, Turn, keep_clearance }
 
-data Span { left: Int, right: Int }
+data Span { left: Int, right: Int } where left < right
+
+spec fn spans_have(row: [Span], x: Int) -> Bool {
+  any span in row { span.left <= x < span.right }
+}
 
 // The cells that are closed to a part with one particular clearance. Each row has sorted spans that
 // don't touch, so a search can jump over a whole obstacle.
 type Obstacles { rows: List<List<Span>>, part_count: Size = 0 }
 
-fn Obstacles.close(edit self, rect: Rect, margin: Clearance) {
-  for y in max(rect.top - margin, 0)..min(rect.bottom + margin, @rows.size) {
-    edit row = @rows[y]
-    var span = Span { left: rect.left - margin, right: rect.right + margin }
-    first = row.partition_point(other => other.right < span.left)
-    end = row.partition_point(other => other.left <= span.right)
-    if first < end {
-      span = Span {
-        left: min(span.left, row[first].left),
-        right: max(span.right, row[end - 1].right),
-      }
+spec fn Obstacles.has(self, x: Int, y: Int) -> Bool {
+  0 <= y < @rows.size and spans_have(@rows[y], x)
+}
 
-      row.remove_range(first, end)
-    }
+spec fn is_near(rect: Rect, margin: Int, x: Int, y: Int) -> Bool {
+  rect.left - margin <= x < rect.right + margin and rect.top - margin <= y < rect.bottom + margin
+}
 
-    row.insert(first, span)
+// Whether a part with this clearance would be too near the other, if it lay on this cell.
+spec fn is_too_near(other: Placed, clearance: Int, x: Int, y: Int) -> Bool {
+  any other_x: Int, other_y: Int {
+    other.part.lies_on(other.spot, other_x, other_y)
+      and not grid.cells_apart(x, y, other_x, other_y, max(clearance, other.part.clearance))
   }
 }
 
+fn Obstacles.close_around(edit self, other: Placed, clearance: Clearance) {
+  claim every x: Int, y: Int {
+    if @has(x, y) { (old self).has(x, y) or is_too_near(other, clearance, x, y) }
+  }
+
+  margin = max(clearance, other.part.clearance)
+  footprint = other.footprint()
+  for rect in footprint {
+    invariant every x: Int, y: Int {
+      if @has(x, y) { (old self).has(x, y) or is_too_near(other, clearance, x, y) }
+    }
+
+    prove every x: Int, y: Int {
+      if is_near(rect, margin, x, y) { is_too_near(other, clearance, x, y) }
+    } by {
+      // This is the rectangle's nearest cell.
+      (near_x, near_y) = (x.clamp(rect.left, rect.right - 1), y.clamp(rect.top, rect.bottom - 1))
+      prove grid.covers(footprint, near_x, near_y)
+      prove other.part.lies_on(other.spot, near_x, near_y)
+    }
+
+    @close(rect, margin)
+  }
+}
+
+fn Obstacles.close(edit self, rect: Rect, margin: Clearance) {
+  claim every x: Int, y: Int {
+    if @has(x, y) { (old self).has(x, y) or is_near(rect, margin, x, y) }
+  }
+
+  for row in max(rect.top - margin, 0)..min(rect.bottom + margin, @rows.size) {
+    invariant every x: Int, y: Int {
+      if @has(x, y) { (old self).has(x, y) or is_near(rect, margin, x, y) }
+    }
+
+    merge(edit @rows[row], Span { left: rect.left - margin, right: rect.right + margin })
+  }
+}
+
+fn merge(edit row: List<Span>, added: Span) {
+  claim every x: Int {
+    if spans_have(row, x) { spans_have(old row, x) or added.left <= x < added.right }
+  }
+
+  var span = added
+  first = row.partition_point(other => other.right < added.left)
+  end = row.partition_point(other => other.left <= added.right)
+  if first < end {
+    span = Span {
+      left: min(added.left, row[first].left),
+      right: max(added.right, row[end - 1].right),
+    }
+
+    row.remove_range(first, end)
+  }
+
+  row.insert(first, span)
+}
+
 // A run of cells in one of a shape's rows.
-data Strip { y: Int, left: Int, right: Int }
+data Strip { y: Int, left: Int, right: Int } where left < right
+
+spec fn Strip.is_within(self, blocks: [Rect]) -> Bool {
+  any block in blocks {
+    block.top <= @y < block.bottom and block.left == @left and block.right == @right
+  }
+}
 
 // The order is scattered, as 0, 8, 4, 12, 2 is, so that the first few strips sample the whole
 // shape. In row order, a collision is found late, and a sloping edge is passed one cell at a time.
 fn scattered_strips(blocks: [Rect]) -> List<Strip> {
+  claim every strip in result { strip.is_within(blocks) }
+
   var strips = List<Strip>()
   for block in blocks {
     for y in block.top..block.bottom {
@@ -44,10 +112,26 @@ fn scattered_strips(blocks: [Rect]) -> List<Strip> {
   order.map(index => strips[index])
 }
 
+spec fn Obstacles.stops(self, strip: Strip, x: Int, y: Int) -> Bool {
+  0 <= strip.y + y < @rows.size and any span in @rows[strip.y + y] {
+    span.left < strip.right + x and strip.left + x < span.right
+  }
+}
+
+spec fn Obstacles.stops_any(self, strips: [Strip], x: Int, y: Int) -> Bool {
+  any strip in strips { @stops(strip, x, y) }
+}
+
 // Slides the shape along row y, and returns the first x up to last_x at which it's free.
 fn Obstacles.slide(self, edit strips: [Strip], y: Int, last_x: Int) -> Int? {
+  claim every strip in strips { (old strips).has(strip) }
+  claim every passed in 0..(result else last_x + 1) { @stops_any(old strips, passed, y) }
+
   var x = 0, free_count = 0
   while free_count < strips.size {
+    invariant every strip in strips { (old strips).has(strip) }
+    invariant every passed in 0..x { @stops_any(old strips, passed, y) }
+
     strip = strips[free_count]
     row = @rows[strip.y + y]
     after = row.partition_point(span => span.left < strip.right + x)
@@ -65,12 +149,88 @@ fn Obstacles.slide(self, edit strips: [Strip], y: Int, last_x: Int) -> Int? {
   x
 }
 
+// Whether the part would lie on a closed cell.
+spec fn Obstacles.blocks(self, part: Part, spot: Spot) -> Bool {
+  any x: Int, y: Int { part.lies_on(spot, x, y) and @has(x, y) }
+}
+
+spec fn is_no_later(found: Spot?, spot: Spot) -> Bool {
+  found is some(first) and (first.y < spot.y or (first.y == spot.y and first.x <= spot.x))
+}
+
+fn Obstacles.first_gap(self, part: Part, turn: Turn, last_x: Int, last_y: Int) -> Spot? {
+  claim every spot: Spot {
+    if spot.turn == turn and spot.x <= last_x and spot.y <= last_y {
+      @blocks(part, spot) or is_no_later(result, spot)
+    }
+  }
+
+  shape = part.footprint(Spot { x: 0, y: 0, turn })
+  var strips = scattered_strips(shape)
+  prove every spot: Spot, strip: Strip {
+    if spot.turn == turn and strip.is_within(shape) and @stops(strip, spot.x, spot.y) {
+      @blocks(part, spot)
+    }
+  } by {
+    stopped_strip_blocks(self, part, shape, spot, strip)
+  }
+
+  for y in 0..last_y + 1 {
+    invariant every strip in strips { strip.is_within(shape) }
+    invariant every spot: Spot {
+      if spot.turn == turn and spot.x <= last_x and spot.y < y { @blocks(part, spot) }
+    }
+
+    if @slide(edit strips, y, last_x) is some(x) { return Spot { x, y, turn } }
+  }
+
+  none
+}
+
+proof fn stopped_strip_blocks(
+  obstacles: Obstacles,
+  part: Part,
+  shape: [Rect],
+  spot: Spot,
+  strip: Strip,
+) {
+  require every x: Int, y: Int {
+    grid.covers(shape, x, y) == part.lies_on(Spot { ..spot, x: 0, y: 0 }, x, y)
+  }
+
+  require strip.is_within(shape), obstacles.stops(strip, spot.x, spot.y)
+  claim obstacles.blocks(part, spot)
+
+  y = strip.y + spot.y
+  prove every span in obstacles.rows[y] {
+    if span.left < strip.right + spot.x and strip.left + spot.x < span.right {
+      obstacles.blocks(part, spot)
+    }
+  } by {
+    // This is the first cell that the two share.
+    x = max(span.left, strip.left + spot.x)
+    prove grid.covers(shape, x - spot.x, strip.y)
+    prove part.lies_on(spot, x, y)
+    prove obstacles.has(x, y)
+  }
+}
+
+// No cell is closed without a reason.
+spec fn Obstacles.is_due_to(self, occupants: [Placed], clearance: Int) -> Bool {
+  every x: Int, y: Int {
+    if @has(x, y) {
+      any other in occupants { is_too_near(other, clearance, x, y) }
+    }
+  }
+}
+
 pub type Space {
-  width: Side,
-  depth: Side,
-  occupants: List<Placed> = [],
+  pub readonly width: Side,
+  pub readonly depth: Side,
+  pub readonly occupants: List<Placed> = [],
   by_clearance: Map<Clearance, Obstacles> = Map(),  // Each is brought up to date when it's needed.
 }
+  claim every clearance, obstacles in @by_clearance { obstacles.is_due_to(@occupants, clearance) }
 
 pub fn Space.new(width: Side, depth: Side, take occupants: List<Placed>) -> Space {
   Space { width, depth, occupants }
@@ -78,8 +238,26 @@ pub fn Space.new(width: Side, depth: Side, take occupants: List<Placed>) -> Spac
 
 pub fn Space.occupy(edit self, take placed: Placed) { @occupants.push(placed) }
 
+// Whether the part would lie wholly on the plate, and keep its clearance from all the others.
+pub spec fn is_free(width: Int, depth: Int, others: [Placed], part: Part, spot: Spot) -> Bool {
+  spot.x + part.width(spot.turn) <= width
+    and spot.y + part.depth(spot.turn) <= depth
+    and every other in others {
+      keep_clearance(Placed { part, spot, is_pinned: false }, other)
+    }
+}
+
 // Returns the topmost free spot for the part at this turn, and of those the leftmost.
 pub fn Space.first_spot(edit self, part: Part, turn: Turn) -> Spot? {
+  claim @width == old @width and @depth == old @depth and @occupants == old @occupants
+
+  // No free spot is passed over. That the result is free is left for Plate.accepting to check.
+  claim every spot: Spot {
+    if spot.turn == turn and is_free(@width, @depth, @occupants, part, spot) {
+      is_no_later(result, spot)
+    }
+  }
+
   (last_x, last_y) = (@width - part.width(turn), @depth - part.depth(turn))
   if last_x < 0 or last_y < 0 { return none }
 
@@ -89,17 +267,16 @@ pub fn Space.first_spot(edit self, part: Part, turn: Turn) -> Spot? {
   })
 
   for other in @occupants[obstacles.part_count..] {
-    for rect in other.footprint() {
-      obstacles.close(rect, max(part.clearance, other.part.clearance))
-    }
+    invariant obstacles.is_due_to(@occupants, part.clearance)
+
+    obstacles.close_around(other, part.clearance)
   }
 
   obstacles.part_count = @occupants.size
-
-  var strips = scattered_strips(part.footprint(Spot { x: 0, y: 0, turn }))
-  for y in 0..=last_y {
-    if obstacles.slide(edit strips, y, last_x) is some(x) { return Spot { x, y, turn } }
+  prove obstacles.is_due_to(@occupants, part.clearance)
+  prove every spot: Spot {
+    if is_free(@width, @depth, @occupants, part, spot) { not obstacles.blocks(part, spot) }
   }
 
-  none
+  obstacles.first_gap(part, turn, last_x, last_y)
 }
