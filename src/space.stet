@@ -1,6 +1,6 @@
 // Finds the first free spot for a part among others that stay where they are.
 import ./grid { Clearance, Rect, Side }
-import ./part { Part, Placed, Spot, Turn, keep_clearance }
+import ./part { Offset, Part, Placed, Spot, Turn, keep_clearance }
 
 data Span { left: Int, right: Int } where left < right
 
@@ -8,9 +8,16 @@ spec fn spans_have(row: [Span], x: Int) -> Bool {
   any span in row { span.left <= x < span.right }
 }
 
+spec fn are_in_order(row: [Span]) -> Bool {
+  every j in 0..row.size {
+    every i in 0..j { row[i].right < row[j].left }
+  }
+}
+
 // The cells that are closed to a part with one particular clearance. Each row has sorted spans that
 // don't touch, so a search can jump over a whole obstacle.
 type Obstacles { rows: List<List<Span>>, part_count: Size = 0 }
+  claim every row in @rows { are_in_order(row) }
 
 spec fn Obstacles.has(self, x: Int, y: Int) -> Bool {
   0 <= y < @rows.size and spans_have(@rows[y], x)
@@ -29,38 +36,61 @@ spec fn is_too_near(other: Placed, clearance: Int, x: Int, y: Int) -> Bool {
 }
 
 fn Obstacles.close_around(edit self, other: Placed, clearance: Clearance) {
-  claim every x: Int, y: Int {
-    if @has(x, y) { (old self).has(x, y) or is_too_near(other, clearance, x, y) }
+  claim @rows.size == old @rows.size and @part_count == old @part_count + 1
+  claim every y in 0..@rows.size {
+    every x: Int {
+      @has(x, y) == ((old self).has(x, y) or is_too_near(other, clearance, x, y))
+    }
   }
 
   margin = max(clearance, other.part.clearance)
   footprint = other.footprint()
-  for rect in footprint {
-    invariant every x: Int, y: Int {
-      if @has(x, y) { (old self).has(x, y) or is_too_near(other, clearance, x, y) }
-    }
-
-    prove every x: Int, y: Int {
-      if is_near(rect, margin, x, y) { is_too_near(other, clearance, x, y) }
-    } by {
-      // This is the rectangle's nearest cell.
-      (near_x, near_y) = (x.clamp(rect.left, rect.right - 1), y.clamp(rect.top, rect.bottom - 1))
-      prove grid.covers(footprint, near_x, near_y)
-      prove other.part.lies_on(other.spot, near_x, near_y)
+  for done, rect in footprint {
+    invariant @rows.size == old @rows.size and @part_count == old @part_count
+    invariant every y in 0..@rows.size {
+      every x: Int {
+        @has(x, y)
+          == ((old self).has(x, y) or any i in 0..done { is_near(footprint[i], margin, x, y) })
+      }
     }
 
     @close(rect, margin)
   }
+
+  prove every rect in footprint {
+    every x: Int, y: Int {
+      if is_near(rect, margin, x, y) { is_too_near(other, clearance, x, y) }
+    }
+  } by {
+    // This is the rectangle's nearest cell.
+    (near_x, near_y) = (x.clamp(rect.left, rect.right - 1), y.clamp(rect.top, rect.bottom - 1))
+    prove grid.covers(footprint, near_x, near_y)
+    prove other.part.lies_on(other.spot, near_x, near_y)
+  }
+
+  prove every x: Int, y: Int {
+    if is_too_near(other, clearance, x, y) {
+      any rect in footprint { is_near(rect, margin, x, y) }
+    }
+  }
+
+  @part_count += 1
 }
 
 fn Obstacles.close(edit self, rect: Rect, margin: Clearance) {
-  claim every x: Int, y: Int {
-    if @has(x, y) { (old self).has(x, y) or is_near(rect, margin, x, y) }
+  claim @rows.size == old @rows.size and @part_count == old @part_count
+  claim every y in 0..@rows.size {
+    every x: Int {
+      @has(x, y) == ((old self).has(x, y) or is_near(rect, margin, x, y))
+    }
   }
 
   for row in max(rect.top - margin, 0)..min(rect.bottom + margin, @rows.size) {
-    invariant every x: Int, y: Int {
-      if @has(x, y) { (old self).has(x, y) or is_near(rect, margin, x, y) }
+    invariant @rows.size == old @rows.size and every spans in @rows { are_in_order(spans) }
+    invariant every y in 0..@rows.size {
+      every x: Int {
+        @has(x, y) == ((old self).has(x, y) or (y < row and is_near(rect, margin, x, y)))
+      }
     }
 
     merge(edit @rows[row], Span { left: rect.left - margin, right: rect.right + margin })
@@ -68,8 +98,10 @@ fn Obstacles.close(edit self, rect: Rect, margin: Clearance) {
 }
 
 fn merge(edit row: List<Span>, added: Span) {
+  proved require are_in_order(row)
+  claim are_in_order(row)
   claim every x: Int {
-    if spans_have(row, x) { spans_have(old row, x) or added.left <= x < added.right }
+    spans_have(row, x) == (spans_have(old row, x) or added.left <= x < added.right)
   }
 
   var span = added
@@ -87,6 +119,20 @@ fn merge(edit row: List<Span>, added: Span) {
   row.insert(first, span)
 }
 
+spec fn Span.overlaps(self, left: Int, right: Int) -> Bool { @left < right and left < @right }
+
+fn last_overlap(row: [Span], left: Int, right: Int) -> Span? {
+  proved require are_in_order(row)
+  claim if result is some(span) { row.has(span) and span.overlaps(left, right) }
+  claim if result is none {
+    every span in row { not span.overlaps(left, right) }
+  }
+
+  prove row.is_partitioned(span => span.left < right)
+  after = row.partition_point(span => span.left < right)
+  if after == 0 or row[after - 1].right <= left { none } else { row[after - 1] }
+}
+
 // A run of cells in one of a shape's rows.
 data Strip { y: Int, left: Int, right: Int } where left < right
 
@@ -99,11 +145,18 @@ spec fn Strip.is_within(self, blocks: [Rect]) -> Bool {
 // The order is scattered, as 0, 8, 4, 12, 2 is, so that the first few strips sample the whole
 // shape. In row order, a collision is found late, and a sloping edge is passed one cell at a time.
 fn scattered_strips(blocks: [Rect]) -> List<Strip> {
-  claim every strip in result { strip.is_within(blocks) }
+  claim every strip: Strip { result.has(strip) == strip.is_within(blocks) }
 
   var strips = List<Strip>()
-  for block in blocks {
+  for done, block in blocks {
+    invariant every strip: Strip { strips.has(strip) == strip.is_within(blocks[..done]) }
+
     for y in block.top..block.bottom {
+      invariant every strip: Strip {
+        strips.has(strip)
+          == (strip.is_within(blocks[..done]) or (strip.y < y and strip.is_within([block])))
+      }
+
       strips.push(Strip { y, left: block.left, right: block.right })
     }
   }
@@ -113,9 +166,8 @@ fn scattered_strips(blocks: [Rect]) -> List<Strip> {
 }
 
 spec fn Obstacles.stops(self, strip: Strip, x: Int, y: Int) -> Bool {
-  0 <= strip.y + y < @rows.size and any span in @rows[strip.y + y] {
-    span.left < strip.right + x and strip.left + x < span.right
-  }
+  0 <= strip.y + y < @rows.size
+    and any span in @rows[strip.y + y] { span.overlaps(strip.left + x, strip.right + x) }
 }
 
 spec fn Obstacles.stops_any(self, strips: [Strip], x: Int, y: Int) -> Bool {
@@ -123,24 +175,24 @@ spec fn Obstacles.stops_any(self, strips: [Strip], x: Int, y: Int) -> Bool {
 }
 
 // Slides the shape along row y, and returns the first x up to last_x at which it's free.
-fn Obstacles.slide(self, edit strips: [Strip], y: Int, last_x: Int) -> Int? {
-  claim every strip in strips { (old strips).has(strip) }
+fn Obstacles.slide(self, edit strips: [Strip], y: Int, last_x: Offset) -> Int? {
+  claim every strip: Strip { strips.has(strip) == (old strips).has(strip) }
   claim every passed in 0..(result else last_x + 1) { @stops_any(old strips, passed, y) }
+  claim if result is some(x) { x <= last_x and not @stops_any(old strips, x, y) }
 
   var x = 0, free_count = 0
   while free_count < strips.size {
-    invariant every strip in strips { (old strips).has(strip) }
+    invariant every strip: Strip { strips.has(strip) == (old strips).has(strip) }
     invariant every passed in 0..x { @stops_any(old strips, passed, y) }
+    invariant every i in 0..free_count { not @stops(strips[i], x, y) }
 
     strip = strips[free_count]
-    row = @rows[strip.y + y]
-    after = row.partition_point(span => span.left < strip.right + x)
-    if after == 0 or row[after - 1].right <= strip.left + x {
+    hit = last_overlap(@rows[strip.y + y], strip.left + x, strip.right + x) else {
       free_count += 1
       continue
     }
 
-    x = row[after - 1].right - strip.left
+    x = hit.right - strip.left
     strips.swap(free_count / 2, free_count)  // A strip that hit is likely to hit again.
     if x > last_x { return none }
     free_count = 0
@@ -158,11 +210,15 @@ spec fn is_no_later(found: Spot?, spot: Spot) -> Bool {
   found is some(first) and (first.y < spot.y or (first.y == spot.y and first.x <= spot.x))
 }
 
-fn Obstacles.first_gap(self, part: Part, turn: Turn, last_x: Int, last_y: Int) -> Spot? {
+fn Obstacles.first_gap(self, part: Part, turn: Turn, last_x: Offset, last_y: Offset) -> Spot? {
   claim every spot: Spot {
     if spot.turn == turn and spot.x <= last_x and spot.y <= last_y {
       @blocks(part, spot) or is_no_later(result, spot)
     }
+  }
+
+  claim if result is some(spot) {
+    spot.turn == turn and spot.x <= last_x and spot.y <= last_y and not @blocks(part, spot)
   }
 
   shape = part.footprint(Spot { x: 0, y: 0, turn })
@@ -176,12 +232,22 @@ fn Obstacles.first_gap(self, part: Part, turn: Turn, last_x: Int, last_y: Int) -
   }
 
   for y in 0..last_y + 1 {
-    invariant every strip in strips { strip.is_within(shape) }
+    invariant every strip: Strip { strips.has(strip) == strip.is_within(shape) }
     invariant every spot: Spot {
       if spot.turn == turn and spot.x <= last_x and spot.y < y { @blocks(part, spot) }
     }
 
-    if @slide(edit strips, y, last_x) is some(x) { return Spot { x, y, turn } }
+    if @slide(edit strips, y, last_x) is some(x) {
+      found = Spot { x, y, turn }
+      proof blocked_part_is_stopped(self, part, shape, found, strips)
+      prove every spot: Spot {
+        if spot.turn == turn and spot.y == y and spot.x < x { @blocks(part, spot) }
+      } by {
+        prove @stops_any(strips, spot.x, y)
+      }
+
+      return found
+    }
   }
 
   none
@@ -203,9 +269,7 @@ proof fn stopped_strip_blocks(
 
   y = strip.y + spot.y
   prove every span in obstacles.rows[y] {
-    if span.left < strip.right + spot.x and strip.left + spot.x < span.right {
-      obstacles.blocks(part, spot)
-    }
+    if span.overlaps(strip.left + spot.x, strip.right + spot.x) { obstacles.blocks(part, spot) }
   } by {
     // This is the first cell that the two share.
     x = max(span.left, strip.left + spot.x)
@@ -215,11 +279,40 @@ proof fn stopped_strip_blocks(
   }
 }
 
-// No cell is closed without a reason.
+proof fn blocked_part_is_stopped(
+  obstacles: Obstacles,
+  part: Part,
+  shape: [Rect],
+  spot: Spot,
+  strips: [Strip],
+) {
+  require every x: Int, y: Int {
+    grid.covers(shape, x, y) == part.lies_on(Spot { ..spot, x: 0, y: 0 }, x, y)
+  }
+
+  require every strip: Strip { strips.has(strip) == strip.is_within(shape) }
+  claim if obstacles.blocks(part, spot) { obstacles.stops_any(strips, spot.x, spot.y) }
+
+  prove every x: Int, y: Int {
+    if part.lies_on(spot, x, y) and obstacles.has(x, y) {
+      obstacles.stops_any(strips, spot.x, spot.y)
+    }
+  } by {
+    prove part.lies_on(Spot { ..spot, x: 0, y: 0 }, x - spot.x, y - spot.y)
+    prove grid.covers(shape, x - spot.x, y - spot.y)
+    if shape.first_where(rect => rect.has(x - spot.x, y - spot.y)) is some(block) {
+      strip = Strip { y: y - spot.y, left: block.left, right: block.right }
+      prove strip.is_within(shape)
+      prove strips.has(strip) and obstacles.stops(strip, spot.x, spot.y)
+    }
+  }
+}
+
+// The closed cells are just those that are too near one of the first part_count occupants.
 spec fn Obstacles.is_due_to(self, occupants: [Placed], clearance: Int) -> Bool {
-  every x: Int, y: Int {
-    if @has(x, y) {
-      any other in occupants { is_too_near(other, clearance, x, y) }
+  @part_count <= occupants.size and every y in 0..@rows.size {
+    every x: Int {
+      @has(x, y) == any i in 0..@part_count { is_too_near(occupants[i], clearance, x, y) }
     }
   }
 }
@@ -230,7 +323,9 @@ pub type Space {
   pub readonly occupants: List<Placed> = [],
   by_clearance: Map<Clearance, Obstacles> = Map(),  // Each is brought up to date when it's needed.
 }
-  claim every clearance, obstacles in @by_clearance { obstacles.is_due_to(@occupants, clearance) }
+  claim every clearance, obstacles in @by_clearance {
+    obstacles.rows.size == @depth and obstacles.is_due_to(@occupants, clearance)
+  }
 
 pub fn Space.new(width: Side, depth: Side, take occupants: List<Placed>) -> Space {
   Space { width, depth, occupants }
@@ -251,7 +346,11 @@ pub spec fn is_free(width: Int, depth: Int, others: [Placed], part: Part, spot: 
 pub fn Space.first_spot(edit self, part: Part, turn: Turn) -> Spot? {
   claim @width == old @width and @depth == old @depth and @occupants == old @occupants
 
-  // No free spot is passed over. That the result is free is left for Plate.accepting to check.
+  claim if result is some(spot) {
+    spot.turn == turn and is_free(@width, @depth, @occupants, part, spot)
+  }
+
+  // No free spot is passed over.
   claim every spot: Spot {
     if spot.turn == turn and is_free(@width, @depth, @occupants, part, spot) {
       is_no_later(result, spot)
@@ -266,17 +365,26 @@ pub fn Space.first_spot(edit self, part: Part, turn: Turn) -> Spot? {
     Obstacles { rows: List.filled(depth, List<Span>()) }
   })
 
-  for other in @occupants[obstacles.part_count..] {
-    invariant obstacles.is_due_to(@occupants, part.clearance)
+  while obstacles.part_count < @occupants.size {
+    invariant obstacles.rows.size == depth and obstacles.is_due_to(@occupants, part.clearance)
 
-    obstacles.close_around(other, part.clearance)
+    obstacles.close_around(@occupants[obstacles.part_count], part.clearance)
   }
 
-  obstacles.part_count = @occupants.size
-  prove obstacles.is_due_to(@occupants, part.clearance)
   prove every spot: Spot {
-    if is_free(@width, @depth, @occupants, part, spot) { not obstacles.blocks(part, spot) }
+    if spot.turn == turn and spot.x <= last_x and spot.y <= last_y {
+      is_free(@width, @depth, @occupants, part, spot) == not obstacles.blocks(part, spot)
+    }
+  } by {
+    free_unless_blocked(obstacles, @occupants, Placed { part, spot, is_pinned: false })
   }
 
   obstacles.first_gap(part, turn, last_x, last_y)
+}
+
+proof fn free_unless_blocked(obstacles: Obstacles, others: [Placed], placed: Placed) {
+  require obstacles.is_due_to(others, placed.part.clearance), obstacles.part_count == others.size
+  require placed.bounds().bottom <= obstacles.rows.size
+  claim obstacles.blocks(placed.part, placed.spot)
+    == any other in others { not keep_clearance(placed, other) }
 }
