@@ -2,7 +2,7 @@
 // This only proposes. Plate.accepting decides.
 import ./part { Part, Placed, Spot, Turn }
 import ./plate { Move, Plate, Proposal }
-import ./space { Space }
+import ./space { Space, is_free }
 
 // How many orders of the parts to try for each posture. Trying them all would take forever.
 const orders_tried = 8
@@ -10,9 +10,26 @@ const orders_tried = 8
 // Which to prefer when a part fits at several turns.
 type Posture = lying | standing
 
+// Whether the part can join the plate with nothing moved. A free spot implies that there are enough
+// cells left, but that's only tested.
+pub spec fn fits_as_it_lies(plate: Plate, part: Part) -> Bool {
+  plate.covered_cells() + part.outline.area() <= plate.printer.width * plate.printer.depth
+    and any spot: Spot { is_free_on(plate, part, spot) }
+}
+
+spec fn is_free_on(plate: Plate, part: Part, spot: Spot) -> Bool {
+  is_free(plate.printer.width, plate.printer.depth, plate.parts, part, spot)
+}
+
 pub fn find_room(plate: Plate, part: Part, is_pinned: Bool) -> Proposal? {
   claim if result is some(proposal) {
     proposal.newcomer.part == part and proposal.newcomer.is_pinned == is_pinned
+  }
+
+  claim if fits_as_it_lies(plate, part) {
+    result is some(proposal)
+      and proposal.moves.is_empty()
+      and is_free_on(plate, part, proposal.newcomer.spot)
   }
 
   (spot, moves) = try search(plate, part)
@@ -30,6 +47,16 @@ fn search(plate: Plate, part: Part) -> (Spot, List<Move>)? {
 }
 
 fn best_spot(edit space: Space, part: Part, posture: Posture) -> Spot? {
+  claim if result is some(spot) {
+    is_free(old space.width, old space.depth, old space.occupants, part, spot)
+  }
+
+  claim every spot: Spot {
+    if is_free(old space.width, old space.depth, old space.occupants, part, spot) {
+      result is not none
+    }
+  }
+
   spots = Turn.all.filter_map(turn => space.first_spot(part, turn))
   spots.min_by(spot => match posture {
     :lying => (spot.y + part.depth(spot.turn), Int(spot.x))

@@ -1,4 +1,5 @@
-import ./samples { Sketch, at, loose, pinned, plate_of, scattered, shaped }
+import ./grid { Side }
+import ./samples { Figure, Sketch, at, loose, pinned, plate_of, printer_of, scattered, shaped }
 
 test "nothing is moved while there's room" {
   plate = plate_of(5, 1, [loose(shaped("peg", "#"), at(2, 0))])
@@ -35,4 +36,64 @@ test "the plate accepts whatever is proposed" (others: List<Sketch>, newcomers: 
     proposal = find_room(plate, sketch.placed("new{index}").part, sketch.is_pinned) else continue
     plate = plate.accepting(proposal) else panic("the proposal breaks a rule")
   }
+}
+
+fn every_spot(width: Side, depth: Side) -> List<Spot> {
+  Turn.all.flat_map(turn => {
+    List.filled_by(width * depth, cell => Spot { x: cell % width, y: cell / width, turn })
+  })
+}
+
+// Asks the plate's own rules about every spot, with only these of its parts in the way.
+fn fits_among(plate: Plate, others: [Placed], part: Part) -> Bool {
+  every_spot(plate.printer.width, plate.printer.depth)
+    .any(spot => Plate.checked(plate.printer, others + [loose(part, spot)]) is not none)
+}
+
+test "nothing is moved just when some spot is free" (others: List<Sketch>, sketch: Sketch) {
+  (plate, part) = (scattered(others), sketch.placed("new").part)
+  expect (find_room(plate, part, false)?.moves.size == 0) == fits_among(plate, plate.parts, part)
+}
+
+test "on a tight plate, room is found beside a pinned part just when there is some" {
+  (width, depth) = (each(1..=5), each(1..=4))
+  (first, part) =
+    (shaped("a", each(Figure.all).picture), shaped("b", each("#", "###/###", "#/#", ".#/.#/##")))
+  for spot in every_spot(width, depth) {
+    plate = Plate.checked(printer_of(width, depth), [pinned(first, spot)]) else continue
+    expect (find_room(plate, part, false) is not none) == fits_among(plate, plate.parts, part)
+  }
+}
+
+type Cell = empty | loose_peg | pinned_peg
+
+// A peg fits any cell that's left, so here it's known exactly when a rearrangement exists.
+test "pegs are always moved aside, if they're loose and there are cells for them" (
+  cells: [Cell; 12],
+) {
+  var pegs = List<Placed>()
+  for index, cell in cells {
+    if cell == :empty { continue }
+    pegs.push(Placed {
+      part: shaped("p{index}", "#"),
+      spot: at(index % 4, index / 4),
+      is_pinned: cell == :pinned_peg,
+    })
+  }
+
+  plate = Plate.checked(printer_of(4, 3), pegs) else return
+  for figure in Figure.all {
+    part = shaped("new", figure.picture)
+    has_room = pegs.size + figure.picture.count("#") <= cells.size
+      and fits_among(plate, pegs.filter(peg => peg.is_pinned), part)
+    found = find_room(plate, part, false)
+    expect (found is not none) == has_room
+    if found is some(proposal) { expect plate.accepting(proposal) is not none }
+  }
+}
+
+test "parts are stood up when they don't fit lying down" {
+  plate = plate_of(4, 3, [loose(shaped("a", "###/###"), at(0, 0))])
+  expect find_room(plate, shaped("b", "###/###"), false)?.moves
+    == [Move { index: 0, to: Spot { x: 2, y: 0, turn: :quarter } }]
 }

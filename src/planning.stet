@@ -28,6 +28,14 @@ pub fn choose(plates: [Plate], part: Part, is_pinned: Bool) -> Choice? {
     }
   }
 
+  // This one doesn't take the search's word for where there's room.
+  claim every plate in plates {
+    if plate.alloy() == part.alloy and packing.fits_as_it_lies(plate, part) {
+      result is some(choice)
+        and plates[choice.index].added_seconds(part) <= plate.added_seconds(part)
+    }
+  }
+
   for index in cheapest_first(plates, part) {
     if plates[index].alloy() != part.alloy { continue }
     if packing.find_room(plates[index], part, is_pinned) is some(proposal) {
