@@ -187,3 +187,17 @@ pub fn Plate.added_seconds(self, part: Part) -> Int {
   taller = @printer.shared_seconds(part.height) - @printer.shared_seconds(@tallest())
   max(taller, 0) + @printer.melt_seconds(part)
 }
+
+// The time that plates are compared by is really what the run grows by, whatever is moved.
+pub proof fn run_grows_by_added_seconds(was: Plate, proposal: Proposal, now: Plate) {
+  require now.printer == was.printer, is_added(was.parts, proposal, now.parts)
+  require every placed in now.parts { now.printer.melt_seconds(placed.part) returns _ }
+  claim now.run_seconds() == was.run_seconds() + was.added_seconds(proposal.newcomer.part)
+
+  part = proposal.newcomer.part
+  printer.taller_is_never_quicker(was.printer, part.height, was.tallest())
+  printer.taller_is_never_quicker(was.printer, was.tallest(), part.height)
+  prove now.tallest() == max(was.tallest(), part.height)
+  prove now.parts[..was.parts.size].sum(placed => was.printer.melt_seconds(placed.part))
+    == was.parts.sum(placed => was.printer.melt_seconds(placed.part))
+}

@@ -40,7 +40,18 @@ pub fn Printer.misfit(self, part: Part) -> Misfit? {
 
 // The time that a plate's parts share: setting up, and spreading powder for each layer.
 pub fn Printer.shared_seconds(self, tallest: Millimetres) -> Int {
+  // It takes the fewest whole layers that reach that height.
+  claim every layers: Int {
+    if (layers - 1) * @layer.units < tallest.units <= layers * @layer.units {
+      result == @setup_minutes * 60 + layers * @recoat_seconds
+    }
+  }
+
   @setup_minutes * 60 + tallest.units.ceil_div(@layer.units) * @recoat_seconds
+}
+
+pub proof fn taller_is_never_quicker(printer: Printer, low: Millimetres, high: Millimetres) {
+  claim if low <= high { printer.shared_seconds(low) <= printer.shared_seconds(high) }
 }
 
 // The laser's time on one part, which is taken to be solid. It's the same on any plate.
