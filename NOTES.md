@@ -28,6 +28,7 @@ The spec is silent on these. Each says what the program does today.
 - Plates are compared as they were when the search read them. A spot that still fits is taken, even
   if another plate has become quicker meanwhile.
 - A plate is rearranged only if the part doesn't fit as it lies. Any of its unpinned parts may move.
+  A receipt's `moved` counts the parts that this submission itself moved or turned.
 - A part's name is unique in the shop, sealed plates included. The same part sent again gets its
   present place, with `added_seconds=0`, and its pin is left alone. A different part is refused.
 - Names and alloys are compared exactly, so Ti64 and ti64 never share a plate. Each is 1 to 200 ASCII

@@ -8,7 +8,9 @@ import server/scenarios {
 }
 
 // Runs a scene in a shop whose plates are 8 by 2 cells, with a clearance of 1.
-fn with_shop(scene: fn()) {
+fn with_shop(scene: fn()) { with_printer("--width 8 --depth 2 --clearance 1", scene) }
+
+fn with_printer(options: Str, scene: fn()) {
   files: [(Str, [u8])] = [
     ("peg", "#\n#\n"),
     ("cube", "##\n##\n"),
@@ -16,7 +18,7 @@ fn with_shop(scene: fn()) {
     ("slab", "########\n########\n"),
   ]
   scenarios.run(main, autostart: false, files: files, () => {
-    expect run_command("init --width 8 --depth 2 --clearance 1") == CommandResult {}
+    expect run_command("init {options}") == CommandResult {}
     scene()
   })
 }
@@ -278,5 +280,112 @@ test "whatever fails, a command happens wholly or not at all, and can be run aga
   with_shop(() => {
     output(submitting("a", "cube"))
     check_all_or_nothing(each(Action.all).arguments(), reads: state)
+  })
+}
+
+// Runs a scene in which both rows of plate 1 are "..aaaaffff..", and there's no clearance.
+fn with_crowded_plate(is_a_pinned: Bool, scene: fn()) {
+  with_printer("--width 12 --depth 2 --clearance 0", () => {
+    write_file("rod", "###\n")
+    write_file("brick", "###\n###\n")
+    write_file("hook", "...#\n####\n")
+    output(submitting("a", "bar") + if is_a_pinned { " --pin" } else { "" })
+    output(submitting("f", "bar"))
+    saved = read_file("shop/open/1/plate.json") else panic("it was saved")
+    write_file("shop/open/1/plate.json", saved.replace(`"x":4`, `"x":6`).replace(`"x":0`, `"x":2`))
+    scene()
+  })
+}
+
+// Commands for the crowded plate. The first three each push both its parts to the left. There's
+// then room for the rod and the hook together, or for the brick. The peg takes a's new spot.
+type Shuffle = add_rod | add_hook | add_brick | add_peg | pin | unpin | seal
+
+fn Shuffle.arguments(self) -> Text {
+  match self {
+    :add_rod => submitting("b", "rod")
+    :add_hook => submitting("c", "hook")
+    :add_brick => submitting("d", "brick") + " --pin"
+    :add_peg => submitting("e", "peg") + " --pin"
+    :pin => "pin a"
+    :unpin => "unpin a"
+    :seal => "seal 1"
+  }
+}
+
+const crowded_state: List<Text> = state + ["find f"]
+
+test "a wide part moves both parts of the crowded plate" with scenarios {
+  with_crowded_plate(false, () => {
+    receipt = output(each(Shuffle.add_rod, :add_hook, :add_brick).arguments())
+    expect receipt.contains("plate=1 status=open x=8 y=0 turn=0") and receipt.ends_with("moved=2")
+    expect output("find a").contains("x=0") and output("find f").contains("x=4")
+  })
+}
+
+test "a rearrangement and another command act as if one ran after the other" with scenarios {
+  set_time_limit(120s)
+  (first, second) = (each(Shuffle.all), each(Shuffle.all))
+  with_crowded_plate(first == :unpin or second == :unpin, () => {
+    check_concurrent(first.arguments(), second.arguments(), reads: crowded_state)
+  })
+}
+
+test "whatever fails, a rearrangement or an unpin happens wholly or not at all" with scenarios {
+  set_time_limit(120s)
+  command = each(Shuffle.add_brick, :unpin)
+  with_crowded_plate(command == :unpin, () => {
+    check_all_or_nothing(command.arguments(), reads: crowded_state)
+  })
+}
+
+// Pauses the first command at each of its file operations in turn, and runs the second meanwhile.
+// Returns what both printed, or none if the first had finished by then.
+fn overtaken(first: Shuffle, second: Shuffle) -> (Text, Text)? {
+  operation = each(1..=150)
+  (paused, overtaking) = sim.pause_at_file_operation(
+    operation,
+    5s,
+    () => output(first.arguments()),
+    _ => output(second.arguments()),
+  )
+
+  if operation == 150 { expect overtaking is none }  // So no operation was left out.
+  (paused, try overtaking)
+}
+
+// Returns what the brick's submission and the other command printed, whichever is overtaken.
+fn race_the_brick(other: Shuffle) -> (Text, Text)? {
+  if each(false, true) { return overtaken(:add_brick, other) }
+  (paused, brick) = try overtaken(other, :add_brick)
+  (brick, paused)
+}
+
+test "a sealed drawing shows all of a rearrangement or none of it" with scenarios {
+  with_crowded_plate(false, () => {
+    (receipt, _) = race_the_brick(:seal) else return
+    expect run_command("draw 1").stdout == drawing_of(1)
+    expect receipt.starts_with(output("find d").replace("sealed", "open"))
+
+    is_rearranged = is_drawn("d", 1)
+    expect receipt.contains(if is_rearranged { "plate=1" } else { "plate=2" })
+    expect output("find a").contains(if is_rearranged { "x=0" } else { "x=2" })
+    expect output("find f").contains(if is_rearranged { "x=4" } else { "x=6" })
+  })
+}
+
+test "a part that's pinned during a rearrangement stays where its owner was told" with scenarios {
+  with_crowded_plate(false, () => {
+    (command, name) = each((Shuffle.pin, "a"), (Shuffle.add_peg, "e"))
+    (receipt, told) = race_the_brick(command) else return
+    expect receipt.starts_with(output("find d")) and told.starts_with(output("find {name}"))
+  })
+}
+
+test "of two submissions that plan the same moves, only one says that it made them" with scenarios {
+  with_crowded_plate(false, () => {
+    (rod, hook) = overtaken(:add_rod, :add_hook) else return
+    expect rod.contains("plate=1") and hook.contains("plate=1")
+    expect [rod.last_bytes(7), hook.last_bytes(7)].sorted() == ["moved=0", "moved=2"]
   })
 }

@@ -103,7 +103,8 @@ fn try_to_place(
     return Receipt {
       location: Location { number, status: :open, placed: choice.proposal.newcomer },
       added_seconds: was.added_seconds(part),
-      moved_count: choice.proposal.moves.size,
+      // Another submission may have made the same moves since the search.
+      moved_count: choice.proposal.moves.count(move => was.parts[move.index].spot != move.to),
     }
   }
 
