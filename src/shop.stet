@@ -69,6 +69,12 @@ fn read_json<T: Json + Owned>(folder: io.Folder, name: Str) -> T {
 }
 
 fn load_plate(folder: io.Folder, printer: Printer) -> Plate {
+  claim if succeeds {
+    result.printer == printer
+      and last read_json<SavedPlate>(folder, plate_file) returned saved
+      and result.parts == saved.parts
+  }
+
   saved = read_json<SavedPlate>(folder, plate_file)
   Plate.checked(printer, saved.parts)
     else fail Damaged { file: folder.name_of(plate_file), why: "its parts break a plate's rules" }
@@ -83,6 +89,10 @@ fn Shop.load_locked(self, locked: Locked) -> Plate {
 }
 
 fn plate_text(plate: Plate) -> Text { json.encode(SavedPlate { parts: plate.parts }) + "\n" }
+
+pub proof fn plate_reads_back(plate: Plate) {
+  claim json.decode_saved<SavedPlate>(plate_text(plate)).parts == plate.parts
+}
 
 fn save_plate(locked: Locked, plate: Plate) {
   claim before io.Folder.save(folder, name, text, _, durable) {
