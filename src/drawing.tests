@@ -1,5 +1,5 @@
 import ./part { Spot }
-import ./samples { at, loose, pinned, plate_of, shaped }
+import ./samples { Sketch, at, loose, pinned, plate_of, scattered, shaped }
 
 test "each part is drawn where it lies, and listed" {
   ell = loose(shaped("ell", "#./#./##"), Spot { x: 1, y: 2, turn: :quarter })
@@ -11,6 +11,20 @@ test "each part is drawn where it lies, and listed" {
   expect drawing.contains(`d="M8 0H9V1H8z"><title>peg</title>`)
   expect drawing.contains(">1. ell: 10 mm, due 2027-03-15, at 1,2, turn 90<")
   expect drawing.contains(">2. peg: 12.5 mm, due 2027-03-15, at 8,0, turn 0, pinned<")
+}
+
+test "every part is drawn once, with the blocks that the plate's rules saw" (
+  sketches: List<Sketch>,
+) {
+  plate = scattered(sketches)
+  drawing = layout(1, plate, is_sealed: true)
+  expect drawing.count("<title>") == plate.parts.size
+  for index, placed in plate.parts {
+    blocks = placed.footprint()
+      .map(rect => "M{rect.left} {rect.top}H{rect.right}V{rect.bottom}H{rect.left}z")
+    expect drawing.contains("d=\"{blocks.join("")}\"><title>{placed.part.name}</title>")
+    expect drawing.contains(">{index + 1}. {placed.part.name}: ")
+  }
 }
 
 test "a rim goes around the shape, and not between its blocks" {

@@ -56,6 +56,93 @@ test "parts share a plate if they have its alloy and there's room" with scenario
   })
 }
 
+type Few = Int where 1 <= it <= 4
+
+// A part that's one cell deep. Its height is in centimetres, and it's due on that day of March.
+data Stick { length: Few, height: Few, day: Few, is_steel: Bool }
+data ModelPlate { sticks: List<Stick> = [], is_sealed: Bool = false }
+type Step = add(Stick) | resend(Few) | seal(Few)
+type Steps = List<Step> where it.size <= 30
+
+fn Stick.arguments(self, index: Int) -> Text {
+  alloy = if @is_steel { "316L" } else { "Ti64" }
+  "submit p{index} stick{@length} --height {@height * 10} --alloy {alloy} --due 2027-03-0{@day}"
+}
+
+const stick_printer = "--width 6 --depth 1 --clearance 0 --cell 2 --max-height 40 --layer 0.5"
+  + " --setup-minutes 3 --recoat-seconds 7 --melt-rate 8"
+
+fn model_seconds(sticks: [Stick]) -> Int {
+  tallest = sticks.map(stick => stick.height).max() else return 0
+  180 + 140 * tallest + sticks.sum(stick => 5 * stick.length * stick.height)
+}
+
+// Loose sticks can always be pushed together, so only their total length counts.
+fn model_choice(plates: [ModelPlate], stick: Stick) -> Int? {
+  var offers = List<(Int, Int, Int)>()
+  for index, plate in plates {
+    together = plate.sticks + [stick]
+    if plate.is_sealed or together.sum(other => other.length) > 6 { continue }
+    if together.any(other => other.is_steel != stick.is_steel) { continue }
+
+    day = plate.sticks.map(other => other.day).min() else panic("no plate is empty")
+    offers.push(
+      (model_seconds(together) - model_seconds(plate.sticks), (day - stick.day).abs(), index)
+    )
+  }
+
+  offers.min().map(offer => offer.2)
+}
+
+test "the shop agrees with a plain model of where sticks go" (steps: Steps) with scenarios {
+  set_time_limit(120s)
+  with_printer(stick_printer, () => {
+    for length in 1..=4 { write_file("stick{length}", "#".repeat(length)) }
+    var plates = List<ModelPlate>(), sent = List<(Stick, Int)>()
+    for step in steps {
+      match step {
+        :add(stick) => {
+          index = model_choice(plates, stick) else plates.size
+          if index == plates.size { plates.push(ModelPlate {}) }
+          earlier = model_seconds(plates[index].sticks)
+          plates[index].sticks.push(stick)
+          receipt = output(stick.arguments(sent.size))
+          expect receipt.contains("plate={index + 1} status=open")
+          expect receipt.contains("added_seconds={model_seconds(plates[index].sticks) - earlier} ")
+          sent.push((stick, index + 1))
+        }
+        :resend(index) => if sent.get(index) is some((stick, number)) {
+          receipt = output(stick.arguments(index) + " --pin")
+          expect receipt.contains("plate={number} ")
+          expect receipt.ends_with("pinned=no added_seconds=0 moved=0")
+        }
+        :seal(number) => if number <= plates.size {
+          output("seal {number}")
+          plates[number - 1].is_sealed = true
+        }
+      }
+    }
+
+    for index, plate in plates {
+      if not plate.is_sealed { output("seal {index + 1}") }
+      for order, (_, number) in sent {
+        expect is_drawn("p{order}", index + 1) == (number == index + 1)
+      }
+    }
+  })
+}
+
+test "plates are ordered by number, and not by their names' spelling" with scenarios {
+  with_shop(() => {
+    for number in 1..=11 {
+      expect output(submitting("p{number}", "bar")).contains("plate={number} ")
+    }
+
+    output("seal 1")
+    expect output(submitting("a", "peg")).contains("plate=2 ")
+  })
+}
+
 test "bad input is refused, with the reason" with scenarios {
   with_shop(() => {
     expect run_command(submitting("a", "peg", "301"))
