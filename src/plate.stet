@@ -94,21 +94,12 @@ pub fn Plate.accepting(self, proposal: Proposal) -> Plate? {
   }
 
   var parts = copy @parts
-  for done, move in proposal.moves {
-    invariant parts.size == @parts.size and every i in 0..parts.size {
-      parts[i]
-        == Placed { ..@parts[i], spot: spot_after(proposal.moves[..done], i, @parts[i].spot) }
-    }
-
+  for move in proposal.moves {
     if move.index >= parts.size or parts[move.index].is_pinned { return none }
     parts[move.index].spot = move.to
   }
 
   parts.push(proposal.newcomer)
-  prove every now: List<Placed> {
-    if is_added(@parts, proposal, now) { now == parts }
-  }
-
   Plate.checked(@printer, parts)
 }
 

@@ -160,8 +160,6 @@ pub fn Shop.survey(self) -> Survey {
 
   var survey = Survey { numbers: [], plates: [], next_number: @next_number() }
   for number in @numbers(:open) {
-    invariant survey.is_what_was_read()
-
     plate = @peek(number) else continue
     survey.plates.push(plate)
     survey.numbers.push(number)

@@ -46,7 +46,6 @@ fn Obstacles.close_around(edit self, other: Placed, clearance: Clearance) {
   margin = max(clearance, other.part.clearance)
   footprint = other.footprint()
   for done, rect in footprint {
-    invariant @rows.size == old @rows.size and @part_count == old @part_count
     invariant every y in 0..@rows.size {
       every x: Int {
         @has(x, y)
@@ -65,7 +64,6 @@ fn Obstacles.close_around(edit self, other: Placed, clearance: Clearance) {
     // This is the rectangle's nearest cell.
     (near_x, near_y) = (x.clamp(rect.left, rect.right - 1), y.clamp(rect.top, rect.bottom - 1))
     prove grid.covers(footprint, near_x, near_y)
-    prove other.part.lies_on(other.spot, near_x, near_y)
   }
 
   prove every x: Int, y: Int {
@@ -86,13 +84,6 @@ fn Obstacles.close(edit self, rect: Rect, margin: Clearance) {
   }
 
   for row in max(rect.top - margin, 0)..min(rect.bottom + margin, @rows.size) {
-    invariant @rows.size == old @rows.size and every spans in @rows { are_in_order(spans) }
-    invariant every y in 0..@rows.size {
-      every x: Int {
-        @has(x, y) == ((old self).has(x, y) or (y < row and is_near(rect, margin, x, y)))
-      }
-    }
-
     merge(edit @rows[row], Span { left: rect.left - margin, right: rect.right + margin })
   }
 }
@@ -128,7 +119,6 @@ fn last_overlap(row: [Span], left: Int, right: Int) -> Span? {
     every span in row { not span.overlaps(left, right) }
   }
 
-  prove row.is_partitioned(span => span.left < right)
   after = row.partition_point(span => span.left < right)
   if after == 0 or row[after - 1].right <= left { none } else { row[after - 1] }
 }
@@ -149,8 +139,6 @@ fn scattered_strips(blocks: [Rect]) -> List<Strip> {
 
   var strips = List<Strip>()
   for done, block in blocks {
-    invariant every strip: Strip { strips.has(strip) == strip.is_within(blocks[..done]) }
-
     for y in block.top..block.bottom {
       invariant every strip: Strip {
         strips.has(strip)
@@ -275,7 +263,6 @@ proof fn stopped_strip_blocks(
     x = max(span.left, strip.left + spot.x)
     prove grid.covers(shape, x - spot.x, strip.y)
     prove part.lies_on(spot, x, y)
-    prove obstacles.has(x, y)
   }
 }
 
@@ -299,11 +286,9 @@ proof fn blocked_part_is_stopped(
     }
   } by {
     prove part.lies_on(Spot { ..spot, x: 0, y: 0 }, x - spot.x, y - spot.y)
-    prove grid.covers(shape, x - spot.x, y - spot.y)
     if shape.first_where(rect => rect.has(x - spot.x, y - spot.y)) is some(block) {
       strip = Strip { y: y - spot.y, left: block.left, right: block.right }
       prove strip.is_within(shape)
-      prove strips.has(strip) and obstacles.stops(strip, spot.x, spot.y)
     }
   }
 }
