@@ -1,26 +1,17 @@
 // Finds the first free spot for a part among others that stay where they are.
+part proofs/space
+
 import ./grid { Clearance, Rect, Side }
 import ./part { Offset, Part, Placed, Spot, Turn, keep_clearance }
-
-data Span { left: Int, right: Int } where left < right
-
-spec fn spans_have(row: [Span], x: Int) -> Bool {
-  any span in row { span.left <= x < span.right }
-}
-
-spec fn are_in_order(row: [Span]) -> Bool {
-  every j in 0..row.size {
-    every i in 0..j { row[i].right < row[j].left }
-  }
-}
+import ./spans { Span }
 
 // The cells that are closed to a part with one particular clearance. Each row has sorted spans that
 // don't touch, so a search can jump over a whole obstacle.
 type Obstacles { rows: List<List<Span>>, part_count: Size = 0 }
-  claim every row in @rows { are_in_order(row) }
+  claim every row in @rows { spans.are_in_order(row) }
 
 spec fn Obstacles.has(self, x: Int, y: Int) -> Bool {
-  0 <= y < @rows.size and spans_have(@rows[y], x)
+  0 <= y < @rows.size and spans.covers(@rows[y], x)
 }
 
 spec fn is_near(rect: Rect, margin: Int, x: Int, y: Int) -> Bool {
@@ -35,6 +26,7 @@ spec fn is_too_near(other: Placed, clearance: Int, x: Int, y: Int) -> Bool {
   }
 }
 
+// Takes one more occupant into account.
 fn Obstacles.close_around(edit self, other: Placed, clearance: Clearance) {
   claim @rows.size == old @rows.size and @part_count == old @part_count + 1
   claim every y in 0..@rows.size {
@@ -83,44 +75,9 @@ fn Obstacles.close(edit self, rect: Rect, margin: Clearance) {
     }
   }
 
-  for row in max(rect.top - margin, 0)..min(rect.bottom + margin, @rows.size) {
-    merge(edit @rows[row], Span { left: rect.left - margin, right: rect.right + margin })
+  for y in max(rect.top - margin, 0)..min(rect.bottom + margin, @rows.size) {
+    spans.merge(edit @rows[y], Span { left: rect.left - margin, right: rect.right + margin })
   }
-}
-
-fn merge(edit row: List<Span>, added: Span) {
-  proved require are_in_order(row)
-  claim are_in_order(row)
-  claim every x: Int {
-    spans_have(row, x) == (spans_have(old row, x) or added.left <= x < added.right)
-  }
-
-  var span = added
-  first = row.partition_point(other => other.right < added.left)
-  end = row.partition_point(other => other.left <= added.right)
-  if first < end {
-    span = Span {
-      left: min(added.left, row[first].left),
-      right: max(added.right, row[end - 1].right),
-    }
-
-    row.remove_range(first, end)
-  }
-
-  row.insert(first, span)
-}
-
-spec fn Span.overlaps(self, left: Int, right: Int) -> Bool { @left < right and left < @right }
-
-fn last_overlap(row: [Span], left: Int, right: Int) -> Span? {
-  proved require are_in_order(row)
-  claim if result is some(span) { row.has(span) and span.overlaps(left, right) }
-  claim if result is none {
-    every span in row { not span.overlaps(left, right) }
-  }
-
-  after = row.partition_point(span => span.left < right)
-  if after == 0 or row[after - 1].right <= left { none } else { row[after - 1] }
 }
 
 // A run of cells in one of a shape's rows.
@@ -175,7 +132,7 @@ fn Obstacles.slide(self, edit strips: [Strip], y: Int, last_x: Offset) -> Int? {
     invariant every i in 0..free_count { not @stops(strips[i], x, y) }
 
     strip = strips[free_count]
-    hit = last_overlap(@rows[strip.y + y], strip.left + x, strip.right + x) else {
+    hit = spans.last_overlap(@rows[strip.y + y], strip.left + x, strip.right + x) else {
       free_count += 1
       continue
     }
@@ -194,6 +151,7 @@ spec fn Obstacles.blocks(self, part: Part, spot: Spot) -> Bool {
   any x: Int, y: Int { part.lies_on(spot, x, y) and @has(x, y) }
 }
 
+// Whether something was found, at that spot or before it in reading order.
 spec fn is_no_later(found: Spot?, spot: Spot) -> Bool {
   found is some(first) and (first.y < spot.y or (first.y == spot.y and first.x <= spot.x))
 }
@@ -239,58 +197,6 @@ fn Obstacles.first_gap(self, part: Part, turn: Turn, last_x: Offset, last_y: Off
   }
 
   none
-}
-
-proof fn stopped_strip_blocks(
-  obstacles: Obstacles,
-  part: Part,
-  shape: [Rect],
-  spot: Spot,
-  strip: Strip,
-) {
-  require every x: Int, y: Int {
-    grid.covers(shape, x, y) == part.lies_on(Spot { ..spot, x: 0, y: 0 }, x, y)
-  }
-
-  require strip.is_within(shape), obstacles.stops(strip, spot.x, spot.y)
-  claim obstacles.blocks(part, spot)
-
-  y = strip.y + spot.y
-  prove every span in obstacles.rows[y] {
-    if span.overlaps(strip.left + spot.x, strip.right + spot.x) { obstacles.blocks(part, spot) }
-  } by {
-    // This is the first cell that the two share.
-    x = max(span.left, strip.left + spot.x)
-    prove grid.covers(shape, x - spot.x, strip.y)
-    prove part.lies_on(spot, x, y)
-  }
-}
-
-proof fn blocked_part_is_stopped(
-  obstacles: Obstacles,
-  part: Part,
-  shape: [Rect],
-  spot: Spot,
-  strips: [Strip],
-) {
-  require every x: Int, y: Int {
-    grid.covers(shape, x, y) == part.lies_on(Spot { ..spot, x: 0, y: 0 }, x, y)
-  }
-
-  require every strip: Strip { strips.has(strip) == strip.is_within(shape) }
-  claim if obstacles.blocks(part, spot) { obstacles.stops_any(strips, spot.x, spot.y) }
-
-  prove every x: Int, y: Int {
-    if part.lies_on(spot, x, y) and obstacles.has(x, y) {
-      obstacles.stops_any(strips, spot.x, spot.y)
-    }
-  } by {
-    prove part.lies_on(Spot { ..spot, x: 0, y: 0 }, x - spot.x, y - spot.y)
-    if shape.first_where(rect => rect.has(x - spot.x, y - spot.y)) is some(block) {
-      strip = Strip { y: y - spot.y, left: block.left, right: block.right }
-      prove strip.is_within(shape)
-    }
-  }
 }
 
 // The closed cells are just those that are too near one of the first part_count occupants.
@@ -365,11 +271,4 @@ pub fn Space.first_spot(edit self, part: Part, turn: Turn) -> Spot? {
   }
 
   obstacles.first_gap(part, turn, last_x, last_y)
-}
-
-proof fn free_unless_blocked(obstacles: Obstacles, others: [Placed], placed: Placed) {
-  require obstacles.is_due_to(others, placed.part.clearance), obstacles.part_count == others.size
-  require placed.bounds().bottom <= obstacles.rows.size
-  claim obstacles.blocks(placed.part, placed.spot)
-    == any other in others { not keep_clearance(placed, other) }
 }
