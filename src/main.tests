@@ -160,6 +160,13 @@ test "bad input is refused, with the reason" with scenarios {
   })
 }
 
+test "the limit on height is the one that init was given" with scenarios {
+  with_printer("--max-height 40", () => {
+    output(submitting("a", "peg", "40"))
+    expect run_command(submitting("b", "peg", "40.001")).exit_code == 1
+  })
+}
+
 test "a damaged plate is reported, and left as it is" with scenarios {
   with_shop(() => {
     output(submitting("a", "cube"))
@@ -181,7 +188,9 @@ test "a plate that was given the wrong name is reported, and other files are ign
     rename_by_hand("shop/open/1", "shop/sealed/monday")
     expect run_command(submitting("a", "cube"))
       == failure(3, "shop/sealed/monday is damaged: a plate's name has to be just its number")
-    rename_by_hand("shop/sealed/monday", "shop/sealed/1")
+    rename_by_hand("shop/sealed/monday", "shop/sealed/01")
+    expect run_command(submitting("a", "cube")).exit_code == 3
+    rename_by_hand("shop/sealed/01", "shop/sealed/1")
     expect output(submitting("a", "cube")).contains("plate=1 status=sealed")
   })
 }
@@ -317,6 +326,42 @@ test "a submission that's overtaken by a seal is on the drawing or on another pl
   })
 }
 
+// Pauses the command at each of its file operations in turn, and lets others act meanwhile. Returns
+// what each side printed, or none if the command had finished by then.
+fn paused_for(arguments: Str, others: concurrent fn() -> Text) -> (Text, Text)? {
+  operation = each(1..=150)
+  (paused, overtaking) =
+    sim.pause_at_file_operation(operation, 5s, () => output(arguments), _ => others())
+
+  if operation == 150 { expect overtaking is none }  // So no operation was left out.
+  (paused, try overtaking)
+}
+
+test "a part that's sent again while its plate is being sealed isn't placed twice" with scenarios {
+  with_shop(() => {
+    output(submitting("a", "cube"))
+    (receipt, _) = paused_for(submitting("a", "cube"), () => output("seal 1")) else return
+    expect receipt.contains("plate=1") and output("list").lines().size == 1
+  })
+}
+
+test "a submission isn't lost if its plate is taken away and the number is used again"
+    with scenarios {
+  with_shop(() => {
+    output(submitting("a", "cube"))
+    race = paused_for(submitting("b", "cube"), () => {
+      output("seal 1")
+      rename_by_hand("shop/sealed/1", "shop/printed")
+      output(submitting("c", "cube"))
+    })
+
+    if race is none { return }
+    drawing = read_file("shop/printed/layout.svg") else panic("it was drawn")
+    expect drawing.contains("<title>b</title>")
+      != run_command("find b").stdout.contains("status=open")
+  })
+}
+
 test "three engineers and the operator act at once" with scenarios {
   with_shop(() => {
     output(submitting("a", "peg"))
@@ -426,19 +471,8 @@ test "whatever fails, a rearrangement or an unpin happens wholly or not at all" 
   })
 }
 
-// Pauses the first command at each of its file operations in turn, and runs the second meanwhile.
-// Returns what both printed, or none if the first had finished by then.
 fn overtaken(first: Shuffle, second: Shuffle) -> (Text, Text)? {
-  operation = each(1..=150)
-  (paused, overtaking) = sim.pause_at_file_operation(
-    operation,
-    5s,
-    () => output(first.arguments()),
-    _ => output(second.arguments()),
-  )
-
-  if operation == 150 { expect overtaking is none }  // So no operation was left out.
-  (paused, try overtaking)
+  paused_for(first.arguments(), () => output(second.arguments()))
 }
 
 // Returns what the brick's submission and the other command printed, whichever is overtaken.

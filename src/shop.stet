@@ -139,6 +139,14 @@ fn number_named(name: Str) -> PlateNumber? {
 
 // Listing open/ first means that a plate which is sealed meanwhile is seen at least once.
 fn Shop.next_number(self) -> PlateNumber {
+  claim before Shop.numbers(_, status) { status == :open or Shop.numbers(status: :open) returned _ }
+  claim if succeeds {
+    Shop.numbers(status: :sealed) returned _
+      and every Shop.numbers returned listed {
+        every number in listed { number < result }
+      }
+  }
+
   open = @numbers(:open)
   ((open + @numbers(:sealed)).max() else 0) + 1
 }
@@ -155,8 +163,12 @@ pub data Survey { numbers: List<PlateNumber>, plates: List<Plate>, next_number: 
 pub fn Shop.survey(self) -> Survey {
   claim never uses files except [files.read]
 
-  // Each plate is listed under its own number, and none that was read is left out.
+  // Each plate is listed under its own number, and none that's still open is left out.
   claim if succeeds { result.is_what_was_read() }
+  claim if succeeds {
+    last Shop.numbers(status: :open) returned listed
+      and every number in listed { Shop.peek(number: number) returned _ }
+  }
 
   var survey = Survey { numbers: [], plates: [], next_number: @next_number() }
   for number in @numbers(:open) {
@@ -209,6 +221,9 @@ pub fn Shop.change_plate(self, number: PlateNumber, change: Change) -> Plate? {
   }
 
   claim if succeeds { (result is not none) == (save_plate returned _) }
+  claim if succeeds {
+    after save_plate returned _ { Shop.sync_plate_names returned _ }
+  }
 
   // Unless the plate isn't open, only its own rules refuse the change.
   claim if succeeds {
@@ -254,6 +269,9 @@ fn Shop.add_if_next(self, _open: Locked, number: PlateNumber, plate: Plate) -> B
   }
 
   claim if succeeds { result == (io.Folder.rename_new returned _) }
+  claim if succeeds {
+    after io.Folder.rename_new returned _ { Shop.sync_plate_names returned _ }
+  }
 
   if @next_number() != number { return false }
 

@@ -80,6 +80,11 @@ fn try_to_place(
     }
   }
 
+  // The time is for the plate as it was under the lock, which may have grown since the survey.
+  claim if succeeds and last Shop.change_plate returned some(was) {
+    result is some(receipt) and receipt.added_seconds == was.added_seconds(part)
+  }
+
   if shop.locate(part.name) is some(location) {
     if location.placed.part != part { fail NameTaken { name: part.name, number: location.number } }
 
