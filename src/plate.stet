@@ -125,6 +125,12 @@ pub fn Plate.changed(self, change: Change) -> Plate? {
     is_made(@parts, change, now.parts) and keeps_parts(@parts, now.parts)
   }
 
+  // It refuses only what `accepting` does, and a pin for a part that isn't here.
+  claim (result is not none) == match change {
+    :add(proposal) => @accepting(proposal) is not none
+    :set_pin(name, _) => any placed in @parts { placed.part.name == name }
+  }
+
   match change {
     :add(proposal) => @accepting(proposal)
     :set_pin(name, is_pinned) => @with_pin(name, is_pinned)
