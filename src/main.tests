@@ -218,6 +218,25 @@ test "a part whose pointer is damaged isn't placed again" with scenarios {
   })
 }
 
+test "a part isn't placed again if its plate was sealed under another number" with scenarios {
+  with_shop(() => {
+    output(submitting("a", "cube"))
+    rename_by_hand("shop/open/1", "shop/sealed/20270108")
+    location = "part=a plate=20270108 status=sealed x=0 y=0 turn=0 pinned=no"
+    expect output(submitting("a", "cube")) == "{location} added_seconds=0 moved=0"
+    expect output("find a") == location
+  })
+}
+
+test "a part on an open plate isn't said to be absent if its pointer is lost" with scenarios {
+  with_shop(() => {
+    output(submitting("a", "cube"))
+    rename_by_hand("shop/parts/a", "shop/lost")
+    expect run_command(each("find a", "pin a", "unpin a", submitting("a", "cube")))
+      == failure(3, "shop/parts/a/last.json is damaged: it doesn't name the part's plate")
+  })
+}
+
 // Leaves a flat part on plate 1, which has to be stood up before the beam can fit.
 fn block_the_beam() {
   write_file("beam", "######\n######\n")
