@@ -237,6 +237,46 @@ test "a part on an open plate isn't said to be absent if its pointer is lost" wi
   })
 }
 
+data Slot { status: shop.Status, number: Few }
+type Mishap = rename_plate(of_part: Few, to: Slot) | misdirect(part: Few, to: Few)
+type Mishaps = List<Mishap> where it.size <= 8
+
+fn Slot.path(self) -> Path { "shop/{@status.name}/{@number}" }
+
+test "a part that's in the shop is found where it lies, however plates and pointers are mixed up" (
+  mishaps: Mishaps,
+) with scenarios {
+  with_shop(() => {
+    var slots = Map<Few, Slot>()
+    for part in 1..=3 {
+      output(submitting("p{part}", "slab"))
+      slots[part] = Slot { status: :open, number: part }
+    }
+
+    for mishap in mishaps {
+      match mishap {
+        :rename_plate(part, to) => if slots.has(part) and not slots.values().has(to) {
+          rename_by_hand(slots[part].path(), to.path())
+          slots[part] = to
+        }
+        :misdirect(part, to) => write_file("shop/parts/p{part}/last.json", "\{\"plate\":{to}}")
+      }
+    }
+
+    for part, slot in slots {
+      location = "part=p{part} plate={slot.number} status={slot.status.name} x=0 y=0 turn=0"
+      expect output("find p{part}") == "{location} pinned=no"
+      expect output(submitting("p{part}", "slab")) == "{location} pinned=no added_seconds=0 moved=0"
+      expect run_command("pin p{part}") == match slot.status {
+        :open => CommandResult { stdout: "{location} pinned=yes\n" }
+        :sealed => failure(1, "plate {slot.number} is sealed")
+      }
+    }
+
+    expect run_command("find p4") == failure(1, "there's no part p4")
+  })
+}
+
 // Leaves a flat part on plate 1, which has to be stood up before the beam can fit.
 fn block_the_beam() {
   write_file("beam", "######\n######\n")
