@@ -43,5 +43,7 @@ The spec is silent on these. Each says what the program does today.
   shop frees its parts' names, and its number too if that was the highest.
 - A damaged open plate, or a plate that was renamed to anything but a number, stops `submit` and
   `list` until it's mended or taken out. It's never overwritten.
-- Parts are looked up through the shop's parts/ folder, so a backup has to include it. A wrong or
-  missing entry is reported if the part is on an open plate. If it's on a sealed one, its name is free.
+- A plate that's renamed to another number keeps its parts, and they're reported under that number.
+- Parts are looked up through the shop's parts/ folder, so a backup has to include it. If a part isn't
+  where its entry says, every plate is searched, and a damaged one stops that. A missing entry is
+  reported if the part is on an open plate. If it's on a sealed one, its name is free.

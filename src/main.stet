@@ -24,9 +24,10 @@ claim never uses files except [
   Shop.change_plate,
   Shop.add_plate,
   Shop.seal,
-  Shop.read_plate,
+  Shop.read_folder,
   Shop.lock_name,
   shop.NameLock.point_to,
+  shop.NameLock.clear,
 ]
 
 // Nor can it place a part without looking for its name first.

@@ -213,8 +213,8 @@ test "a part whose pointer is damaged isn't placed again" with scenarios {
   with_shop(() => {
     output(submitting("a", "cube"))
     write_file("shop/parts/a/last.json", `{"plate":2}`)
-    expect run_command(submitting("a", "cube"))
-      == failure(3, "shop/parts/a/last.json is damaged: it doesn't name the part's plate")
+    expect output(submitting("a", "cube"))
+      == "part=a plate=1 status=open x=0 y=0 turn=0 pinned=no added_seconds=0 moved=0"
   })
 }
 
@@ -234,6 +234,30 @@ test "a part on an open plate isn't said to be absent if its pointer is lost" wi
     rename_by_hand("shop/parts/a", "shop/lost")
     expect run_command(each("find a", "pin a", "unpin a", submitting("a", "cube")))
       == failure(3, "shop/parts/a/last.json is damaged: it doesn't name the part's plate")
+  })
+}
+
+test "a name is free once its plate is taken out, whatever is left in sealed/" with scenarios {
+  with_shop(() => {
+    output(submitting("a", "cube"))
+    output(submitting("b", "slab"))
+    output("seal 1")
+    output("seal 2")
+    rename_by_hand("shop/sealed/1", "shop/printed")
+    rename_by_hand("shop/sealed/2/plate.json", "shop/printing.json")
+    write_file("shop/sealed/3", "")
+    expect output(submitting("a", "cube")).contains("plate=4 status=open")
+  })
+}
+
+test "a submission that loses a race doesn't read the sealed plates" with scenarios {
+  with_shop(() => {
+    output(submitting("a", "slab"))
+    output("seal 1")
+    write_file("shop/sealed/1/plate.json", "unreadable")
+    (first, second) =
+      paused_for(submitting("b", "cube"), () => output(submitting("c", "cube"))) else return
+    expect first.contains("plate=2") and second.contains("plate=2")
   })
 }
 

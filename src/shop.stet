@@ -334,19 +334,28 @@ pub fn Shop.lock_name(self, name: Name) -> NameLock {
   NameLock { name, locked: Locked(@root.subfolder("parts/{name}")) }
 }
 
-// Call this before each try at a plate. The part is then on that plate or on none, whatever fails,
-// so finding it doesn't take a search of every plate that was ever sealed.
+// Call this before each try at a plate. A name with no pointer is then on no plate, whatever fails,
+// so a new part doesn't take a search of every plate that was ever sealed.
 pub fn NameLock.point_to(self, number: PlateNumber) {
   @locked.folder.save(pointer_file, json.encode(Pointer { plate: number }) + "\n")
 }
 
+// Call this once a try is known to have placed nothing, so that the next needn't search every
+// plate.
+pub fn NameLock.clear(self) { @locked.folder.remove(pointer_file, durable: false) }
+
 // The failure for a part that was seen on a plate, but that `locate` doesn't find.
-pub fn NameLock.misdirected(self) -> Damaged {
-  Damaged { file: @locked.folder.name_of(pointer_file), why: "it doesn't name the part's plate" }
+pub fn Shop.misdirected(self, name: Name) -> Damaged {
+  Damaged {
+    file: @root.name_of("parts/{name}/{pointer_file}"),
+    why: "it doesn't name the part's plate",
+  }
 }
 
 pub data Location { number: PlateNumber, status: Status, placed: Placed }
 
+// A pointer only says where to look first, since the operator may have given that plate another
+// number. Searching open/ first means that a plate which is sealed meanwhile is still seen.
 pub fn Shop.locate(self, name: Name) -> Location? {
   pointer = read_json<Pointer>(
     @root,
@@ -355,8 +364,27 @@ pub fn Shop.locate(self, name: Name) -> Location? {
     return none
   }
 
-  (status, plate) = try @read_plate(pointer.plate)
-  Location { number: pointer.plate, status, placed: plate.parts[try plate.find(name)] }
+  if @read_plate(pointer.plate) is some((status, plate)) and plate.find(name) is some(index) {
+    return Location { number: pointer.plate, status, placed: plate.parts[index] }
+  }
+
+  @search(:open, name) else @search(:sealed, name)
+}
+
+// Locks only the plate that has the part. One whose files are gone has been taken out of the shop.
+fn Shop.search(self, under: Status, name: Name) -> Location? {
+  for number in @numbers(under) {
+    {
+      folder = @plate_folder(under, number) else continue
+      if load_plate(folder, @printer).find(name) is none { continue }
+
+      (status, plate) = @read_folder(number, folder)
+      index = plate.find(name) else panic("no part leaves its plate")
+      return Location { number, status, placed: plate.parts[index] }
+    } catch io.Error { reason: :missing | :not_folder, .. } {}
+  }
+
+  none
 }
 
 // Reads a plate once any change that's under way is done, so what's read as sealed is final.
@@ -374,7 +402,11 @@ pub fn Shop.read_plate(self, number: PlateNumber) -> (Status, Plate)? {
       and is_open == (status == :open)
   }
 
-  locked = Locked(try (@plate_folder(:open, number) else @plate_folder(:sealed, number)))
+  @read_folder(number, try (@plate_folder(:open, number) else @plate_folder(:sealed, number)))
+}
+
+fn Shop.read_folder(self, number: PlateNumber, take folder: io.Folder) -> (Status, Plate) {
+  locked = Locked(folder)
   @make_durable(locked.folder)
   status: Status = if @is_still_open(number, locked) { :open } else { :sealed }
   (status, @load_locked(locked))

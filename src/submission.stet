@@ -33,6 +33,9 @@ pub fn submit(shop: Shop, part: Part, is_pinned: Bool) -> Receipt {
 
   claim if succeeds { result.location.placed.part == part }
 
+  // A part that may have been saved keeps its pointer.
+  claim before NameLock.clear { last try_to_place returned none }
+
   own_plate = planning.new_plate(shop.printer, part, is_pinned)
   loop {
     survey = shop.survey()
@@ -41,6 +44,8 @@ pub fn submit(shop: Shop, part: Part, is_pinned: Bool) -> Receipt {
     if try_to_place(shop, name_lock, part, survey, best, own_plate) is some(receipt) {
       return receipt
     }
+
+    name_lock.clear()
   }
 }
 
@@ -85,13 +90,11 @@ fn try_to_place(
     result is some(receipt) and receipt.added_seconds == was.added_seconds(part)
   }
 
-  if shop.locate(part.name) is some(location) {
+  if look_up(shop, part.name, survey) is some(location) {
     if location.placed.part != part { fail NameTaken { name: part.name, number: location.number } }
 
     return Receipt { location }
   }
-
-  if survey.plates.any(plate => plate.find(part.name) is not none) { fail name_lock.misdirected() }
 
   number = if best is some(choice) { survey.numbers[choice.index] } else { survey.next_number }
   name_lock.point_to(number)
@@ -133,7 +136,23 @@ spec fn is_confirmed(location: Location) -> Bool {
     }
 }
 
-pub fn find(shop: Shop, name: Name) -> Location { shop.locate(name) else fail NoSuchPart { name } }
+// A part gets its pointer before it's saved, so if the survey saw it, the lookup has to find it.
+fn look_up(shop: Shop, name: Name, earlier: Survey) -> Location? {
+  claim if succeeds and result is none {
+    every plate in earlier.plates { plate.find(name) is none }
+  }
+
+  location = shop.locate(name)
+  if location is none and earlier.plates.any(plate => plate.find(name) is not none) {
+    fail shop.misdirected(name)
+  }
+
+  location
+}
+
+pub fn find(shop: Shop, name: Name) -> Location {
+  shop.locate(name) else look_up(shop, name, shop.survey()) else fail NoSuchPart { name }
+}
 
 // Returns where the part lay when the plate was locked, since it may be moved until then.
 pub fn set_pin(shop: Shop, name: Name, is_pinned: Bool) -> Location {
