@@ -180,6 +180,23 @@ test "a damaged plate is reported, and left as it is" with scenarios {
   })
 }
 
+test "an open plate isn't said to be absent because sealed/ was moved away" with scenarios {
+  with_shop(() => {
+    output(submitting("a", "cube"))
+    rename_by_hand("shop/sealed", "shop/archive")
+    expect run_command("seal 1") == failure(3, "shop/sealed is damaged: it's missing")
+  })
+}
+
+test "init doesn't give another printer to plates that have lost theirs" with scenarios {
+  with_shop(() => {
+    output(submitting("a", "cube"))
+    rename_by_hand("shop/printer.json", "shop/lost")
+    expect run_command("init --cell 0.1 --clearance 0")
+      == failure(3, "shop/printer.json is damaged: it's missing")
+  })
+}
+
 test "a plate that was given the wrong name is reported, and other files are ignored"
     with scenarios {
   with_shop(() => {
