@@ -197,6 +197,26 @@ test "init doesn't give another printer to plates that have lost theirs" with sc
   })
 }
 
+test "whichever piece of a shop is missing, every command reports it and changes nothing"
+    with scenarios {
+  with_shop(() => {
+    output(submitting("a", "cube"))
+    output(submitting("b", "slab"))
+    output(each("seal 1", "seal 2"))
+    before = state.map(command => run_command(command))
+
+    piece = each("printer.json", "open", "sealed", "parts")
+    rename_by_hand("shop/{piece}", "shop/lost")
+    commands = Action.all.map(action => action.arguments()) + state + ["draw 1", "unpin b"]
+    for command in commands + [submitting("a", "cube"), "init"] {
+      expect run_command(command) == failure(3, "shop/{piece} is damaged: it's missing")
+    }
+
+    rename_by_hand("shop/lost", "shop/{piece}")
+    expect state.map(command => run_command(command)) == before
+  })
+}
+
 test "a plate that was given the wrong name is reported, and other files are ignored"
     with scenarios {
   with_shop(() => {
