@@ -39,6 +39,8 @@ The spec is silent on these. Each says what the program does today.
 - Plates and outlines are at most 2000 cells on a side, and heights at most 10,000 mm.
 - Anyone may pin, unpin or seal. Pins on a sealed plate can't be changed.
 - A shop's printer is fixed. `init` may be repeated only with the same settings.
+- If printer.json, open/, sealed/ or parts/ is missing from a shop, every command stops, `init` too.
+  Put it back, or make an empty folder, or copy printer.json from a new shop with the same settings.
 - A new plate's number is one more than the highest in the shop. Taking a sealed plate out of the
   shop frees its parts' names, and its number too if that was the highest.
 - A damaged open plate, or a plate that was renamed to anything but a number, stops `submit` and

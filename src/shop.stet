@@ -17,6 +17,7 @@ import ./part { Name, Placed }
 import ./plate { Change, Plate, is_made, keeps_parts }
 import ./printer { Printer }
 
+const folders: List<Text> = ["open", "sealed", "parts"]
 const printer_file = "printer.json"
 const plate_file = "plate.json"
 const drawing_file = "layout.svg"
@@ -42,24 +43,36 @@ pub program_only type Shop { root: io.Folder, pub readonly printer: Printer }
 // Doing this again with the same printer changes nothing.
 pub fn create(path: Path, printer: Printer) {
   root = io.Folder.open_or_create(path)
-  for folder in ["open", "sealed", "parts"] { root.make_folders(folder) }
-  root.save_new(
-    printer_file,
-    json.pretty(json.encode(printer)) + "\n",
-  ) catch io.Error { reason: :exists, .. } {
-    if read_json<Printer>(root, printer_file) != printer { fail OtherPrinter {} }
-    root.sync()
+  if not is_shop(root) {
+    for folder in folders { root.make_folders(folder) }
+    text = json.pretty(json.encode(printer)) + "\n"
+    root.save_new(printer_file, text) catch io.Error { reason: :exists, .. } {}
   }
+
+  if Shop.at(path).printer != printer { fail OtherPrinter {} }
+  root.sync()
 }
 
+// Fails unless the shop is whole, so that a missing name inside it means no such plate or part.
 pub fn Shop.at(path: Path) -> Shop {
-  {
-    root = io.Folder.open_to_edit(path)
-    printer = read_json<Printer>(root, printer_file)
-    Shop { root, printer }
-  } catch io.Error { reason: :missing, .. } {
-    fail NoShop {}
+  root = io.Folder.open_to_edit(path) catch io.Error { reason: :missing, .. } { fail NoShop {} }
+  if not is_shop(root) { fail NoShop {} }
+  for piece in folders + [printer_file] {
+    if not root.exists(piece) {
+      fail Damaged { file: root.name_of(piece), why: "it's missing" }
+    }
   }
+
+  printer = read_json<Printer>(root, printer_file)
+  Shop { root, printer }
+}
+
+// A folder with plates is still a shop if its printer's file is lost.
+fn is_shop(root: io.Folder) -> Bool {
+  root.exists(printer_file) or Status.all.any(status => {
+    root.exists(status.name)
+      and root.list_names(status.name).any(name => number_named(name) is not none)
+  })
 }
 
 fn read_json<T: Json + Owned>(folder: io.Folder, name: Str) -> T {
