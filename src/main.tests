@@ -527,6 +527,13 @@ test "two commands at once act as if one ran after the other" (first: Action, se
   })
 }
 
+test "scripts that each begin with init can start at once" with scenarios {
+  scenarios.run(main, autostart: false, () => {
+    if paused_for("init", () => output("init")) is none { return }
+    expect output("list").starts_with("plate")
+  })
+}
+
 test "whatever fails, a command happens wholly or not at all, and can be run again" with scenarios {
   set_time_limit(120s)
   with_shop(() => {
