@@ -534,6 +534,13 @@ test "scripts that each begin with init can start at once" with scenarios {
   })
 }
 
+test "init and any other first command act as if one ran after the other" with scenarios {
+  scenarios.run(main, autostart: false, files: [("cube", "##\n##\n")], () => {
+    other = each("init", "init --layer 1", submitting("a", "cube"))
+    check_concurrent("init", other, reads: [submitting("b", "cube"), "list"])
+  })
+}
+
 test "whatever fails, a command happens wholly or not at all, and can be run again" with scenarios {
   set_time_limit(120s)
   with_shop(() => {
