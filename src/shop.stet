@@ -42,11 +42,11 @@ pub program_only type Shop { root: io.Folder, pub readonly printer: Printer }
 
 // Doing this again with the same printer changes nothing.
 pub fn create(path: Path, printer: Printer) {
-  root = io.Folder.open_or_create(path)
+  locked = Locked(io.Folder.open_or_create(path))
+  root = locked.folder
   if not is_shop(root) {
     for folder in folders { root.make_folders(folder) }
-    text = json.pretty(json.encode(printer)) + "\n"
-    root.save_new(printer_file, text) catch io.Error { reason: :exists, .. } {}
+    root.save_new(printer_file, json.pretty(json.encode(printer)) + "\n")
   }
 
   if Shop.at(path).printer != printer { fail OtherPrinter {} }
