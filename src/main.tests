@@ -392,6 +392,19 @@ test "a sealed plate is drawn, and takes no more parts" with scenarios {
   })
 }
 
+test "a plate that's moved back to open/ isn't changed while it has its drawing" with scenarios {
+  with_shop(() => {
+    output(submitting("a", "cube"))
+    output("seal 1")
+    rename_by_hand("shop/sealed/1", "shop/open/1")
+    expect run_command(each(submitting("b", "cube"), "pin a"))
+      == failure(3, "shop/open/1 is damaged: it was sealed. To reopen it, remove its layout.svg")
+
+    rename_by_hand("shop/open/1/layout.svg", "shop/old.svg")
+    expect output(submitting("b", "cube")).contains("plate=1 status=open")
+  })
+}
+
 test "a plate can be drawn before it's sealed" with scenarios {
   with_shop(() => {
     output(submitting("a", "cube"))
