@@ -112,6 +112,13 @@ fn save_plate(locked: Locked, plate: Plate) {
     folder == locked.folder and name == plate_file and text == plate_text(plate) and durable
   }
 
+  // Drawing takes the same lock, so a drawing never falls behind its plate.
+  claim before io.Folder.save(folder, _, _, _, _) {
+    last io.Folder.exists(checked, name) returned false
+      and checked == folder
+      and name == drawing_file
+  }
+
   claim if succeeds { io.Folder.save returned _ }
 
   locked.folder.save(plate_file, plate_text(plate))
