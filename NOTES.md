@@ -38,6 +38,8 @@ The spec is silent on these. Each says what the program does today.
 - The time to melt a part is that for its whole outline, solid to its full height.
 - Plates and outlines are at most 2000 cells on a side, and heights at most 10,000 mm.
 - Anyone may pin, unpin or seal. Pins on a sealed plate can't be changed.
+- A plate that has a drawing is never changed. If it's moved back to open/, a command that would
+  change it stops, until its layout.svg is removed or it's sealed again.
 - A shop's printer is fixed. `init` may be repeated only with the same settings.
 - If printer.json, open/, sealed/ or parts/ is missing from a shop, every command stops, `init` too.
   Put it back, or make an empty folder, or copy printer.json from a new shop with the same settings.

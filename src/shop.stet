@@ -121,6 +121,13 @@ fn save_plate(locked: Locked, plate: Plate) {
 
   claim if succeeds { io.Folder.save returned _ }
 
+  if locked.folder.exists(drawing_file) {
+    fail Damaged {
+      file: locked.folder.name,
+      why: "it was sealed. To reopen it, remove its layout.svg",
+    }
+  }
+
   locked.folder.save(plate_file, plate_text(plate))
 }
 
