@@ -1,4 +1,5 @@
 // What an engineer's commands do.
+import ./packing
 import ./part { Name, Part, Placed }
 import ./planning { Choice }
 import ./shop { Location, NameLock, NoSuchPart, PlateNumber, Shop, Survey }
@@ -32,6 +33,11 @@ pub fn submit(shop: Shop, part: Part, is_pinned: Bool) -> Receipt {
   }
 
   claim if succeeds { result.location.placed.part == part }
+
+  // However many races it loses, it never repeats a search that found no room.
+  claim before packing.find_room(plate, _, _) {
+    every packing.find_room(earlier, _, _) returned found { found is not none or earlier != plate }
+  }
 
   // A part that may have been saved keeps its pointer.
   claim before NameLock.clear { last try_to_place returned none }
