@@ -11,36 +11,59 @@ spec fn has_room(plate: Plate, part: Part, is_pinned: Bool) -> Bool {
   plate.alloy() == part.alloy and packing.find_room(plate, part, is_pinned) is not none
 }
 
+// One part's search for a plate. It remembers the plates that had no room, since those are the
+// slowest to search, and a submission that loses a race finds most of them as they were.
+pub type Search {
+  pub readonly part: Part,
+  pub readonly is_pinned: Bool,
+  pub readonly full: List<Plate> = [],
+}
+  claim every plate in @full {
+    packing.find_room(plate, @part, @is_pinned) is none
+      and not packing.fits_as_it_lies(plate, @part)
+  }
+
+pub fn Search.new(take part: Part, is_pinned: Bool) -> Search { Search { part, is_pinned } }
+
 // Returns the plate with room to which the part adds the least time. A tie goes to the plate whose
 // due date is nearest the part's, and then to the first. Returns none if it takes a new plate,
 // which is never quicker than one that has room.
-pub fn choose(plates: [Plate], part: Part, is_pinned: Bool) -> Choice? {
+pub fn Search.choose(edit self, plates: [Plate]) -> Choice? {
+  claim @part == old @part and @is_pinned == old @is_pinned
   claim if result is some(choice) {
     choice.index < plates.size
-      and plates[choice.index].alloy() == part.alloy
-      and packing.find_room(plates[choice.index], part, is_pinned) == choice.proposal
+      and plates[choice.index].alloy() == @part.alloy
+      and packing.find_room(plates[choice.index], @part, @is_pinned) == choice.proposal
   }
 
   claim every plate in plates {
-    if has_room(plate, part, is_pinned) {
+    if has_room(plate, @part, @is_pinned) {
       result is some(choice)
-        and plates[choice.index].added_seconds(part) <= plate.added_seconds(part)
+        and plates[choice.index].added_seconds(@part) <= plate.added_seconds(@part)
     }
   }
 
   // This one doesn't take the search's word for where there's room.
   claim every plate in plates {
-    if plate.alloy() == part.alloy and packing.fits_as_it_lies(plate, part) {
+    if plate.alloy() == @part.alloy and packing.fits_as_it_lies(plate, @part) {
       result is some(choice)
-        and plates[choice.index].added_seconds(part) <= plate.added_seconds(part)
+        and plates[choice.index].added_seconds(@part) <= plate.added_seconds(@part)
     }
   }
 
-  for index in cheapest_first(plates, part) {
-    if plates[index].alloy() != part.alloy { continue }
-    if packing.find_room(plates[index], part, is_pinned) is some(proposal) {
+  order = cheapest_first(plates, @part)
+  for done, index in order {
+    invariant every i in 0..done {
+      plates[order[i]].alloy() != @part.alloy or @full.has(plates[order[i]])
+    }
+
+    plate = plates[index]
+    if plate.alloy() != @part.alloy or @full.has(plate) { continue }
+    if packing.find_room(plate, @part, @is_pinned) is some(proposal) {
       return Choice { index, proposal }
     }
+
+    @full.push(plate)
   }
 
   none

@@ -1,7 +1,7 @@
 // What an engineer's commands do.
 import ./packing
 import ./part { Name, Part, Placed }
-import ./planning { Choice }
+import ./planning { Choice, Search }
 import ./shop { Location, NameLock, NoSuchPart, PlateNumber, Shop, Survey }
 import ./plate { Plate }
 
@@ -19,8 +19,11 @@ pub fn submit(shop: Shop, part: Part, is_pinned: Bool) -> Receipt {
       and offered == part
       and last Shop.survey returned survey
       and seen == survey
-      and best == planning.choose(survey.plates, part, is_pinned)
+      and last Search.choose(plates: survey.plates) returned chosen
+      and best == chosen
   }
+
+  claim before Search.choose(asked, _) { asked.part == part and asked.is_pinned == is_pinned }
 
   claim before Shop.add_plate(_, _, plate) {
     last planning.new_plate(part: part, is_pinned: is_pinned) returned own and plate == own
@@ -43,9 +46,15 @@ pub fn submit(shop: Shop, part: Part, is_pinned: Bool) -> Receipt {
   claim before NameLock.clear { last try_to_place returned none }
 
   own_plate = planning.new_plate(shop.printer, part, is_pinned)
+  var search = Search(part, is_pinned)
   loop {
+    invariant search.part == part and search.is_pinned == is_pinned
+    invariant every packing.find_room(plate, _, _) returned found {
+      found is not none or search.full.has(plate)
+    }
+
     survey = shop.survey()
-    best = planning.choose(survey.plates, part, is_pinned)
+    best = search.choose(survey.plates)
     name_lock = shop.lock_name(part.name)
     if try_to_place(shop, name_lock, part, survey, best, own_plate) is some(receipt) {
       return receipt
