@@ -106,7 +106,8 @@ fn scattered_strips(blocks: [Rect]) -> List<Strip> {
     }
   }
 
-  order = List.filled_by(strips.size, index => index).sorted_by(index => u64(index).reverse_bits())
+  var order = List.filled_by(strips.size, index => index)
+  order.sort_by_int(index => Int(u32.wrap(index).reverse_bits()))
   order.map(index => strips[index])
 }
 
