@@ -34,6 +34,9 @@ claim never uses files except [
 claim never uses Shop.change_plate except [submission.try_to_place, submission.set_pin]
 claim never uses Shop.add_plate except [submission.try_to_place]
 
+// Nor can it free a part's name.
+claim never uses shop.NameLock.clear except [submission.submit]
+
 // Places parts on shared metal printing plates.
 data Arguments {
   shop: cli.File?,  // the shared folder (default: $PLATE_SHOP, or else ./shop)
