@@ -12,6 +12,17 @@ The spec is silent on these. Each says what the program does today.
   the larger of their two. None is kept from the plate's edge, since the grid is the printable area.
 - **May a part be turned?** Yes, by quarter turns. It's never mirrored.
 - **May rearranging move a part to another plate?** No. It stays on the plate that accepted it.
+- **Should the shop remember a plate that's taken out?** It doesn't. Its parts' names are free, so a
+  script that sends one again has it printed again. If its number was the highest, the next plate
+  gets it, so old receipts and a repeated `seal` then name another plate. Keeping a record would stop
+  both, but a reprint would need a new name.
+- **How hard should rearranging try?** It tries up to 16 packings of a plate. That misses some tight
+  ones, such as parts of 2 by 3, 2 by 4 and 2 by 5, sent in that order to a plate of 7 by 5 with a
+  clearance of 1. Trying harder would save some plates, and slow each submission that meets a full one.
+- **Should a command give up waiting for a lock?** It doesn't, and says what it's waiting for after
+  10 s. So a submission that's suspended while it holds a plate's lock holds up that plate's drawing.
+- **Should an outline have an end mark?** It has none, so one that's cut short, as when a script dies
+  while writing it, is accepted as a smaller part.
 
 ## Rules that must always hold
 1. All the parts on a plate are of one alloy.
@@ -43,10 +54,10 @@ The spec is silent on these. Each says what the program does today.
 - A shop's printer is fixed. `init` may be repeated only with the same settings.
 - If printer.json, open/, sealed/ or parts/ is missing from a shop, every command stops, `init` too.
   Put it back, or make an empty folder, or copy printer.json from a new shop with the same settings.
-- A new plate's number is one more than the highest in the shop. Taking a sealed plate out of the
-  shop frees its parts' names, and its number too if that was the highest.
-- A damaged open plate, or a plate that was renamed to anything but a number, stops `submit` and
-  `list` until it's mended or taken out. It's never overwritten.
+- A new plate's number is one more than the highest in the shop. A plate that's moved anywhere but
+  straight into open/ or sealed/ has been taken out of the shop.
+- A damaged open plate, or a plate that was renamed to anything but a number, stops `submit`, `list`
+  and any lookup that finds nothing, until it's mended or taken out. It's never overwritten.
 - A plate that's renamed to another number keeps its parts, and they're reported under that number.
 - Parts are looked up through the shop's parts/ folder, so a backup has to include it. If a part isn't
   where its entry says, every plate is searched, and a damaged one stops that. A missing entry is
