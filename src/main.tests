@@ -657,3 +657,59 @@ test "of two submissions that plan the same moves, only one says that it made th
     expect [rod.last_bytes(7), hook.last_bytes(7)].sorted() == ["moved=0", "moved=2"]
   })
 }
+
+// Runs a scene in a shop whose only plate had the part "left", and has been moved to archive.
+fn with_archived_plate(scene: fn()) {
+  with_shop(() => {
+    output(submitting("left", "cube"))
+    output("seal 1")
+    rename_by_hand("shop/sealed/1", "archive")
+    scene()
+  })
+}
+
+fn archived_plate(number: Int) -> CommandResult { failure(1, "plate {number} is archived") }
+
+fn archived_part(name: Str, number: Int) -> CommandResult {
+  failure(1, "{name} is on plate {number}, which is archived. A reprint needs a new name")
+}
+
+fn open_plate_count() -> Int { output("list").lines().size - 1 }
+
+fn delete_by_hand(folder: Path) {
+  main_host().run_function(() => io.remove_tree(folder, durable: false) catch e { panic("{e}") })
+}
+
+test "an archived plate's number isn't used again" with scenarios {
+  with_archived_plate(() => {
+    expect output(submitting("other", "cube")).contains("plate=2 ")
+    expect run_command(each("seal 1", "draw 1")) == archived_plate(1)
+    expect output("find other").contains("plate=2 status=open")
+  })
+}
+
+test "an archived part isn't placed again, and is found once its plate is put back" with scenarios {
+  with_archived_plate(() => {
+    command = each(
+      submitting("left", "cube"),
+      submitting("left", "peg"),
+      "find left",
+      "pin left",
+      "unpin left",
+    )
+    expect run_command(command) == archived_part("left", 1)
+    expect open_plate_count() == 0
+
+    rename_by_hand("archive", "shop/sealed/1")
+    expect output(submitting("left", "cube"))
+      == "part=left plate=1 status=sealed x=0 y=0 turn=0 pinned=no added_seconds=0 moved=0"
+  })
+}
+
+test "a plate that never had a drawing is forgotten" with scenarios {
+  with_archived_plate(() => {
+    output(submitting("other", "cube"))
+    delete_by_hand("shop/open/2")
+    expect output(submitting("other", "cube")).contains("plate=2 status=open")
+  })
+}
