@@ -713,3 +713,241 @@ test "a plate that never had a drawing is forgotten" with scenarios {
     expect output(submitting("other", "cube")).contains("plate=2 status=open")
   })
 }
+
+// A plate in the model of archiving. It holds two bricks at most.
+data Tray { status: shop.Status = :open, number: Int, bricks: List<Int>, has_drawing: Bool = false }
+
+fn Tray.path(self) -> Path { "shop/{@status.name}/{@number}" }
+
+data ModelShop {
+  trays: List<Tray> = [],
+  archive: List<Tray> = [],
+  drawn: List<(Int, Int)> = [],  // Each brick that was ever on a drawing, and that plate's number.
+}
+
+type Brick = Int where 1 <= it <= 6
+
+type Chore =
+  | send(Brick)
+  | seal(Few)
+  | seal_by_hand(Few)
+  | archive(Few)
+  | take_out(Few)
+  | put_back
+  | reopen(Few)
+  | renumber(Few, to: Few)
+
+type Chores = List<Chore> where it.size <= 25
+
+fn ModelShop.find(self, number: Int) -> Size? { @trays.find_where(tray => tray.number == number) }
+
+fn ModelShop.send(edit self, brick: Brick) {
+  name = "p{brick}"
+  if @trays.first_where(tray => tray.bricks.has(brick)) is some(tray) {
+    receipt = output(submitting(name, "brick"))
+    expect receipt.contains("plate={tray.number} status={tray.status.name} ")
+    expect receipt.ends_with("added_seconds=0 moved=0")
+  } else if @drawn.filter(pair => pair.0 == brick).max() is some((_, number)) {
+    for command in [submitting(name, "brick"), "find {name}", "pin {name}", "unpin {name}"] {
+      expect run_command(command) == archived_part(name, number)
+    }
+  } else {
+    @place(brick)
+  }
+}
+
+fn ModelShop.place(edit self, brick: Brick) {
+  roomy = @trays.filter(tray => tray.status == :open and tray.bricks.size < 2)
+  used = @trays.map(tray => tray.number) + @drawn.map(pair => pair.1)
+  number = roomy.map(tray => tray.number).min() else ((used.max() else 0) + 1)
+  expect output(submitting("p{brick}", "brick")).contains("plate={number} status=open")
+  if @find(number) is some(at) {
+    @trays[at].bricks.push(brick)
+  } else {
+    @trays.push(Tray { number, bricks: [brick] })
+  }
+}
+
+fn ModelShop.seal(edit self, number: Int) {
+  at = @find(number) else {
+    is_archived = @drawn.any(pair => pair.1 == number)
+    for command in ["seal {number}", "draw {number}"] {
+      expect run_command(command)
+        == if is_archived {
+          archived_plate(number)
+        } else {
+          failure(1, "there's no plate {number}")
+        }
+    }
+
+    return
+  }
+
+  output("seal {number}")
+  @trays[at].status = :sealed
+  @trays[at].has_drawing = true
+  @drawn += @trays[at].bricks.map(brick => (brick, number))
+}
+
+fn ModelShop.move(edit self, at: Size, status: shop.Status, number: Int) {
+  moved = Tray { ..@trays[at], status, number }
+  rename_by_hand(@trays[at].path(), moved.path())
+  @trays[at] = moved
+}
+
+fn ModelShop.take_out(edit self, number: Int) {
+  tray = @trays.remove(@find(number) else return)
+  if tray.has_drawing {
+    rename_by_hand(tray.path(), "archive{@archive.size}")
+    @archive.push(tray)
+  } else {
+    delete_by_hand(tray.path())
+  }
+}
+
+fn ModelShop.carry_out(edit self, chore: Chore) {
+  match chore {
+    :send(brick) => @send(brick)
+    :seal(number) => @seal(number)
+    :seal_by_hand(number) => if @find(number) is some(at) and @trays[at].status == :open {
+      @move(at, :sealed, number)
+    }
+    :archive(number) => {
+      @seal(number)
+      @take_out(number)
+    }
+    :take_out(number) => @take_out(number)
+    :put_back => if @archive.last() is some(tray) and @find(tray.number) is none {
+      rename_by_hand("archive{@archive.size - 1}", tray.path())
+      @trays.push(@archive.pop() else panic("it has a last"))
+    }
+    :reopen(number) => if @find(number) is some(at) and @trays[at].has_drawing {
+      @move(at, :open, number)
+      scenarios.remove_file("shop/open/{number}/layout.svg")
+      @trays[at].has_drawing = false
+    }
+    :renumber(number, to) => if @find(number) is some(at) and @find(to) is none {
+      @move(at, @trays[at].status, to)
+    }
+  }
+}
+
+test "the shop agrees with a plain model of which names and numbers are taken" (chores: Chores)
+    with scenarios {
+  set_time_limit(120s)
+  with_shop(() => {
+    write_file("brick", "###\n###\n")
+    var model = ModelShop {}
+    for brick in 1..=3 { model.send(brick) }
+    for chore in chores { model.carry_out(chore) }
+    for brick in 1..=6 { model.send(brick) }
+  })
+}
+
+fn is_on_archived_drawing(name: Str) -> Bool {
+  read_file("archive/layout.svg") is some(drawing) and drawing.contains("<title>{name}</title>")
+}
+
+// Checks the answer to a cube that was sent again after plate 1 had been moved to archive.
+fn expect_printed_once(name: Str, resent: CommandResult) {
+  if is_on_archived_drawing(name) {
+    expect resent == archived_part(name, 1)
+    expect not output(submitting("new", "slab")).contains("plate=1 ")
+  } else {
+    expect resent.exit_code == 0 and resent.stdout.contains("status=open")
+  }
+}
+
+test "whatever stops a seal, its parts are remembered just if it made the drawing" with scenarios {
+  with_shop(() => {
+    output(submitting("a", "cube"))
+    _ = simulate(() => run_command("seal 1"))
+    if read_file("shop/open/1/plate.json") is not none { return }
+
+    rename_by_hand("shop/sealed/1", "archive")
+    expect_printed_once("a", run_command(submitting("a", "cube")))
+  })
+}
+
+test "whatever stops the seal of a reopened plate, its first drawing is remembered" with scenarios {
+  with_shop(() => {
+    output(submitting("a", "cube"))
+    output("seal 1")
+    rename_by_hand("shop/sealed/1", "shop/open/1")
+    scenarios.remove_file("shop/open/1/layout.svg")
+    output(submitting("b", "cube"))
+    _ = simulate(() => run_command("seal 1"))
+    if read_file("shop/open/1/plate.json") is not none { return }
+
+    is_sealed_again = each(false, true)
+    if is_sealed_again { output("seal 1") }
+    rename_by_hand("shop/sealed/1", "archive")
+    expect run_command(submitting("a", "cube")) == archived_part("a", 1)
+    expect_printed_once("b", run_command(submitting("b", "cube")))
+  })
+}
+
+test "a plate that's taken out during its seal is remembered just if it gets its drawing"
+    with scenarios {
+  with_shop(() => {
+    output(submitting("a", "cube"))
+    rename_by_hand("shop/open/1", "shop/sealed/1")
+    operation = each(1..=150)
+    (sealing, resent) = sim.pause_at_file_operation(
+      operation,
+      5s,
+      () => run_command("seal 1"),
+      _ => {
+        rename_by_hand("shop/sealed/1", "archive")
+        run_command(submitting("a", "cube"))
+      },
+    )
+
+    if operation == 150 { expect resent is none }  // So no operation was left out.
+    expect_printed_once("a", resent else return)
+
+    // A seal that hadn't begun finds the new plate 1.
+    drawing_count =
+      ["archive", "shop/sealed/1"].count(at => read_file("{at}/layout.svg") is not none)
+    expect (sealing.exit_code, drawing_count) is (0, 1) | (1, 0)
+  })
+}
+
+test "a submission that's overtaken by archiving takes neither a drawn name nor its number"
+    with scenarios {
+  with_shop(() => {
+    // It's sent before the other script's a, or after it, or it's another part.
+    (name, is_first_to_come) = each(("a", true), ("a", false), ("b", true))
+    if not is_first_to_come { output(submitting("a", "cube")) }
+    operation = each(1..=150)
+    (sent, archiving) = sim.pause_at_file_operation(
+      operation,
+      5s,
+      () => run_command(submitting(name, "cube")),
+      _ => {
+        output(submitting("a", "cube"))
+        output("seal 1")
+        rename_by_hand("shop/sealed/1", "archive")
+      },
+    )
+
+    if operation == 150 { expect archiving is none }  // So no operation was left out.
+    if archiving is none { return }
+    if is_on_archived_drawing(name) {
+      expect sent.stdout.contains("plate=1 ") or sent == archived_part(name, 1)
+      expect open_plate_count() == 0
+    } else {
+      expect sent.stdout.contains("plate=2 ") and open_plate_count() == 1
+    }
+  })
+}
+
+test "a submission that's stopped before it places its part leaves the name free" with scenarios {
+  with_shop(() => {
+    output(submitting("a", "cube"))
+    _ = simulate(() => run_command(submitting("b", "cube")))
+    output("seal 1")
+    rename_by_hand("shop/sealed/1", "archive")
+    expect_printed_once("b", run_command(submitting("b", "cube")))
+  })
+}
