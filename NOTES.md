@@ -12,10 +12,6 @@ The spec is silent on these. Each says what the program does today.
   the larger of their two. None is kept from the plate's edge, since the grid is the printable area.
 - **May a part be turned?** Yes, by quarter turns. It's never mirrored.
 - **May rearranging move a part to another plate?** No. It stays on the plate that accepted it.
-- **Should the shop remember a plate that's taken out?** It doesn't. Its parts' names are free, so a
-  script that sends one again has it printed again. If its number was the highest, the next plate
-  gets it, so old receipts and a repeated `seal` then name another plate. Keeping a record would stop
-  both, but a reprint would need a new name.
 - **How hard should rearranging try?** It tries up to 16 packings of a plate. That misses some tight
   ones, such as parts of 2 by 3, 2 by 4 and 2 by 5, sent in that order to a plate of 7 by 5 with a
   clearance of 1. Trying harder would save some plates, and slow each submission that meets a full one.
@@ -32,6 +28,8 @@ The spec is silent on these. Each says what the program does today.
 5. If I submit while the operator seals, my part is on the sealed drawing or on another plate.
 6. My part is placed once, however often my script submits it.
 7. Of the plates where the search finds room, my part goes on the one where it adds the least time.
+8. Once a plate has its drawing, archiving it never gets one of its parts placed again or its number
+   reused, even with a race or a crash.
 
 ## Other rules
 - Between plates that would gain the same time, a part takes the one whose due date is nearest its
@@ -40,7 +38,7 @@ The spec is silent on these. Each says what the program does today.
   if another plate has become quicker meanwhile.
 - A plate is rearranged only if the part doesn't fit as it lies. Any of its unpinned parts may move.
   A receipt's `moved` counts the parts that this submission itself moved or turned.
-- A part's name is unique in the shop, sealed plates included. The same part sent again gets its
+- A part's name is unique in the shop, sealed and archived plates included. The same part sent again gets its
   present place, with `added_seconds=0`, and its pin is left alone. A different part is refused.
 - Names and alloys are compared exactly, so Ti64 and ti64 never share a plate. Each is 1 to 200 ASCII
   letters, digits, dots, dashes or underscores, and starts with a letter or a digit.
@@ -54,11 +52,19 @@ The spec is silent on these. Each says what the program does today.
 - A shop's printer is fixed. `init` may be repeated only with the same settings.
 - If printer.json, open/, sealed/ or parts/ is missing from a shop, every command stops, `init` too.
   Put it back, or make an empty folder, or copy printer.json from a new shop with the same settings.
-- A new plate's number is one more than the highest in the shop. A plate that's moved anywhere but
-  straight into open/ or sealed/ has been taken out of the shop.
+- A new plate's number is one more than the highest that's in the shop or archived. A seal that was
+  stopped just before its drawing may use up its number too.
+- A plate that's deleted, or moved anywhere but straight into open/ or sealed/, has been taken out of
+  the shop. If it never had a drawing it's forgotten, and if `seal` was at work on it, it gets none.
+- The shop remembers the names that were on a drawing. So a part that joined a reopened plate is
+  remembered only once that plate is sealed again.
+- A submission that died before placing its part leaves its name free.
 - A damaged open plate, or a plate that was renamed to anything but a number, stops `submit`, `list`
   and any lookup that finds nothing, until it's mended or taken out. It's never overwritten.
 - A plate that's renamed to another number keeps its parts, and they're reported under that number.
+  Its new number is remembered once `seal` is run on it. An archived part is reported under the
+  highest number that it was drawn under.
 - Parts are looked up through the shop's parts/ folder, so a backup has to include it. If a part isn't
-  where its entry says, every plate is searched, and a damaged one stops that. A missing entry is
-  reported if the part is on an open plate. If it's on a sealed one, its name is free.
+  where its entry says, every plate and record is searched, and a damaged one stops that. A missing
+  entry is reported if the part is on an open plate. If it's on a sealed or archived one, its name is
+  free.

@@ -9,13 +9,20 @@ import ./outline
 import ./part { Millimetres, Name, Part }
 import ./printer { CellSize, Delay, MeltRate, Misfit, Printer }
 import ./report
-import ./shop { Damaged, NoShop, NoSuchPart, NoSuchPlate, OtherPrinter, PlateNumber, Shop }
+import ./shop {
+  Damaged, NoShop, NoSuchPart, NoSuchPlate, OtherPrinter, PartArchived, PlateNumber, Shop,
+}
 import ./submission { NameTaken, PlateSealed }
 
 // A new command can't get around the locks: these are the only ways to write a plate, or anything.
 claim never uses shop.save_plate except [Shop.change_plate, Shop.add_if_next]
-claim never uses shop.save_drawing except [Shop.seal]
-claim never uses io.Folder.save except [shop.save_plate, shop.save_drawing, shop.NameLock.point_to]
+claim never uses shop.Record.save_drawing except [Shop.seal]
+
+claim never uses io.Folder.save except [
+  shop.save_plate,
+  shop.Record.save_drawing,
+  shop.NameLock.point_to,
+]
 
 claim never uses files except [
   files.read,
@@ -25,6 +32,8 @@ claim never uses files except [
   Shop.add_plate,
   Shop.seal,
   Shop.read_folder,
+  Shop.lock_record,
+  Shop.sync_record,
   Shop.lock_name,
   shop.NameLock.point_to,
   shop.NameLock.clear,
@@ -128,7 +137,8 @@ fn run(folder: Path, command: Command) {
     :unpin(name) => print_location(submission.set_pin(Shop.at(folder), name, false))
     :list => Console.print(report.plate_table(Shop.at(folder).survey()))
     :draw(number) => {
-      (status, plate) = Shop.at(folder).read_plate(number) else fail NoSuchPlate { number }
+      shop = Shop.at(folder)
+      (status, plate) = shop.read_plate(number) else fail shop.absent(number)
       Console.print(drawing.layout(number, plate, is_sealed: status == :sealed).trim_end())
     }
     :seal(number) => Console.print(Shop.at(folder).seal(number))
@@ -148,6 +158,11 @@ fn main() -> u8 {
       NameTaken(e) => io.report(refused, "plate: a different {e.name} is on plate {e.number}")
       PlateSealed(e) => io.report(refused, "plate: plate {e.number} is sealed")
       NoSuchPart(e) => io.report(refused, "plate: there's no part {e.name}")
+      PartArchived(e) => io.report(
+        refused,
+        "plate: {e.name} is on plate {e.number}, which is archived. A reprint needs a new name",
+      )
+      NoSuchPlate(e) if e.is_archived => io.report(refused, "plate: plate {e.number} is archived")
       NoSuchPlate(e) => io.report(refused, "plate: there's no plate {e.number}")
       OtherPrinter(_) => io.report(refused, "plate: that shop exists, with other settings")
       BadOutline(e) => io.report(bad_input, "plate: {e.message}")

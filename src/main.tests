@@ -274,11 +274,12 @@ test "a part on an open plate isn't said to be absent if its pointer is lost" wi
   })
 }
 
-test "a name is free once its plate is taken out, whatever is left in sealed/" with scenarios {
+test "a name is free once its plate is taken out with no drawing, whatever is left in sealed/"
+    with scenarios {
   with_shop(() => {
     output(submitting("a", "cube"))
     output(submitting("b", "slab"))
-    output("seal 1")
+    rename_by_hand("shop/open/1", "shop/sealed/1")
     output("seal 2")
     rename_by_hand("shop/sealed/1", "shop/printed")
     rename_by_hand("shop/sealed/2/plate.json", "shop/printing.json")
@@ -478,12 +479,19 @@ test "a part that's sent again while its plate is being sealed isn't placed twic
   })
 }
 
-test "a submission isn't lost if its plate is taken away and the number is used again"
+test "a submission isn't lost if its plate is taken away, even if the number is used again"
     with scenarios {
   with_shop(() => {
     output(submitting("a", "cube"))
+    is_number_freed = each(false, true)
     race = paused_for(submitting("b", "cube"), () => {
-      output("seal 1")
+      if is_number_freed {
+        rename_by_hand("shop/open/1", "shop/sealed/1")
+        write_file("shop/sealed/1/layout.svg", output("draw 1"))  // This leaves no record.
+      } else {
+        output("seal 1")
+      }
+
       rename_by_hand("shop/sealed/1", "shop/printed")
       output(submitting("c", "cube"))
     })
@@ -844,6 +852,11 @@ test "the shop agrees with a plain model of which names and numbers are taken" (
   })
 }
 
+// A power cut would undo a plain mv, and put the plate back in the shop.
+fn archive_durably() {
+  main_host().run_function(() => io.rename("shop/sealed/1", "archive") catch e { panic("{e}") })
+}
+
 fn is_on_archived_drawing(name: Str) -> Bool {
   read_file("archive/layout.svg") is some(drawing) and drawing.contains("<title>{name}</title>")
 }
@@ -864,7 +877,8 @@ test "whatever stops a seal, its parts are remembered just if it made the drawin
     _ = simulate(() => run_command("seal 1"))
     if read_file("shop/open/1/plate.json") is not none { return }
 
-    rename_by_hand("shop/sealed/1", "archive")
+    if each(false, true) { output("draw 1") }  // This syncs the plate's folder.
+    archive_durably()
     expect_printed_once("a", run_command(submitting("a", "cube")))
   })
 }
@@ -881,7 +895,7 @@ test "whatever stops the seal of a reopened plate, its first drawing is remember
 
     is_sealed_again = each(false, true)
     if is_sealed_again { output("seal 1") }
-    rename_by_hand("shop/sealed/1", "archive")
+    archive_durably()
     expect run_command(submitting("a", "cube")) == archived_part("a", 1)
     expect_printed_once("b", run_command(submitting("b", "cube")))
   })
@@ -947,7 +961,31 @@ test "a submission that's stopped before it places its part leaves the name free
     output(submitting("a", "cube"))
     _ = simulate(() => run_command(submitting("b", "cube")))
     output("seal 1")
-    rename_by_hand("shop/sealed/1", "archive")
+    archive_durably()
     expect_printed_once("b", run_command(submitting("b", "cube")))
+  })
+}
+
+test "a plate that was drawn with no record is remembered once it's sealed again" with scenarios {
+  with_shop(() => {
+    output(submitting("a", "cube"))
+    output("seal 1")
+    delete_by_hand("shop/drawn")  // This is how older versions left a shop.
+    expect output("find a").contains("plate=1 status=sealed")
+
+    output("seal 1")
+    delete_by_hand("shop/sealed/1")
+    expect run_command(submitting("a", "cube")) == archived_part("a", 1)
+    expect output(submitting("b", "cube")).contains("plate=2 ")
+  })
+}
+
+test "a new part is placed without reading the archived plates' names" with scenarios {
+  with_archived_plate(() => {
+    write_file("shop/drawn/1/1.json", "unreadable")
+    expect output(submitting("other", "cube")).contains("plate=2 ")
+
+    resent = run_command(submitting("left", "cube"))
+    expect resent.exit_code == 3 and resent.stderr.contains("shop/drawn/1/1.json is damaged")
   })
 }

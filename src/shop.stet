@@ -5,10 +5,13 @@
 //   sealed/N/plate.json
 //   sealed/N/layout.svg
 //   parts/NAME/last.json   the last plate that the part was offered to
+//   drawn/N/               the names on the plate's drawing, which outlast its folder
 //   next/                  a new plate, until it's renamed into open/
 //
 // A plate is a folder, and its lock is an flock on that folder, which stays with it through a
 // rename. Files are only ever replaced whole, so reading one needs no lock.
+part record
+
 import io
 import json { Json }
 import ./drawing
@@ -34,8 +37,9 @@ pub type Status = open | sealed
 
 pub data Damaged { file: Text, why: LogLine }
 pub data NoShop {}
-pub data NoSuchPlate { number: PlateNumber }
+pub data NoSuchPlate { number: PlateNumber, is_archived: Bool }
 pub data NoSuchPart { name: Name }
+pub data PartArchived { name: Name, number: PlateNumber }
 pub data OtherPrinter {}
 
 pub program_only type Shop { root: io.Folder, pub readonly printer: Printer }
@@ -164,7 +168,8 @@ fn number_named(name: Str) -> PlateNumber? {
   if "{number}" == name and number < Int.max_value() { number } else { none }
 }
 
-// Listing open/ first means that a plate which is sealed meanwhile is seen at least once.
+// Listing open/, sealed/ and drawn/ in that order means that a plate which is sealed or archived
+// meanwhile is seen at least once.
 fn Shop.next_number(self) -> PlateNumber {
   claim before Shop.numbers(_, status) { status == :open or Shop.numbers(status: :open) returned _ }
   claim if succeeds {
@@ -175,7 +180,8 @@ fn Shop.next_number(self) -> PlateNumber {
   }
 
   open = @numbers(:open)
-  ((open + @numbers(:sealed)).max() else 0) + 1
+  sealed = @numbers(:sealed)
+  ((open + sealed + @recorded_numbers()).max() else 0) + 1
 }
 
 // Whoever last renamed a plate may have been killed before making that durable, or may have used
@@ -225,7 +231,11 @@ fn Shop.peek(self, number: PlateNumber) -> Plate? {
 }
 
 fn Shop.is_still_open(self, number: PlateNumber, locked: Locked) -> Bool {
-  @root.stat("open/{number}") is some(named)
+  @is_still_under(:open, number, locked)
+}
+
+fn Shop.is_still_under(self, status: Status, number: PlateNumber, locked: Locked) -> Bool {
+  @root.stat("{status.name}/{number}") is some(named)
     and locked.folder.stat() is some(held)
     and named.is_same_file(held)
 }
@@ -317,38 +327,46 @@ fn Shop.add_if_next(self, _open: Locked, number: PlateNumber, plate: Plate) -> B
 // one.
 pub fn Shop.seal(self, number: PlateNumber) -> Text {
   // The steps are: find it under its sealed name, and then under one hold of its lock, read it and
-  // draw what was read.
-  claim Locked.new.calls.size <= 1
+  // draw what was read. The only other lock that it takes is the record's.
+  claim Locked.new.calls.size <= 2
+  claim before Record.save_drawing { Shop.lock_record returned _ }
   claim before Shop.load_locked(_, held) { is_plate(held.folder, :sealed, number) }
-  claim before save_drawing(held, titled, drawn) {
+  claim before Shop.save_drawing(_, held, titled, drawn) {
     titled == number and last Shop.load_locked(locked: held) returned plate and drawn == plate
   }
 
-  claim if succeeds { save_drawing returned _ }
+  claim if succeeds { Shop.save_drawing returned _ }
 
   @root.rename_new("open/{number}", "sealed/{number}") catch io.Error { reason: :missing, .. } {}
-  locked = Locked(@plate_folder(:sealed, number) else fail NoSuchPlate { number })
-  @make_durable(locked.folder)
-  save_drawing(locked, number, @load_locked(locked))
+  locked = Locked(@plate_folder(:sealed, number) else fail @absent(number))
+  @make_durable(number, locked.folder)
+  @save_drawing(locked, number, @load_locked(locked))
   locked.folder.name_of(drawing_file)
 }
 
-fn save_drawing(locked: Locked, number: PlateNumber, plate: Plate) {
-  claim before io.Folder.save(folder, name, text, _, durable) {
-    folder == locked.folder
-      and name == drawing_file
-      and durable
-      and last drawing.layout(number, plate, true) returned svg
-      and text == svg
+fn Shop.save_drawing(self, locked: Locked, number: PlateNumber, plate: Plate) {
+  claim before Record.save_drawing(_, held, _, text) {
+    held == locked and last drawing.layout(number, plate, true) returned svg and text == svg
   }
 
-  claim if succeeds { io.Folder.save returned _ }
+  claim if succeeds { Record.save_drawing returned _ }
 
-  locked.folder.save(drawing_file, drawing.layout(number, plate, is_sealed: true))
+  svg = drawing.layout(number, plate, is_sealed: true)
+  @root.make_folders("drawn/{number}")
+  record = @lock_record(number)
+
+  // If the plate has been taken out, its parts may have been sent again, so it mustn't be drawn. If
+  // it's taken out after this, whoever misses it waits for the record.
+  if not @is_still_under(:sealed, number, locked) {
+    fail NoSuchPlate { number, is_archived: not record.lists.is_empty() }
+  }
+
+  record.save_drawing(locked, plate.parts.map(placed => placed.part.name), svg)
 }
 
 // Call this before telling anyone of a change that another command made, and may not have synced.
-fn Shop.make_durable(self, plate_folder: io.Folder) {
+fn Shop.make_durable(self, number: PlateNumber, plate_folder: io.Folder) {
+  @sync_record(number)
   plate_folder.sync()
   @sync_plate_names()
 }
@@ -382,7 +400,8 @@ pub fn Shop.misdirected(self, name: Name) -> Damaged {
 pub data Location { number: PlateNumber, status: Status, placed: Placed }
 
 // A pointer only says where to look first, since the operator may have given that plate another
-// number. Searching open/ first means that a plate which is sealed meanwhile is still seen.
+// number. Searching open/, sealed/ and drawn/ in that order means that a plate which is sealed or
+// archived meanwhile is still seen. Fails if the part is archived.
 pub fn Shop.locate(self, name: Name) -> Location? {
   pointer = read_json<Pointer>(
     @root,
@@ -395,7 +414,12 @@ pub fn Shop.locate(self, name: Name) -> Location? {
     return Location { number: pointer.plate, status, placed: plate.parts[index] }
   }
 
-  @search(:open, name) else @search(:sealed, name)
+  location = @search(:open, name) else @search(:sealed, name)
+  if location is none and @archived_under(name) is some(number) {
+    fail PartArchived { name, number }
+  }
+
+  location
 }
 
 // Locks only the plate that has the part. One whose files are gone has been taken out of the shop.
@@ -434,7 +458,7 @@ pub fn Shop.read_plate(self, number: PlateNumber) -> (Status, Plate)? {
 
 fn Shop.read_folder(self, number: PlateNumber, take folder: io.Folder) -> (Status, Plate) {
   locked = Locked(folder)
-  @make_durable(locked.folder)
+  @make_durable(number, locked.folder)
   status: Status = if @is_still_open(number, locked) { :open } else { :sealed }
   (status, @load_locked(locked))
 }
