@@ -45,6 +45,8 @@ fn Shop.sync_record(self, number: PlateNumber) {
 // The names of a list and of its drawing.
 fn record_files(index: Size) -> (Text, Text) { ("{index + 1}.json", "{index + 1}.svg") }
 
+fn list_text(names: [Name]) -> Text { json.encode(SavedNames { names }) + "\n" }
+
 // Saves the drawing in the plate's folder, and the names in the record, both or neither.
 fn Record.save_drawing(self, plate: Locked, names: [Name], svg: Str) {
   // The drawing is saved in the plate's folder, or it's saved here and then renamed into it.
@@ -64,6 +66,11 @@ fn Record.save_drawing(self, plate: Locked, names: [Name], svg: Str) {
       and any io.Folder.save(_, name, text, _, _) returned _ { name == from and text == svg }
   }
 
+  // It's only delivered once its names are on the disk.
+  claim before io.Folder.rename {
+    last io.Folder.save(_, _, text, _, _) returned _ and text == list_text(names)
+  }
+
   claim if succeeds {
     if @lists.has(names) { io.Folder.save returned _ } else { io.Folder.rename returned _ }
   }
@@ -80,7 +87,7 @@ fn Record.save_drawing(self, plate: Locked, names: [Name], svg: Str) {
 
   (list, draft) = record_files(@lists.size)
   folder.save(draft, svg)
-  folder.save(list, json.encode(SavedNames { names }) + "\n")
+  folder.save(list, list_text(names))
   folder.rename(draft, drawing_file, durable: false, into: plate.folder)
   folder.sync()  // This comes first, as in sync_record.
   plate.folder.sync()
@@ -88,7 +95,18 @@ fn Record.save_drawing(self, plate: Locked, names: [Name], svg: Str) {
 
 // Call this for a name that's on no plate in the shop.
 fn Shop.archived_under(self, name: Name) -> PlateNumber? {
-  for number in @recorded_numbers().reversed() {
+  claim if succeeds and result is none {
+    last Shop.recorded_numbers returned recorded
+      and every number in recorded { Shop.lock_record(number: number) returned _ }
+  }
+
+  claim if succeeds and result is none {
+    every Shop.lock_record returned record {
+      every names in record.lists { not names.has(name) }
+    }
+  }
+
+  for number in reverse @recorded_numbers() {
     if @lock_record(number).lists.any(names => names.has(name)) {
       @sync_record(number)
       return number

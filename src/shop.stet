@@ -179,6 +179,11 @@ fn Shop.next_number(self) -> PlateNumber {
       }
   }
 
+  claim before Shop.recorded_numbers { Shop.numbers(status: :sealed) returned _ }
+  claim if succeeds {
+    last Shop.recorded_numbers returned recorded and every number in recorded { number < result }
+  }
+
   open = @numbers(:open)
   sealed = @numbers(:sealed)
   ((open + sealed + @recorded_numbers()).max() else 0) + 1
@@ -349,6 +354,14 @@ fn Shop.save_drawing(self, locked: Locked, number: PlateNumber, plate: Plate) {
     held == locked and last drawing.layout(number, plate, true) returned svg and text == svg
   }
 
+  // All its names go in its own record, whose lock was held when it was last seen in the shop.
+  claim before Shop.is_still_under { Shop.lock_record returned _ }
+  claim before Record.save_drawing(record, _, names, _) {
+    names == plate.parts.map(placed => placed.part.name)
+      and (any Shop.lock_record(_, asked) returned own { asked == number and own == record })
+      and last Shop.is_still_under(_, :sealed, number, locked) returned true
+  }
+
   claim if succeeds { Record.save_drawing returned _ }
 
   svg = drawing.layout(number, plate, is_sealed: true)
@@ -403,6 +416,13 @@ pub data Location { number: PlateNumber, status: Status, placed: Placed }
 // number. Searching open/, sealed/ and drawn/ in that order means that a plate which is sealed or
 // archived meanwhile is still seen. Fails if the part is archived.
 pub fn Shop.locate(self, name: Name) -> Location? {
+  // A name that has a pointer is only free if no record has it.
+  claim if succeeds and result is none {
+    not read_json<Pointer> returned _ or last Shop.archived_under(name: name) returned none
+  }
+
+  claim before Shop.archived_under { last Shop.search(_, :sealed, name) returned none }
+
   pointer = read_json<Pointer>(
     @root,
     "parts/{name}/{pointer_file}",
