@@ -989,3 +989,48 @@ test "a new part is placed without reading the archived plates' names" with scen
     expect resent.exit_code == 3 and resent.stderr.contains("shop/drawn/1/1.json is damaged")
   })
 }
+
+const disc = "..###..\n.#####.\n#######\n#######\n#######\n.#####.\n..###..\n"
+
+// Runs a scene in which three discs lie in a triangle on plate 1, where four would fit two by two.
+fn with_three_discs(scene: fn()) {
+  with_printer("--width 15 --depth 15 --clearance 1", () => {
+    write_file("disc", disc)
+    expect ["d1", "d2", "d3"].map(name => output(submitting(name, "disc", "20"))) == [
+      "part=d1 plate=1 status=open x=0 y=0 turn=0 pinned=no added_seconds=10948 moved=0",
+      "part=d2 plate=1 status=open x=8 y=0 turn=0 pinned=no added_seconds=148 moved=0",
+      "part=d3 plate=1 status=open x=4 y=7 turn=0 pinned=no added_seconds=148 moved=0",
+    ]
+    scene()
+  })
+}
+
+test "four discs share a plate, in rows" with scenarios {
+  with_three_discs(() => {
+    expect output(submitting("d4", "disc", "20"))
+      == "part=d4 plate=1 status=open x=8 y=8 turn=0 pinned=no added_seconds=148 moved=1"
+    expect output("find d3") == "part=d3 plate=1 status=open x=0 y=8 turn=0 pinned=no"
+  })
+}
+
+test "rows aren't tried on a plate that has a pinned part" with scenarios {
+  with_three_discs(() => {
+    output(each("pin d1", "pin d3"))  // The rows would leave d1 where it is.
+    expect output(submitting("d4", "disc", "20"))
+      == "part=d4 plate=2 status=open x=0 y=0 turn=0 pinned=no added_seconds=10948 moved=0"
+  })
+}
+
+test "ovals stand in rows if they can't lie in them, and the newcomer may be pinned"
+    with scenarios {
+  with_printer("--width 13 --depth 17 --clearance 1", () => {
+    write_file("oval", "..####..\n.######.\n########\n########\n.######.\n..####..\n")
+    for name in ["d1", "d2", "d3"] { output(submitting(name, "oval", "20")) }
+    expect output("find d1").contains("plate=1 status=open x=7 y=0 turn=90")
+    expect output("find d2").contains("plate=1 status=open x=3 y=8 turn=90")
+    expect output("find d3").contains("plate=1 status=open x=0 y=0 turn=90")
+
+    expect output(submitting("d4", "oval", "20") + " --pin")
+      == "part=d4 plate=1 status=open x=7 y=9 turn=90 pinned=yes added_seconds=144 moved=3"
+  })
+}
