@@ -21,6 +21,31 @@ spec fn is_free_on(plate: Plate, part: Part, spot: Spot) -> Bool {
   is_free(plate.printer.width, plate.printer.depth, plate.parts, part, spot)
 }
 
+// Whether nothing is pinned, and the plate has a slot for each of its parts and for this one, in
+// some grid of equal slots that keeps everyone's clearance.
+pub spec fn fits_in_rows(plate: Plate, part: Part) -> Bool {
+  (every placed in plate.parts { not placed.is_pinned })
+    and any long: Int, short: Int, gap: Int, columns: Int, rows: Int {
+      fits_slot(part, long, short, gap)
+        and (every placed in plate.parts { fits_slot(placed.part, long, short, gap) })
+        and columns * rows > plate.parts.size
+        and ((fits_side(columns, long, gap, plate.printer.width)
+            and fits_side(rows, short, gap, plate.printer.depth))
+          or (fits_side(columns, short, gap, plate.printer.width)
+            and fits_side(rows, long, gap, plate.printer.depth)))
+    }
+}
+
+spec fn fits_slot(part: Part, long: Int, short: Int, gap: Int) -> Bool {
+  max(part.outline.width, part.outline.depth) <= long
+    and min(part.outline.width, part.outline.depth) <= short
+    and part.clearance <= gap
+}
+
+spec fn fits_side(count: Int, length: Int, gap: Int, side: Int) -> Bool {
+  count >= 1 and count * length + (count - 1) * gap <= side
+}
+
 pub fn find_room(plate: Plate, part: Part, is_pinned: Bool) -> Proposal? {
   claim if result is some(proposal) {
     proposal.newcomer.part == part and proposal.newcomer.is_pinned == is_pinned
@@ -31,6 +56,8 @@ pub fn find_room(plate: Plate, part: Part, is_pinned: Bool) -> Proposal? {
       and proposal.moves.is_empty()
       and is_free_on(plate, part, proposal.newcomer.spot)
   }
+
+  claim if fits_in_rows(plate, part) { result is not none }
 
   (spot, moves) = try search(plate, part)
   Proposal { newcomer: Placed { part, spot, is_pinned }, moves }

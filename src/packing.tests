@@ -1,5 +1,6 @@
 import ./grid { Side }
-import ./samples { Figure, Sketch, at, loose, pinned, plate_of, printer_of, scattered, shaped }
+import ./planning
+import ./samples { Figure, Gap, Sketch, at, loose, pinned, plate_of, printer_of, scattered, shaped }
 
 test "nothing is moved while there's room" {
   plate = plate_of(5, 1, [loose(shaped("peg", "#"), at(2, 0))])
@@ -96,4 +97,49 @@ test "parts are stood up when they don't fit lying down" {
   plate = plate_of(4, 3, [loose(shaped("a", "###/###"), at(0, 0))])
   expect find_room(plate, shaped("b", "###/###"), false)?.moves
     == [Move { index: 0, to: Spot { x: 2, y: 0, turn: :quarter } }]
+}
+
+// An ellipse that touches each side of its box.
+fn oval(name: Str, width: Int, depth: Int) -> Part {
+  rows = List.filled_by(
+    depth,
+    y => List
+      .filled_by(width, x => {
+        (across, down) = ((2 * x + 1 - width) * depth, (2 * y + 1 - depth) * width)
+        is_on_axis = x == width / 2 or y == depth / 2
+        if is_on_axis or across.pow(2) + down.pow(2) <= (width * depth).pow(2) { "#" } else { "." }
+      })
+      .join(""),
+  )
+
+  shaped("{name}", rows.join("/"))
+}
+
+type Count = Int where 1 <= it <= 4
+type Girth = Int where 5 <= it <= 12
+type Trim = Int where 0 <= it <= 1
+
+// How one part of a batch differs from the largest.
+data Variation { trim: Trim, is_sideways: Bool, clearance: Gap }
+
+test "a batch stays on a plate that has a slot for each of its parts" (
+  columns: Count,
+  rows: Count,
+  width: Girth,
+  depth: Girth,
+  variations: [Variation; 16],
+) {
+  batch = List.filled_by(columns * rows, index => {
+    Variation { trim, is_sideways, clearance } = variations[index]
+    (across, down) = if is_sideways { (depth, width) } else { (width, depth) }
+    Part { ..oval("p{index}", across - trim, down - trim), clearance }
+  })
+
+  gap = batch.map(part => part.clearance).max() else panic("no batch is empty")
+  printer = printer_of(columns * (width + gap) - gap, rows * (depth + gap) - gap)
+  var plate = planning.new_plate(printer, batch[0], false)
+  for part in batch[1..] {
+    proposal = find_room(plate, part, false) else panic("{part.name} found no room")
+    plate = plate.accepting(proposal) else panic("the proposal breaks a rule")
+  }
 }

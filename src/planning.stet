@@ -21,6 +21,7 @@ pub type Search {
   claim every plate in @full {
     packing.find_room(plate, @part, @is_pinned) is none
       and not packing.fits_as_it_lies(plate, @part)
+      and not packing.fits_in_rows(plate, @part)
   }
 
 pub fn Search.new(take part: Part, is_pinned: Bool) -> Search { Search { part, is_pinned } }
@@ -45,7 +46,8 @@ pub fn Search.choose(edit self, plates: [Plate]) -> Choice? {
 
   // This one doesn't take the search's word for where there's room.
   claim every plate in plates {
-    if plate.alloy() == @part.alloy and packing.fits_as_it_lies(plate, @part) {
+    if plate.alloy() == @part.alloy
+        and (packing.fits_as_it_lies(plate, @part) or packing.fits_in_rows(plate, @part)) {
       result is some(choice)
         and plates[choice.index].added_seconds(@part) <= plate.added_seconds(@part)
     }
