@@ -12,9 +12,6 @@ The spec is silent on these. Each says what the program does today.
   the larger of their two. None is kept from the plate's edge, since the grid is the printable area.
 - **May a part be turned?** Yes, by quarter turns. It's never mirrored.
 - **May rearranging move a part to another plate?** No. It stays on the plate that accepted it.
-- **How hard should rearranging try?** It tries up to 16 packings of a plate. That misses some tight
-  ones, such as parts of 2 by 3, 2 by 4 and 2 by 5, sent in that order to a plate of 7 by 5 with a
-  clearance of 1. Trying harder would save some plates, and slow each submission that meets a full one.
 - **Should a command give up waiting for a lock?** It doesn't, and says what it's waiting for after
   10 s. So a submission that's suspended while it holds a plate's lock holds up that plate's drawing.
 - **Should an outline have an end mark?** It has none, so one that's cut short, as when a script dies
@@ -30,6 +27,8 @@ The spec is silent on these. Each says what the program does today.
 7. Of the plates where the search finds room, my part goes on the one where it adds the least time.
 8. Once a plate has its drawing, archiving it never gets one of its parts placed again or its number
    reused, even with a race or a crash.
+9. If a plate has no pinned part, and my part would fit with its parts in plain rows, that plate counts
+   as having room.
 
 ## Other rules
 - Between plates that would gain the same time, a part takes the one whose due date is nearest its

@@ -1034,3 +1034,20 @@ test "ovals stand in rows if they can't lie in them, and the newcomer may be pin
       == "part=d4 plate=1 status=open x=7 y=9 turn=90 pinned=yes added_seconds=144 moved=3"
   })
 }
+
+test "a plate that only has room in rows competes on added time" with scenarios {
+  with_three_discs(() => {
+    write_file("band", "###############\n".repeat(7))
+    (height, number) = each(("10", 1), ("30", 2))
+    expect output(submitting("band", "band", height)).contains("plate=2 ")
+    expect output(submitting("d4", "disc", "25")).contains("plate={number} ")
+  })
+}
+
+test "a move into rows and a pin act as if one ran after the other" with scenarios {
+  with_three_discs(() => {
+    check_concurrent(submitting("d4", "disc", "20"), each("pin d1", "pin d3"), reads: [
+      "list", "find d1", "find d3", "find d4",
+    ])
+  })
+}

@@ -1,5 +1,6 @@
 // Looks for room on one plate, and rearranges its unpinned parts if there's none as they lie.
 // This only proposes. Plate.accepting decides.
+import ./grid { Clearance, Side }
 import ./part { Part, Placed, Spot, Turn }
 import ./plate { Move, Plate, Proposal }
 import ./space { Space, is_free }
@@ -24,16 +25,32 @@ spec fn is_free_on(plate: Plate, part: Part, spot: Spot) -> Bool {
 // Whether nothing is pinned, and the plate has a slot for each of its parts and for this one, in
 // some grid of equal slots that keeps everyone's clearance.
 pub spec fn fits_in_rows(plate: Plate, part: Part) -> Bool {
+  any posture: Posture, long: Int, short: Int, gap: Int, columns: Int, rows: Int {
+    has_slots(plate, part, posture, long, short, gap, columns, rows)
+  }
+}
+
+spec fn has_slots(
+  plate: Plate,
+  part: Part,
+  posture: Posture,
+  long: Int,
+  short: Int,
+  gap: Int,
+  columns: Int,
+  rows: Int,
+) -> Bool {
+  (width, depth) = if posture == :lying { (long, short) } else { (short, long) }
   (every placed in plate.parts { not placed.is_pinned })
-    and any long: Int, short: Int, gap: Int, columns: Int, rows: Int {
-      fits_slot(part, long, short, gap)
-        and (every placed in plate.parts { fits_slot(placed.part, long, short, gap) })
-        and columns * rows > plate.parts.size
-        and ((fits_side(columns, long, gap, plate.printer.width)
-            and fits_side(rows, short, gap, plate.printer.depth))
-          or (fits_side(columns, short, gap, plate.printer.width)
-            and fits_side(rows, long, gap, plate.printer.depth)))
-    }
+    and all_fit_slot(plate, part, long, short, gap)
+    and columns * rows > plate.parts.size
+    and fits_side(columns, width, gap, plate.printer.width)
+    and fits_side(rows, depth, gap, plate.printer.depth)
+}
+
+spec fn all_fit_slot(plate: Plate, part: Part, long: Int, short: Int, gap: Int) -> Bool {
+  fits_slot(part, long, short, gap)
+    and every placed in plate.parts { fits_slot(placed.part, long, short, gap) }
 }
 
 spec fn fits_slot(part: Part, long: Int, short: Int, gap: Int) -> Bool {
@@ -59,7 +76,8 @@ pub fn find_room(plate: Plate, part: Part, is_pinned: Bool) -> Proposal? {
 
   claim if fits_in_rows(plate, part) { result is not none }
 
-  (spot, moves) = try search(plate, part)
+  (spot, moves) =
+    try (search(plate, part) else in_rows(plate, part, :lying) else in_rows(plate, part, :standing))
   Proposal { newcomer: Placed { part, spot, is_pinned }, moves }
 }
 
@@ -126,6 +144,102 @@ fn lay_down(plate: Plate, pieces: [Piece], posture: Posture) -> List<Spot> {
   }
 
   spots
+}
+
+// Puts the parts in equal slots, in the order of their acceptance. This finds room for a batch of
+// round parts, which `rearrange` tucks between each other until the last has none.
+fn in_rows(plate: Plate, newcomer: Part, posture: Posture) -> (Spot, List<Move>)? {
+  claim every long: Int, short: Int, gap: Int, columns: Int, rows: Int {
+    if has_slots(plate, newcomer, posture, long, short, gap, columns, rows) { result is not none }
+  } by {
+    if has_slots(plate, newcomer, posture, long, short, gap, columns, rows) {
+      slot = slot_for(plate, newcomer, posture)
+      across = slot_count(plate.printer.width, slot.width, slot.gap)
+      down = slot_count(plate.printer.depth, slot.depth, slot.gap)
+      prove 1 <= columns <= across and 1 <= rows <= down
+      prove columns * rows <= across * down
+    }
+  }
+
+  if plate.parts.any(placed => placed.is_pinned) { return none }
+
+  slot = slot_for(plate, newcomer, posture)
+  across = slot_count(plate.printer.width, slot.width, slot.gap)
+  down = slot_count(plate.printer.depth, slot.depth, slot.gap)
+  if across * down <= plate.parts.size { return none }
+
+  var pieces = List<Piece>()
+  for index, placed in plate.parts { pieces.push(Piece { part: placed.part, index }) }
+  pieces.push(Piece { part: newcomer, index: none })
+
+  changes(plate, pieces, List.filled_by(pieces.size, at => Spot {
+    x: at % across * (slot.width + slot.gap),
+    y: at / across * (slot.depth + slot.gap),
+    turn: turn_for(pieces[at].part, posture),
+  }))
+}
+
+data Slot { width: Side, depth: Side, gap: Clearance }
+
+// The smallest slot that suits the newcomer and each of the plate's parts.
+fn slot_for(plate: Plate, newcomer: Part, posture: Posture) -> Slot {
+  claim every long: Int, short: Int, gap: Int {
+    if all_fit_slot(plate, newcomer, long, short, gap) {
+      result.is_within(posture, long, short, gap)
+    }
+  }
+
+  turn = turn_for(newcomer, posture)
+  var slot = Slot {
+    width: newcomer.width(turn),
+    depth: newcomer.depth(turn),
+    gap: newcomer.clearance,
+  }
+
+  for placed in plate.parts {
+    invariant every long: Int, short: Int, gap: Int {
+      if all_fit_slot(plate, newcomer, long, short, gap) {
+        slot.is_within(posture, long, short, gap)
+      }
+    }
+
+    own_turn = turn_for(placed.part, posture)
+    slot = Slot {
+      width: max(slot.width, placed.part.width(own_turn)),
+      depth: max(slot.depth, placed.part.depth(own_turn)),
+      gap: max(slot.gap, placed.part.clearance),
+    }
+  }
+
+  slot
+}
+
+spec fn Slot.is_within(self, posture: Posture, long: Int, short: Int, gap: Int) -> Bool {
+  @gap <= gap and match posture {
+    :lying => @width <= long and @depth <= short
+    :standing => @width <= short and @depth <= long
+  }
+}
+
+// A lying part has its long side across, and a standing one has it down.
+fn turn_for(part: Part, posture: Posture) -> Turn {
+  is_so_already = match posture {
+    :lying => part.outline.width >= part.outline.depth
+    :standing => part.outline.depth >= part.outline.width
+  }
+
+  if is_so_already { :unturned } else { :quarter }
+}
+
+// How many slots fit along one side of a plate, with a gap between each two.
+fn slot_count(side: Side, slot: Side, gap: Clearance) -> Int {
+  claim every count: Int, length: Int, wider_gap: Int {
+    if slot <= length and gap <= wider_gap and fits_side(count, length, wider_gap, side) {
+      count <= result
+    }
+  }
+
+  (side + gap) / (slot + gap)
 }
 
 // Returns the newcomer's spot, and a move for each other piece that isn't where it was.

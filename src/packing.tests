@@ -1,4 +1,3 @@
-import ./grid { Side }
 import ./planning
 import ./samples { Figure, Gap, Sketch, at, loose, pinned, plate_of, printer_of, scattered, shaped }
 
@@ -142,4 +141,39 @@ test "a batch stays on a plate that has a slot for each of its parts" (
     proposal = find_room(plate, part, false) else panic("{part.name} found no room")
     plate = plate.accepting(proposal) else panic("the proposal breaks a rule")
   }
+}
+
+// Returns where each part lies once they're all in rows, the newcomer last.
+fn spots_in_rows(plate: Plate, newcomer: Part, posture: Posture) -> List<Spot>? {
+  (spot, moves) = try in_rows(plate, newcomer, posture)
+  now = plate.accepting(Proposal { newcomer: loose(newcomer, spot), moves })
+    else panic("the proposal breaks a rule")
+  now.parts.map(placed => placed.spot)
+}
+
+fn turned(x: Int, y: Int) -> Spot { Spot { x, y, turn: :quarter } }
+
+test "slots take the widest and deepest box and the largest clearance, and fill in order" {
+  parts = [
+    loose(shaped("square", "###/###/###"), Spot { x: 0, y: 0, turn: :half }),
+    loose(shaped("post", "#/#/#/#"), at(3, 0)),
+    loose(shaped("dash", "##"), at(4, 0)),
+  ]
+  peg = Part { ..shaped("peg", "#"), clearance: 2 }
+  expect spots_in_rows(plate_of(10, 8, parts), peg, :lying)
+    == [at(0, 0), turned(6, 0), at(0, 5), at(6, 5)]
+  expect spots_in_rows(plate_of(13, 10, parts), peg, :standing)
+    == [at(0, 0), at(5, 0), turned(10, 0), at(0, 6)]
+  expect spots_in_rows(each(plate_of(9, 8, parts), plate_of(10, 7, parts)), peg, :lying) is none
+}
+
+test "the plate accepts any rows that are proposed" (
+  others: List<Sketch>,
+  sketch: Sketch,
+  width: Girth,
+  depth: Girth,
+) {
+  parts = scattered(others).parts.map(placed => loose(placed.part, placed.spot))
+  plate = plate_of(width + 4, depth + 3, parts)
+  for posture in Posture.all { _ = spots_in_rows(plate, sketch.placed("new").part, posture) }
 }
