@@ -1,21 +1,7 @@
 # Notes
 
 ## Open questions
-The spec is silent on these. Each says what the program does today.
-
-- **Should a due date ever outweigh running time?** It doesn't. Due dates break ties between plates,
-  and tell the operator which plate to start first. No part is refused for being late, and a tall
-  part may lengthen the run of a plate that has an urgent one.
-- **Is the inside of an outline free?** No. An outline may be just the rim of a solid part, so all
-  that it encloses belongs to the part. Other parts may use a bay that's open to the outside.
-- **Whose clearance is it?** The printer has a minimum, and a part may ask for more. Two parts keep
-  the larger of their two. None is kept from the plate's edge, since the grid is the printable area.
-- **May a part be turned?** Yes, by quarter turns. It's never mirrored.
-- **May rearranging move a part to another plate?** No. It stays on the plate that accepted it.
-- **Should a command give up waiting for a lock?** It doesn't, and says what it's waiting for after
-  10 s. So a submission that's suspended while it holds a plate's lock holds up that plate's drawing.
-- **Should an outline have an end mark?** It has none, so one that's cut short, as when a script dies
-  while writing it, is accepted as a smaller part.
+None.
 
 ## Rules that must always hold
 1. All the parts on a plate are of one alloy.
@@ -31,6 +17,18 @@ The spec is silent on these. Each says what the program does today.
    as having room.
 
 ## Other rules
+- A due date never outweighs running time. It breaks ties between plates, and tells the operator which
+  plate to start first. No part is refused for being late, and a tall part may lengthen the run of a
+  plate that has an urgent one.
+- All that an outline encloses belongs to the part. Other parts may use a bay that's open to the
+  outside.
+- An outline has no end mark.
+- The printer has a least clearance, and a part may ask for more. Two parts keep the larger of their
+  two. None is kept from the plate's edge.
+- A part may be turned by quarter turns. It's never mirrored.
+- A part stays on the plate that accepted it, however that's rearranged.
+- A command never gives up waiting for a lock, and says what it's waiting for after 10 s. So a
+  submission that's suspended while it holds a plate's lock holds up that plate's drawing.
 - Between plates that would gain the same time, a part takes the one whose due date is nearest its
   own, and then the oldest. A plate is due when its earliest part is.
 - Plates are compared as they were when the search read them. A spot that still fits is taken, even
