@@ -1051,3 +1051,16 @@ test "a move into rows and a pin act as if one ran after the other" with scenari
     ])
   })
 }
+
+test "a part that's sent again while its open plate is taken out isn't said to be damaged"
+    with scenarios {
+  with_shop(() => {
+    output(submitting("a", "peg"))
+    (receipt, _) = paused_for(submitting("a", "peg"), () => {
+      rename_by_hand("shop/open/1", "scrapped")
+      output("list")
+    }) else return
+
+    expect open_plate_count() == if receipt.contains("added_seconds=0") { 0 } else { 1 }
+  })
+}
