@@ -1064,3 +1064,25 @@ test "a part that's sent again while its open plate is taken out isn't said to b
     expect open_plate_count() == if receipt.contains("added_seconds=0") { 0 } else { 1 }
   })
 }
+
+test "no command finds a sound shop damaged because a plate is taken out meanwhile" with scenarios {
+  with_shop(() => {
+    output(submitting("a", "peg"))
+    command =
+      each(submitting("a", "peg"), submitting("b", "peg"), "find a", "pin a", "list", "draw 1")
+    is_archived = each(false, true)
+    operation = each(1..=150)
+    (answer, removal) = sim.pause_at_file_operation(
+      operation,
+      5s,
+      () => run_command(command),
+      _ => {
+        if is_archived { output("seal 1") }
+        rename_by_hand(if is_archived { "shop/sealed/1" } else { "shop/open/1" }, "archive")
+      },
+    )
+
+    if operation == 150 { expect removal is none }  // So no operation was left out.
+    expect answer.exit_code is 0 | 1
+  })
+}
