@@ -8,6 +8,7 @@ import ./plate { Plate }
 pub data Receipt { location: Location, added_seconds: Int = 0, moved_count: Int = 0 }
 pub data NameTaken { name: Name, number: PlateNumber }
 pub data PlateSealed { number: PlateNumber }
+data PlateTakenOut {}
 
 // Searches with no lock, and searches again if the spot is gone by the time that the plate is
 // locked. That only happens when another command has got its own work done, so there's no limit on
@@ -56,9 +57,11 @@ pub fn submit(shop: Shop, part: Part, is_pinned: Bool) -> Receipt {
     survey = shop.survey()
     best = search.choose(survey.plates)
     name_lock = shop.lock_name(part.name)
-    if try_to_place(shop, name_lock, part, survey, best, own_plate) is some(receipt) {
-      return receipt
+    placed = try_to_place(shop, name_lock, part, survey, best, own_plate) catch PlateTakenOut(_) {
+      continue
     }
+
+    if placed is some(receipt) { return receipt }
 
     name_lock.clear()
   }
@@ -151,22 +154,32 @@ spec fn is_confirmed(location: Location) -> Bool {
     }
 }
 
-// A part gets its pointer before it's saved, so if the survey saw it, the lookup has to find it.
+// A part gets its pointer before it's saved, so if the survey saw it, the lookup has to find it,
+// unless its plate has been taken out since.
 fn look_up(shop: Shop, name: Name, earlier: Survey) -> Location? {
   claim if succeeds and result is none {
     every plate in earlier.plates { plate.find(name) is none }
   }
 
   location = shop.locate(name)
-  if location is none and earlier.plates.any(plate => plate.find(name) is not none) {
-    fail shop.misdirected(name)
+  if location is none and has_part(earlier, name) {
+    if has_part(shop.survey(), name) { fail shop.misdirected(name) }
+    fail PlateTakenOut {}
   }
 
   location
 }
 
+fn has_part(survey: Survey, name: Name) -> Bool {
+  survey.plates.any(plate => plate.find(name) is not none)
+}
+
 pub fn find(shop: Shop, name: Name) -> Location {
-  shop.locate(name) else look_up(shop, name, shop.survey()) else fail NoSuchPart { name }
+  location = (shop.locate(name) else look_up(shop, name, shop.survey())) catch PlateTakenOut(_) {
+    none
+  }
+
+  location else fail NoSuchPart { name }
 }
 
 // Returns where the part lay when the plate was locked, since it may be moved until then.
