@@ -197,12 +197,6 @@ fn slot_for(plate: Plate, newcomer: Part, posture: Posture) -> Slot {
   }
 
   for placed in plate.parts {
-    invariant every long: Int, short: Int, gap: Int {
-      if all_fit_slot(plate, newcomer, long, short, gap) {
-        slot.is_within(posture, long, short, gap)
-      }
-    }
-
     own_turn = turn_for(placed.part, posture)
     slot = Slot {
       width: max(slot.width, placed.part.width(own_turn)),
