@@ -35,8 +35,9 @@ None.
   if another plate has become quicker meanwhile.
 - A plate is rearranged only if the part doesn't fit as it lies. Any of its unpinned parts may move.
   A receipt's `moved` counts the parts that this submission itself moved or turned.
-- A part's name is unique in the shop, sealed and archived plates included. The same part sent again gets its
-  present place, with `added_seconds=0`, and its pin is left alone. A different part is refused.
+- A part's name is unique in the shop, sealed and archived plates included. Unless it's archived, the
+  same part sent again gets its present place, with `added_seconds=0`, and its pin is left alone. A
+  different part is refused.
 - Names and alloys are compared exactly, so Ti64 and ti64 never share a plate. Each is 1 to 200 ASCII
   letters, digits, dots, dashes or underscores, and starts with a letter or a digit.
 - A clearance of N means N empty columns or N empty rows between any two cells of different parts.
@@ -52,7 +53,8 @@ None.
 - A new plate's number is one more than the highest that's in the shop or archived. A seal that was
   stopped just before its drawing may use up its number too.
 - A plate that's deleted, or moved anywhere but straight into open/ or sealed/, has been taken out of
-  the shop. If it never had a drawing it's forgotten, and if `seal` was at work on it, it gets none.
+  the shop. If it never had a drawing it's forgotten. If `seal` is at work on it just then, it either
+  gets its drawing and is archived, or gets none and is forgotten, and that `seal` exits with 1.
 - The shop remembers the names that were on a drawing. So a part that joined a reopened plate is
   remembered only once that plate is sealed again.
 - A submission that died before placing its part leaves its name free.
