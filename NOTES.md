@@ -6,7 +6,8 @@ None.
 ## Rules that must always hold
 1. All the parts on a plate are of one alloy.
 2. My part lies wholly on the plate, and no other part comes within its clearance.
-3. Once my part is accepted it's never dropped or altered, by a rearrangement, a race or a crash.
+3. Once my part is accepted, only a `withdraw` or a `revise` that names it may drop it, alter it or
+   change its plate. No rearrangement, race or crash does.
 4. While my part is pinned, it's neither moved nor turned.
 5. If I submit while the operator seals, my part is on the sealed drawing or on another plate.
 6. My part is placed once, however often my script submits it.
@@ -15,6 +16,15 @@ None.
    reused, even with a race or a crash.
 9. If a plate has no pinned part, and my part would fit with its parts in plain rows, that plate counts
    as having room.
+10. Whatever races or crashes, a part that I revise is on exactly one plate, as its old version or its
+    new one. It's never on two sealed drawings.
+11. If I withdraw or revise while the operator seals either plate, by `seal` or by renaming, my answer
+    is true: after exit 0 what I withdrew or replaced is on no sealed drawing, and after a refusal the
+    part is as it was.
+12. A withdrawn part never comes back, and its name is never free again.
+13. Commands on one name act as if they ran in turn. One that's killed has taken effect wholly or not at
+    all, with nothing to rerun or mend.
+14. A plate that loses its last part never gets another or a drawing, and new plates get higher numbers.
 
 ## Other rules
 - A due date never outweighs running time. It breaks ties between plates, and tells the operator which
@@ -26,7 +36,16 @@ None.
 - The printer has a least clearance, and a part may ask for more. Two parts keep the larger of their
   two. None is kept from the plate's edge.
 - A part may be turned by quarter turns. It's never mirrored.
-- A part stays on the plate that accepted it, however that's rearranged.
+- A part stays on its plate, however that's rearranged, unless it's revised.
+- A revision that only changes the due date moves nothing. Any other leaves a pinned part where it lies
+  or is refused, and places an unpinned one as a new submission with the old version gone.
+- A revised part's own plate wins a tie, whatever the due dates. If the part was alone there, that plate
+  takes any alloy, costs what a new one would and is used instead of one. A part that stays on its plate
+  keeps its spot if it still fits there.
+- A revised part that keeps its spot keeps its place in the order of acceptance, which the rows and a
+  drawing's list follow. Otherwise it comes last.
+- A revision that changes nothing succeeds, even on a sealed plate. On an archived one it's refused.
+- A version that the printer can't make is refused as that, even if the part is pinned.
 - A command never gives up waiting for a lock, and says what it's waiting for after 10 s. So a
   submission that's suspended while it holds a plate's lock holds up that plate's drawing.
 - Between plates that would gain the same time, a part takes the one whose due date is nearest its
@@ -37,21 +56,22 @@ None.
   A receipt's `moved` counts the parts that this submission itself moved or turned.
 - A part's name is unique in the shop, sealed and archived plates included. Unless it's archived, the
   same part sent again gets its present place, with `added_seconds=0`, and its pin is left alone. A
-  different part is refused.
+  part that differs from the present version is refused.
 - Names and alloys are compared exactly, so Ti64 and ti64 never share a plate. Each is 1 to 200 ASCII
   letters, digits, dots, dashes or underscores, and starts with a letter or a digit.
 - A clearance of N means N empty columns or N empty rows between any two cells of different parts.
 - An outline's empty margins are cut off. Separate pieces in one outline move as one part.
 - The time to melt a part is that for its whole outline, solid to its full height.
 - Plates and outlines are at most 2000 cells on a side, and heights at most 10,000 mm.
-- Anyone may pin, unpin or seal. Pins on a sealed plate can't be changed.
+- Anyone may pin, unpin, withdraw, revise or seal. Parts and pins on a sealed plate can't be changed.
 - A plate that has a drawing is never changed. If it's moved back to open/, a command that would
   change it stops, until its layout.svg is removed or it's sealed again.
 - A shop's printer is fixed. `init` may be repeated only with the same settings.
 - If printer.json, open/, sealed/ or parts/ is missing from a shop, every command stops, `init` too.
   Put it back, or make an empty folder, or copy printer.json from a new shop with the same settings.
-- A new plate's number is one more than the highest that's in the shop or archived. A seal that was
-  stopped just before its drawing may use up its number too.
+- A new plate's number is one more than the highest that's in the shop, archived or emptied. A seal
+  that was stopped just before its drawing may use up its number too, and so may a command that was
+  stopped just before it took a plate's last part.
 - A plate that's deleted, or moved anywhere but straight into open/ or sealed/, has been taken out of
   the shop. If it never had a drawing it's forgotten. If `seal` is at work on it just then, it either
   gets its drawing and is archived, or gets none and is forgotten, and that `seal` exits with 1.
@@ -65,5 +85,5 @@ None.
   highest number that it was drawn under.
 - Parts are looked up through the shop's parts/ folder, so a backup has to include it. If a part isn't
   where its entry says, every plate and record is searched, and a damaged one stops that. A missing
-  entry is reported if the part is on an open plate. If it's on a sealed or archived one, its name is
-  free.
+  entry is reported if the part is on an open plate. If it's on a sealed or archived one, or was
+  withdrawn, its name is free.
