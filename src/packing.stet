@@ -241,7 +241,7 @@ fn changes(plate: Plate, pieces: [Piece], spots: [Spot]) -> (Spot, List<Move>) {
   var moves = List<Move>()
   for at, piece in pieces {
     if piece.index is some(index) and spots[at] != plate.parts[index].spot {
-      moves.push(Move { index, to: spots[at] })
+      moves.push(Move { name: piece.part.name, to: spots[at] })
     }
   }
 

@@ -10,7 +10,7 @@ test "nothing is moved while there's room" {
 test "a part that's in the way is moved, unless it's pinned" {
   (peg, bar) = (shaped("peg", "#"), shaped("bar", "####"))
   expect find_room(plate_of(5, 1, [loose(peg, at(2, 0))]), bar, false)
-    == Proposal { newcomer: loose(bar, at(0, 0)), moves: [Move { index: 0, to: at(4, 0) }] }
+    == Proposal { newcomer: loose(bar, at(0, 0)), moves: [Move { name: "peg", to: at(4, 0) }] }
   expect find_room(plate_of(5, 1, [pinned(peg, at(2, 0))]), bar, false) is none
 }
 
@@ -95,7 +95,7 @@ test "pegs are always moved aside, if they're loose and there are cells for them
 test "parts are stood up when they don't fit lying down" {
   plate = plate_of(4, 3, [loose(shaped("a", "###/###"), at(0, 0))])
   expect find_room(plate, shaped("b", "###/###"), false)?.moves
-    == [Move { index: 0, to: Spot { x: 2, y: 0, turn: :quarter } }]
+    == [Move { name: "a", to: Spot { x: 2, y: 0, turn: :quarter } }]
 }
 
 // An ellipse that touches each side of its box.

@@ -4,7 +4,7 @@ import time
 import ./part { Millimetres, Name, Part, Placed, Spot, keep_clearance }
 import ./printer { Printer }
 
-// Parts are listed in the order of their acceptance, so each keeps its index for good.
+// Parts are listed in the order of their acceptance.
 pub type Plate { pub readonly printer: Printer, pub readonly parts: List<Placed> }
   claim @parts.size > 0
   claim is_sound(@printer, @parts)
@@ -59,7 +59,8 @@ pub spec fn keeps_parts(was: [Placed], now: [Placed]) -> Bool {
   }
 }
 
-pub data Move { index: Size, to: Spot }
+// A move names its part, since others may leave the plate between the search and the change.
+pub data Move { name: Name, to: Spot }
 
 // A new part, and the moves that make room for it.
 pub data Proposal { newcomer: Placed, moves: List<Move> }
@@ -68,13 +69,13 @@ pub data Proposal { newcomer: Placed, moves: List<Move> }
 // the proposal put it, or else where it did.
 pub spec fn is_added(was: [Placed], proposal: Proposal, now: [Placed]) -> Bool {
   now.size == was.size + 1 and now[was.size] == proposal.newcomer and every i in 0..was.size {
-    now[i] == Placed { ..was[i], spot: spot_after(proposal.moves, i, was[i].spot) }
+    now[i] == Placed { ..was[i], spot: spot_after(proposal.moves, was[i].part.name, was[i].spot) }
   }
 }
 
-spec fn spot_after(moves: [Move], index: Int, start: Spot) -> Spot {
+spec fn spot_after(moves: [Move], name: Str, start: Spot) -> Spot {
   move = moves.last() else return start
-  if move.index == index { move.to } else { spot_after(moves[..moves.size - 1], index, start) }
+  if move.name == name { move.to } else { spot_after(moves[..moves.size - 1], name, start) }
 }
 
 // Returns the plate with the proposal carried out, or none if that would break a rule. The proposal
@@ -95,8 +96,9 @@ pub fn Plate.accepting(self, proposal: Proposal) -> Plate? {
 
   var parts = copy @parts
   for move in proposal.moves {
-    if move.index >= parts.size or parts[move.index].is_pinned { return none }
-    parts[move.index].spot = move.to
+    index = try @find(move.name)
+    if parts[index].is_pinned { return none }
+    parts[index].spot = move.to
   }
 
   parts.push(proposal.newcomer)
@@ -105,7 +107,7 @@ pub fn Plate.accepting(self, proposal: Proposal) -> Plate? {
 
 spec fn Plate.can_move(self, moves: [Move]) -> Bool {
   every move in moves {
-    move.index < @parts.size and not @parts[move.index].is_pinned
+    any placed in @parts { placed.part.name == move.name and not placed.is_pinned }
   }
 }
 
@@ -155,6 +157,14 @@ fn Plate.with_pin(self, name: Str, is_pinned: Bool) -> Plate? {
 
 pub fn Plate.find(self, name: Str) -> Size? {
   @parts.find_where(placed => placed.part.name == name)
+}
+
+// How many of these moves would change anything. Another command may have made some of them since
+// the search.
+pub fn Plate.moved_count(self, moves: [Move]) -> Int {
+  moves.count(
+    move => @parts.any(placed => placed.part.name == move.name and placed.spot != move.to)
+  )
 }
 
 pub fn Plate.alloy(self) -> Name { @parts[0].part.alloy }

@@ -10,7 +10,7 @@ fn offer(part: Part, spot: Spot, moves: [Move] = []) -> Plate? {
 }
 
 test "an unpinned part can be moved to make room" {
-  now = offer(shaped("c", "##"), at(0, 0), [Move { index: 0, to: at(4, 0) }]) else panic("it fits")
+  now = offer(shaped("c", "##"), at(0, 0), [Move { name: "a", to: at(4, 0) }]) else panic("it fits")
   expect now.parts.map(placed => placed.spot) == [at(4, 0), at(2, 0), at(0, 0)]
 }
 
@@ -24,9 +24,9 @@ test "a proposal that breaks any rule is refused" {
   expect offer(Part { ..peg, alloy: "316L" }, at(3, 0)) is none
   expect offer(Part { ..peg, name: "a" }, at(3, 0)) is none
   expect offer(Part { ..peg, height: 301 }, at(3, 0)) is none
-  expect offer(peg, at(3, 0), [Move { index: 1, to: at(4, 0) }]) is none
-  expect offer(peg, at(3, 0), [Move { index: 0, to: at(2, 0) }]) is none
-  expect offer(peg, at(3, 0), [Move { index: 2, to: at(4, 0) }]) is none
+  expect offer(peg, at(3, 0), [Move { name: "b", to: at(4, 0) }]) is none
+  expect offer(peg, at(3, 0), [Move { name: "a", to: at(2, 0) }]) is none
+  expect offer(peg, at(3, 0), [Move { name: "c", to: at(4, 0) }]) is none
 }
 
 test "the time that a part adds is what the plate's run grows by" (height: Millimetres) {
@@ -40,4 +40,12 @@ test "the time that a part adds is what the plate's run grows by" (height: Milli
 
 test "a plate runs for its setup, its tallest part's layers and all the melting" {
   expect strip().run_seconds() == 3600 + 2000 + 2 + 4
+}
+
+test "a move follows its part, wherever that now is in the plate's list" {
+  plate = plate_of(5, 1, strip().parts.reversed())
+  moves = [Move { name: "a", to: at(4, 0) }]
+  now = plate.accepting(Proposal { newcomer: loose(shaped("c", "##"), at(0, 0)), moves })
+    else panic("it fits")
+  expect now.parts.map(placed => placed.spot) == [at(2, 0), at(4, 0), at(0, 0)]
 }

@@ -129,8 +129,7 @@ fn try_to_place(
     return Receipt {
       location: Location { number, status: :open, placed: choice.proposal.newcomer },
       added_seconds: was.added_seconds(part),
-      // Another submission may have made the same moves since the search.
-      moved_count: choice.proposal.moves.count(move => was.parts[move.index].spot != move.to),
+      moved_count: was.moved_count(choice.proposal.moves),
     }
   }
 
