@@ -35,6 +35,7 @@ claim never uses files except [
   Shop.lock_record,
   Shop.sync_record,
   Shop.lock_name,
+  Shop.lock_known_name,
   shop.NameLock.point_to,
   shop.NameLock.clear,
 ]
@@ -132,7 +133,10 @@ fn run(folder: Path, command: Command) {
   match command {
     :init(options) => shop.create(folder, options.printer())
     :submit(name, file, options) => Console.print(submit(Shop.at(folder), name, file, options))
-    :find(name) => print_location(submission.find(Shop.at(folder), name))
+    :find(name) => {
+      shop = Shop.at(folder)
+      print_location(submission.find(shop, submission.lock_part(shop, name)))
+    }
     :pin(name) => print_location(submission.set_pin(Shop.at(folder), name, true))
     :unpin(name) => print_location(submission.set_pin(Shop.at(folder), name, false))
     :list => Console.print(report.plate_table(Shop.at(folder).survey()))

@@ -39,6 +39,10 @@ fn rename_by_hand(from: Path, to: Path) {
   main_host().run_function(() => io.rename(from, to, durable: false) catch e { panic("{e}") })
 }
 
+fn names_in(folder: Path) -> List<Text> {
+  main_host().run_function(() => io.list_names(folder) catch e { panic("{e}") })
+}
+
 fn failure(exit_code: Int, message: Str) -> CommandResult {
   CommandResult { exit_code, stderr: "plate: {message}\n" }
 }
@@ -244,6 +248,17 @@ test "a part that's submitted again stays where it is, even on a sealed plate" w
     expect output(submitting("a", "cube")).contains("plate=1 status=sealed")
     expect output("find a") == "part=a plate=1 status=sealed x=0 y=0 turn=0 pinned=no"
   })
+}
+
+test "a lookup of an unknown name leaves no entry for it" with scenarios {
+  with_shop(() => {
+    expect run_command(each("find a", "pin a")) == failure(1, "there's no part a")
+    expect names_in("shop/parts") == []
+  })
+}
+
+test "a lookup and the part's first submission act as if one ran after the other" with scenarios {
+  with_shop(() => check_concurrent(each("find a", "pin a"), submitting("a", "cube"), reads: state))
 }
 
 test "a part whose pointer is damaged isn't placed again" with scenarios {

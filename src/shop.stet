@@ -384,12 +384,18 @@ fn Shop.make_durable(self, number: PlateNumber, plate_folder: io.Folder) {
   @sync_plate_names()
 }
 
-// One submission's turn at a part's name. Take it before a plate's lock, and never after.
+// One command's turn at a part's name. Take it before a plate's lock, and never after.
 pub program_only type NameLock { pub readonly name: Name, locked: Locked }
 
 pub fn Shop.lock_name(self, name: Name) -> NameLock {
   @root.make_folders("parts/{name}")
   NameLock { name, locked: Locked(@root.subfolder("parts/{name}")) }
+}
+
+// Returns none, and makes nothing, if the shop has no entry for that name.
+pub fn Shop.lock_known_name(self, name: Name) -> NameLock? {
+  folder = @root.subfolder("parts/{name}") catch io.Error { reason: :missing, .. } { return none }
+  NameLock { name, locked: Locked(folder) }
 }
 
 // Call this before each try at a plate. A name with no pointer is then on no plate, whatever fails,
@@ -414,15 +420,18 @@ pub data Location { number: PlateNumber, status: Status, placed: Placed }
 
 // A pointer only says where to look first, since the operator may have given that plate another
 // number. Searching open/, sealed/ and drawn/ in that order means that a plate which is sealed or
-// archived meanwhile is still seen. Fails if the part is archived.
-pub fn Shop.locate(self, name: Name) -> Location? {
+// archived meanwhile is still seen, and the name's lock keeps the part on its plate. Fails if the
+// part is archived.
+pub fn Shop.locate(self, name_lock: NameLock) -> Location? {
   // A name that has a pointer is only free if no record has it.
   claim if succeeds and result is none {
-    not read_json<Pointer> returned _ or last Shop.archived_under(name: name) returned none
+    not read_json<Pointer> returned _
+      or last Shop.archived_under(name: name_lock.name) returned none
   }
 
-  claim before Shop.archived_under { last Shop.search(_, :sealed, name) returned none }
+  claim before Shop.archived_under { last Shop.search(_, :sealed, name_lock.name) returned none }
 
+  name = name_lock.name
   pointer = read_json<Pointer>(
     @root,
     "parts/{name}/{pointer_file}",

@@ -78,7 +78,7 @@ fn try_to_place(
   own_plate: Plate,
 ) -> Receipt? {
   // The part is only offered to a plate after it was found on none, and its name was pointed there.
-  claim before NameLock.point_to { last Shop.locate(name: part.name) returned none }
+  claim before NameLock.point_to { last Shop.locate(name_lock: name_lock) returned none }
   claim before Shop.change_plate(_, offered, _) {
     last NameLock.point_to(number: offered) returned _
   }
@@ -108,7 +108,7 @@ fn try_to_place(
     result is some(receipt) and receipt.added_seconds == was.added_seconds(part)
   }
 
-  if look_up(shop, part.name, survey) is some(location) {
+  if look_up(shop, name_lock, survey) is some(location) {
     if location.placed.part != part { fail NameTaken { name: part.name, number: location.number } }
 
     return Receipt { location }
@@ -155,12 +155,13 @@ spec fn is_confirmed(location: Location) -> Bool {
 
 // A part gets its pointer before it's saved, so if the survey saw it, the lookup has to find it,
 // unless its plate has been taken out since.
-fn look_up(shop: Shop, name: Name, earlier: Survey) -> Location? {
+fn look_up(shop: Shop, name_lock: NameLock, earlier: Survey) -> Location? {
   claim if succeeds and result is none {
-    every plate in earlier.plates { plate.find(name) is none }
+    every plate in earlier.plates { plate.find(name_lock.name) is none }
   }
 
-  location = shop.locate(name)
+  name = name_lock.name
+  location = shop.locate(name_lock)
   if location is none and has_part(earlier, name) {
     if has_part(shop.survey(), name) { fail shop.misdirected(name) }
     fail PlateTakenOut {}
@@ -173,18 +174,31 @@ fn has_part(survey: Survey, name: Name) -> Bool {
   survey.plates.any(plate => plate.find(name) is not none)
 }
 
-pub fn find(shop: Shop, name: Name) -> Location {
-  location = (shop.locate(name) else look_up(shop, name, shop.survey())) catch PlateTakenOut(_) {
+// Waits for other commands on this name. It leaves no trace of a name that the shop doesn't know.
+pub fn lock_part(shop: Shop, name: Name) -> NameLock {
+  claim if succeeds { result.name == name }
+
+  if shop.lock_known_name(name) is some(name_lock) { return name_lock }
+  if not has_part(shop.survey(), name) { fail NoSuchPart { name } }
+
+  // It has just been submitted, or its entry is lost.
+  shop.lock_known_name(name) else fail shop.misdirected(name)
+}
+
+pub fn find(shop: Shop, name_lock: NameLock) -> Location {
+  location = (shop.locate(name_lock)
+      else look_up(shop, name_lock, shop.survey())) catch PlateTakenOut(_) {
     none
   }
 
-  location else fail NoSuchPart { name }
+  location else fail NoSuchPart { name: name_lock.name }
 }
 
 // Returns where the part lay when the plate was locked, since it may be moved until then.
 pub fn set_pin(shop: Shop, name: Name, is_pinned: Bool) -> Location {
   claim before Shop.change_plate(_, number, change) {
-    last Shop.locate(name: name) returned some(found)
+    last Shop.locate(_, name_lock) returned some(found)
+      and name_lock.name == name
       and number == found.number
       and change == :set_pin(name, is_pinned)
   }
@@ -195,7 +209,8 @@ pub fn set_pin(shop: Shop, name: Name, is_pinned: Bool) -> Location {
     }
   }
 
-  number = find(shop, name).number
+  name_lock = lock_part(shop, name)
+  number = find(shop, name_lock).number
   was = shop.change_plate(number, :set_pin(name, is_pinned)) else fail PlateSealed { number }
   index = was.find(name) else panic("no part leaves its plate")
   Location { number, status: :open, placed: Placed { ..was.parts[index], is_pinned } }
