@@ -9,17 +9,20 @@ import ./outline
 import ./part { Millimetres, Name, Part }
 import ./printer { CellSize, Delay, MeltRate, Misfit, Printer }
 import ./report
+import ./revision
 import ./shop {
-  Damaged, NoShop, NoSuchPart, NoSuchPlate, OtherPrinter, PartArchived, PlateNumber, Shop,
+  Damaged, NoShop, NoSuchPart, NoSuchPlate, OtherPrinter, PartArchived, PartWithdrawn, PlateNumber,
+  Shop,
 }
 import ./submission { NameTaken, PlateSealed }
 
 // A new command can't get around the locks: these are the only ways to write a plate, or anything.
-claim never uses shop.save_plate except [Shop.change_plate, Shop.add_if_next]
+claim never uses shop.save_plate except [Shop.change_plate, Shop.add_if_next, Shop.send_off]
 claim never uses shop.Record.save_drawing except [Shop.seal]
 
 claim never uses io.Folder.save except [
   shop.save_plate,
+  shop.save_draft,
   shop.Record.save_drawing,
   shop.NameLock.point_to,
 ]
@@ -30,6 +33,8 @@ claim never uses files except [
   Shop.at,
   Shop.change_plate,
   Shop.add_plate,
+  Shop.withdraw,
+  Shop.withdrawn_from,
   Shop.seal,
   Shop.read_folder,
   Shop.lock_record,
@@ -44,6 +49,10 @@ claim never uses files except [
 claim never uses Shop.change_plate except [submission.try_to_place, submission.set_pin]
 claim never uses Shop.add_plate except [submission.try_to_place]
 
+// Nor can it drop an accepted part.
+claim never uses Shop.send_off except [Shop.withdraw]
+claim never uses Shop.withdraw except [revision.withdraw]
+
 // Nor can it free a part's name.
 claim never uses shop.NameLock.clear except [submission.submit]
 
@@ -57,6 +66,7 @@ type Command =
   | init(PrinterOptions)  // make a shop for a printer
   // place a part where it adds the least time
   | submit(name: Name, outline: cli.FileOrDash, PartOptions)
+  | withdraw(name: Name)      // take a part off its plate for good
   | find(name: Name)          // print where a part is now
   | pin(name: Name)           // keep a part where it is now
   | unpin(name: Name)         // let a part be moved again
@@ -133,6 +143,8 @@ fn run(folder: Path, command: Command) {
   match command {
     :init(options) => shop.create(folder, options.printer())
     :submit(name, file, options) => Console.print(submit(Shop.at(folder), name, file, options))
+    :withdraw(name) =>
+      Console.print(report.withdrawal_line(revision.withdraw(Shop.at(folder), name)))
     :find(name) => {
       shop = Shop.at(folder)
       print_location(submission.find(shop, submission.lock_part(shop, name)))
@@ -166,8 +178,12 @@ fn main() -> u8 {
         refused,
         "plate: {e.name} is on plate {e.number}, which is archived. A reprint needs a new name",
       )
-      NoSuchPlate(e) if e.is_archived => io.report(refused, "plate: plate {e.number} is archived")
-      NoSuchPlate(e) => io.report(refused, "plate: there's no plate {e.number}")
+      PartWithdrawn(e) => io.report(refused, "plate: {e.name} was withdrawn from plate {e.number}")
+      NoSuchPlate(e) => match e.fate {
+        :archived => io.report(refused, "plate: plate {e.number} is archived")
+        :emptied => io.report(refused, "plate: plate {e.number} is empty")
+        :unknown => io.report(refused, "plate: there's no plate {e.number}")
+      }
       OtherPrinter(_) => io.report(refused, "plate: that shop exists, with other settings")
       BadOutline(e) => io.report(bad_input, "plate: {e.message}")
       NoShop(_) => io.report(bad_input, "plate: there's no shop at {folder}. Make one with init")

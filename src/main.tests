@@ -1101,3 +1101,89 @@ test "no command finds a sound shop damaged because a plate is taken out meanwhi
     expect answer.exit_code is 0 | 1
   })
 }
+
+fn withdrawn_part(name: Str, number: Int) -> CommandResult {
+  failure(1, "{name} was withdrawn from plate {number}")
+}
+
+fn empty_plate(number: Int) -> CommandResult { failure(1, "plate {number} is empty") }
+
+test "a withdrawal moves nothing else, and says how much time it saved" with scenarios {
+  with_shop(() => {
+    output(submitting("a", "cube", "20") + each("", " --pin"))
+    output(submitting("b", "cube"))
+    expect output("withdraw a") == "part=a plate=1 status=withdrawn saved_seconds=1816"
+    expect output("find b") == "part=b plate=1 status=open x=3 y=0 turn=0 pinned=no"
+    expect names_in("shop/open/1") == ["plate.json"]
+
+    output("seal 1")
+    expect is_drawn("b", 1) and not is_drawn("a", 1)
+  })
+}
+
+test "a withdrawn name stays taken, whatever becomes of its plate" with scenarios {
+  with_shop(() => {
+    output(submitting("a", "cube"))
+    output(submitting("b", "cube"))
+    output("withdraw a")
+    match each("open", "sealed", "archived", "deleted", "emptied") {
+      "sealed" => output("seal 1")
+      "archived" => {
+        output("seal 1")
+        delete_by_hand("shop/sealed/1")
+      }
+      "deleted" => delete_by_hand("shop/open/1")
+      "emptied" => output("withdraw b")
+      else => {}
+    }
+
+    for command in [submitting("a", "cube"), submitting("a", "peg"), "find a", "pin a", "unpin a"] {
+      expect run_command(command) == withdrawn_part("a", 1)
+    }
+
+    expect output("withdraw a") == "part=a plate=1 status=withdrawn saved_seconds=0"
+  })
+}
+
+test "a part isn't withdrawn from a plate that's sealed, archived or drawn" with scenarios {
+  with_archived_plate(() => {
+    expect run_command("withdraw left") == archived_part("left", 1)
+    expect run_command("withdraw a") == failure(1, "there's no part a")
+
+    output(submitting("a", "cube"))
+    rename_by_hand("shop/open/2", "shop/sealed/2")
+    expect run_command("withdraw a") == failure(1, "plate 2 is sealed")
+
+    output("seal 2")
+    rename_by_hand("shop/sealed/2", "shop/open/2")
+    expect run_command("withdraw a")
+      == failure(3, "shop/open/2 is damaged: it was sealed. To reopen it, remove its layout.svg")
+    expect names_in("shop/open/2") == ["layout.svg", "plate.json"]
+  })
+}
+
+test "a plate that loses its last part is finished" with scenarios {
+  with_shop(() => {
+    output(submitting("a", "cube"))
+    expect output("withdraw a") == "part=a plate=1 status=withdrawn saved_seconds=9008"
+    expect open_plate_count() == 0 and names_in("shop/open") == []
+    expect run_command(each("seal 1", "draw 1")) == empty_plate(1)
+    expect output(submitting("b", "cube")).contains("plate=2 ")
+  })
+}
+
+// A command that's stopped after its part has left plate 1 doesn't tidy these, and nobody needs to.
+const untidied: List<Text> = ["shop/open/1/plate.json", "shop/drawn/1/emptied/plate.json"]
+
+test "whatever fails, a withdrawal happens wholly or not at all" with scenarios {
+  set_time_limit(120s)
+  with_shop(() => {
+    output(submitting("a", "cube"))
+    if each(false, true) { output(submitting("b", "cube")) }
+    check_all_or_nothing(
+      "withdraw a",
+      reads: ["list", "find a", "find b", "draw 1"],
+      ignored_files: untidied,
+    )
+  })
+}

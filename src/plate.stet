@@ -155,6 +155,12 @@ fn Plate.with_pin(self, name: Str, is_pinned: Bool) -> Plate? {
   Plate.checked(@printer, parts)
 }
 
+// Returns the plate with that part gone and nothing moved, or none if it was the only one.
+pub fn Plate.without(self, name: Str) -> Plate? {
+  parts = @parts.filter(placed => placed.part.name != name)
+  if parts.is_empty() { none } else { Plate { printer: @printer, parts } }
+}
+
 pub fn Plate.find(self, name: Str) -> Size? {
   @parts.find_where(placed => placed.part.name == name)
 }
@@ -193,6 +199,13 @@ pub fn Plate.run_seconds(self) -> Int {
 pub fn Plate.added_seconds(self, part: Part) -> Int {
   taller = @printer.shared_seconds(part.height) - @printer.shared_seconds(@tallest())
   max(taller, 0) + @printer.melt_seconds(part)
+}
+
+// The same, with any other version of the part gone. If that leaves nothing, it's the whole run.
+pub fn Plate.seconds_for(self, part: Part) -> Int {
+  rest = @without(part.name)
+    else return @printer.shared_seconds(part.height) + @printer.melt_seconds(part)
+  rest.added_seconds(part)
 }
 
 // The time that plates are compared by is really what the run grows by, whatever is moved.

@@ -49,3 +49,12 @@ test "a move follows its part, wherever that now is in the plate's list" {
     else panic("it fits")
   expect now.parts.map(placed => placed.spot) == [at(2, 0), at(4, 0), at(0, 0)]
 }
+
+test "a part's time is what the run shrinks by without it, and all of the run if it's alone" {
+  (a, b) = (strip().parts[0].part, strip().parts[1].part)
+  expect (strip().seconds_for(a), strip().seconds_for(b)) == (2, 1000 + 4)
+
+  rest = strip().without("b") else panic("a is left")
+  expect rest.parts == [loose(a, at(0, 0))] and rest.without("a") is none
+  expect rest.seconds_for(a) == rest.run_seconds()
+}

@@ -7,7 +7,9 @@
 // and has it remembered, and no crash can do one without the other. A later drawing with other
 // names, as of a plate that was reopened, adds 2.json.
 //
-// The first seal makes drawn/, which older shops don't have.
+// A plate that loses its last part ends up here too, as drawn/N/emptied/.
+//
+// The first seal or emptied plate makes drawn/, which older shops don't have.
 part of shop
 
 data SavedNames { names: List<Name> }
@@ -16,7 +18,10 @@ SavedNames is Json { is_saved = true }
 // One plate number's lists of names. Take its lock after a plate's, and never before.
 program_only type Record { locked: Locked, lists: List<List<Name>> }
 
-// These include the number of a seal that's under way, or that was stopped.
+// No new plate gets this number, or a lower one.
+fn Shop.reserve_number(self, number: PlateNumber) { @root.make_folders("drawn/{number}") }
+
+// These include a number that was reserved by a command that's under way, or that was stopped.
 fn Shop.recorded_numbers(self) -> List<PlateNumber> {
   names = @root.list_names("drawn") catch io.Error { reason: :missing, .. } { return [] }
   names.filter_map(name => number_named(name)).sorted()
@@ -116,8 +121,30 @@ fn Shop.archived_under(self, name: Name) -> PlateNumber? {
   none
 }
 
+// Moves an empty plate out of the operator's way and the search's, even if it's being sealed. Call
+// this only once its last part's departure is durable.
+fn Shop.retire(self, number: PlateNumber, locked: Locked) {
+  for status in Status.all {
+    if not @is_still_under(status, number, locked) { continue }
+
+    @reserve_number(number)
+    @root.remove_tree(emptied_folder(number))  // The operator may have used its number before.
+    @root.rename_new(
+      "{status.name}/{number}",
+      emptied_folder(number),
+    ) catch io.Error { reason: :missing, .. } {}
+  }
+}
+
+fn emptied_folder(number: PlateNumber) -> Text { "drawn/{number}/emptied" }
+
+fn Record.fate(self) -> Fate {
+  if @lists.is_empty() { :unknown } else { :archived }
+}
+
 // The failure for a plate that isn't in the shop.
 pub fn Shop.absent(self, number: PlateNumber) -> NoSuchPlate {
-  is_archived = @recorded_numbers().has(number) and not @lock_record(number).lists.is_empty()
-  NoSuchPlate { number, is_archived }
+  if not @recorded_numbers().has(number) { return NoSuchPlate { number, fate: :unknown } }
+  if @root.exists(emptied_folder(number)) { return NoSuchPlate { number, fate: :emptied } }
+  NoSuchPlate { number, fate: @lock_record(number).fate() }
 }

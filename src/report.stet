@@ -1,6 +1,7 @@
 // What the commands print.
 import unicode
 import ./plate { Plate }
+import ./revision { Withdrawal }
 import ./shop { Location, PlateNumber, Survey }
 import ./submission { Receipt }
 import ./units { hours_and_minutes, millimetres }
@@ -15,6 +16,11 @@ pub fn location_line(location: Location) -> Text {
 pub fn receipt_line(receipt: Receipt) -> Text {
   location_line(receipt.location)
     + " added_seconds={receipt.added_seconds} moved={receipt.moved_count}"
+}
+
+pub fn withdrawal_line(withdrawal: Withdrawal) -> Text {
+  "part={withdrawal.name} plate={withdrawal.number} status=withdrawn"
+    + " saved_seconds={withdrawal.saved_seconds}"
 }
 
 fn yes_or_no(answer: Bool) -> Str {

@@ -4,13 +4,15 @@
 //   open/N/plate.json
 //   sealed/N/plate.json
 //   sealed/N/layout.svg
-//   parts/NAME/last.json   the last plate that the part was offered to
-//   drawn/N/               the names on the plate's drawing, which outlast its folder
-//   next/                  a new plate, until it's renamed into open/
+//   parts/NAME/last.json        the last plate that the part was offered to
+//   parts/NAME/withdrawn.json   the plate that it was withdrawn from
+//   drawn/N/                    the names on the plate's drawing, which outlast its folder
+//   drawn/N/emptied/            the folder of a plate that lost its last part
+//   next/                       a new plate, until it's renamed into open/
 //
 // A plate is a folder, and its lock is an flock on that folder, which stays with it through a
 // rename. Files are only ever replaced whole, so reading one needs no lock.
-part record
+part departure, record
 
 import io
 import json { Json }
@@ -25,8 +27,9 @@ const printer_file = "printer.json"
 const plate_file = "plate.json"
 const drawing_file = "layout.svg"
 const pointer_file = "last.json"
+const withdrawal_file = "withdrawn.json"
 
-data SavedPlate { parts: List<Placed> }
+data SavedPlate { parts: List<Placed>, leaving: Leaving? = none }
 SavedPlate is Json { is_saved = true }
 
 data Pointer { plate: PlateNumber }
@@ -35,9 +38,12 @@ Pointer is Json { is_saved = true }
 pub type PlateNumber = Int where it >= 1
 pub type Status = open | sealed
 
+// What became of a plate that isn't in the shop.
+pub type Fate = unknown | archived | emptied
+
 pub data Damaged { file: Text, why: LogLine }
 pub data NoShop {}
-pub data NoSuchPlate { number: PlateNumber, is_archived: Bool }
+pub data NoSuchPlate { number: PlateNumber, fate: Fate }
 pub data NoSuchPart { name: Name }
 pub data PartArchived { name: Name, number: PlateNumber }
 pub data OtherPrinter {}
@@ -85,19 +91,25 @@ fn read_json<T: Json + Owned>(folder: io.Folder, name: Str) -> T {
   }
 }
 
-fn load_plate(folder: io.Folder, printer: Printer) -> Plate {
-  claim if succeeds {
-    result.printer == printer
+// Returns none if the plate has lost its last part.
+fn load_plate(folder: io.Folder, printer: Printer) -> Plate? {
+  claim if succeeds and result is some(plate) {
+    plate.printer == printer
       and last read_json<SavedPlate>(folder, plate_file) returned saved
-      and result.parts == saved.parts
+      and (saved.leaving is not none or plate.parts == saved.parts)
   }
 
   saved = read_json<SavedPlate>(folder, plate_file)
-  Plate.checked(printer, saved.parts)
+  plate = Plate.checked(printer, saved.parts)
     else fail Damaged { file: folder.name_of(plate_file), why: "its parts break a plate's rules" }
+  if saved.leaving is some(leaving) and not folder.exists(leaving.draft) {
+    return plate.without(leaving.name)
+  }
+
+  plate
 }
 
-fn Shop.load_locked(self, locked: Locked) -> Plate {
+fn Shop.load_locked(self, locked: Locked) -> Plate? {
   claim if succeeds {
     last load_plate(locked.folder, @printer) returned plate and plate == result
   }
@@ -105,15 +117,23 @@ fn Shop.load_locked(self, locked: Locked) -> Plate {
   load_plate(locked.folder, @printer)
 }
 
-fn plate_text(plate: Plate) -> Text { json.encode(SavedPlate { parts: plate.parts }) + "\n" }
-
-pub proof fn plate_reads_back(plate: Plate) {
-  claim json.decode_saved<SavedPlate>(plate_text(plate)).parts == plate.parts
+fn plate_text(plate: Plate, leaving: Leaving? = none) -> Text {
+  json.encode(SavedPlate { parts: plate.parts, leaving }) + "\n"
 }
 
-fn save_plate(locked: Locked, plate: Plate) {
+fn pointer_text(number: PlateNumber) -> Text { json.encode(Pointer { plate: number }) + "\n" }
+
+pub proof fn plate_reads_back(plate: Plate, leaving: Leaving?) {
+  claim json.decode_saved<SavedPlate>(plate_text(plate, leaving)).parts == plate.parts
+  claim json.decode_saved<SavedPlate>(plate_text(plate, leaving)).leaving == leaving
+}
+
+fn save_plate(locked: Locked, plate: Plate, leaving: Leaving? = none) {
   claim before io.Folder.save(folder, name, text, _, durable) {
-    folder == locked.folder and name == plate_file and text == plate_text(plate) and durable
+    folder == locked.folder
+      and name == plate_file
+      and text == plate_text(plate, leaving)
+      and durable
   }
 
   // Drawing takes the same lock, so a drawing never falls behind its plate.
@@ -125,14 +145,17 @@ fn save_plate(locked: Locked, plate: Plate) {
 
   claim if succeeds { io.Folder.save returned _ }
 
+  fail_if_drawn(locked)
+  locked.folder.save(plate_file, plate_text(plate, leaving))
+}
+
+fn fail_if_drawn(locked: Locked) {
   if locked.folder.exists(drawing_file) {
     fail Damaged {
       file: locked.folder.name,
       why: "it was sealed. To reopen it, remove its layout.svg",
     }
   }
-
-  locked.folder.save(plate_file, plate_text(plate))
 }
 
 fn Shop.plate_folder(self, status: Status, number: PlateNumber) -> io.Folder? {
@@ -228,7 +251,7 @@ spec fn Survey.is_what_was_read(self) -> Bool {
     and every Shop.peek(_, number) returned found { found is none or @numbers.has(number) }
 }
 
-// Reads an open plate with no lock.
+// Reads an open plate with no lock. Returns none if it's no longer open, or is empty.
 fn Shop.peek(self, number: PlateNumber) -> Plate? {
   claim before load_plate(folder, _) { is_plate(folder, :open, number) }
 
@@ -245,8 +268,22 @@ fn Shop.is_still_under(self, status: Status, number: PlateNumber, locked: Locked
     and named.is_same_file(held)
 }
 
+// An open plate, as it was read under a lock that's still held.
+program_only type Held { number: PlateNumber, locked: Locked, plate: Plate }
+
+// Returns none if the plate is no longer open, or is empty.
+fn Shop.hold(self, number: PlateNumber) -> Held? {
+  locked = Locked(try @plate_folder(:open, number))
+  if not @is_still_open(number, locked) { return none }
+
+  // If a killed command took a part off it, that has to be on the disk before it's saved without.
+  locked.folder.sync()
+  plate = try @load_locked(locked)
+  Held { number, locked, plate }
+}
+
 // Locks the plate, and makes the change if it still fits. Returns the plate as it was just
-// before. Returns none, and changes nothing, if it doesn't fit or the plate has been sealed.
+// before. Returns none, and changes nothing, if it doesn't fit or the plate is sealed or empty.
 pub fn Shop.change_plate(self, number: PlateNumber, change: Change) -> Plate? {
   // Under one hold of this plate's lock, the steps are: see that it's open, read it, and save what
   // was read with just this change.
@@ -257,7 +294,7 @@ pub fn Shop.change_plate(self, number: PlateNumber, change: Change) -> Plate? {
   }
 
   claim before save_plate(held, now) {
-    last Shop.load_locked(locked: held) returned was
+    last Shop.load_locked(locked: held) returned some(was)
       and is_made(was.parts, change, now.parts)
       and keeps_parts(was.parts, now.parts)
   }
@@ -274,17 +311,14 @@ pub fn Shop.change_plate(self, number: PlateNumber, change: Change) -> Plate? {
       or Shop.load_locked returned _
   }
 
-  claim if succeeds and last Shop.load_locked returned was {
+  claim if succeeds and last Shop.load_locked returned some(was) {
     if was.changed(change) is none { result is none } else { result == was }
   }
 
-  locked = Locked(try @plate_folder(:open, number))
-  if not @is_still_open(number, locked) { return none }
-
-  was = @load_locked(locked)
-  save_plate(locked, try was.changed(change))
+  held = try @hold(number)
+  save_plate(held.locked, try held.plate.changed(change))
   @sync_plate_names()
-  was
+  held.plate
 }
 
 // Opens a new plate, unless someone else has taken that number, whose plate may well have room.
@@ -337,7 +371,7 @@ pub fn Shop.seal(self, number: PlateNumber) -> Text {
   claim before Record.save_drawing { Shop.lock_record returned _ }
   claim before Shop.load_locked(_, held) { is_plate(held.folder, :sealed, number) }
   claim before Shop.save_drawing(_, held, titled, drawn) {
-    titled == number and last Shop.load_locked(locked: held) returned plate and drawn == plate
+    titled == number and last Shop.load_locked(locked: held) returned some(plate) and drawn == plate
   }
 
   claim if succeeds { Shop.save_drawing returned _ }
@@ -345,7 +379,12 @@ pub fn Shop.seal(self, number: PlateNumber) -> Text {
   @root.rename_new("open/{number}", "sealed/{number}") catch io.Error { reason: :missing, .. } {}
   locked = Locked(@plate_folder(:sealed, number) else fail @absent(number))
   @make_durable(number, locked.folder)
-  @save_drawing(locked, number, @load_locked(locked))
+  plate = @load_locked(locked) else {
+    @retire(number, locked)
+    fail NoSuchPlate { number, fate: :emptied }
+  }
+
+  @save_drawing(locked, number, plate)
   locked.folder.name_of(drawing_file)
 }
 
@@ -365,13 +404,13 @@ fn Shop.save_drawing(self, locked: Locked, number: PlateNumber, plate: Plate) {
   claim if succeeds { Record.save_drawing returned _ }
 
   svg = drawing.layout(number, plate, is_sealed: true)
-  @root.make_folders("drawn/{number}")
+  @reserve_number(number)
   record = @lock_record(number)
 
   // If the plate has been taken out, its parts may have been sent again, so it mustn't be drawn. If
   // it's taken out after this, whoever misses it waits for the record.
   if not @is_still_under(:sealed, number, locked) {
-    fail NoSuchPlate { number, is_archived: not record.lists.is_empty() }
+    fail NoSuchPlate { number, fate: record.fate() }
   }
 
   record.save_drawing(locked, plate.parts.map(placed => placed.part.name), svg)
@@ -401,7 +440,7 @@ pub fn Shop.lock_known_name(self, name: Name) -> NameLock? {
 // Call this before each try at a plate. A name with no pointer is then on no plate, whatever fails,
 // so a new part doesn't take a search of every plate that was ever sealed.
 pub fn NameLock.point_to(self, number: PlateNumber) {
-  @locked.folder.save(pointer_file, json.encode(Pointer { plate: number }) + "\n")
+  @locked.folder.save(pointer_file, pointer_text(number))
 }
 
 // Call this once a try is known to have placed nothing, so that the next needn't search every
@@ -421,7 +460,7 @@ pub data Location { number: PlateNumber, status: Status, placed: Placed }
 // A pointer only says where to look first, since the operator may have given that plate another
 // number. Searching open/, sealed/ and drawn/ in that order means that a plate which is sealed or
 // archived meanwhile is still seen, and the name's lock keeps the part on its plate. Fails if the
-// part is archived.
+// part is withdrawn or archived.
 pub fn Shop.locate(self, name_lock: NameLock) -> Location? {
   // A name that has a pointer is only free if no record has it.
   claim if succeeds and result is none {
@@ -432,6 +471,8 @@ pub fn Shop.locate(self, name_lock: NameLock) -> Location? {
   claim before Shop.archived_under { last Shop.search(_, :sealed, name_lock.name) returned none }
 
   name = name_lock.name
+  if @withdrawn_from(name_lock) is some(number) { fail PartWithdrawn { name, number } }
+
   pointer = read_json<Pointer>(
     @root,
     "parts/{name}/{pointer_file}",
@@ -456,10 +497,10 @@ fn Shop.search(self, under: Status, name: Name) -> Location? {
   for number in @numbers(under) {
     {
       folder = @plate_folder(under, number) else continue
-      if load_plate(folder, @printer).find(name) is none { continue }
+      if load_plate(folder, @printer)?.find(name) is none { continue }
 
-      (status, plate) = @read_folder(number, folder)
-      index = plate.find(name) else panic("no part leaves its plate")
+      (status, plate) = @read_folder(number, folder) else continue
+      index = plate.find(name) else continue
       return Location { number, status, placed: plate.parts[index] }
     } catch io.Error { reason: :missing | :not_folder, .. } {}
   }
@@ -468,6 +509,7 @@ fn Shop.search(self, under: Status, name: Name) -> Location? {
 }
 
 // Reads a plate once any change that's under way is done, so what's read as sealed is final.
+// Returns none if it isn't in the shop, or is empty.
 pub fn Shop.read_plate(self, number: PlateNumber) -> (Status, Plate)? {
   claim Locked.new.calls.size <= 1
   claim before Shop.load_locked(_, held) {
@@ -476,7 +518,7 @@ pub fn Shop.read_plate(self, number: PlateNumber) -> (Status, Plate)? {
   }
 
   claim if succeeds and result is some((status, plate)) {
-    last Shop.load_locked returned loaded
+    last Shop.load_locked returned some(loaded)
       and plate == loaded
       and last Shop.is_still_open returned is_open
       and is_open == (status == :open)
@@ -485,9 +527,14 @@ pub fn Shop.read_plate(self, number: PlateNumber) -> (Status, Plate)? {
   @read_folder(number, try (@plate_folder(:open, number) else @plate_folder(:sealed, number)))
 }
 
-fn Shop.read_folder(self, number: PlateNumber, take folder: io.Folder) -> (Status, Plate) {
+fn Shop.read_folder(self, number: PlateNumber, take folder: io.Folder) -> (Status, Plate)? {
   locked = Locked(folder)
   @make_durable(number, locked.folder)
   status: Status = if @is_still_open(number, locked) { :open } else { :sealed }
-  (status, @load_locked(locked))
+  plate = @load_locked(locked) else {
+    @retire(number, locked)
+    return none
+  }
+
+  (status, plate)
 }

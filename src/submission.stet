@@ -212,6 +212,6 @@ pub fn set_pin(shop: Shop, name: Name, is_pinned: Bool) -> Location {
   name_lock = lock_part(shop, name)
   number = find(shop, name_lock).number
   was = shop.change_plate(number, :set_pin(name, is_pinned)) else fail PlateSealed { number }
-  index = was.find(name) else panic("no part leaves its plate")
+  index = was.find(name) else panic("the plate took its pin")
   Location { number, status: :open, placed: Placed { ..was.parts[index], is_pinned } }
 }

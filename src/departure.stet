@@ -1,0 +1,67 @@
+// How a part leaves its plate. That changes two places, the plate and wherever the part goes, and
+// one rename does both:
+//
+//   1. What has to appear in the other place is saved in the plate's folder, as a draft.
+//   2. The plate is saved with a note that the part counts only while that draft is there.
+//   3. The draft is renamed into its place.
+//   4. The plate is saved without the part, or is retired if that was its last.
+//
+// The last step only tidies up. So wherever a command stops, each plate's own folder says what's on
+// it, even after it's sealed, renumbered or archived.
+//
+// A draft that wasn't delivered is never removed, since a reader with no lock may have just seen
+// the note. For the same reason, no two parts' drafts have the same name.
+part of shop
+
+pub data Leaving { name: Name, draft: Text }
+
+pub data PartWithdrawn { name: Name, number: PlateNumber }
+
+// Takes the part off that plate, and keeps its name from being used again. Returns the plate as it
+// was just before. Returns none, and changes nothing, unless the part is there and the plate is
+// open.
+pub fn Shop.withdraw(self, name_lock: NameLock, number: PlateNumber) -> Plate? {
+  home = try @hold(number)
+  if home.plate.find(name_lock.name) is none { return none }
+
+  leaving = save_draft(home, name_lock.name, pointer_text(number))
+  @send_off(home, leaving, name_lock.locked.folder, withdrawal_file)
+  home.plate
+}
+
+fn save_draft(home: Held, name: Name, text: Str) -> Leaving {
+  fail_if_drawn(home.locked)
+  leaving = Leaving { name, draft: "{name}.draft" }
+  home.locked.folder.save(leaving.draft, text)
+  leaving
+}
+
+// Renames the draft to `to` in the other folder, which takes its part off the plate.
+fn Shop.send_off(self, home: Held, leaving: Leaving, other: io.Folder, to: Str) {
+  rest = home.plate.without(leaving.name)
+  if rest is none { @reserve_number(home.number) }
+
+  save_plate(home.locked, home.plate, leaving)
+  home.locked.folder.rename(leaving.draft, to, durable: false, into: other)
+  home.locked.folder.sync()  // This comes first, or a power cut could bring the draft back too.
+  other.sync()
+  if rest is some(plate) {
+    save_plate(home.locked, plate)
+  } else {
+    @retire(home.number, home.locked)
+  }
+
+  @sync_plate_names()
+}
+
+// Returns the number that the part's plate had, if it was withdrawn. The command that withdrew it
+// may have been killed before making that durable.
+fn Shop.withdrawn_from(self, name_lock: NameLock) -> PlateNumber? {
+  folder = name_lock.locked.folder
+  if not folder.exists(withdrawal_file) { return none }
+
+  number = read_json<Pointer>(folder, withdrawal_file).plate
+  for status in Status.all { @root.sync("{status.name}/{number}") }
+  folder.sync()
+  number
+}
