@@ -2,7 +2,7 @@
 import time
 import ./packing
 import ./part { Part, Placed, Spot, Turn }
-import ./plate { Plate, Proposal }
+import ./plate { Change, Plate, Proposal }
 import ./printer { Printer }
 
 pub data Choice { index: Size, proposal: Proposal }
@@ -69,6 +69,39 @@ pub fn Search.choose(edit self, plates: [Plate]) -> Choice? {
   }
 
   none
+}
+
+// Where a part's new version goes.
+pub type Plan = stay(Change) | move(Choice) | new_plate
+
+// Chooses as for a new part, with the old version gone from its own plate, which wins a tie. That
+// plate may be among the others too.
+pub fn Search.choose_again(edit self, home: Plate, plates: [Plate]) -> Plan {
+  at_home = @room_at_home(home)
+  home_seconds = home.seconds_for(@part)
+  rivals = List.filled_by(plates.size, index => index).filter(index => {
+    plates[index].find(@part.name) is none
+      and (at_home is none or plates[index].added_seconds(@part) < home_seconds)
+  })
+
+  if @choose(rivals.map(index => plates[index])) is some(choice) {
+    return :move(Choice { index: rivals[choice.index], proposal: choice.proposal })
+  }
+
+  if at_home is some(change) { :stay(change) } else { :new_plate }
+}
+
+// If the part was alone, its plate is as good as a new one.
+fn Search.room_at_home(edit self, home: Plate) -> Change? {
+  if home.with_version(@part) is not none { return :revise(@part) }
+
+  rest = home.without(@part.name) else {
+    newcomer = new_plate(home.printer, @part, @is_pinned).parts[0]
+    return :relocate(Proposal { newcomer, moves: [] })
+  }
+
+  choice = try @choose([rest])
+  :relocate(choice.proposal)
 }
 
 fn cheapest_first(plates: [Plate], part: Part) -> List<Int> {

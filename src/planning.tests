@@ -43,3 +43,40 @@ test "a new plate turns its first part if it has to" {
   expect new_plate(printer_of(3, 1), shaped("post", "#/#"), false).parts[0].spot.turn == :quarter
   expect new_plate(printer_of(3, 1), shaped("slab", "##/##"), false) fails :too_wide
 }
+
+// The plate is "ba.", or ".a." if b has no height.
+fn home_of_a(b_height: Millimetres? = none) -> Plate {
+  var parts: List<Placed> = [loose(shaped("a", "#", 90), at(1, 0))]
+  if b_height is some(height) { parts.push(loose(shaped("b", "#", height), at(0, 0))) }
+  plate_of(3, 1, parts)
+}
+
+fn planned(part: Part, home: Plate, others: [Plate] = []) -> Plan {
+  var search = Search(part, false)
+  search.choose_again(home, [home] + others)
+}
+
+test "a revised part leaves its plate only for one that's quicker, whatever the due dates" {
+  part = Part { ..shaped("a", "#", 50), due: time.Date { year: 2027, month: 3, day: 1 } }
+  expect planned(part, home_of_a(20), [holding("#", 20, day: 1)]) == :stay(:revise(part))
+  expect planned(part, home_of_a(20), [holding("###", 50)]) == :stay(:revise(part))
+  expect planned(part, home_of_a(20), [holding("#", 10), holding("#", 21)])
+    is :move(Choice { index: 2, .. })
+}
+
+test "a revised part that has no room on its plate takes a slower one, or a new one" {
+  part = each(shaped("a", "###", 50), Part { ..shaped("a", "#", 50), alloy: "316L" })
+  roomy = plate_of(4, 1, [loose(Part { ..shaped("first", "#"), alloy: part.alloy }, at(0, 0))])
+  expect planned(part, home_of_a(50), [roomy]) is :move(Choice { index: 1, .. })
+  expect planned(part, home_of_a(50)) == :new_plate
+}
+
+test "a part that was alone has its plate in place of a new one, in any alloy" {
+  steel = Part { ..shaped("a", "#"), alloy: "316L" }
+  expect planned(steel, home_of_a(), [holding("#", 50)]) == :stay(:revise(steel))
+  expect planned(shaped("a", "#"), home_of_a(), [holding("#", 1)]) is :move(_)
+
+  long = shaped("a", "###")
+  expect planned(long, home_of_a())
+    == :stay(:relocate(Proposal { newcomer: loose(long, at(0, 0)), moves: [] }))
+}

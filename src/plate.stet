@@ -111,31 +111,61 @@ spec fn Plate.can_move(self, moves: [Move]) -> Bool {
   }
 }
 
-pub type Change = add(Proposal) | set_pin(name: Name, is_pinned: Bool)
+pub type Change =
+  | add(Proposal)
+  | set_pin(name: Name, is_pinned: Bool)
+  | revise(Part)        // a new version, where the old one lies
+  | relocate(Proposal)  // a new version that can't lie there
 
 // The change has been made, and nothing else has.
 pub spec fn is_made(was: [Placed], change: Change, now: [Placed]) -> Bool {
   match change {
     :add(proposal) => is_added(was, proposal, now)
     :set_pin(name, is_pinned) => is_pin_set(was, name, is_pinned, now)
+    :revise(part) => is_revised(was, part, now)
+    :relocate(proposal) => is_added(others(was, proposal.newcomer.part.name), proposal, now)
   }
+}
+
+// No part is dropped or altered but one that's being revised, and no pinned one is moved.
+pub spec fn is_harmless(was: [Placed], change: Change, now: [Placed]) -> Bool {
+  match change {
+    :add(_) | :set_pin(_, _) => keeps_parts(was, now)
+    :revise(part) => now.size == was.size and every i in 0..was.size {
+      now[i].spot == was[i].spot and (was[i].part.name == part.name or now[i].part == was[i].part)
+    }
+    :relocate(proposal) => is_loose(was, proposal.newcomer.part.name)
+      and keeps_parts(others(was, proposal.newcomer.part.name), now)
+  }
+}
+
+pub spec fn others(parts: [Placed], name: Str) -> [Placed] {
+  parts.filter(placed => placed.part.name != name)
+}
+
+spec fn is_loose(parts: [Placed], name: Str) -> Bool {
+  any placed in parts { placed.part.name == name and not placed.is_pinned }
 }
 
 // Returns the plate after the change, or none if the change can't be made.
 pub fn Plate.changed(self, change: Change) -> Plate? {
   claim if result is some(now) {
-    is_made(@parts, change, now.parts) and keeps_parts(@parts, now.parts)
+    is_made(@parts, change, now.parts) and is_harmless(@parts, change, now.parts)
   }
 
-  // It refuses only what `accepting` does, and a pin for a part that isn't here.
+  // It refuses only what the functions for each change do, and a pin for a part that isn't here.
   claim (result is not none) == match change {
     :add(proposal) => @accepting(proposal) is not none
     :set_pin(name, _) => any placed in @parts { placed.part.name == name }
+    :revise(part) => @with_version(part) is not none
+    :relocate(proposal) => @relocating(proposal) is not none
   }
 
   match change {
     :add(proposal) => @accepting(proposal)
     :set_pin(name, is_pinned) => @with_pin(name, is_pinned)
+    :revise(part) => @with_version(part)
+    :relocate(proposal) => @relocating(proposal)
   }
 }
 
@@ -153,6 +183,30 @@ fn Plate.with_pin(self, name: Str, is_pinned: Bool) -> Plate? {
   var parts = copy @parts
   parts[try @find(name)].is_pinned = is_pinned
   Plate.checked(@printer, parts)
+}
+
+// The part has its new version, with the same spot and pin, and nothing else has changed.
+pub spec fn is_revised(was: [Placed], part: Part, now: [Placed]) -> Bool {
+  now.size == was.size and every i in 0..was.size {
+    now[i] == if was[i].part.name == part.name { Placed { ..was[i], part } } else { was[i] }
+  }
+}
+
+// Returns the plate with a new version of a part where the old one lies, or none if it can't lie
+// there.
+pub fn Plate.with_version(self, part: Part) -> Plate? {
+  var parts = copy @parts
+  parts[try @find(part.name)].part = part
+  Plate.checked(@printer, parts)
+}
+
+// The plate may have changed since the search, so that the part can keep its spot after all.
+fn Plate.relocating(self, proposal: Proposal) -> Plate? {
+  part = proposal.newcomer.part
+  if @parts[try @find(part.name)].is_pinned or @with_version(part) is not none { return none }
+
+  rest = @without(part.name) else return Plate.checked(@printer, [proposal.newcomer])
+  rest.accepting(proposal)
 }
 
 // Returns the plate with that part gone and nothing moved, or none if it was the only one.

@@ -58,3 +58,25 @@ test "a part's time is what the run shrinks by without it, and all of the run if
   expect rest.parts == [loose(a, at(0, 0))] and rest.without("a") is none
   expect rest.seconds_for(a) == rest.run_seconds()
 }
+
+test "a new version takes the old one's spot and pin, if it keeps the rules there" {
+  (a, b) = (strip().parts[0], strip().parts[1])
+  longer = shaped("b", "###")
+  expect strip().changed(:revise(longer))?.parts == [a, pinned(longer, b.spot)]
+  expect strip().changed(:revise(shaped("b", "####"))) is none
+  expect strip().changed(:revise(shaped("a", "###"))) is none
+  expect strip().changed(:revise(Part { ..b.part, alloy: "316L" })) is none
+  expect strip().changed(:revise(shaped("c", "#"))) is none
+}
+
+test "a new version only takes another spot if it's unpinned and can't keep its own" {
+  (a, b) = (shaped("a", "#"), shaped("b", "#"))
+  proposal = Proposal { newcomer: loose(shaped("a", "##"), at(3, 0)), moves: [] }
+  expect plate_of(5, 1, [loose(a, at(0, 0)), loose(b, at(1, 0))])
+      .changed(:relocate(proposal))?.parts
+    == [loose(b, at(1, 0)), proposal.newcomer]
+
+  for own in [pinned(a, at(0, 0)), loose(a, at(2, 0)), loose(shaped("c", "#"), at(0, 0))] {
+    expect plate_of(5, 1, [own, loose(b, at(1, 0))]).changed(:relocate(proposal)) is none
+  }
+}

@@ -19,7 +19,7 @@ import json { Json }
 import ./drawing
 import ./locking { Locked }
 import ./part { Name, Placed }
-import ./plate { Change, Plate, is_made, keeps_parts }
+import ./plate { Change, Plate, is_harmless, is_made }
 import ./printer { Printer }
 
 const folders: List<Text> = ["open", "sealed", "parts"]
@@ -296,7 +296,7 @@ pub fn Shop.change_plate(self, number: PlateNumber, change: Change) -> Plate? {
   claim before save_plate(held, now) {
     last Shop.load_locked(locked: held) returned some(was)
       and is_made(was.parts, change, now.parts)
-      and keeps_parts(was.parts, now.parts)
+      and is_harmless(was.parts, change, now.parts)
   }
 
   claim if succeeds { (result is not none) == (save_plate returned _) }
