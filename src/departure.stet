@@ -29,6 +29,62 @@ pub fn Shop.withdraw(self, name_lock: NameLock, number: PlateNumber) -> Plate? {
   home.plate
 }
 
+// Takes the part off one plate, and carries out the proposal for its new version on another.
+// Returns both as they were just before. Returns none, and changes nothing, if it doesn't fit or
+// either plate has been sealed.
+pub fn Shop.move_part(
+  self,
+  name_lock: NameLock,
+  from: PlateNumber,
+  to: PlateNumber,
+  proposal: Proposal,
+) -> (Plate, Plate)? {
+  (home, target) = try @hold_both(from, to)
+  if home.plate.find(name_lock.name) is none { return none }
+
+  now = try target.plate.accepting(proposal)
+  fail_if_drawn(target.locked)
+  @sync_plate_names()  // A power cut mustn't undo the opening of the plate that has the part.
+  leaving = save_draft(home, name_lock.name, plate_text(now))
+  @send_off(home, leaving, target.locked.folder, plate_file)
+  (home.plate, target.plate)
+}
+
+// The lower number is locked first, so that parts which go opposite ways don't wait for each other.
+fn Shop.hold_both(self, from: PlateNumber, to: PlateNumber) -> (Held, Held)? {
+  if from == to { return none }
+
+  low = try @hold(min(from, to))
+  high = try @hold(max(from, to))
+  if not @is_still_open(low.number, low.locked) { return none }
+  if from < to { (low, high) } else { (high, low) }
+}
+
+// Takes the part off its plate, and opens a new plate that has its new version. Returns the old
+// plate as it was just before. Returns none, and changes nothing, if that has been sealed or now
+// has no other part, or if someone else has taken the number.
+pub fn Shop.move_to_new_plate(
+  self,
+  name_lock: NameLock,
+  from: PlateNumber,
+  to: PlateNumber,
+  plate: Plate,
+) -> Plate? {
+  home = try @hold(from)
+  if home.plate.find(name_lock.name) is none or home.plate.parts.size == 1 { return none }
+
+  open = Locked(@root.subfolder("open"))  // Take this after a plate's lock, and never before.
+  if @next_number() != to or not @is_still_open(from, home.locked) { return none }
+
+  fail_if_drawn(home.locked)
+  leaving = Leaving { name: name_lock.name, draft: "{name_lock.name}.new" }
+  home.locked.folder.make_folders(leaving.draft)
+  draft = Locked(home.locked.folder.subfolder(leaving.draft))
+  save_plate(draft, plate)
+  @send_off(home, leaving, open.folder, "{to}")
+  home.plate
+}
+
 fn save_draft(home: Held, name: Name, text: Str) -> Leaving {
   fail_if_drawn(home.locked)
   leaving = Leaving { name, draft: "{name}.draft" }

@@ -9,7 +9,7 @@ import ./outline
 import ./part { Millimetres, Name, Part }
 import ./printer { CellSize, Delay, MeltRate, Misfit, Printer }
 import ./report
-import ./revision
+import ./revision { PartPinned, Revision }
 import ./shop {
   Damaged, NoShop, NoSuchPart, NoSuchPlate, OtherPrinter, PartArchived, PartWithdrawn, PlateNumber,
   Shop,
@@ -17,7 +17,13 @@ import ./shop {
 import ./submission { NameTaken, PlateSealed }
 
 // A new command can't get around the locks: these are the only ways to write a plate, or anything.
-claim never uses shop.save_plate except [Shop.change_plate, Shop.add_if_next, Shop.send_off]
+claim never uses shop.save_plate except [
+  Shop.change_plate,
+  Shop.add_if_next,
+  Shop.send_off,
+  Shop.move_to_new_plate,
+]
+
 claim never uses shop.Record.save_drawing except [Shop.seal]
 
 claim never uses io.Folder.save except [
@@ -34,6 +40,8 @@ claim never uses files except [
   Shop.change_plate,
   Shop.add_plate,
   Shop.withdraw,
+  Shop.move_part,
+  Shop.move_to_new_plate,
   Shop.withdrawn_from,
   Shop.seal,
   Shop.read_folder,
@@ -46,11 +54,18 @@ claim never uses files except [
 ]
 
 // Nor can it place a part without looking for its name first.
-claim never uses Shop.change_plate except [submission.try_to_place, submission.set_pin]
+claim never uses Shop.change_plate except [
+  submission.try_to_place,
+  submission.set_pin,
+  revision.revise,
+]
+
 claim never uses Shop.add_plate except [submission.try_to_place]
 
-// Nor can it drop an accepted part.
-claim never uses Shop.send_off except [Shop.withdraw]
+// Nor can it take an accepted part off its plate.
+claim never uses Shop.send_off except [Shop.withdraw, Shop.move_part, Shop.move_to_new_plate]
+claim never uses Shop.move_part except [revision.revise]
+claim never uses Shop.move_to_new_plate except [revision.revise]
 claim never uses Shop.withdraw except [revision.withdraw]
 
 // Nor can it free a part's name.
@@ -66,13 +81,14 @@ type Command =
   | init(PrinterOptions)  // make a shop for a printer
   // place a part where it adds the least time
   | submit(name: Name, outline: cli.FileOrDash, PartOptions)
-  | withdraw(name: Name)      // take a part off its plate for good
-  | find(name: Name)          // print where a part is now
-  | pin(name: Name)           // keep a part where it is now
-  | unpin(name: Name)         // let a part be moved again
-  | list                      // list the open plates, most urgent first
-  | draw(plate: PlateNumber)  // print a plate's layout as SVG, without sealing it
-  | seal(plate: PlateNumber)  // close a plate, and print the name of its drawing
+  | revise(name: Name, RevisionOptions)  // replace a part with a new version
+  | withdraw(name: Name)                 // take a part off its plate for good
+  | find(name: Name)                     // print where a part is now
+  | pin(name: Name)                      // keep a part where it is now
+  | unpin(name: Name)                    // let a part be moved again
+  | list                                 // list the open plates, most urgent first
+  | draw(plate: PlateNumber)             // print a plate's layout as SVG, without sealing it
+  | seal(plate: PlateNumber)             // close a plate, and print the name of its drawing
 
 data PrinterOptions {
   width: Side = 250,              // cells across a plate
@@ -94,10 +110,31 @@ data PartOptions {
   pin: Bool,              // never move the part once it's placed
 }
 
+data RevisionOptions {
+  outline: cli.FileOrDash?,  // its new outline
+  height: Millimetres?,      // its new height
+  alloy: Name?,              // its new alloy
+  due: time.Date?,           // its new due date
+  clearance: Clearance?,     // its new clearance
+}
+  where outline is not none
+      or height is not none
+      or alloy is not none
+      or due is not none
+      or clearance is not none,
+    "give at least one of --outline, --height, --alloy, --due and --clearance"
+
 Arguments is cli.Cli { shop as "--shop FOLDER", command as "COMMAND" }
 
 PartOptions is cli.Cli {
   height as "--height MM", due as "--due DATE", clearance as "--clearance CELLS"
+}
+
+RevisionOptions is cli.Cli {
+  outline as "--outline FILE",
+  height as "--height MM",
+  due as "--due DATE",
+  clearance as "--clearance CELLS"
 }
 
 data BadOutline { message: LogLine }
@@ -137,12 +174,25 @@ fn submit(shop: Shop, name: Name, file: cli.FileOrDash, options: PartOptions) ->
   report.receipt_line(submission.submit(shop, part, options.pin))
 }
 
+fn revise(shop: Shop, name: Name, options: RevisionOptions) -> Text {
+  changes = Revision {
+    outline: options.outline.map(file => read_outline(file)),
+    height: options.height,
+    alloy: options.alloy,
+    due: options.due,
+    clearance: options.clearance,
+  }
+
+  report.receipt_line(revision.revise(shop, name, changes))
+}
+
 fn print_location(location: shop.Location) { Console.print(report.location_line(location)) }
 
 fn run(folder: Path, command: Command) {
   match command {
     :init(options) => shop.create(folder, options.printer())
     :submit(name, file, options) => Console.print(submit(Shop.at(folder), name, file, options))
+    :revise(name, options) => Console.print(revise(Shop.at(folder), name, options))
     :withdraw(name) =>
       Console.print(report.withdrawal_line(revision.withdraw(Shop.at(folder), name)))
     :find(name) => {
@@ -173,6 +223,10 @@ fn main() -> u8 {
       Misfit(reason) => io.report(refused, "plate: the part is refused: {reason.message}")
       NameTaken(e) => io.report(refused, "plate: a different {e.name} is on plate {e.number}")
       PlateSealed(e) => io.report(refused, "plate: plate {e.number} is sealed")
+      PartPinned(e) => io.report(
+        refused,
+        "plate: {e.name} is pinned on plate {e.number}, and its new version can't lie there",
+      )
       NoSuchPart(e) => io.report(refused, "plate: there's no part {e.name}")
       PartArchived(e) => io.report(
         refused,

@@ -1,9 +1,35 @@
 // The commands that drop or alter an accepted part. Each holds the part's name throughout.
-import ./part { Name }
-import ./shop { PartWithdrawn, PlateNumber, Shop }
-import ./submission { PlateSealed, find, lock_part }
+import time
+import ./grid { Clearance }
+import ./outline { Outline }
+import ./part { Millimetres, Name, Part, Placed }
+import ./planning { Search }
+import ./plate { Change, Plate }
+import ./shop { Location, NameLock, PartWithdrawn, PlateNumber, Shop }
+import ./submission { PlateSealed, Receipt, find, lock_part }
 
 pub data Withdrawal { name: Name, number: PlateNumber, saved_seconds: Int }
+pub data PartPinned { name: Name, number: PlateNumber }
+
+// Whatever is none is kept.
+pub data Revision {
+  outline: Outline?,
+  height: Millimetres?,
+  alloy: Name?,
+  due: time.Date?,
+  clearance: Clearance?,
+}
+
+fn Revision.applied_to(self, part: Part) -> Part {
+  Part {
+    name: part.name,
+    alloy: @alloy else part.alloy,
+    height: @height else part.height,
+    due: @due else part.due,
+    clearance: @clearance else part.clearance,
+    outline: @outline else part.outline,
+  }
+}
 
 // Withdrawing a part again changes nothing, and says which plate it was on.
 pub fn withdraw(shop: Shop, name: Name) -> Withdrawal {
@@ -15,4 +41,114 @@ pub fn withdraw(shop: Shop, name: Name) -> Withdrawal {
   number = location.number
   was = shop.withdraw(name_lock, number) else fail PlateSealed { number }
   Withdrawal { name, number, saved_seconds: was.seconds_for(location.placed.part) }
+}
+
+// Searches with no plate's lock, and again if another command gets in first, as a submission does.
+pub fn revise(shop: Shop, name: Name, revision: Revision) -> Receipt {
+  name_lock = lock_part(shop, name)
+  var location = find(shop, name_lock)
+  part = revision.applied_to(location.placed.part)
+  if part == location.placed.part { return Receipt { location } }
+
+  own_plate = planning.new_plate(shop.printer, part, false)
+  var search = Search(part, false)
+  loop {
+    if location.status == :sealed { fail PlateSealed { number: location.number } }
+
+    revised = if has_to_stay(location.placed, part) {
+      try_in_place(shop, location, part)
+    } else {
+      try_anywhere(shop, name_lock, location, edit search, own_plate)
+    }
+
+    if revised is some(receipt) { return receipt }
+
+    location = find(shop, name_lock)
+  }
+}
+
+fn has_to_stay(placed: Placed, part: Part) -> Bool {
+  placed.is_pinned or part == Part { ..placed.part, due: part.due }
+}
+
+// Like the functions below, this returns none, and changes nothing, if another command got in
+// first.
+fn try_in_place(shop: Shop, location: Location, part: Part) -> Receipt? {
+  home = try read_home(shop, location)
+  if home.with_version(part) is none {
+    fail PartPinned { name: part.name, number: location.number }
+  }
+
+  try_at_home(shop, location, home, :revise(part))
+}
+
+fn try_anywhere(
+  shop: Shop,
+  name_lock: NameLock,
+  location: Location,
+  edit search: Search,
+  own_plate: Plate,
+) -> Receipt? {
+  (from, former) = (location.number, location.placed.part)
+  home = try read_home(shop, location)
+  survey = shop.survey()
+  match search.choose_again(home, survey.plates) {
+    :stay(change) => try_at_home(shop, location, home, change)
+    :move(choice) => {
+      (number, proposal) = (survey.numbers[choice.index], choice.proposal)
+      (was, target) = shop.move_part(name_lock, from, number, proposal) else {
+        expect_to_fit(survey.plates[choice.index], :add(proposal))
+        return none
+      }
+
+      name_lock.point_to(number)
+      Receipt {
+        location: Location { number, status: :open, placed: proposal.newcomer },
+        added_seconds: target.added_seconds(search.part) - was.seconds_for(former),
+        moved_count: target.moved_count(proposal.moves),
+      }
+    }
+    :new_plate => {
+      number = survey.next_number
+      was = try shop.move_to_new_plate(name_lock, from, number, own_plate)
+      name_lock.point_to(number)
+      Receipt {
+        location: Location { number, status: :open, placed: own_plate.parts[0] },
+        added_seconds: own_plate.run_seconds() - was.seconds_for(former),
+      }
+    }
+  }
+}
+
+fn try_at_home(shop: Shop, location: Location, home: Plate, change: Change) -> Receipt? {
+  was = shop.change_plate(location.number, change) else {
+    expect_to_fit(home, change)
+    return none
+  }
+
+  former = was.parts[was.find(location.placed.part.name) else panic("the plate took its revision")]
+  (placed, moved_count) = match change {
+    :revise(part) => (Placed { ..former, part }, 0)
+    :relocate(proposal) => (copy proposal.newcomer, was.moved_count(proposal.moves))
+    :add(_) | :set_pin(_, _) => panic("that's no revision")
+  }
+
+  Receipt {
+    location: Location { ..location, placed },
+    added_seconds: was.seconds_for(placed.part) - was.seconds_for(former.part),
+    moved_count,
+  }
+}
+
+// Reads the part's plate with no lock. Returns none if that's no longer open under its number.
+fn read_home(shop: Shop, location: Location) -> Plate? {
+  home = try shop.peek(location.number)
+  if home.find(location.placed.part.name) is none { none } else { home }
+}
+
+// A change that never fitted would be tried again and again.
+fn expect_to_fit(seen: Plate, change: Change) {
+  if seen.changed(change) is none {
+    panic("the search only proposes what fits the plate that it saw")
+  }
 }

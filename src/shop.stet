@@ -19,7 +19,7 @@ import json { Json }
 import ./drawing
 import ./locking { Locked }
 import ./part { Name, Placed }
-import ./plate { Change, Plate, is_harmless, is_made }
+import ./plate { Change, Plate, Proposal, is_harmless, is_made }
 import ./printer { Printer }
 
 const folders: List<Text> = ["open", "sealed", "parts"]
@@ -252,7 +252,7 @@ spec fn Survey.is_what_was_read(self) -> Bool {
 }
 
 // Reads an open plate with no lock. Returns none if it's no longer open, or is empty.
-fn Shop.peek(self, number: PlateNumber) -> Plate? {
+pub fn Shop.peek(self, number: PlateNumber) -> Plate? {
   claim before load_plate(folder, _) { is_plate(folder, :open, number) }
 
   load_plate(try @plate_folder(:open, number), @printer)
@@ -438,7 +438,8 @@ pub fn Shop.lock_known_name(self, name: Name) -> NameLock? {
 }
 
 // Call this before each try at a plate. A name with no pointer is then on no plate, whatever fails,
-// so a new part doesn't take a search of every plate that was ever sealed.
+// so a new part doesn't take a search of every plate that was ever sealed. Call it too once a part
+// has changed plates.
 pub fn NameLock.point_to(self, number: PlateNumber) {
   @locked.folder.save(pointer_file, pointer_text(number))
 }
