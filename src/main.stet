@@ -201,7 +201,7 @@ fn run(folder: Path, command: Command) {
     }
     :pin(name) => print_location(submission.set_pin(Shop.at(folder), name, true))
     :unpin(name) => print_location(submission.set_pin(Shop.at(folder), name, false))
-    :list => Console.print(report.plate_table(Shop.at(folder).survey()))
+    :list => Console.print(report.plate_table(Shop.at(folder).snapshot()))
     :draw(number) => {
       shop = Shop.at(folder)
       (status, plate) = shop.read_plate(number) else fail shop.absent(number)

@@ -1310,3 +1310,19 @@ test "a part isn't revised onto or off a plate that has its drawing" with scenar
     expect state.map(command => run_command(command)) == before
   })
 }
+
+// Runs a scene in which plate 1 has the cubes a and b, and plate 2 has the steel cubes c and d.
+fn with_two_plates(scene: fn()) {
+  with_shop(() => {
+    for name in ["a", "b"] { output(submitting(name, "cube")) }
+    for name in ["c", "d"] { output(submitting(name, "cube", alloy: "316L")) }
+    scene()
+  })
+}
+
+test "a list that's overtaken by a revision counts the part once" with scenarios {
+  with_two_plates(() => {
+    revision = each("revise a --alloy 316L", "revise c --alloy Ti64", "revise a --alloy IN718")
+    check_concurrent("list", revision, reads: ["list"])
+  })
+}

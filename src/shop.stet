@@ -16,6 +16,7 @@ part departure, record
 
 import io
 import json { Json }
+import system
 import ./drawing
 import ./locking { Locked }
 import ./part { Name, Placed }
@@ -249,6 +250,50 @@ spec fn Survey.is_what_was_read(self) -> Bool {
       }
     })
     and every Shop.peek(_, number) returned found { found is none or @numbers.has(number) }
+}
+
+// The open plates as they all were at one moment, still with no lock. A survey may see a part
+// that's changing plates on both of them, or on neither.
+pub fn Shop.snapshot(self) -> Survey {
+  claim never uses files except [files.read]
+
+  var stamps = Map<PlateNumber, Stamp>(), plates = Map<PlateNumber, Plate?>()
+  loop {
+    latest = @stamps()
+    if latest == stamps { break }
+
+    // Only the plates that have changed are checked again, so this catches up with a busy shop.
+    for number, stamp in latest {
+      if stamps.get(number) != stamp { plates[number] = @peek(number) }
+    }
+
+    stamps = latest
+  }
+
+  var survey = Survey { numbers: [], plates: [], next_number: @next_number() }
+  for number, _ in stamps {
+    survey.plates.push(plates[number] else continue)
+    survey.numbers.push(number)
+  }
+
+  survey
+}
+
+// This differs once a plate has changed, or a draft has left its folder.
+data Stamp { stat: system.Stat?, text: List<u8>, names: List<Text> }
+
+fn Shop.stamps(self) -> Map<PlateNumber, Stamp> {
+  var stamps = Map<PlateNumber, Stamp>()
+  for number in @numbers(:open) {
+    folder = @plate_folder(:open, number) else continue
+    stamps[number] = Stamp {
+      stat: folder.stat(plate_file),
+      text: folder.read(plate_file),
+      names: folder.list_names(),
+    }
+  }
+
+  stamps
 }
 
 // Reads an open plate with no lock. Returns none if it's no longer open, or is empty.
