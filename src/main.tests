@@ -65,12 +65,15 @@ type Few = Int where 1 <= it <= 4
 // A part that's one cell deep. Its height is in centimetres, and it's due on that day of March.
 data Stick { length: Few, height: Few, day: Few, is_steel: Bool }
 data ModelPlate { sticks: List<Stick> = [], is_sealed: Bool = false }
-type Step = add(Stick) | resend(Few) | seal(Few)
+type Early = Int where 0 <= it <= 4
+type Step = add(Stick) | resend(Early) | withdraw(Early) | revise(Early, Stick) | seal(Few)
 type Steps = List<Step> where it.size <= 30
 
-fn Stick.arguments(self, index: Int) -> Text {
+fn Stick.arguments(self, index: Int) -> Text { "submit p{index} {@description()}" }
+
+fn Stick.description(self) -> Text {
   alloy = if @is_steel { "316L" } else { "Ti64" }
-  "submit p{index} stick{@length} --height {@height * 10} --alloy {alloy} --due 2027-03-0{@day}"
+  "stick{@length} --height {@height * 10} --alloy {alloy} --due 2027-03-0{@day}"
 }
 
 const stick_printer = "--width 6 --depth 1 --clearance 0 --cell 2 --max-height 40 --layer 0.5"
@@ -82,55 +85,146 @@ fn model_seconds(sticks: [Stick]) -> Int {
 }
 
 // Loose sticks can always be pushed together, so only their total length counts.
+fn model_cost(plate: ModelPlate, stick: Stick) -> Int? {
+  together = plate.sticks + [stick]
+  if plate.is_sealed or together.sum(other => other.length) > 6 { return none }
+  if together.any(other => other.is_steel != stick.is_steel) { return none }
+  model_seconds(together) - model_seconds(plate.sticks)
+}
+
 fn model_choice(plates: [ModelPlate], stick: Stick) -> Int? {
   var offers = List<(Int, Int, Int)>()
   for index, plate in plates {
-    together = plate.sticks + [stick]
-    if plate.is_sealed or together.sum(other => other.length) > 6 { continue }
-    if together.any(other => other.is_steel != stick.is_steel) { continue }
-
-    day = plate.sticks.map(other => other.day).min() else panic("no plate is empty")
-    offers.push(
-      (model_seconds(together) - model_seconds(plate.sticks), (day - stick.day).abs(), index)
-    )
+    day = plate.sticks.map(other => other.day).min() else continue  // An empty plate is finished.
+    offers.push((model_cost(plate, stick) else continue, (day - stick.day).abs(), index))
   }
 
   offers.min().map(offer => offer.2)
+}
+
+// The old version has been lifted off the plate at `home`.
+fn model_rechoice(plates: [ModelPlate], home: Int, stick: Stick) -> Int {
+  best = model_choice(plates, stick)
+  home_cost = model_cost(plates[home], stick) else return best else plates.size
+  if best is some(other) and model_cost(plates[other], stick) is some(cost) and cost < home_cost {
+    return other
+  }
+
+  home
+}
+
+// A stick's present version, and the index of its plate.
+data Sent { stick: Stick, plate: Int, is_withdrawn: Bool = false }
+data StickShop { plates: List<ModelPlate> = [], sent: List<Sent> = [] }
+
+fn StickShop.total_seconds(self) -> Int { @plates.sum(plate => model_seconds(plate.sticks)) }
+
+// Puts the stick on that plate, which may be a new one.
+fn StickShop.lay(edit self, stick: Stick, plate: Int) {
+  if plate == @plates.size { @plates.push(ModelPlate {}) }
+  @plates[plate].sticks.push(stick)
+}
+
+fn StickShop.lift(edit self, sent: Sent) {
+  edit sticks = @plates[sent.plate].sticks
+  _ = sticks.remove(sticks.find(sent.stick) else panic("it's on its plate"))
+}
+
+fn StickShop.add(edit self, stick: Stick) {
+  earlier = @total_seconds()
+  plate = model_choice(@plates, stick) else @plates.size
+  @lay(stick, plate)
+  receipt = output(stick.arguments(@sent.size))
+  expect receipt.contains("plate={plate + 1} status=open")
+  expect receipt.contains("added_seconds={@total_seconds() - earlier} ")
+  @sent.push(Sent { stick, plate })
+}
+
+fn StickShop.resend(self, index: Int) {
+  sent = @sent.get(index) else return
+  command = sent.stick.arguments(index) + " --pin"
+  if sent.is_withdrawn {
+    expect run_command(command) == withdrawn_part("p{index}", sent.plate + 1)
+    return
+  }
+
+  receipt = output(command)
+  expect receipt.contains("plate={sent.plate + 1} ")
+  expect receipt.ends_with("pinned=no added_seconds=0 moved=0")
+}
+
+fn StickShop.withdraw(edit self, index: Int) {
+  sent = @sent.get(index) else return
+  number = sent.plate + 1
+  if not sent.is_withdrawn and @plates[sent.plate].is_sealed {
+    expect run_command("withdraw p{index}") == failure(1, "plate {number} is sealed")
+    return
+  }
+
+  earlier = @total_seconds()
+  if not sent.is_withdrawn { @lift(sent) }
+  @sent[index].is_withdrawn = true
+  expect output("withdraw p{index}")
+    == "part=p{index} plate={number} status=withdrawn saved_seconds={earlier - @total_seconds()}"
+}
+
+fn StickShop.revise(edit self, index: Int, stick: Stick) {
+  sent = @sent.get(index) else return
+  result = run_command("revise p{index} --outline {stick.description()}")
+  if sent.is_withdrawn {
+    expect result == withdrawn_part("p{index}", sent.plate + 1)
+    return
+  }
+
+  if stick != sent.stick and @plates[sent.plate].is_sealed {
+    expect result == failure(1, "plate {sent.plate + 1} is sealed")
+    return
+  }
+
+  earlier = @total_seconds()
+  @lift(sent)
+  is_redesigned = Stick { ..stick, day: sent.stick.day } != sent.stick
+  plate = if is_redesigned { model_rechoice(@plates, sent.plate, stick) } else { sent.plate }
+  @lay(stick, plate)
+  @sent[index] = Sent { stick, plate }
+  expect result.stdout.contains("plate={plate + 1} ")
+  expect result.stdout.contains("added_seconds={@total_seconds() - earlier} ")
+  if not is_redesigned { expect result.stdout.ends_with("moved=0\n") }
+}
+
+fn StickShop.seal(edit self, number: Int) {
+  plate = @plates.get(number - 1) else return
+  if plate.sticks.is_empty() {
+    expect run_command("seal {number}") == empty_plate(number)
+  } else {
+    output("seal {number}")
+    @plates[number - 1].is_sealed = true
+  }
 }
 
 test "the shop agrees with a plain model of where sticks go" (steps: Steps) with scenarios {
   set_time_limit(120s)
   with_printer(stick_printer, () => {
     for length in 1..=4 { write_file("stick{length}", "#".repeat(length)) }
-    var plates = List<ModelPlate>(), sent = List<(Stick, Int)>()
+    var model = StickShop {}
     for step in steps {
       match step {
-        :add(stick) => {
-          index = model_choice(plates, stick) else plates.size
-          if index == plates.size { plates.push(ModelPlate {}) }
-          earlier = model_seconds(plates[index].sticks)
-          plates[index].sticks.push(stick)
-          receipt = output(stick.arguments(sent.size))
-          expect receipt.contains("plate={index + 1} status=open")
-          expect receipt.contains("added_seconds={model_seconds(plates[index].sticks) - earlier} ")
-          sent.push((stick, index + 1))
-        }
-        :resend(index) => if sent.get(index) is some((stick, number)) {
-          receipt = output(stick.arguments(index) + " --pin")
-          expect receipt.contains("plate={number} ")
-          expect receipt.ends_with("pinned=no added_seconds=0 moved=0")
-        }
-        :seal(number) => if number <= plates.size {
-          output("seal {number}")
-          plates[number - 1].is_sealed = true
-        }
+        :add(stick) => model.add(stick)
+        :resend(index) => model.resend(index)
+        :withdraw(index) => model.withdraw(index)
+        :revise(index, stick) => model.revise(index, stick)
+        :seal(number) => model.seal(number)
       }
     }
 
-    for index, plate in plates {
-      if not plate.is_sealed { output("seal {index + 1}") }
-      for order, (_, number) in sent {
-        expect is_drawn("p{order}", index + 1) == (number == index + 1)
+    expect open_plate_count()
+      == model.plates.count(plate => not plate.is_sealed and not plate.sticks.is_empty())
+    for index in 0..model.plates.size {
+      if not model.plates[index].is_sealed { model.seal(index + 1) }
+      if model.plates[index].sticks.is_empty() { continue }
+
+      for order, sent in model.sent {
+        expect is_drawn("p{order}", index + 1) == (sent.plate == index and not sent.is_withdrawn)
       }
     }
   })
