@@ -13,7 +13,8 @@
 // the note. For the same reason, no two parts' drafts have the same name.
 part of shop
 
-pub data Leaving { name: Name, draft: Text }
+// `to` is the plate that it's going to, or none if it's being withdrawn.
+pub data Leaving { name: Name, draft: Text, to: PlateNumber? }
 
 pub data PartWithdrawn { name: Name, number: PlateNumber }
 
@@ -24,7 +25,7 @@ pub fn Shop.withdraw(self, name_lock: NameLock, number: PlateNumber) -> Plate? {
   home = try @hold(number)
   if home.plate.find(name_lock.name) is none { return none }
 
-  leaving = save_draft(home, name_lock.name, pointer_text(number))
+  leaving = save_draft(home, name_lock.name, none, pointer_text(number))
   @send_off(home, leaving, name_lock.locked.folder, withdrawal_file)
   home.plate
 }
@@ -45,7 +46,7 @@ pub fn Shop.move_part(
   now = try target.plate.accepting(proposal)
   fail_if_drawn(target.locked)
   @sync_plate_names()  // A power cut mustn't undo the opening of the plate that has the part.
-  leaving = save_draft(home, name_lock.name, plate_text(now))
+  leaving = save_draft(home, name_lock.name, to, plate_text(now))
   @send_off(home, leaving, target.locked.folder, plate_file)
   (home.plate, target.plate)
 }
@@ -77,7 +78,7 @@ pub fn Shop.move_to_new_plate(
   if @next_number() != to or not @is_still_open(from, home.locked) { return none }
 
   fail_if_drawn(home.locked)
-  leaving = Leaving { name: name_lock.name, draft: "{name_lock.name}.new" }
+  leaving = Leaving { name: name_lock.name, draft: "{name_lock.name}.new", to }
   home.locked.folder.make_folders(leaving.draft)
   draft = Locked(home.locked.folder.subfolder(leaving.draft))
   save_plate(draft, plate)
@@ -85,20 +86,20 @@ pub fn Shop.move_to_new_plate(
   home.plate
 }
 
-fn save_draft(home: Held, name: Name, text: Str) -> Leaving {
+fn save_draft(home: Held, name: Name, to: PlateNumber?, text: Str) -> Leaving {
   fail_if_drawn(home.locked)
-  leaving = Leaving { name, draft: "{name}.draft" }
+  leaving = Leaving { name, draft: "{name}.draft", to }
   home.locked.folder.save(leaving.draft, text)
   leaving
 }
 
-// Renames the draft to `to` in the other folder, which takes its part off the plate.
-fn Shop.send_off(self, home: Held, leaving: Leaving, other: io.Folder, to: Str) {
+// Renames the draft into the other folder, which takes its part off the plate.
+fn Shop.send_off(self, home: Held, leaving: Leaving, other: io.Folder, new_name: Str) {
   rest = home.plate.without(leaving.name)
   if rest is none { @reserve_number(home.number) }
 
   save_plate(home.locked, home.plate, leaving)
-  home.locked.folder.rename(leaving.draft, to, durable: false, into: other)
+  home.locked.folder.rename(leaving.draft, new_name, durable: false, into: other)
   home.locked.folder.sync()  // This comes first, or a power cut could bring the draft back too.
   other.sync()
   if rest is some(plate) {
@@ -110,6 +111,18 @@ fn Shop.send_off(self, home: Held, leaving: Leaving, other: io.Folder, to: Str) 
   @sync_plate_names()
 }
 
+// A command may have been killed just after its rename. If the plate were then saved or drawn
+// without the part, a power cut that undid the rename would lose it.
+fn Shop.sync_departure(self, home: Locked, leaving: Leaving) {
+  home.folder.sync()
+  if leaving.to is some(number) { @sync_plate(number) } else { @root.sync("parts/{leaving.name}") }
+  @sync_plate_names()
+}
+
+fn Shop.sync_plate(self, number: PlateNumber) {
+  for status in Status.all { @root.sync("{status.name}/{number}") }
+}
+
 // Returns the number that the part's plate had, if it was withdrawn. The command that withdrew it
 // may have been killed before making that durable.
 fn Shop.withdrawn_from(self, name_lock: NameLock) -> PlateNumber? {
@@ -117,7 +130,7 @@ fn Shop.withdrawn_from(self, name_lock: NameLock) -> PlateNumber? {
   if not folder.exists(withdrawal_file) { return none }
 
   number = read_json<Pointer>(folder, withdrawal_file).plate
-  for status in Status.all { @root.sync("{status.name}/{number}") }
+  @sync_plate(number)
   folder.sync()
   number
 }

@@ -1267,8 +1267,10 @@ test "a plate that loses its last part is finished" with scenarios {
   })
 }
 
-// A command that's stopped after its part has left plate 1 doesn't tidy these, and nobody needs to.
-const untidied: List<Text> = ["shop/open/1/plate.json", "shop/drawn/1/emptied/plate.json"]
+// A command that's stopped after a has left plate 1 doesn't tidy these, and nobody needs to.
+const untidied: List<Text> = [
+  "shop/parts/a/last.json", "shop/open/1/plate.json", "shop/drawn/1/emptied/plate.json",
+]
 
 test "whatever fails, a withdrawal happens wholly or not at all" with scenarios {
   set_time_limit(120s)
@@ -1418,5 +1420,165 @@ test "a list that's overtaken by a revision counts the part once" with scenarios
   with_two_plates(() => {
     revision = each("revise a --alloy 316L", "revise c --alloy Ti64", "revise a --alloy IN718")
     check_concurrent("list", revision, reads: ["list"])
+  })
+}
+
+// Ways to drop or replace the cube a, of the two plates. Each new version is 7 mm tall.
+table Amendment | arguments: Str                      | number: Int {
+  withdraw      | "withdraw a"                        | 0
+  stay          | "revise a --height 7"               | 1
+  move          | "revise a --height 7 --alloy 316L"  | 2
+  open          | "revise a --height 7 --alloy IN718" | 3
+}
+
+// Seals each plate that isn't empty, and returns the number and a's height for each drawing with a.
+fn drawn_versions() -> List<(Int, Int)> {
+  var versions = List<(Int, Int)>()
+  for number in 1..=4 {
+    sealing = run_command("seal {number}")
+    if sealing == empty_plate(number) or sealing == failure(1, "there's no plate {number}") {
+      continue
+    }
+
+    expect sealing.exit_code == 0
+    versions += [7, 10]
+      .filter(height => drawing_of(number).contains(". a: {height} mm"))
+      .map(height => (number, height))
+  }
+
+  versions
+}
+
+// What the drawings have to show once it has taken effect.
+fn Amendment.versions(self) -> List<(Int, Int)> {
+  if self == :withdraw { [] } else { [(@number, 7)] }
+}
+
+test "an amendment that's overtaken by a seal of either plate gives a true answer" with scenarios {
+  set_time_limit(120s)
+  with_two_plates(() => {
+    if each(false, true) { output("withdraw b") }
+    (amendment, sealed) =
+      each((Amendment.withdraw, 1), (:stay, 1), (:move, 1), (:move, 2), (:open, 1))
+    by_hand = each(false, true)
+    operation = each(1..=200)
+    (answer, sealing) = sim.pause_at_file_operation(
+      operation,
+      5s,
+      () => run_command(amendment.arguments),
+      _ => {
+        if by_hand {
+          rename_if_there("shop/open/{sealed}", "shop/sealed/{sealed}")
+        }
+
+        _ = run_command("seal {sealed}")
+        read_file("shop/sealed/{sealed}/layout.svg")
+      },
+    )
+
+    if operation == 200 { expect sealing is none }  // So no operation was left out.
+    first_drawing = sealing else return
+    versions = drawn_versions()
+    expect read_file("shop/sealed/{sealed}/layout.svg") == first_drawing
+    if answer.exit_code != 0 {
+      expect answer == failure(1, "plate 1 is sealed") and versions == [(1, 10)]
+    } else if amendment == :withdraw {
+      expect versions == []
+    } else {
+      [(number, 7)] = versions else panic("the drawings have {versions}")
+      expect answer.stdout.contains("plate={number} ")
+    }
+  })
+}
+
+fn rename_if_there(from: Path, to: Path) {
+  main_host()
+    .run_function(() => io.rename(from, to, durable: false) catch e { expect e.reason == :missing })
+}
+
+test "whatever fails, a revision happens wholly or not at all" with scenarios {
+  set_time_limit(120s)
+  with_two_plates(() => {
+    (amendment, is_alone) = each(
+      (Amendment.stay, false),
+      (Amendment.move, false),
+      (Amendment.move, true),
+      (Amendment.open, false),
+    )
+    if is_alone { output("withdraw b") }
+    check_all_or_nothing(
+      amendment.arguments,
+      reads: ["list", "find a", "draw 1", "draw 2"],
+      ignored_files: untidied,
+    )
+  })
+}
+
+test "whatever fails, a revision that rearranges another plate happens wholly or not at all"
+    with scenarios {
+  set_time_limit(120s)
+  with_crowded_plate(false, () => {
+    output(submitting("d", "brick", alloy: "316L"))
+    check_all_or_nothing(
+      "revise d --alloy Ti64",
+      reads: ["list", "draw 1", "draw 2"],
+      ignored_files: ["shop/parts/d/last.json", "shop/drawn/2/emptied/plate.json"],
+    )
+  })
+}
+
+test "whatever stops an amendment, later commands all see one version with nothing mended"
+    with scenarios {
+  set_time_limit(120s)
+  with_two_plates(() => {
+    (amendment, is_alone) = each(
+      (Amendment.withdraw, true),
+      (Amendment.move, false),
+      (Amendment.move, true),
+      (Amendment.open, false),
+    )
+    if is_alone { output("withdraw b") }
+    answer = simulate(() => run_command(amendment.arguments))
+
+    // The old plate is changed again, or is sealed by hand just as it was left.
+    if each(false, true) {
+      rename_if_there("shop/open/1", "shop/sealed/1")
+    } else {
+      output(submitting("e", "peg"))
+      output("withdraw e")
+    }
+
+    versions = drawn_versions()
+    has_happened = versions != [(1, 10)]
+    expect has_happened or answer.exit_code != 0
+    if has_happened { expect versions == amendment.versions() }
+
+    // Each plate answers for itself, so the others can be archived.
+    number = if has_happened { amendment.number } else { 1 }
+    for other in 1..=3 {
+      if other != number { delete_by_hand("shop/sealed/{other}") }
+    }
+
+    if number == 0 {
+      expect run_command("find a") == withdrawn_part("a", 1)
+    } else {
+      expect output("find a").contains("plate={number} status=sealed")
+      delete_by_hand("shop/sealed/{number}")
+      expect run_command(submitting("a", "cube")) == archived_part("a", number)
+    }
+  })
+}
+
+test "an emptied plate's number isn't used again, even if a killed command left it to be deleted"
+    with scenarios {
+  with_shop(() => {
+    output(submitting("a", "cube"))
+    answer = simulate(() => run_command("withdraw a"))
+    main_host().run_function(() => io.remove_tree("shop/open/1") catch e { panic("{e}") })
+    if run_command("find a") == withdrawn_part("a", 1) {
+      expect output(submitting("b", "cube")).contains("plate=2 ")
+    } else {
+      expect answer.exit_code != 0
+    }
   })
 }

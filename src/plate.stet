@@ -209,6 +209,11 @@ fn Plate.relocating(self, proposal: Proposal) -> Plate? {
   rest.accepting(proposal)
 }
 
+// There's no plate just when there are no parts.
+pub spec fn has_parts(plate: Plate?, parts: [Placed]) -> Bool {
+  if plate is some(found) { found.parts == parts } else { parts.size == 0 }
+}
+
 // Returns the plate with that part gone and nothing moved, or none if it was the only one.
 pub fn Plate.without(self, name: Str) -> Plate? {
   parts = @parts.filter(placed => placed.part.name != name)

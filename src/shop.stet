@@ -20,7 +20,7 @@ import system
 import ./drawing
 import ./locking { Locked }
 import ./part { Name, Placed }
-import ./plate { Change, Plate, Proposal, is_harmless, is_made }
+import ./plate { Change, Plate, Proposal, has_parts, is_harmless, is_made, others }
 import ./printer { Printer }
 
 const folders: List<Text> = ["open", "sealed", "parts"]
@@ -94,16 +94,30 @@ fn read_json<T: Json + Owned>(folder: io.Folder, name: Str) -> T {
 
 // Returns none if the plate has lost its last part.
 fn load_plate(folder: io.Folder, printer: Printer) -> Plate? {
-  claim if succeeds and result is some(plate) {
-    plate.printer == printer
-      and last read_json<SavedPlate>(folder, plate_file) returned saved
-      and (saved.leaving is not none or plate.parts == saved.parts)
+  claim if succeeds {
+    last read_json<SavedPlate>(folder, plate_file) returned saved
+      and last SavedPlate.plate_in(saved, folder, printer) returned plate
+      and plate == result
   }
 
-  saved = read_json<SavedPlate>(folder, plate_file)
-  plate = Plate.checked(printer, saved.parts)
+  read_json<SavedPlate>(folder, plate_file).plate_in(folder, printer)
+}
+
+fn SavedPlate.plate_in(self, folder: io.Folder, printer: Printer) -> Plate? {
+  // It has all the file's parts, but for one whose draft was seen to have left.
+  claim if succeeds {
+    if @leaving is some(leaving) and io.Folder.exists(folder, leaving.draft) returned false {
+      has_parts(result, others(@parts, leaving.name))
+    } else {
+      has_parts(result, @parts)
+    }
+  }
+
+  claim if succeeds and result is some(plate) { plate.printer == printer }
+
+  plate = Plate.checked(printer, @parts)
     else fail Damaged { file: folder.name_of(plate_file), why: "its parts break a plate's rules" }
-  if saved.leaving is some(leaving) and not folder.exists(leaving.draft) {
+  if @leaving is some(leaving) and not folder.exists(leaving.draft) {
     return plate.without(leaving.name)
   }
 
@@ -112,10 +126,14 @@ fn load_plate(folder: io.Folder, printer: Printer) -> Plate? {
 
 fn Shop.load_locked(self, locked: Locked) -> Plate? {
   claim if succeeds {
-    last load_plate(locked.folder, @printer) returned plate and plate == result
+    last read_json<SavedPlate>(locked.folder, plate_file) returned saved
+      and last SavedPlate.plate_in(saved, locked.folder, @printer) returned plate
+      and plate == result
   }
 
-  load_plate(locked.folder, @printer)
+  saved = read_json<SavedPlate>(locked.folder, plate_file)
+  if saved.leaving is some(leaving) { @sync_departure(locked, leaving) }
+  saved.plate_in(locked.folder, @printer)
 }
 
 fn plate_text(plate: Plate, leaving: Leaving? = none) -> Text {
@@ -321,8 +339,6 @@ fn Shop.hold(self, number: PlateNumber) -> Held? {
   locked = Locked(try @plate_folder(:open, number))
   if not @is_still_open(number, locked) { return none }
 
-  // If a killed command took a part off it, that has to be on the disk before it's saved without.
-  locked.folder.sync()
   plate = try @load_locked(locked)
   Held { number, locked, plate }
 }
