@@ -1434,7 +1434,7 @@ table Amendment | arguments: Str                      | number: Int {
 // Seals each plate that isn't empty, and returns the number and a's height for each drawing with a.
 fn drawn_versions() -> List<(Int, Int)> {
   var versions = List<(Int, Int)>()
-  for number in 1..=4 {
+  for number in 1..=5 {
     sealing = run_command("seal {number}")
     if sealing == empty_plate(number) or sealing == failure(1, "there's no plate {number}") {
       continue
@@ -1580,5 +1580,71 @@ test "an emptied plate's number isn't used again, even if a killed command left 
     } else {
       expect answer.exit_code != 0
     }
+  })
+}
+
+test "two commands on one name act as if one ran after the other" with scenarios {
+  set_time_limit(120s)
+  with_two_plates(() => {
+    commands = Amendment.all.map(amendment => "{amendment.arguments}")
+      + ["revise a --due 2027-03-01", "pin a", "find a", submitting("a", "cube")]
+    (first, second) = (each(0..commands.size), each(0..commands.size))
+    if min(first, second) >= Amendment.all.size { return }
+    check_concurrent(commands[first], commands[second], reads: ["list", "find a"])
+  })
+}
+
+test "a withdrawal and a rearrangement of its neighbours act as if one ran after the other"
+    with scenarios {
+  with_crowded_plate(false, () => {
+    check_concurrent(
+      Shuffle.add_brick.arguments(),
+      each("withdraw a", "withdraw f"),
+      reads: crowded_state,
+    )
+  })
+}
+
+test "a part never joins a plate that has just lost its last part" with scenarios {
+  with_shop(() => {
+    output(submitting("a", "cube"))
+    (joining, leaving) = (submitting("b", "cube"), "withdraw a")
+    if each(false, true) {
+      check_concurrent(joining, leaving, reads: state)
+    } else {
+      check_concurrent(leaving, joining, reads: state)
+    }
+  })
+}
+
+test "a revision notices that its neighbour has left" with scenarios {
+  with_shop(() => {
+    output(submitting("a", "cube"))
+    output(submitting("b", "cube"))
+    revision = each("revise a --outline bar", "revise a --alloy 316L")
+    check_concurrent(revision, "withdraw b", reads: state)
+  })
+}
+
+test "parts swap plates, and one is revised twice, while the operator seals" with scenarios {
+  with_two_plates(() => {
+    commands = [
+      "revise a --alloy 316L",
+      "revise c --alloy Ti64",
+      "revise a --height 7",
+      "revise b --alloy IN718",
+      "withdraw d",
+      "seal {each(1, 2)}",
+    ]
+    answers = simulate(only: [], () => tasks.map(commands, command => run_command(command)))
+    expect answers.all(answer => answer.exit_code is 0 | 1)
+
+    [(number, height)] = drawn_versions() else panic("a isn't on just one drawing")
+    expect (height == 7) == (answers[2].exit_code == 0)
+    expect drawing_of(number).contains(": 316L (sealed)") == (answers[0].exit_code == 0)
+
+    drawings = [1, 2, 3, 4, 5].filter_map(at => read_file("shop/sealed/{at}/layout.svg")).join("")
+    expect drawings.count("<title>b<") == 1 and drawings.count("<title>c<") == 1
+    expect drawings.count("<title>d<") == answers[4].exit_code
   })
 }
