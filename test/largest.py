@@ -34,3 +34,15 @@ assert len(plate("list").splitlines()) == 4
 assert "<title>between</title>" in plate("draw", "2")
 plate("seal", "2")
 assert "plate=2 status=sealed" in plate("find", "stripes")
+
+# The longest name and the largest outlines are revised, change plates and are withdrawn.
+assert "plate=3 " in plate("revise", "n" * 200, "--alloy=316L")
+assert "plate=4 " in submit("comb", stripes(SIDE))
+assert "plate=4 " in submit("teeth", stripes(SIDE - 1))
+assert "plate=4 " in plate("revise", "teeth", "--outline=-", picture="\n".join(stripes(SIDE - 2)))
+assert "plate=4 " in plate("revise", "n" * 200, "--alloy=Ti64", "--outline=-", picture="#")
+assert "plate=5 " in plate("revise", "n" * 200, "--alloy=IN718")
+assert "plate=5 " in plate("revise", "comb", "--alloy=IN718")
+for name in ["n" * 200, "comb", "teeth"]:
+    assert "status=withdrawn" in plate("withdraw", name)
+assert len(plate("list").splitlines()) == 2

@@ -54,3 +54,19 @@ assert "plate=2 " in output(submission)
 drawing = Path(output(sealing)).read_text()
 assert "<title>a</title>" in drawing and "<title>b</title>" not in drawing
 assert Path("shop/sealed/1/plate.json").read_text() == saved
+
+# A revision that waits for the other plate is refused if its own is sealed meanwhile.
+output(submit("c"))
+output(start("revise", "c", "--alloy=316L"))
+folder = os.open("shop/open/3", os.O_RDONLY)
+fcntl.flock(folder, fcntl.LOCK_SH)
+revision = start("revise", "b", "--alloy=316L")
+time.sleep(0.5)
+assert revision.poll() is None and len(output(start("list")).splitlines()) == 3
+os.rename("shop/open/2", "shop/sealed/2")
+
+os.close(folder)
+revision.communicate()
+assert revision.returncode == 1
+drawing = Path(output(start("seal", "2"))).read_text()
+assert "Ti64" in drawing and "<title>b</title>" in drawing

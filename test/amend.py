@@ -1,0 +1,103 @@
+#!/usr/bin/env python3
+"""Scripts keep revising their parts, so that they change plates, and withdraw some. Many commands are
+killed and never run again, while an operator seals plates, half by a plain rename. In the end, each
+part has to be on just one drawing, in a version that agrees with every answer."""
+import os
+import random
+import re
+import subprocess
+import time
+from concurrent.futures import ThreadPoolExecutor
+from pathlib import Path
+
+PROGRAM = os.environ["PROGRAM"]
+ALLOYS = ["Ti64", "316L", "IN718"]
+WITHDRAWN = None
+
+
+def run(*arguments, kill_after=None):
+    """Returns the exit code, which is negative after a kill, and all that was printed."""
+    pipes = {"stdout": subprocess.PIPE, "stderr": subprocess.STDOUT, "text": True}
+    limit = ["timeout", "100"] if kill_after is None else []
+    with subprocess.Popen([*limit, PROGRAM, *arguments], **pipes) as process:
+        if kill_after is not None:
+            time.sleep(kill_after)
+            process.kill()
+        printed, _ = process.communicate()
+    return process.returncode, printed
+
+
+def amend(name):
+    """Returns the versions that the part may have now. Each is an alloy and a height."""
+    rng = random.Random(name)
+    started = time.monotonic()
+    code, printed = run("submit", name, "stick1", "--height=1", "--alloy=Ti64", "--due=2027-03-15")
+    assert code == 0, printed
+    usual_seconds = time.monotonic() - started
+
+    possible = {("Ti64", 1)}
+    for height in rng.sample(range(2, 99), 12):
+        if rng.random() < 0.05:
+            version, arguments = WITHDRAWN, ["withdraw", name]
+        else:
+            version = (rng.choice(ALLOYS), height)
+            arguments = ["revise", name, f"--alloy={version[0]}", f"--height={height}"]
+            arguments.append(f"--outline=stick{rng.randint(1, 4)}")
+
+        kill_after = rng.random() * 2 * usual_seconds if rng.random() < 0.5 else None
+        code, printed = run(*arguments, kill_after=kill_after)
+        if code == 0:
+            possible = {version}
+        elif code < 0:
+            possible.add(version)
+        elif code == 1 and "withdrawn" in printed:
+            assert WITHDRAWN in possible, (name, printed)
+            return {WITHDRAWN}
+        else:
+            assert code == 1 and "sealed" in printed, (name, code, printed)
+            return possible - {WITHDRAWN}
+    return possible
+
+
+def seal(number, is_by_hand):
+    if is_by_hand:
+        try:
+            os.rename(f"shop/open/{number}", f"shop/sealed/{number}")
+        except FileNotFoundError:
+            pass  # It has just lost its last part.
+    code, printed = run("seal", number)
+    if code == 0:
+        drawings[number] = Path(printed.strip()).read_text()
+    else:
+        assert code == 1 and "empty" in printed, (number, code, printed)
+
+
+for length in range(1, 5):
+    Path(f"stick{length}").write_text("#" * length)
+assert run("init", "--width=6", "--depth=1", "--clearance=0")[0] == 0
+operator = random.Random(1)
+drawings = {}
+with ThreadPoolExecutor(6) as pool:
+    jobs = {f"p{index}": pool.submit(amend, f"p{index}") for index in range(120)}
+    for job in list(jobs.values())[::3]:
+        job.result()
+        assert run("list")[0] == 0
+        if numbers := os.listdir("shop/open"):
+            seal(operator.choice(numbers), operator.random() < 0.5)
+
+for number in os.listdir("shop/open"):
+    seal(number, False)
+
+for name, job in jobs.items():
+    drawn = [
+        (number, re.search(r"Plate \d+: (\S+)", drawing)[1], int(height))
+        for number, drawing in drawings.items()
+        for height in re.findall(rf"\. {name}: (\d+) mm", drawing)
+    ]
+    assert len(drawn) <= 1, f"{name} is drawn as {drawn}"
+    assert (drawn[0][1:] if drawn else WITHDRAWN) in job.result(), (name, drawn, job.result())
+    expected = f"plate={drawn[0][0]} status=sealed" if drawn else "was withdrawn"
+    assert expected in run("find", name)[1], name
+
+emptied = len(list(Path("shop/drawn").glob("*/emptied")))
+print(f"{len(jobs)} parts on {len(drawings)} drawings, and {emptied} plates were emptied")
