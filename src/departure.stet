@@ -18,10 +18,27 @@ pub data Leaving { name: Name, draft: Text, to: PlateNumber? }
 
 pub data PartWithdrawn { name: Name, number: PlateNumber }
 
+// Whether this is the plate that was found open under that number, and read, once it was locked.
+spec fn is_held(held: Held, number: PlateNumber) -> Bool {
+  any Shop.hold(_, asked) returned some(found) { asked == number and found == held }
+}
+
 // Takes the part off that plate, and keeps its name from being used again. Returns the plate as it
 // was just before. Returns none, and changes nothing, unless the part is there and the plate is
 // open.
 pub fn Shop.withdraw(self, name_lock: NameLock, number: PlateNumber) -> Plate? {
+  claim before Shop.send_off(_, home, leaving, other, new_name) {
+    is_held(home, number)
+      and leaving.name == name_lock.name
+      and last save_draft(home: home, text: pointer_text(number)) returned drafted
+      and drafted == leaving
+      and other == name_lock.locked.folder
+      and new_name == withdrawal_file
+  }
+
+  claim if succeeds { (result is not none) == (Shop.send_off returned _) }
+  claim if succeeds and result is none { save_draft never called }
+
   home = try @hold(number)
   if home.plate.find(name_lock.name) is none { return none }
 
@@ -40,6 +57,24 @@ pub fn Shop.move_part(
   to: PlateNumber,
   proposal: Proposal,
 ) -> (Plate, Plate)? {
+  // The draft is the other plate as it was read, with just this proposal, and it replaces that.
+  claim before Shop.send_off(_, home, leaving, other, new_name) {
+    leaving.name == name_lock.name
+      and new_name == plate_file
+      and any Shop.hold_both(_, first, second) returned some((own, target)) {
+        (first, second) == (from, to)
+          and home == own
+          and other == target.locked.folder
+          and fail_if_drawn(target.locked) returned _
+          and target.plate.accepting(proposal) is some(now)
+          and last save_draft(home: home, text: plate_text(now)) returned drafted
+          and drafted == leaving
+      }
+  }
+
+  claim if succeeds { (result is not none) == (Shop.send_off returned _) }
+  claim if succeeds and result is none { save_draft never called }
+
   (home, target) = try @hold_both(from, to)
   if home.plate.find(name_lock.name) is none { return none }
 
@@ -53,6 +88,14 @@ pub fn Shop.move_part(
 
 // The lower number is locked first, so that parts which go opposite ways don't wait for each other.
 fn Shop.hold_both(self, from: PlateNumber, to: PlateNumber) -> (Held, Held)? {
+  claim if succeeds and result is some((home, target)) {
+    is_held(home, from) and is_held(target, to)
+  }
+
+  claim before Shop.hold(_, later) {
+    every Shop.hold(_, earlier) returned _ { earlier < later }
+  }
+
   if from == to { return none }
 
   low = try @hold(min(from, to))
@@ -71,6 +114,18 @@ pub fn Shop.move_to_new_plate(
   to: PlateNumber,
   plate: Plate,
 ) -> Plate? {
+  claim before Shop.send_off(_, home, leaving, _, new_name) {
+    is_held(home, from)
+      and leaving.name == name_lock.name
+      and last save_plate(plate: plate) returned _
+      and last Shop.next_number returned next
+      and next == to
+      and new_name == "{to}"
+  }
+
+  claim if succeeds { (result is not none) == (Shop.send_off returned _) }
+  claim if succeeds and result is none { save_plate never called }
+
   home = try @hold(from)
   if home.plate.find(name_lock.name) is none or home.plate.parts.size == 1 { return none }
 
@@ -87,14 +142,56 @@ pub fn Shop.move_to_new_plate(
 }
 
 fn save_draft(home: Held, name: Name, to: PlateNumber?, text: Str) -> Leaving {
+  claim before io.Folder.save(folder, file, saved, _, durable) {
+    folder == home.locked.folder and file == "{name}.draft" and saved == text and durable
+  }
+
+  claim if succeeds { io.Folder.save returned _ and result.draft == "{name}.draft" }
+
   fail_if_drawn(home.locked)
   leaving = Leaving { name, draft: "{name}.draft", to }
   home.locked.folder.save(leaving.draft, text)
   leaving
 }
 
+spec fn is_delivered(other: io.Folder) -> Bool {
+  io.Folder.rename returned _
+    and after io.Folder.rename returned _ { io.Folder.sync(other, "") returned _ }
+}
+
 // Renames the draft into the other folder, which takes its part off the plate.
 fn Shop.send_off(self, home: Held, leaving: Leaving, other: io.Folder, new_name: Str) {
+  // The draft only leaves once the plate's note names it.
+  claim before io.Folder.rename(folder, from, to, _, into) {
+    folder == home.locked.folder
+      and from == leaving.draft
+      and to == new_name
+      and into == other
+      and last save_plate(home.locked, home.plate, leaving) returned _
+  }
+
+  // The plate keeps all its parts until that rename is on the disk, and then loses just this one.
+  claim before save_plate(locked, plate, note) {
+    locked == home.locked
+      and if note is none {
+        is_delivered(other) and plate == home.plate.without(leaving.name)
+      } else {
+        io.Folder.rename never called and plate == home.plate and note == leaving
+      }
+  }
+
+  claim before Shop.retire {
+    is_delivered(other) and home.plate.without(leaving.name) is none
+  }
+
+  // A plate's number is never free once it's empty.
+  claim before io.Folder.rename {
+    home.plate.without(leaving.name) is not none
+      or Shop.reserve_number(number: home.number) returned _
+  }
+
+  claim if succeeds { is_delivered(other) }
+
   rest = home.plate.without(leaving.name)
   if rest is none { @reserve_number(home.number) }
 

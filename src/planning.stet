@@ -74,9 +74,58 @@ pub fn Search.choose(edit self, plates: [Plate]) -> Choice? {
 // Where a part's new version goes.
 pub type Plan = stay(Change) | move(Choice) | new_plate
 
+spec fn is_rival(plate: Plate, part: Part, is_pinned: Bool) -> Bool {
+  plate.find(part.name) is none and has_room(plate, part, is_pinned)
+}
+
+spec fn has_room_at_home(home: Plate, part: Part, is_pinned: Bool) -> Bool {
+  home.with_version(part) is not none or match home.without(part.name) {
+    some(rest) => has_room(rest, part, is_pinned)
+    none => true
+  }
+}
+
+// The change is for this version, and keeps its spot if it fits there.
+spec fn is_at_home(home: Plate, part: Part, change: Change) -> Bool {
+  if home.with_version(part) is not none {
+    change == :revise(part)
+  } else {
+    change is :relocate(proposal) and proposal.newcomer.part == part
+  }
+}
+
 // Chooses as for a new part, with the old version gone from its own plate, which wins a tie. That
 // plate may be among the others too.
 pub fn Search.choose_again(edit self, home: Plate, plates: [Plate]) -> Plan {
+  claim @part == old @part and @is_pinned == old @is_pinned
+  claim if succeeds and result is :move(choice) {
+    choice.index < plates.size
+      and is_rival(plates[choice.index], @part, @is_pinned)
+      and packing.find_room(plates[choice.index], @part, @is_pinned) == choice.proposal
+  }
+
+  // No other plate that has room is quicker.
+  claim every plate in plates {
+    if succeeds and is_rival(plate, @part, @is_pinned) {
+      match result {
+        :stay(_) => home.seconds_for(@part) <= plate.added_seconds(@part)
+        :move(choice) => plates[choice.index].added_seconds(@part) <= plate.added_seconds(@part)
+        :new_plate => false
+      }
+    }
+  }
+
+  // If its own plate has room, it only leaves for a quicker one.
+  claim if succeeds and has_room_at_home(home, @part, @is_pinned) {
+    match result {
+      :stay(_) => true
+      :move(choice) => plates[choice.index].added_seconds(@part) < home.seconds_for(@part)
+      :new_plate => false
+    }
+  }
+
+  claim if succeeds and result is :stay(change) { is_at_home(home, @part, change) }
+
   at_home = @room_at_home(home)
   home_seconds = home.seconds_for(@part)
   rivals = List.filled_by(plates.size, index => index).filter(index => {
@@ -93,6 +142,13 @@ pub fn Search.choose_again(edit self, home: Plate, plates: [Plate]) -> Plan {
 
 // If the part was alone, its plate is as good as a new one.
 fn Search.room_at_home(edit self, home: Plate) -> Change? {
+  claim @part == old @part and @is_pinned == old @is_pinned
+  claim if succeeds {
+    (result is not none) == has_room_at_home(home, @part, @is_pinned)
+  }
+
+  claim if succeeds and result is some(change) { is_at_home(home, @part, change) }
+
   if home.with_version(@part) is not none { return :revise(@part) }
 
   rest = home.without(@part.name) else {

@@ -195,6 +195,15 @@ pub spec fn is_revised(was: [Placed], part: Part, now: [Placed]) -> Bool {
 // Returns the plate with a new version of a part where the old one lies, or none if it can't lie
 // there.
 pub fn Plate.with_version(self, part: Part) -> Plate? {
+  claim if result is some(now) { is_revised(@parts, part, now.parts) }
+
+  // A new version that breaks no rule there is never refused.
+  claim every now: List<Placed> {
+    if @find(part.name) is not none and is_revised(@parts, part, now) and is_sound(@printer, now) {
+      result is not none
+    }
+  }
+
   var parts = copy @parts
   parts[try @find(part.name)].part = part
   Plate.checked(@printer, parts)
@@ -216,6 +225,16 @@ pub spec fn has_parts(plate: Plate?, parts: [Placed]) -> Bool {
 
 // Returns the plate with that part gone and nothing moved, or none if it was the only one.
 pub fn Plate.without(self, name: Str) -> Plate? {
+  claim has_parts(result, others(@parts, name))
+  claim if result is some(rest) { rest.printer == @printer }
+
+  // Nobody else's part is dropped, altered or moved.
+  claim every placed in @parts {
+    placed.part.name == name or result is some(rest) and rest.parts.has(placed)
+  }
+
+  claim if result is some(rest) { rest.find(name) is none }
+
   parts = @parts.filter(placed => placed.part.name != name)
   if parts.is_empty() { none } else { Plate { printer: @printer, parts } }
 }

@@ -33,6 +33,19 @@ fn Revision.applied_to(self, part: Part) -> Part {
 
 // Withdrawing a part again changes nothing, and says which plate it was on.
 pub fn withdraw(shop: Shop, name: Name) -> Withdrawal {
+  claim before Shop.withdraw(_, name_lock, number) {
+    name_lock.name == name
+      and last find(name_lock: name_lock) returned found
+      and number == found.number
+  }
+
+  // It only succeeds if the part has been withdrawn, and it's only refused if this did nothing.
+  claim if succeeds {
+    Shop.withdraw returned some(_) or find failed PartWithdrawn(_)
+  }
+
+  claim if fails { Shop.withdraw never returned some(_) }
+
   name_lock = lock_part(shop, name)
   location = find(shop, name_lock) catch PartWithdrawn(earlier) {
     return Withdrawal { name, number: earlier.number, saved_seconds: 0 }
@@ -45,6 +58,20 @@ pub fn withdraw(shop: Shop, name: Name) -> Withdrawal {
 
 // Searches with no plate's lock, and again if another command gets in first, as a submission does.
 pub fn revise(shop: Shop, name: Name, revision: Revision) -> Receipt {
+  // The part only leaves its spot if it's unpinned, and more than its due date has changed.
+  claim before try_anywhere(_, name_lock, location, search, _) {
+    name_lock.name == name
+      and last find(name_lock: name_lock) returned found
+      and location == found
+      and not found.placed.is_pinned
+      and search.part != Part { ..found.placed.part, due: search.part.due }
+  }
+
+  // The first try that succeeds is the last, and gives the receipt.
+  claim before try_in_place { not is_revised() }
+  claim before try_anywhere { not is_revised() }
+  claim if fails { not is_revised() }
+
   name_lock = lock_part(shop, name)
   var location = find(shop, name_lock)
   part = revision.applied_to(location.placed.part)
@@ -67,6 +94,10 @@ pub fn revise(shop: Shop, name: Name, revision: Revision) -> Receipt {
   }
 }
 
+spec fn is_revised() -> Bool {
+  try_in_place returned some(_) or try_anywhere returned some(_)
+}
+
 fn has_to_stay(placed: Placed, part: Part) -> Bool {
   placed.is_pinned or part == Part { ..placed.part, due: part.due }
 }
@@ -74,6 +105,12 @@ fn has_to_stay(placed: Placed, part: Part) -> Bool {
 // Like the functions below, this returns none, and changes nothing, if another command got in
 // first.
 fn try_in_place(shop: Shop, location: Location, part: Part) -> Receipt? {
+  claim before Shop.change_plate(_, number, change) {
+    number == location.number and change == :revise(part)
+  }
+
+  claim if succeeds { (result is not none) == (Shop.change_plate returned some(_)) }
+
   home = try read_home(shop, location)
   if home.with_version(part) is none {
     fail PartPinned { name: part.name, number: location.number }
@@ -89,6 +126,40 @@ fn try_anywhere(
   edit search: Search,
   own_plate: Plate,
 ) -> Receipt? {
+  claim search.part == old search.part
+
+  // It carries out the plan that was chosen, and no other.
+  claim Shop.change_plate.calls.size + Shop.move_part.calls.size + Shop.move_to_new_plate.calls.size
+    <= 1
+  claim before Shop.change_plate(_, number, change) {
+    number == location.number
+      and last Search.choose_again returned :stay(chosen)
+      and change == chosen
+  }
+
+  claim before Shop.move_part(_, held, from, to, proposal) {
+    held == name_lock
+      and from == location.number
+      and last Shop.survey returned survey
+      and last Search.choose_again(plates: survey.plates) returned :move(choice)
+      and survey.numbers.get(choice.index) == to
+      and proposal == choice.proposal
+  }
+
+  claim before Shop.move_to_new_plate(_, held, from, _, plate) {
+    held == name_lock
+      and from == location.number
+      and plate == own_plate
+      and last Search.choose_again returned :new_plate
+  }
+
+  claim if succeeds {
+    (result is not none)
+      == (Shop.change_plate returned some(_)
+        or Shop.move_part returned some(_)
+        or Shop.move_to_new_plate returned some(_))
+  }
+
   (from, former) = (location.number, location.placed.part)
   home = try read_home(shop, location)
   survey = shop.survey()

@@ -336,6 +336,18 @@ program_only type Held { number: PlateNumber, locked: Locked, plate: Plate }
 
 // Returns none if the plate is no longer open, or is empty.
 fn Shop.hold(self, number: PlateNumber) -> Held? {
+  claim Locked.new.calls.size <= 1
+  claim before Shop.load_locked(_, locked) {
+    is_plate(locked.folder, :open, number)
+      and last Shop.is_still_open(number: number, locked: locked) returned true
+  }
+
+  claim if succeeds and result is some(held) {
+    held.number == number
+      and last Shop.load_locked(locked: held.locked) returned some(plate)
+      and plate == held.plate
+  }
+
   locked = Locked(try @plate_folder(:open, number))
   if not @is_still_open(number, locked) { return none }
 
@@ -529,6 +541,9 @@ pub fn Shop.locate(self, name_lock: NameLock) -> Location? {
     not read_json<Pointer> returned _
       or last Shop.archived_under(name: name_lock.name) returned none
   }
+
+  // A withdrawn part is never found, and its name is never free.
+  claim if succeeds { last Shop.withdrawn_from(name_lock: name_lock) returned none }
 
   claim before Shop.archived_under { last Shop.search(_, :sealed, name_lock.name) returned none }
 
