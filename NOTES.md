@@ -47,7 +47,8 @@ None.
 - A revision that changes nothing succeeds, even on a sealed plate. On an archived one it's refused.
 - A version that the printer can't make is refused as that, even if the part is pinned.
 - A command never gives up waiting for a lock, and says what it's waiting for after 10 s. So a
-  submission that's suspended while it holds a plate's lock holds up that plate's drawing.
+  submission that's suspended while it holds a plate's lock holds up that plate's drawing. A command
+  on a part's name, `find` too, waits for any revision of that part to finish its search.
 - Between plates that would gain the same time, a part takes the one whose due date is nearest its
   own, and then the oldest. A plate is due when its earliest part is.
 - Plates are compared as they were when the search read them. A spot that still fits is taken, even
@@ -75,11 +76,15 @@ None.
 - A plate that's deleted, or moved anywhere but straight into open/ or sealed/, has been taken out of
   the shop. If it never had a drawing it's forgotten. If `seal` is at work on it just then, it either
   gets its drawing and is archived, or gets none and is forgotten, and that `seal` exits with 1.
+- If a command is killed just after a plate's last part has left, the empty folder may stay until a
+  `seal` or a `draw` of it. If it's deleted before that, they say that there's no such plate, and not
+  "empty". Its number stays used.
 - The shop remembers the names that were on a drawing. So a part that joined a reopened plate is
   remembered only once that plate is sealed again.
 - A submission that died before placing its part leaves its name free.
-- A damaged open plate, or a plate that was renamed to anything but a number, stops `submit`, `list`
-  and any lookup that finds nothing, until it's mended or taken out. It's never overwritten.
+- A damaged open plate, or a plate that was renamed to anything but a number, stops `submit`, `list`,
+  a revision that searches and any lookup that finds nothing, until it's mended or taken out. It's never
+  overwritten.
 - A plate that's renamed to another number keeps its parts, and they're reported under that number.
   Its new number is remembered once `seal` is run on it. An archived part is reported under the
   highest number that it was drawn under.

@@ -11,7 +11,8 @@
 //   next/                       a new plate, until it's renamed into open/
 //
 // A plate is a folder, and its lock is an flock on that folder, which stays with it through a
-// rename. Files are only ever replaced whole, so reading one needs no lock.
+// rename. Files are only ever replaced whole, so reading one needs no lock. A plate's folder may
+// also hold drafts, which src/departure.stet explains.
 part departure, record
 
 import io
