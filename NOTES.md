@@ -1,7 +1,9 @@
 # Notes
 
 ## Open questions
-None.
+- Should `revise --plate` move a pinned part? The ticket says that the part goes on that plate, and
+  doesn't mention pins. Rule 4 says that a pinned part is never moved, so for now it's refused with
+  "pinned", and has to be unpinned first.
 
 ## Rules that must always hold
 1. All the parts on a plate are of one alloy.
@@ -11,7 +13,8 @@ None.
 4. While my part is pinned, it's neither moved nor turned.
 5. If I submit while the operator seals, my part is on the sealed drawing or on another plate.
 6. My part is placed once, however often my script submits it.
-7. Of the plates where the search finds room, my part goes on the one where it adds the least time.
+7. Of the plates where the search finds room, my part goes on the one where it adds the least time,
+   unless I name its plate.
 8. Once a plate has its drawing, archiving it never gets one of its parts placed again or its number
    reused, even with a race or a crash.
 9. If a plate has no pinned part, and my part would fit with its parts in plain rows, that plate counts
@@ -25,6 +28,9 @@ None.
 13. Commands on one name act as if they ran in turn. One that's killed has taken effect wholly or not at
     all, with nothing to rerun or mend.
 14. A plate that loses its last part never gets another or a drawing, and new plates get higher numbers.
+15. If I name a plate and get exit 0, my part went on that plate and is on no other, even while the
+    operator seals either one.
+16. If my revision is refused, none of my changes was made, and nobody's part was moved.
 
 ## Other rules
 - A due date never outweighs running time. It breaks ties between plates, and tells the operator which
@@ -37,14 +43,20 @@ None.
   two. None is kept from the plate's edge.
 - A part may be turned by quarter turns. It's never mirrored.
 - A part stays on its plate, however that's rearranged, unless it's revised.
-- A revision that only changes the due date moves nothing. Any other leaves a pinned part where it lies
-  or is refused, and places an unpinned one as a new submission with the old version gone.
+- A revision leaves a pinned part where it lies or is refused. Without `--plate`, one that only changes
+  the due date moves nothing, and any other places an unpinned part as a new submission with the old
+  version gone.
+- With `--plate`, only that plate is tried, and the choice isn't remembered. The part's own refusals
+  come first, then the plate's being sealed, archived, empty or unknown, then "alloy", and then "room".
+  For a pinned part, those last two also say "pinned".
+- `--plate` reads a number as `seal` does, so one that doesn't fit in 63 bits exits with 2.
 - A revised part's own plate wins a tie, whatever the due dates. If the part was alone there, that plate
   takes any alloy, costs what a new one would and is used instead of one. A part that stays on its plate
   keeps its spot if it still fits there.
 - A revised part that keeps its spot keeps its place in the order of acceptance, which the rows and a
   drawing's list follow. Otherwise it comes last.
-- A revision that changes nothing succeeds, even on a sealed plate. On an archived one it's refused.
+- A revision that changes nothing succeeds, even on a sealed plate, and even if `--plate` names that
+  plate. On an archived one it's refused.
 - A version that the printer can't make is refused as that, even if the part is pinned.
 - A command never gives up waiting for a lock, and says what it's waiting for after 10 s. So a
   submission that's suspended while it holds a plate's lock holds up that plate's drawing. A command
@@ -83,8 +95,10 @@ None.
   remembered only once that plate is sealed again.
 - A submission that died before placing its part leaves its name free.
 - A damaged open plate, or a plate that was renamed to anything but a number, stops `submit`, `list`,
-  a revision that searches and any lookup that finds nothing, until it's mended or taken out. It's never
-  overwritten.
+  a revision that searches all the plates and any lookup that finds nothing, until it's mended or taken
+  out. It's never overwritten.
+- If the plate that `--plate` names has a second part of that name, as it may if it was taken out and put
+  back, it's reported as damaged.
 - A plate that's renamed to another number keeps its parts, and they're reported under that number.
   Its new number is remembered once `seal` is run on it. An archived part is reported under the
   highest number that it was drawn under.
