@@ -4,7 +4,7 @@ import ./grid { Clearance }
 import ./outline { Outline }
 import ./part { Millimetres, Name, Part, Placed }
 import ./planning { Search }
-import ./plate { Change, Plate }
+import ./plate { Change, Plate, Proposal }
 import ./shop { Location, NameLock, PartWithdrawn, PlateNumber, Shop }
 import ./submission { PlateSealed, Receipt, find, lock_part }
 
@@ -166,18 +166,8 @@ fn try_anywhere(
   match search.choose_again(home, survey.plates) {
     :stay(change) => try_at_home(shop, location, home, change)
     :move(choice) => {
-      (number, proposal) = (survey.numbers[choice.index], choice.proposal)
-      (was, target) = shop.move_part(name_lock, from, number, proposal) else {
-        expect_to_fit(survey.plates[choice.index], :add(proposal))
-        return none
-      }
-
-      name_lock.point_to(number)
-      Receipt {
-        location: Location { number, status: :open, placed: proposal.newcomer },
-        added_seconds: target.added_seconds(search.part) - was.seconds_for(former),
-        moved_count: target.moved_count(proposal.moves),
-      }
+      (number, seen) = (survey.numbers[choice.index], survey.plates[choice.index])
+      try_to_move(shop, name_lock, location, number, seen, choice.proposal)
     }
     :new_plate => {
       number = survey.next_number
@@ -188,6 +178,28 @@ fn try_anywhere(
         added_seconds: own_plate.run_seconds() - was.seconds_for(former),
       }
     }
+  }
+}
+
+fn try_to_move(
+  shop: Shop,
+  name_lock: NameLock,
+  location: Location,
+  number: PlateNumber,
+  seen: Plate,
+  proposal: Proposal,
+) -> Receipt? {
+  (was, target) = shop.move_part(name_lock, location.number, number, proposal) else {
+    expect_to_fit(seen, :add(proposal))
+    return none
+  }
+
+  name_lock.point_to(number)
+  placed = proposal.newcomer
+  Receipt {
+    location: Location { number, status: :open, placed },
+    added_seconds: target.added_seconds(placed.part) - was.seconds_for(location.placed.part),
+    moved_count: target.moved_count(proposal.moves),
   }
 }
 
