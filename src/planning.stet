@@ -160,6 +160,33 @@ fn Search.room_at_home(edit self, home: Plate) -> Change? {
   :relocate(choice.proposal)
 }
 
+// What keeps a part's new version off the plate that was named for it.
+pub table Obstacle | message: LogLine {
+  alloy            | "the other parts there are of a different alloy"
+  room             | "the search found no room there"
+  pin              | "it would have to move"
+}
+
+// Returns the change that puts the new version on this plate, which may be its own. The pin comes
+// last, so that nobody unpins a part only to be refused again.
+pub fn Search.change_for(edit self, plate: Plate) -> Change {
+  if plate.parts.any(
+    placed => placed.part.name != @part.name and placed.part.alloy != @part.alloy
+  ) {
+    fail Obstacle.alloy
+  }
+
+  found = if plate.find(@part.name) is none {
+    @choose([plate]).map(choice => Change.add(choice.proposal))
+  } else {
+    @room_at_home(plate)
+  }
+
+  change = found else fail Obstacle.room
+  if @is_pinned and change is not :revise(_) { fail Obstacle.pin }
+  change
+}
+
 fn cheapest_first(plates: [Plate], part: Part) -> List<Int> {
   claim every index in result { 0 <= index < plates.size }
   claim every index in 0..plates.size { result.has(index) }

@@ -80,3 +80,34 @@ test "a part that was alone has its plate in place of a new one, in any alloy" {
   expect planned(long, home_of_a())
     == :stay(:relocate(Proposal { newcomer: loose(long, at(0, 0)), moves: [] }))
 }
+
+fn change_on(plate: Plate, part: Part, is_pinned: Bool = false) -> Change {
+  var search = Search(part, is_pinned)
+  search.change_for(plate)
+}
+
+test "a part that's sent to another plate gets a new part's spot there" {
+  part = shaped("a", "##", 90)
+  plate = plate_of(3, 1, [loose(shaped("b", "#"), at(each(0, 1), 0))])
+  var search = Search(part, false)
+  :add(proposal) = change_on(plate, part) else panic("it's new to that plate")
+  expect search.choose([plate])?.proposal == proposal
+}
+
+test "a part that's sent to its own plate keeps its spot if it can" {
+  short = shaped("a", "##")
+  expect change_on(home_of_a(20), short, each(false, true)) == :revise(short)
+
+  long = Part { ..shaped("a", "###"), alloy: "316L" }
+  expect change_on(home_of_a(), long)
+    == :relocate(Proposal { newcomer: loose(long, at(0, 0)), moves: [] })
+}
+
+test "a named plate refuses a part for its alloy, then for room, and then for its pin" {
+  (plate, is_pinned) = (each(holding("#", 20), home_of_a(20)), each(false, true))
+  expect change_on(plate, Part { ..shaped("a", "###"), alloy: "316L" }, is_pinned) fails :alloy
+  expect change_on(plate, shaped("a", "###"), is_pinned) fails :room
+
+  expect change_on(holding("#", 20), shaped("a", "#"), true) fails :pin
+  expect change_on(home_of_a(), shaped("a", "###"), true) fails :pin
+}
