@@ -9,7 +9,7 @@ import ./outline
 import ./part { Millimetres, Name, Part }
 import ./printer { CellSize, Delay, MeltRate, Misfit, Printer }
 import ./report
-import ./revision { PartPinned, Revision }
+import ./revision { KeptOff, PartPinned, Revision }
 import ./shop {
   Damaged, NoShop, NoSuchPart, NoSuchPlate, OtherPrinter, PartArchived, PartWithdrawn, PlateNumber,
   Shop,
@@ -116,13 +116,15 @@ data RevisionOptions {
   alloy: Name?,              // its new alloy
   due: time.Date?,           // its new due date
   clearance: Clearance?,     // its new clearance
+  plate: PlateNumber?,       // the plate to put it on, whatever time that adds
 }
   where outline is not none
       or height is not none
       or alloy is not none
       or due is not none
-      or clearance is not none,
-    "give at least one of --outline, --height, --alloy, --due and --clearance"
+      or clearance is not none
+      or plate is not none,
+    "give at least one of --outline, --height, --alloy, --due, --clearance and --plate"
 
 Arguments is cli.Cli { shop as "--shop FOLDER", command as "COMMAND" }
 
@@ -134,7 +136,8 @@ RevisionOptions is cli.Cli {
   outline as "--outline FILE",
   height as "--height MM",
   due as "--due DATE",
-  clearance as "--clearance CELLS"
+  clearance as "--clearance CELLS",
+  plate as "--plate N"
 }
 
 data BadOutline { message: LogLine }
@@ -183,7 +186,7 @@ fn revise(shop: Shop, name: Name, options: RevisionOptions) -> Text {
     clearance: options.clearance,
   }
 
-  report.receipt_line(revision.revise(shop, name, changes))
+  report.receipt_line(revision.revise(shop, name, changes, options.plate))
 }
 
 fn print_location(location: shop.Location) { Console.print(report.location_line(location)) }
@@ -227,6 +230,10 @@ fn main() -> u8 {
         refused,
         "plate: {e.name} is pinned on plate {e.number}, and its new version can't lie there",
       )
+      KeptOff(e) => {
+        pin: LogLine = if e.is_pinned { "is pinned, and can't" } else { "can't" }
+        io.report(refused, "plate: {e.name} {pin} go on plate {e.number}: {e.obstacle.message}")
+      }
       NoSuchPart(e) => io.report(refused, "plate: there's no part {e.name}")
       PartArchived(e) => io.report(
         refused,

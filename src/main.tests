@@ -1648,3 +1648,157 @@ test "parts swap plates, and one is revised twice, while the operator seals" wit
     expect drawings.count("<title>d<") == answers[4].exit_code
   })
 }
+
+fn kept_off(name: Str, number: Int, why: Str, is_pinned: Bool = false) -> CommandResult {
+  failure(
+    1,
+    "{name} {if is_pinned { "is pinned, and " } else { "" }}can't go on plate {number}: {why}",
+  )
+}
+
+const other_alloy = "the other parts there are of a different alloy"
+const no_room = "the search found no room there"
+const must_move = "it would have to move"
+
+// Runs a revision that's to be refused, and checks that none of the first plates has changed.
+fn refusal(arguments: Str) -> CommandResult {
+  before = plate_files()
+  answer = run_command("revise {arguments}")
+  expect plate_files() == before
+  answer
+}
+
+fn plate_files() -> List<Text?> {
+  [1, 2, 3, 4, 5].flat_map(number => {
+    shop.Status.all.map(status => read_file("shop/{status.name}/{number}/plate.json"))
+  })
+}
+
+test "the ticket's parts are sent to chosen plates" with scenarios {
+  with_printer("--width 20 --depth 10 --clearance 1", () => {
+    write_file("bracket", "######\n##\n##\n")
+    write_file("square", "###\n###\n###\n")
+    write_file("wide", "#################\n".repeat(10))
+    output(submitting("done", "cube") + " --due 2027-03-01")
+    rename_by_hand("shop/open/1", "shop/sealed/1")
+    output(submitting("left", "bracket", "40"))
+    output(submitting("right", "bracket", "35") + " --due 2027-03-12")
+    output(submitting("tower", "cube", "100") + " --due 2027-03-05")
+    output(submitting("hub", "square", "20", "316L") + " --due 2027-03-20")
+    output(submitting("slab", "wide", "20") + " --due 2027-03-02")
+    expect output("find tower").contains("plate=2 status=open x=10 y=0 turn=0")
+
+    expect output("revise tower --plate 4")
+      == "part=tower plate=4 status=open x=18 y=0 turn=0 pinned=no added_seconds=3600 moved=0"
+    expect output("revise tower --plate 4")
+      == "part=tower plate=4 status=open x=18 y=0 turn=0 pinned=no added_seconds=0 moved=0"
+    expect refusal("right --plate 4") == kept_off("right", 4, no_room)
+    expect refusal("hub --plate 2") == kept_off("hub", 2, other_alloy)
+    expect output("revise hub --alloy Ti64 --plate 2")
+      == "part=hub plate=2 status=open x=10 y=0 turn=0 pinned=no added_seconds=-10800 moved=0"
+    expect refusal("tower --plate 3") == empty_plate(3)
+    expect refusal("tower --plate 1") == failure(1, "plate 1 is sealed")
+    expect run_command("revise hub --outline - --height 100 --plate 2", input: "##\n##\n")
+      == CommandResult {
+        stdout: "part=hub plate=2 status=open x=10 y=0 turn=0 pinned=no added_seconds=10844 moved=0\n",
+      }
+  })
+}
+
+test "a named plate has to be open, and the part's own refusals come first" with scenarios {
+  with_archived_plate(() => {
+    output(submitting("a", "cube"))
+    expect refusal("a --height 7 --plate 1") == archived_plate(1)
+    for number in [3, Int.max_value()] {
+      expect refusal("a --height 7 --plate {number}") == failure(1, "there's no plate {number}")
+    }
+
+    for number in ["0", "-1", "1.5", "two", ""] {
+      expect refusal("a --height 7 --plate={number}").exit_code == 2
+    }
+
+    expect run_command(submitting("b", "cube") + " --plate 2").exit_code == 2
+    expect refusal("b --plate 9") == failure(1, "there's no part b")
+    expect refusal("left --plate 9") == archived_part("left", 1)
+    expect refusal("a --height 301 --plate 9")
+      == failure(1, "the part is refused: it's taller than the printer can build")
+
+    output(submitting("b", "cube"))
+    output("withdraw b")
+    expect refusal("b --plate 9") == withdrawn_part("b", 2)
+
+    output("seal 2")
+    output(submitting("c", "cube"))
+    for options in ["--plate 3", "--plate 9", "--height 7 --plate 2"] {
+      expect refusal("a {options}") == failure(1, "plate 2 is sealed")
+    }
+
+    expect output("revise a --height 10 --plate 2")
+      == "part=a plate=2 status=sealed x=0 y=0 turn=0 pinned=no added_seconds=0 moved=0"
+  })
+}
+
+test "a part stays on a named plate that's slower, until it's revised without one" with scenarios {
+  with_shop(() => {
+    output(submitting("a", "cube", "50"))
+    output(submitting("b", "cube", "50"))
+    output(submitting("c", "bar"))
+    expect output("revise b --due 2027-03-01 --plate 2")
+      == "part=b plate=2 status=open x=5 y=0 turn=0 pinned=no added_seconds=7200 moved=0"
+    expect output("revise b --height 40 --plate 2")
+      == "part=b plate=2 status=open x=5 y=0 turn=0 pinned=no added_seconds=-1808 moved=0"
+    expect refusal("b --outline bar --plate 2") == kept_off("b", 2, no_room)
+    expect refusal("b --alloy 316L --plate 2") == kept_off("b", 2, other_alloy)
+    expect output("revise b --height 45").contains("plate=1 ")
+  })
+}
+
+test "a named plate is rearranged as it would be for a submission" with scenarios {
+  with_three_discs(() => {
+    output(submitting("d4", "disc", "20", "316L"))
+    output("pin d3")
+    expect refusal("d4 --alloy Ti64 --plate 1") == kept_off("d4", 1, no_room)
+
+    output("unpin d3")
+    expect output("revise d4 --alloy Ti64 --plate 1")
+      == "part=d4 plate=1 status=open x=8 y=8 turn=0 pinned=no added_seconds=-10800 moved=1"
+    expect output("find d3") == "part=d3 plate=1 status=open x=0 y=8 turn=0 pinned=no"
+  })
+}
+
+test "naming a plate never moves a pinned part" with scenarios {
+  with_shop(() => {
+    output(submitting("a", "cube") + " --pin")
+    output(submitting("b", "peg"))
+    output(submitting("c", "cube", alloy: "316L"))
+    expect refusal("a --alloy 316L --plate 2") == kept_off("a", 2, must_move, true)
+    expect refusal("a --outline bar --plate 1") == kept_off("a", 1, must_move, true)
+    expect refusal("a --outline slab --plate 1") == kept_off("a", 1, no_room, true)
+    expect refusal("a --plate 2") == kept_off("a", 2, other_alloy, true)
+    expect refusal("a --plate 3") == failure(1, "there's no plate 3")
+    expect output("revise a --height 20 --plate 1")
+      == "part=a plate=1 status=open x=0 y=0 turn=0 pinned=yes added_seconds=1808 moved=0"
+
+    output("unpin a")
+    expect output("revise a --outline bar --plate 1").ends_with("added_seconds=16 moved=1")
+  })
+}
+
+test "only the named plate's damage stops a part from being sent there" with scenarios {
+  with_two_plates(() => {
+    output(submitting("e", "slab"))
+    write_file("shop/open/3/plate.json", "unreadable")
+    expect refusal("a --plate 3").exit_code == 3
+    expect output("revise a --alloy 316L --plate 2").contains("plate=2 ")
+  })
+}
+
+test "a part isn't sent to a plate that was put back with its namesake" with scenarios {
+  with_two_plates(() => {
+    rename_by_hand("shop/open/1", "scrapped")
+    output(submitting("a", "cube"))
+    rename_by_hand("scrapped", "shop/open/1")
+    expect refusal("a --plate 1")
+      == failure(3, "shop/open/1 is damaged: it has a second part named a")
+  })
+}

@@ -3,13 +3,14 @@ import time
 import ./grid { Clearance }
 import ./outline { Outline }
 import ./part { Millimetres, Name, Part, Placed }
-import ./planning { Search }
+import ./planning { Obstacle, Search }
 import ./plate { Change, Plate, Proposal }
 import ./shop { Location, NameLock, PartWithdrawn, PlateNumber, Shop }
 import ./submission { PlateSealed, Receipt, find, lock_part }
 
 pub data Withdrawal { name: Name, number: PlateNumber, saved_seconds: Int }
 pub data PartPinned { name: Name, number: PlateNumber }
+pub data KeptOff { name: Name, number: PlateNumber, obstacle: Obstacle, is_pinned: Bool }
 
 // Whatever is none is kept.
 pub data Revision {
@@ -57,8 +58,9 @@ pub fn withdraw(shop: Shop, name: Name) -> Withdrawal {
 }
 
 // Searches with no plate's lock, and again if another command gets in first, as a submission does.
-pub fn revise(shop: Shop, name: Name, revision: Revision) -> Receipt {
-  // The part only leaves its spot if it's unpinned, and more than its due date has changed.
+// If a plate is named, the part goes there or the revision is refused.
+pub fn revise(shop: Shop, name: Name, revision: Revision, named: PlateNumber?) -> Receipt {
+  // A plate is only chosen for a part that's unpinned, if more than its due date has changed.
   claim before try_anywhere(_, name_lock, location, search, _) {
     name_lock.name == name
       and last find(name_lock: name_lock) returned found
@@ -75,14 +77,17 @@ pub fn revise(shop: Shop, name: Name, revision: Revision) -> Receipt {
   name_lock = lock_part(shop, name)
   var location = find(shop, name_lock)
   part = revision.applied_to(location.placed.part)
-  if part == location.placed.part { return Receipt { location } }
+  is_sent_away = named is not none and named != location.number
+  if part == location.placed.part and not is_sent_away { return Receipt { location } }
 
   own_plate = planning.new_plate(shop.printer, part, false)
-  var search = Search(part, false)
+  var search = Search(part, location.placed.is_pinned)
   loop {
     if location.status == :sealed { fail PlateSealed { number: location.number } }
 
-    revised = if has_to_stay(location.placed, part) {
+    revised = if named is some(number) {
+      try_named(shop, name_lock, location, edit search, number)
+    } else if has_to_stay(location.placed, part) {
       try_in_place(shop, location, part)
     } else {
       try_anywhere(shop, name_lock, location, edit search, own_plate)
@@ -181,6 +186,36 @@ fn try_anywhere(
   }
 }
 
+fn try_named(
+  shop: Shop,
+  name_lock: NameLock,
+  location: Location,
+  edit search: Search,
+  number: PlateNumber,
+) -> Receipt? {
+  name = name_lock.name
+  seen = if number == location.number {
+    try read_home(shop, location)
+  } else {
+    read_open(shop, number)
+  }
+
+  if number != location.number and seen.find(name) is not none {
+    if read_home(shop, location) is none { return none }  // Its plate has just been renumbered.
+    fail shop.duplicated(name, number)
+  }
+
+  change = search.change_for(seen) catch Obstacle(obstacle) {
+    fail KeptOff { name, number, obstacle, is_pinned: search.is_pinned }
+  }
+
+  if change is :add(proposal) {
+    try_to_move(shop, name_lock, location, number, seen, proposal)
+  } else {
+    try_at_home(shop, location, seen, change)
+  }
+}
+
 fn try_to_move(
   shop: Shop,
   name_lock: NameLock,
@@ -227,6 +262,15 @@ fn try_at_home(shop: Shop, location: Location, home: Plate, change: Change) -> R
 fn read_home(shop: Shop, location: Location) -> Plate? {
   home = try shop.peek(location.number)
   if home.find(location.placed.part.name) is none { none } else { home }
+}
+
+// Reads an open plate with no lock, or fails with what has become of it.
+fn read_open(shop: Shop, number: PlateNumber) -> Plate {
+  if shop.peek(number) is some(plate) { return plate }
+
+  (status, plate) = shop.read_plate(number) else fail shop.absent(number)
+  if status == :sealed { fail PlateSealed { number } }
+  plate
 }
 
 // A change that never fitted would be tried again and again.

@@ -530,6 +530,11 @@ pub fn Shop.misdirected(self, name: Name) -> Damaged {
   }
 }
 
+// The failure for a part that was seen on this plate as well as on its own.
+pub fn Shop.duplicated(self, name: Name, number: PlateNumber) -> Damaged {
+  Damaged { file: @root.name_of("open/{number}"), why: "it has a second part named {name}" }
+}
+
 pub data Location { number: PlateNumber, status: Status, placed: Placed }
 
 // A pointer only says where to look first, since the operator may have given that plate another
