@@ -66,7 +66,15 @@ type Few = Int where 1 <= it <= 4
 data Stick { length: Few, height: Few, day: Few, is_steel: Bool }
 data ModelPlate { sticks: List<Stick> = [], is_sealed: Bool = false }
 type Early = Int where 0 <= it <= 4
-type Step = add(Stick) | resend(Early) | withdraw(Early) | revise(Early, Stick) | seal(Few)
+
+type Step =
+  | add(Stick)
+  | resend(Early)
+  | withdraw(Early)
+  | revise(Early, Stick)
+  | send(Early, Stick?, to: Few)
+  | seal(Few)
+
 type Steps = List<Step> where it.size <= 30
 
 fn Stick.arguments(self, index: Int) -> Text { "submit p{index} {@description()}" }
@@ -192,6 +200,51 @@ fn StickShop.revise(edit self, index: Int, stick: Stick) {
   if not is_redesigned { expect result.stdout.ends_with("moved=0\n") }
 }
 
+// Sends a stick to that plate, in a new version or as it is.
+fn StickShop.send(edit self, index: Int, version: Stick?, number: Int) {
+  sent = @sent.get(index) else return
+  (name, stick, plate) = ("p{index}", version else sent.stick, number - 1)
+  options = if version is none { "" } else { " --outline {stick.description()}" }
+  arguments = "{name} --plate {number}{options}"
+  if @refusal_to_send(name, sent, stick, number) is some(expected) {
+    expect refusal(arguments) == expected
+    return
+  }
+
+  earlier = @total_seconds()
+  @lift(sent)
+  @lay(stick, plate)
+  @sent[index] = Sent { stick, plate }
+  receipt = output("revise {arguments}")
+  expect receipt.contains("plate={number} ")
+  expect receipt.contains("added_seconds={@total_seconds() - earlier} ")
+}
+
+fn StickShop.refusal_to_send(
+  self,
+  name: Str,
+  sent: Sent,
+  stick: Stick,
+  number: Int,
+) -> CommandResult? {
+  is_own = number == sent.plate + 1
+  if sent.is_withdrawn { return withdrawn_part(name, sent.plate + 1) }
+  if is_own and stick == sent.stick { return none }
+  if @plates[sent.plate].is_sealed { return failure(1, "plate {sent.plate + 1} is sealed") }
+
+  plate = @plates.get(number - 1) else return failure(1, "there's no plate {number}")
+  if plate.sticks.is_empty() { return empty_plate(number) }
+  if plate.is_sealed { return failure(1, "plate {number} is sealed") }
+
+  is_alone = is_own and plate.sticks.size == 1
+  if not is_alone and plate.sticks[0].is_steel != stick.is_steel {
+    return kept_off(name, number, other_alloy)
+  }
+
+  taken = plate.sticks.sum(other => other.length) - if is_own { sent.stick.length } else { 0 }
+  if taken + stick.length > 6 { kept_off(name, number, no_room) } else { none }
+}
+
 fn StickShop.seal(edit self, number: Int) {
   plate = @plates.get(number - 1) else return
   if plate.sticks.is_empty() {
@@ -199,6 +252,20 @@ fn StickShop.seal(edit self, number: Int) {
   } else {
     output("seal {number}")
     @plates[number - 1].is_sealed = true
+  }
+}
+
+// Checks that the same plates are open, and that each stick is on just its own plate's drawing.
+fn StickShop.seal_all(edit self) {
+  expect open_plate_count()
+    == @plates.count(plate => not plate.is_sealed and not plate.sticks.is_empty())
+  for index in 0..@plates.size {
+    if not @plates[index].is_sealed { @seal(index + 1) }
+    if @plates[index].sticks.is_empty() { continue }
+
+    for order, sent in @sent {
+      expect is_drawn("p{order}", index + 1) == (sent.plate == index and not sent.is_withdrawn)
+    }
   }
 }
 
@@ -213,20 +280,30 @@ test "the shop agrees with a plain model of where sticks go" (steps: Steps) with
         :resend(index) => model.resend(index)
         :withdraw(index) => model.withdraw(index)
         :revise(index, stick) => model.revise(index, stick)
+        :send(index, version, number) => model.send(index, version, number)
         :seal(number) => model.seal(number)
       }
     }
 
-    expect open_plate_count()
-      == model.plates.count(plate => not plate.is_sealed and not plate.sticks.is_empty())
-    for index in 0..model.plates.size {
-      if not model.plates[index].is_sealed { model.seal(index + 1) }
-      if model.plates[index].sticks.is_empty() { continue }
+    model.seal_all()
+  })
+}
 
-      for order, sent in model.sent {
-        expect is_drawn("p{order}", index + 1) == (sent.plate == index and not sent.is_withdrawn)
-      }
-    }
+test "the shop agrees with the plain model when any stick is sent to any plate" with scenarios {
+  with_printer(stick_printer, () => {
+    for length in 1..=4 { write_file("stick{length}", "#".repeat(length)) }
+    short = Stick { length: 2, height: 2, day: 1, is_steel: false }
+    (steel, long) = (Stick { ..short, is_steel: true }, Stick { ..short, length: 4, height: 3 })
+
+    // Plate 1 has two sticks and plate 2 has one. Plate 3 is sealed, and plate 4 is empty.
+    var model = StickShop {}
+    for stick in [short, Stick { ..short, length: 3 }, long, long, long] { model.add(stick) }
+    model.seal(3)
+    model.withdraw(4)
+
+    version: Stick? = each(none, steel, long, Stick { ..short, length: 1 })
+    model.send(each(0..5), version, each(1..=5))
+    model.seal_all()
   })
 }
 
