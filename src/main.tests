@@ -1879,3 +1879,144 @@ test "a part isn't sent to a plate that was put back with its namesake" with sce
       == failure(3, "shop/open/1 is damaged: it has a second part named a")
   })
 }
+
+// Sends the cube a, of the two plates, to its own plate or to the other. It becomes 7 mm tall.
+fn sending_to(number: Int) -> Text {
+  "revise a --height 7 --plate {number} --alloy {if number == 1 { "Ti64" } else { "316L" }}"
+}
+
+// Runs a command that's paused at each of its file operations in turn, while others act. Returns
+// none if it had finished by then.
+fn answer_despite(arguments: Str, others: concurrent fn()) -> CommandResult? {
+  operation = each(1..=200)
+  (answer, overtaking) = sim.pause_at_file_operation(
+    operation,
+    5s,
+    () => run_command(arguments),
+    _ => {
+      others()
+      true
+    },
+  )
+
+  if operation == 200 { expect overtaking is none }  // So no operation was left out.
+  if overtaking is none { none } else { answer }
+}
+
+test "a part that's sent while either plate is sealed goes on the named one, or stays as it was"
+    with scenarios {
+  set_time_limit(120s)
+  with_two_plates(() => {
+    (named, sealed, is_alone) = each((1, 1, false), (2, 1, false), (2, 1, true), (2, 2, false))
+    if is_alone { output("withdraw b") }
+    by_hand = each(false, true)
+    answer = answer_despite(sending_to(named), () => {
+      if by_hand {
+        rename_if_there("shop/open/{sealed}", "shop/sealed/{sealed}")
+      }
+
+      if run_command("seal {sealed}").exit_code == 0 { write_file("first.svg", drawing_of(sealed)) }
+    }) else return
+
+    versions = drawn_versions()
+    expect read_file("shop/sealed/{sealed}/layout.svg") == read_file("first.svg")
+    if answer.exit_code == 0 {
+      expect versions == [(named, 7)] and answer.stdout.contains("plate={named} ")
+    } else {
+      expect answer == failure(1, "plate {sealed} is sealed") and versions == [(1, 10)]
+    }
+  })
+}
+
+test "sending a part and another command act as if one ran after the other" with scenarios {
+  set_time_limit(120s)
+  with_two_plates(() => {
+    output("withdraw d")
+    other = each(
+      submitting("e", "bar", alloy: "316L"),  // This takes the last room on plate 2.
+      "withdraw c",                           // This empties it.
+      "revise c --alloy IN718",
+      "pin a",
+      sending_to(2),
+    )
+    (first, second) = each((sending_to(2), other), (other, sending_to(2)))
+    check_concurrent(first, second, reads: state)
+  })
+}
+
+test "parts that are sent opposite ways act as if one went after the other" with scenarios {
+  with_shop(() => {
+    // A spot that still fits is taken, so the first free one mustn't depend on whether a has left.
+    for name in ["b", "gap", "a"] { output(submitting(name, "cube")) }
+    output("withdraw gap")
+    output(submitting("c", "cube", alloy: "316L"))
+    other = "revise c --alloy Ti64 --plate 1"
+    (first, second) = each((sending_to(2), other), (other, sending_to(2)))
+    check_concurrent(first, second, reads: state)
+  })
+}
+
+test "a named plate is rearranged wholly or not at all, whatever overtakes that" with scenarios {
+  set_time_limit(120s)
+  with_crowded_plate(false, () => {
+    output(submitting("d", "brick", alloy: "316L"))
+    other = each(Shuffle.add_rod, :add_peg, :pin, :seal)
+    check_concurrent("revise d --alloy Ti64 --plate 1", other.arguments(), reads: crowded_state)
+  })
+}
+
+test "whatever fails, a part is sent wholly or not at all, and can be sent again" with scenarios {
+  set_time_limit(120s)
+  with_two_plates(() => {
+    if each(false, true) { output("withdraw b") }
+    check_all_or_nothing(
+      sending_to(2),
+      reads: ["list", "find a", "draw 1", "draw 2"],
+      ignored_files: untidied,
+    )
+  })
+}
+
+test "a named plate that's opened and sealed meanwhile isn't said to be archived" with scenarios {
+  with_shop(() => {
+    output(submitting("a", "cube"))
+    answer = answer_despite("revise a --plate 2", () => {
+      output(submitting("b", "slab"))
+      output("seal 2")
+    }) else return
+
+    expect [failure(1, "there's no plate 2"), failure(1, "plate 2 is sealed")].has(answer)
+  })
+}
+
+test "a part isn't its own namesake if its plate gets the named number meanwhile" with scenarios {
+  with_shop(() => {
+    output(submitting("a", "cube"))
+    answer =
+      answer_despite(sending_to(2), () => rename_by_hand("shop/open/1", "shop/open/2")) else return
+    if answer.exit_code == 0 {
+      expect drawn_versions() == [(2, 7)]
+    } else {
+      expect answer.exit_code == 1 and drawn_versions() == [(2, 10)]
+    }
+  })
+}
+
+test "parts are sent opposite ways and to the last room, while the operator seals" with scenarios {
+  with_shop(() => {
+    for name in ["a", "b", "c", "d", "e"] { output(submitting(name, "cube")) }
+    sendings = [("a", 1, 2), ("b", 1, 2), ("c", 1, 2), ("d", 2, 1), ("e", 2, 1)]
+    commands = sendings.map(((name, _, to)) => "revise {name} --height 7 --plate {to}")
+      + ["seal {each(1, 2, 3)}"]
+    answers = simulate(only: [], () => tasks.map(commands, command => run_command(command)))
+    expect answers.all(answer => answer.exit_code is 0 | 1)
+
+    _ = drawn_versions()
+    drawings = [1, 2, 3].map(number => read_file("shop/sealed/{number}/layout.svg") else "")
+    for at, (name, from, to) in sendings {
+      (number, height) = if answers[at].exit_code == 0 { (to, 7) } else { (from, 10) }
+      expect drawings[number - 1].contains(". {name}: {height} mm")
+      expect drawings.join("").count("<title>{name}<") == 1
+    }
+  })
+}

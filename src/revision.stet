@@ -268,7 +268,13 @@ fn read_home(shop: Shop, location: Location) -> Plate? {
 fn read_open(shop: Shop, number: PlateNumber) -> Plate {
   if shop.peek(number) is some(plate) { return plate }
 
-  (status, plate) = shop.read_plate(number) else fail shop.absent(number)
+  (status, plate) = shop.read_plate(number) else {
+    absence = shop.absent(number)
+
+    // One that's just been opened and drawn looks archived.
+    shop.read_plate(number) else fail absence
+  }
+
   if status == :sealed { fail PlateSealed { number } }
   plate
 }
