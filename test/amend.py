@@ -1,7 +1,8 @@
 #!/usr/bin/env python3
-"""Scripts keep revising their parts, so that they change plates, and withdraw some. Many commands are
-killed and never run again, while an operator seals plates, half by a plain rename. In the end, each
-part has to be on just one drawing, in a version that agrees with every answer."""
+"""Scripts keep revising their parts, so that they change plates, send some to plates that they name, and
+withdraw some. Many commands are killed and never run again, while an operator seals plates, half by a
+plain rename. In the end, each part has to be on just one drawing, in a version that agrees with every
+answer."""
 import os
 import random
 import re
@@ -37,22 +38,31 @@ def amend(name):
 
     possible = {("Ti64", 1)}
     for height in rng.sample(range(2, 99), 12):
+        named = None
         if rng.random() < 0.05:
             version, arguments = WITHDRAWN, ["withdraw", name]
         else:
             version = (rng.choice(ALLOYS), height)
             arguments = ["revise", name, f"--alloy={version[0]}", f"--height={height}"]
             arguments.append(f"--outline=stick{rng.randint(1, 4)}")
+            if rng.random() < 0.4:
+                named = named_plates[name, height] = rng.choice(os.listdir("shop/open") or ["1"])
+                arguments.append(f"--plate={named}")
 
         kill_after = rng.random() * 2 * usual_seconds if rng.random() < 0.5 else None
         code, printed = run(*arguments, kill_after=kill_after)
         if code == 0:
+            assert named is None or f"plate={named} " in printed, (name, named, printed)
             possible = {version}
         elif code < 0:
             possible.add(version)
         elif code == 1 and "withdrawn" in printed:
             assert WITHDRAWN in possible, (name, printed)
             return {WITHDRAWN}
+        elif named is not None:
+            refusal = rf"plate {named}( is empty|: .*(alloy|room))|plate \d+ is sealed"
+            assert code == 1 and re.search(refusal, printed), (name, code, printed)
+            possible.discard(WITHDRAWN)
         else:
             assert code == 1 and "sealed" in printed, (name, code, printed)
             return possible - {WITHDRAWN}
@@ -77,6 +87,7 @@ for length in range(1, 5):
 assert run("init", "--width=6", "--depth=1", "--clearance=0")[0] == 0
 operator = random.Random(1)
 drawings = {}
+named_plates = {}  # For a part and a height, the plate that this version was sent to.
 with ThreadPoolExecutor(6) as pool:
     jobs = {f"p{index}": pool.submit(amend, f"p{index}") for index in range(120)}
     for job in list(jobs.values())[::3]:
@@ -96,6 +107,8 @@ for name, job in jobs.items():
     ]
     assert len(drawn) <= 1, f"{name} is drawn as {drawn}"
     assert (drawn[0][1:] if drawn else WITHDRAWN) in job.result(), (name, drawn, job.result())
+    for number, _, height in drawn:
+        assert named_plates.get((name, height), number) == number, (name, drawn)
     expected = f"plate={drawn[0][0]} status=sealed" if drawn else "was withdrawn"
     assert expected in run("find", name)[1], name
 

@@ -43,6 +43,8 @@ assert "plate=4 " in plate("revise", "teeth", "--outline=-", picture="\n".join(s
 assert "plate=4 " in plate("revise", "n" * 200, "--alloy=Ti64", "--outline=-", picture="#")
 assert "plate=5 " in plate("revise", "n" * 200, "--alloy=IN718")
 assert "plate=5 " in plate("revise", "comb", "--alloy=IN718")
+assert "plate=4 " in plate("revise", "n" * 200, "--alloy=Ti64", "--plate=4")
+assert "plate=5 " in plate("revise", "teeth", "--alloy=IN718", "--plate=5")
 for name in ["n" * 200, "comb", "teeth"]:
     assert "status=withdrawn" in plate("withdraw", name)
 assert len(plate("list").splitlines()) == 2
