@@ -170,6 +170,34 @@ pub table Obstacle | message: LogLine {
 // Returns the change that puts the new version on this plate, which may be its own. The pin comes
 // last, so that nobody unpins a part only to be refused again.
 pub fn Search.change_for(edit self, plate: Plate) -> Change {
+  claim @part == old @part and @is_pinned == old @is_pinned
+
+  // It gets a new part's spot on another plate, and on its own it keeps its spot if it can.
+  claim if succeeds {
+    if plate.find(@part.name) is none {
+      result is :add(proposal) and packing.find_room(plate, @part, @is_pinned) == proposal
+    } else {
+      is_at_home(plate, @part, result)
+    }
+  }
+
+  claim if succeeds and @is_pinned { result == :revise(@part) }
+
+  // Each refusal is true.
+  claim (fails Obstacle.alloy) == any placed in plate.parts {
+    placed.part.name != @part.name and placed.part.alloy != @part.alloy
+  }
+
+  claim if fails Obstacle.room {
+    if plate.find(@part.name) is none {
+      packing.find_room(plate, @part, @is_pinned) is none
+    } else {
+      not has_room_at_home(plate, @part, @is_pinned)
+    }
+  }
+
+  claim if fails Obstacle.pin { @is_pinned and plate.with_version(@part) is none }
+
   if plate.parts.any(
     placed => placed.part.name != @part.name and placed.part.alloy != @part.alloy
   ) {

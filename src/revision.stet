@@ -1,4 +1,5 @@
 // The commands that drop or alter an accepted part. Each holds the part's name throughout.
+import io
 import time
 import ./grid { Clearance }
 import ./outline { Outline }
@@ -72,7 +73,24 @@ pub fn revise(shop: Shop, name: Name, revision: Revision, named: PlateNumber?) -
   // The first try that succeeds is the last, and gives the receipt.
   claim before try_in_place { not is_revised() }
   claim before try_anywhere { not is_revised() }
+  claim before try_named { not is_revised() }
   claim if fails { not is_revised() }
+
+  // If a plate is named, no other is tried or opened, and the receipt has that plate.
+  claim before try_in_place { named is none }
+  claim before try_anywhere { named is none }
+  claim if succeeds and named is some(number) { result.location.number == number }
+  claim before try_named(_, name_lock, location, _, number) {
+    named == number
+      and name_lock.name == name
+      and last find(name_lock: name_lock) returned found
+      and location == found
+  }
+
+  // It only succeeds with no change if the part was found where the receipt says.
+  claim if succeeds {
+    is_revised() or last find returned found and found == result.location
+  }
 
   name_lock = lock_part(shop, name)
   var location = find(shop, name_lock)
@@ -81,12 +99,12 @@ pub fn revise(shop: Shop, name: Name, revision: Revision, named: PlateNumber?) -
   if part == location.placed.part and not is_sent_away { return Receipt { location } }
 
   own_plate = planning.new_plate(shop.printer, part, false)
-  var search = Search(part, location.placed.is_pinned)
+  var search = Search(part, false)
   loop {
     if location.status == :sealed { fail PlateSealed { number: location.number } }
 
     revised = if named is some(number) {
-      try_named(shop, name_lock, location, edit search, number)
+      try_named(shop, name_lock, location, part, number)
     } else if has_to_stay(location.placed, part) {
       try_in_place(shop, location, part)
     } else {
@@ -100,7 +118,7 @@ pub fn revise(shop: Shop, name: Name, revision: Revision, named: PlateNumber?) -
 }
 
 spec fn is_revised() -> Bool {
-  try_in_place returned some(_) or try_anywhere returned some(_)
+  try_in_place returned some(_) or try_anywhere returned some(_) or try_named returned some(_)
 }
 
 fn has_to_stay(placed: Placed, part: Part) -> Bool {
@@ -186,14 +204,47 @@ fn try_anywhere(
   }
 }
 
+spec fn is_taken() -> Bool {
+  Shop.change_plate returned some(_) or Shop.move_part returned some(_)
+}
+
 fn try_named(
   shop: Shop,
   name_lock: NameLock,
   location: Location,
-  edit search: Search,
+  part: Part,
   number: PlateNumber,
 ) -> Receipt? {
-  name = name_lock.name
+  // It offers the named plate the change that was worked out for it, and does nothing else.
+  claim Shop.change_plate.calls.size + Shop.move_part.calls.size <= 1
+  claim Shop.move_to_new_plate never called
+  claim before Search.change_for(asked, _) { asked.part == part }
+  claim before Shop.change_plate(_, offered, change) {
+    offered == number
+      and number == location.number
+      and last Search.change_for returned chosen
+      and change == chosen
+  }
+
+  claim before Shop.move_part(_, held, from, to, proposal) {
+    held == name_lock
+      and (from, to) == (location.number, number)
+      and last Search.change_for returned :add(chosen)
+      and proposal == chosen
+  }
+
+  // A pinned part is only offered the spot where it lies.
+  claim before Shop.move_part { not location.placed.is_pinned }
+  claim before Shop.change_plate(_, _, change) {
+    not location.placed.is_pinned or change == :revise(part)
+  }
+
+  // There's a receipt just when that plate took the part, and nothing is refused after that.
+  claim if succeeds { (result is not none) == is_taken() }
+  claim if succeeds and result is some(receipt) { receipt.location.number == number }
+  claim if fails and is_taken() { fails io.Error }
+
+  (name, is_pinned) = (part.name, location.placed.is_pinned)
   seen = if number == location.number {
     try read_home(shop, location)
   } else {
@@ -205,8 +256,9 @@ fn try_named(
     fail shop.duplicated(name, number)
   }
 
+  var search = Search(part, is_pinned)
   change = search.change_for(seen) catch Obstacle(obstacle) {
-    fail KeptOff { name, number, obstacle, is_pinned: search.is_pinned }
+    fail KeptOff { name, number, obstacle, is_pinned }
   }
 
   if change is :add(proposal) {
