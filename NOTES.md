@@ -89,8 +89,8 @@
   the shop. If it never had a drawing it's forgotten. If `seal` is at work on it just then, it either
   gets its drawing and is archived, or gets none and is forgotten, and that `seal` exits with 1.
 - If a command is killed just after a plate's last part has left, the empty folder may stay until a
-  `seal` or a `draw` of it. If it's deleted before that, they say that there's no such plate, and not
-  "empty". Its number stays used.
+  `seal`, a `draw` or a `--plate` names it. If it's deleted before that, they say that there's no such
+  plate, and not "empty". Its number stays used.
 - The shop remembers the names that were on a drawing. So a part that joined a reopened plate is
   remembered only once that plate is sealed again.
 - A submission that died before placing its part leaves its name free.

@@ -1977,6 +1977,22 @@ test "whatever fails, a part is sent wholly or not at all, and can be sent again
   })
 }
 
+test "whatever stops a part's sending, it can be sent back unless its plate was emptied"
+    with scenarios {
+  set_time_limit(120s)
+  with_two_plates(() => {
+    is_alone = each(false, true)
+    if is_alone { output("withdraw b") }
+    _ = simulate(() => run_command(sending_to(2)))
+    answer = run_command(sending_to(1))
+    if is_alone and answer.exit_code != 0 {
+      expect answer == empty_plate(1) and drawn_versions() == [(2, 7)]
+    } else {
+      expect answer.stdout.contains("plate=1 ") and drawn_versions() == [(1, 7)]
+    }
+  })
+}
+
 test "a named plate that's opened and sealed meanwhile isn't said to be archived" with scenarios {
   with_shop(() => {
     output(submitting("a", "cube"))
