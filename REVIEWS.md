@@ -95,3 +95,84 @@ Each was tried, does what the documents say or allow, and could hurt someone.
 - **`--plate` refuses a pinned part,** even if the plate has room. That's the open question in NOTES.md.
 - **A full plate is searched again by every submission.** One of 2000 by 2000, with 202 gears whose
   clearances were 3 to 24, cost each later submission 18 s. One with 156 sloping rods cost about as much.
+
+## 2027-01-08, of 744ff20
+The code is as it was in the review above, so its five bugs stand. This one looked elsewhere.
+
+**Tried,** on the built program, with nothing wrong unless it's listed below:
+- 6,260 failing system calls (EIO, EACCES, ENOSPC), one at a time in 16 commands. Each command gave its
+  true answer or an error, took effect wholly or not at all, and could be run again after exit 3.
+- In traces of ten commands, every file and folder that was changed was synced before exit 0.
+- Up to 300 submissions at once, lookups among 1000 full sealed plates, and an outline and a lock that
+  each took over five minutes to come.
+- Filling plates of up to 2000 by 2000 with spirals, heat sinks and arrays of pins. The slowest
+  submission took 13 s.
+- The rims and the labels of 149 drawings, as geometry. I had nothing to view them with.
+- Odd shop paths, line ends and closed standard streams, a shop made in a folder that's in use, and a
+  shop from the version before `revise`.
+
+I didn't try real power cuts or a second user account. A file of another owner's was replaced correctly
+when `fchown` was made to fail. Again, no bug turned up in a shop where plates are only sealed and
+archived elsewhere, apart from the path in 4.
+
+### Bugs, worst first
+Each begins in a new shop, with `$A` and `$Q` as above.
+
+**1. Opening a plate takes over any folder named `next` in the shop, and overwrites a plate that's there.**
+
+    plate submit a $A
+    mv shop/open/1 shop/next    # the operator sets plate 1 aside, to print next
+    plate submit z $Q           # exit 0
+
+- Right: the folder is left alone, or the command stops. Neither README.md nor NOTES.md reserves that
+  name, a new shop has no such folder, and a plate that's set aside under another name can be put back.
+- Seen: shop/next is gone, and its plate.json was overwritten, so the plate's parts are lost for good.
+  Nothing warns of it.
+- If the plate had its drawing, no new plate can be opened, and the error says to remove its layout.svg.
+  After that it's overwritten too.
+- After `seal 1; mkdir shop/next; mv shop/sealed/1 shop/next/`, the submission moved the sealed plate
+  and its drawing to shop/open/2/1, where they'd be deleted with plate 2. With `init --shop .` in a folder
+  that had next/todo.txt, the first submission moved that file into plate 1.
+
+**2. Two revisions can wait for each other for ever if a plate is renumbered.**
+
+    plate submit a $A; plate submit b $A; plate submit y $Q; plate submit z $Q
+    flock shop/open/2 sleep 2 &                      # stands for any command that has the lock
+    sleep 0.5; plate revise a --alloy Q --plate 2 &
+    sleep 0.5; mv shop/open/1 shop/open/3
+    plate revise z --alloy Ti64 --plate 3
+
+- Right: both end once the `flock` does. NOTES.md allows renumbering, and nobody else has a lock.
+- Seen, in 3 runs of 8: both hung until I killed one, after 130 s. Meanwhile `submit c $A` and `seal 2`
+  hung too, so plate 2 was sealed and couldn't get its drawing. Nothing was lost.
+
+**3. An archived plate is called empty if it was given an emptied plate's number.**
+
+    plate submit a $A; plate submit z $Q; plate withdraw a
+    mv shop/open/2 shop/open/1    # closes the gap in the numbers
+    plate seal 1; mv shop/sealed/1 archive
+    plate draw 1
+
+- Right: "plate 1 is archived", as `find z` says. It was drawn with z on it.
+- Seen: "plate 1 is empty", from `draw 1`, `seal 1` and `revise --plate 1`. That says that nothing was
+  printed.
+
+**4. `seal` prints a path that doesn't exist if the shop's path isn't UTF-8.** With
+`PLATE_SHOP=$'b\xfcro'`, which is Latin-1, run `init`, `submit a $A` and `ls "$(plate seal 1)"`.
+- Right: the drawing's path, byte for byte.
+- Seen: exit 0, with the byte FC printed as F4 8F BB BC, so `ls` finds no such file. The drawing is saved.
+
+### Gaps for the owner to decide
+Each was tried, does what the documents say or allow, and could hurt someone.
+- **An older `plate` brings a withdrawn part back.** README.md warns of it, but nothing stops it. One
+  resend by the version before `revise` put the part on the sealed drawing, while `find` said "withdrawn".
+- **A plate that's moved into another's folder is forgotten.** With plate 2 sealed,
+  `mv shop/open/1 shop/sealed/2` makes sealed/2/1. There was then "no part a", and a resend placed it again.
+- **Saving a preview as shop/open/1/layout.svg stops every submission that picks plate 1,** with exit 3
+  and "it was sealed". `list` shows nothing wrong.
+- **A part that's due next year can make an urgent plate late.** One of 300 mm took a plate that was due
+  the next day from 2h16m to 17h05m. `submit` has no way to keep it off.
+- **`list` waits until the open plates stop changing.** With 200 of them, and three scripts revising due
+  dates, it answered only when the scripts had ended, after 16 s in place of 0.07 s. With 40 it was quick.
+- **The message after 10 s of waiting doesn't say who has the lock.** It says to end that run, and goes
+  on about WASI and files that end in .saving~, neither of which applies here.
