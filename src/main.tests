@@ -372,6 +372,14 @@ test "init doesn't give another printer to plates that have lost theirs" with sc
   })
 }
 
+test "init doesn't give another printer to a shop whose plates are all archived" with scenarios {
+  with_archived_plate(() => {
+    scenarios.remove_file("shop/printer.json")
+    expect run_command(each("list", "init"))
+      == failure(3, "shop/printer.json is damaged: it's missing")
+  })
+}
+
 test "whichever piece of a shop is missing, every command reports it and changes nothing"
     with scenarios {
   with_shop(() => {
