@@ -400,6 +400,46 @@ test "whichever piece of a shop is missing, every command reports it and changes
   })
 }
 
+test "once a shop has taken a part it stays a shop, whatever becomes of its plates" with scenarios {
+  with_shop(() => {
+    output(submitting("a", "cube"))
+    match each("sealed", "archived", "archived with no record", "emptied", "set aside") {
+      "sealed" => output("seal 1")
+      "emptied" => output("withdraw a")
+      "set aside" => rename_by_hand("shop/open/1", "held")
+      fate => {
+        output("seal 1")
+        delete_by_hand("shop/sealed/1")
+        if fate != "archived" { delete_by_hand("shop/drawn") }
+      }
+    }
+
+    // Any one trace of the part is enough.
+    if names_in("shop").has("drawn") and each(false, true) { delete_by_hand("shop/parts/a") }
+
+    piece = each("printer.json", "open", "sealed", "parts")
+    rename_by_hand("shop/{piece}", "lost")
+    commands = Action.all.map(action => action.arguments()) + state
+    for command in commands + ["draw 1", "withdraw a", "revise a --height 7", "init"] {
+      expect run_command(command) == failure(3, "shop/{piece} is damaged: it's missing")
+    }
+
+    expect not names_in("shop").has(piece)
+  })
+}
+
+test "a folder isn't a shop just for having folders with a shop's names" with scenarios {
+  files: [(Str, [u8])] = [
+    ("shop/parts/a.txt", "#"),
+    ("shop/parts/b/b.txt", "#"),
+    ("shop/drawn/b.svg", ""),
+  ]
+  scenarios.run(main, autostart: false, files: files, () => {
+    expect run_command("list") == failure(2, "there's no shop at shop. Make one with init")
+    output("init")
+  })
+}
+
 test "a plate that was given the wrong name is reported, and other files are ignored"
     with scenarios {
   with_shop(() => {
