@@ -82,6 +82,8 @@
 - A shop's printer is fixed. `init` may be repeated only with the same settings.
 - If printer.json, open/, sealed/ or parts/ is missing from a shop, every command stops, `init` too.
   Put it back, or make an empty folder, or copy printer.json from a new shop with the same settings.
+  That holds even once all its plates are archived, emptied or taken out. Only a shop that never took a
+  part is no shop without its printer.json.
 - A new plate's number is one more than the highest that's in the shop, archived or emptied. A seal
   that was stopped just before its drawing may use up its number too, and so may a command that was
   stopped just before it took a plate's last part.

@@ -79,12 +79,20 @@ pub fn Shop.at(path: Path) -> Shop {
   Shop { root, printer }
 }
 
-// A folder with plates is still a shop if its printer's file is lost.
+// A folder with any trace of a plate or a part is still a shop if its printer's file is lost. One
+// with none may be the work of an init that was stopped.
 fn is_shop(root: io.Folder) -> Bool {
-  root.exists(printer_file) or Status.all.any(status => {
-    root.exists(status.name)
-      and root.list_names(status.name).any(name => number_named(name) is not none)
-  })
+  root.exists(printer_file)
+    or ["open", "sealed", "drawn"].any(folder => {
+      names_under(root, folder).any(name => number_named(name) is not none)
+    })
+    or names_under(root, "parts").any(name => {
+      names_under(root, "parts/{name}").any(file => file == pointer_file or file == withdrawal_file)
+    })
+}
+
+fn names_under(root: io.Folder, path: Str) -> List<Text> {
+  if root.stat(path)?.kind == :folder { root.list_names(path) } else { [] }
 }
 
 fn read_json<T: Json + Owned>(folder: io.Folder, name: Str) -> T {
