@@ -2084,3 +2084,25 @@ test "parts are sent opposite ways and to the last room, while the operator seal
     }
   })
 }
+
+// Everything under a folder, with what each file holds.
+fn tree(folder: Path) -> Map<Text, Text?> {
+  entries = main_host().run_function(() => io.walk(folder, _ => true) catch e { panic("{e}") })
+  Map.of(entries, entry => (entry.name, read_file("{folder}/{entry.name}")))
+}
+
+test "a plate that's set aside as next is left alone when another is opened" with scenarios {
+  with_shop(() => {
+    output(submitting("strut", "cube"))
+    is_sealed = each(false, true)
+    if is_sealed { output("seal 1") }
+    rename_by_hand(if is_sealed { "shop/sealed/1" } else { "shop/open/1" }, "shop/next")
+    write_file("shop/next/todo.txt", "print this next")
+    before = tree("shop/next")
+
+    number = if is_sealed { 2 } else { 1 }
+    expect output(submitting("z", "cube", alloy: "Q"))
+      == "part=z plate={number} status=open x=0 y=0 turn=0 pinned=no added_seconds=9008 moved=0"
+    expect tree("shop/next") == before and names_in("shop/open/{number}") == ["plate.json"]
+  })
+}
