@@ -2106,3 +2106,43 @@ test "a plate that's set aside as next is left alone when another is opened" wit
     expect tree("shop/next") == before and names_in("shop/open/{number}") == ["plate.json"]
   })
 }
+
+// Whether README.md says that the program keeps this path, in a shop, for itself.
+fn is_reserved(path: Str) -> Bool {
+  names = path.split('/').list()
+  if names.any(name => name.ends_with(".kept-by-plate") or name.ends_with(".saving~")) {
+    return true
+  }
+
+  match names {
+    ["printer.json" | "open" | "sealed"] | ["parts" | "drawn", ..] => true
+    ["open" | "sealed", number] | ["open" | "sealed", number, "plate.json" | "layout.svg"] =>
+      number.to_int() is not none
+    else => false
+  }
+}
+
+test "no command uses a name that the operator might, even for a moment" with scenarios {
+  set_time_limit(120s)
+  with_two_plates(() => {
+    commands = Action.all.map(action => action.arguments())
+      + Amendment.all.map(amendment => "{amendment.arguments}")
+      + [submitting("e", "slab")]
+    _ = answer_despite(each(commands), () => {
+      expect tree("shop").keys().filter(path => not is_reserved(path)) == []
+    })
+  })
+}
+
+test "opening a plate leaves alone whatever the operator has put in the shop" with scenarios {
+  with_two_plates(() => {
+    place = each("shop", "shop/open", "shop/open/1")
+    ending = each("", "/notes.txt")
+    paths = ["next", "new", "a.new", "a.draft"].map(name => "{place}/{name}{ending}")
+    for path in paths { write_file(path, "mine") }
+
+    expect output(each(submitting("e", "slab"), Amendment.open.arguments)).contains("plate=3 ")
+    expect paths.all(path => read_file(path) == "mine")
+    expect names_in("shop/open/3") == ["plate.json"]
+  })
+}
