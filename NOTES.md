@@ -31,6 +31,7 @@
 15. If I name a plate and get exit 0, my part went on that plate and is on no other, even while the
     operator seals either one.
 16. If my revision is refused, none of my changes was made, and nobody's part was moved.
+17. Opening a plate never changes or moves anything that I put in the shop.
 
 ## Other rules
 - A due date never outweighs running time. It breaks ties between plates, and tells the operator which

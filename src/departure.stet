@@ -133,7 +133,7 @@ pub fn Shop.move_to_new_plate(
   if @next_number() != to or not @is_still_open(from, home.locked) { return none }
 
   fail_if_drawn(home.locked)
-  leaving = Leaving { name: name_lock.name, draft: "{name_lock.name}.new", to }
+  leaving = Leaving { name: name_lock.name, draft: "{name_lock.name}.new{own_ending}", to }
   home.locked.folder.make_folders(leaving.draft)
   draft = Locked(home.locked.folder.subfolder(leaving.draft))
   save_plate(draft, plate)
@@ -143,13 +143,18 @@ pub fn Shop.move_to_new_plate(
 
 fn save_draft(home: Held, name: Name, to: PlateNumber?, text: Str) -> Leaving {
   claim before io.Folder.save(folder, file, saved, _, durable) {
-    folder == home.locked.folder and file == "{name}.draft" and saved == text and durable
+    folder == home.locked.folder
+      and file == "{name}.draft{own_ending}"
+      and saved == text
+      and durable
   }
 
-  claim if succeeds { io.Folder.save returned _ and result.draft == "{name}.draft" }
+  claim if succeeds {
+    io.Folder.save returned _ and result.draft == "{name}.draft{own_ending}"
+  }
 
   fail_if_drawn(home.locked)
-  leaving = Leaving { name, draft: "{name}.draft", to }
+  leaving = Leaving { name, draft: "{name}.draft{own_ending}", to }
   home.locked.folder.save(leaving.draft, text)
   leaving
 }

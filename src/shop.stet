@@ -8,7 +8,7 @@
 //   parts/NAME/withdrawn.json   the plate that it was withdrawn from
 //   drawn/N/                    the names on the plate's drawing, which outlast its folder
 //   drawn/N/emptied/            the folder of a plate that lost its last part
-//   next/                       a new plate, until it's renamed into open/
+//   new.kept-by-plate/          a new plate, until it's renamed into open/
 //
 // A plate is a folder, and its lock is an flock on that folder, which stays with it through a
 // rename. Files are only ever replaced whole, so reading one needs no lock. A plate's folder may
@@ -30,6 +30,10 @@ const plate_file = "plate.json"
 const drawing_file = "layout.svg"
 const pointer_file = "last.json"
 const withdrawal_file = "withdrawn.json"
+
+// Work in progress lies among the operator's files, so its name ends as none of theirs would.
+const own_ending = ".kept-by-plate"
+const new_plate_folder = "new{own_ending}"
 
 data SavedPlate { parts: List<Placed>, leaving: Leaving? = none }
 SavedPlate is Json { is_saved = true }
@@ -416,7 +420,7 @@ pub fn Shop.add_plate(self, number: PlateNumber, plate: Plate) -> Bool {
   @add_if_next(Locked(@root.subfolder("open")), number, plate)
 }
 
-// The lock on open/ keeps others from taking the number, or using next/, until this returns.
+// The lock on open/ keeps others from taking the number, or the new folder, until this returns.
 fn Shop.add_if_next(self, _open: Locked, number: PlateNumber, plate: Plate) -> Bool {
   claim before save_plate(_, saved) {
     saved == plate and last Shop.next_number returned next and next == number
@@ -433,9 +437,9 @@ fn Shop.add_if_next(self, _open: Locked, number: PlateNumber, plate: Plate) -> B
 
   if @next_number() != number { return false }
 
-  @root.make_folders("next")
-  save_plate(Locked(@root.subfolder("next")), plate)
-  @root.rename_new("next", "open/{number}")
+  @root.make_folders(new_plate_folder)
+  save_plate(Locked(@root.subfolder(new_plate_folder)), plate)
+  @root.rename_new(new_plate_folder, "open/{number}")
   @sync_plate_names()
   true
 }
