@@ -2146,3 +2146,15 @@ test "opening a plate leaves alone whatever the operator has put in the shop" wi
     expect names_in("shop/open/3") == ["plate.json"]
   })
 }
+
+test "a plate that's moved while a command waits for it isn't called sealed" with scenarios {
+  with_shop(() => {
+    output(submitting("strut", "cube"))
+    (command, to) = each((submitting("strut", "cube"), "scrapped"), ("withdraw strut", "7"))
+    answer = answer_despite(command, () => {
+      rename_if_there("shop/open/1", if to == "7" { "shop/open/7" } else { "scrapped" })
+    }) else return
+
+    expect answer.exit_code == 0 and not answer.stdout.contains("sealed")
+  })
+}
