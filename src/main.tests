@@ -2158,3 +2158,119 @@ test "a plate that's moved while a command waits for it isn't called sealed" wit
     expect answer.exit_code == 0 and not answer.stdout.contains("sealed")
   })
 }
+
+// What the operator may do by hand, where plates 2 and 3 are open, 4 is sealed and one is set
+// aside.
+table Shift       | from: Str  | to: Str {
+  take_out        | "open/2"   | "scrapped"
+  renumber        | "open/2"   | "open/1"
+  take_next       | "open/2"   | "open/5"
+  seal_as_other   | "open/2"   | "sealed/1"
+  renumber_other  | "open/3"   | "open/1"
+  reopen          | "sealed/4" | "open/4"
+  renumber_sealed | "sealed/4" | "sealed/1"
+  put_back        | "held"     | "open/1"
+}
+
+// Does nothing if the plate has gone, or its new name is taken.
+fn Shift.carry_out(self) {
+  main_host().run_function(() => {
+    {
+      io.Folder.open_to_edit("shop").rename_new(@from, @to, durable: false)
+    } catch e {
+      expect e.reason is :missing | :exists
+    }
+  })
+}
+
+// What a command answered, and the plates and drawings that it left.
+data Outcome { answer: CommandResult, plates: Map<Text, Text?> }
+
+fn Outcome.new(take answer: CommandResult) -> Outcome {
+  var plates = tree("shop")
+  plates.retain((path, _) => {
+    not path.contains("kept-by-plate") and (path.ends_with("/plate.json") or path.ends_with(".svg"))
+  })
+
+  Outcome { answer, plates }
+}
+
+fn restore_shop(files: Map<Text, Text?>) {
+  delete_by_hand("shop")
+  for path, text in files { write_file("shop/{path}", text else continue) }
+}
+
+fn check_with_each_shift(command: Str) {
+  with_shop(() => {
+    for (name, alloy) in [("e", "Q"), ("a", "Ti64"), ("b", "Ti64"), ("c", "316L"), ("d", "IN718")] {
+      output(submitting(name, "cube", alloy: alloy))
+    }
+
+    rename_by_hand("shop/open/1", "shop/held")
+    rename_by_hand("shop/open/4", "shop/sealed/4")
+    (shift, start) = (each(Shift.all), tree("shop"))
+
+    answer = run_command(command)
+    shift.carry_out()
+    before = Outcome(answer)
+
+    restore_shop(start)
+    shift.carry_out()
+    after = Outcome(run_command(command))
+
+    for operation in 1..=300 {
+      restore_shop(start)
+      (paused, moving) = sim.pause_at_file_operation(
+        operation,
+        5s,
+        () => run_command(command),
+        _ => {
+          shift.carry_out()
+          true
+        },
+      )
+
+      if moving is none { return }
+      outcome = Outcome(paused)
+      if outcome != before { expect (operation, outcome) == (operation, after) }
+    }
+
+    panic("some operations were left out")
+  })
+}
+
+test "a submission acts wholly before a move by hand, or wholly after it" with scenarios {
+  set_time_limit(120s)
+  (name, file, alloy) = each(
+    ("a", "cube", "Ti64"),
+    ("d", "cube", "IN718"),
+    ("e", "cube", "Q"),
+    ("f", "peg", "Ti64"),
+    ("f", "slab", "Ti64"),
+  )
+  check_with_each_shift(submitting(name, file, alloy: alloy))
+}
+
+test "a command on a part acts wholly before a move by hand, or wholly after it" with scenarios {
+  set_time_limit(120s)
+  check_with_each_shift(each("find a", "find d", "find e", "pin a", "withdraw a", "withdraw d"))
+}
+
+test "a revision acts wholly before a move by hand, or wholly after it" with scenarios {
+  set_time_limit(120s)
+  options = each("--height 7", "--alloy 316L", "--alloy X", "--plate 1", "--alloy 316L --plate 3")
+  check_with_each_shift("revise a {options}")
+}
+
+test "a command on plates acts wholly before a move by hand, or wholly after it" with scenarios {
+  set_time_limit(120s)
+  check_with_each_shift(each("list", "draw 1", "draw 2", "draw 4", "seal 1", "seal 2", "seal 4"))
+}
+
+test "the only plate isn't missed if it's renumbered during a list" with scenarios {
+  with_shop(() => {
+    output(submitting("a", "cube"))
+    answer = answer_despite("list", () => rename_by_hand("shop/open/1", "shop/open/7")) else return
+    expect answer.stdout.lines().size == 2
+  })
+}

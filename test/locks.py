@@ -70,3 +70,20 @@ revision.communicate()
 assert revision.returncode == 1
 drawing = Path(output(start("seal", "2"))).read_text()
 assert "Ti64" in drawing and "<title>b</title>" in drawing
+
+# Revisions that go opposite ways don't wait for each other if a plate is renumbered between them.
+for attempt in range(6):
+    os.environ["PLATE_SHOP"] = shop = f"renumbered{attempt}"
+    output(start("init"))
+    for name, alloy in [("a", "A"), ("b", "A"), ("y", "Q"), ("z", "Q")]:
+        output(start("submit", name, "peg", "--height=10", f"--alloy={alloy}", "--due=2027-03-15"))
+    folder = os.open(f"{shop}/open/2", os.O_RDONLY)
+    fcntl.flock(folder, fcntl.LOCK_SH)
+    first = start("revise", "a", "--alloy=Q", "--plate=2")
+    time.sleep(0.3)
+    os.rename(f"{shop}/open/1", f"{shop}/open/3")
+    second = start("revise", "z", "--alloy=A", "--plate=3")
+    time.sleep(0.3)
+
+    os.close(folder)
+    assert "plate=2 status=open" in output(first) and "plate=3 status=open" in output(second)
