@@ -32,6 +32,8 @@
     operator seals either one.
 16. If my revision is refused, none of my changes was made, and nobody's part was moved.
 17. Opening a plate never changes or moves anything that I put in the shop.
+18. If the operator moves a plate by hand while my command runs, I get the answer from wholly before
+    the move or wholly after it.
 
 ## Other rules
 - A due date never outweighs running time. It breaks ties between plates, and tells the operator which

@@ -86,23 +86,31 @@ pub fn Shop.move_part(
   (home.plate, target.plate)
 }
 
-// The lower number is locked first, so that parts which go opposite ways don't wait for each other.
+// Plates are locked in one order, so that parts which go opposite ways don't wait for each other.
 fn Shop.hold_both(self, from: PlateNumber, to: PlateNumber) -> (Held, Held)? {
   claim if succeeds and result is some((home, target)) {
     is_held(home, from) and is_held(target, to)
   }
 
   claim before Shop.hold(_, later) {
-    every Shop.hold(_, earlier) returned _ { earlier < later }
+    every Shop.hold(_, earlier) returned _ {
+      any Shop.lock_order(_, a) returned some(low) {
+        a == earlier and any Shop.lock_order(_, b) returned some(high) { b == later and low < high }
+      }
+    }
   }
 
-  if from == to { return none }
+  (own, other) = (try @lock_order(from), try @lock_order(to))
+  if own == other { return none }
 
-  low = try @hold(min(from, to))
-  high = try @hold(max(from, to))
-  if not @is_still_open(low.number, low.locked) { return none }
-  if from < to { (low, high) } else { (high, low) }
+  first = try @hold(if own < other { from } else { to })
+  second = try @hold(if own < other { to } else { from })
+  if not @is_still_open(first.number, first.locked) { return none }
+  if own < other { (first, second) } else { (second, first) }
 }
+
+// An open plate's number won't do, since that can change while a command waits.
+fn Shop.lock_order(self, number: PlateNumber) -> Int? { @root.stat("open/{number}")?.inode }
 
 // Takes the part off its plate, and opens a new plate that has its new version. Returns the old
 // plate as it was just before. Returns none, and changes nothing, if that has been sealed or now
@@ -137,7 +145,13 @@ pub fn Shop.move_to_new_plate(
   home.locked.folder.make_folders(leaving.draft)
   draft = Locked(home.locked.folder.subfolder(leaving.draft))
   save_plate(draft, plate)
-  @send_off(home, leaving, open.folder, "{to}")
+  @send_off(home, leaving, open.folder, "{to}") catch io.Error {
+    reason: :not_empty | :exists,
+    ..,
+  } {
+    fail Moved {}  // The operator has just given that number to a plate.
+  }
+
   home.plate
 }
 

@@ -11,8 +11,8 @@ import ./printer { CellSize, Delay, MeltRate, Misfit, Printer }
 import ./report
 import ./revision { KeptOff, PartPinned, Revision }
 import ./shop {
-  Damaged, NoShop, NoSuchPart, NoSuchPlate, OtherPrinter, PartArchived, PartWithdrawn, PlateNumber,
-  Shop,
+  Damaged, Moved, NoShop, NoSuchPart, NoSuchPlate, OtherPrinter, PartArchived, PartWithdrawn,
+  PlateNumber, Shop, afresh,
 }
 import ./submission { NameTaken, PlateSealed }
 
@@ -44,7 +44,7 @@ claim never uses files except [
   Shop.move_to_new_plate,
   Shop.withdrawn_from,
   Shop.seal,
-  Shop.read_folder,
+  Shop.read_at,
   Shop.lock_record,
   Shop.sync_record,
   Shop.lock_name,
@@ -186,31 +186,41 @@ fn revise(shop: Shop, name: Name, options: RevisionOptions) -> Text {
     clearance: options.clearance,
   }
 
-  report.receipt_line(revision.revise(shop, name, changes, options.plate))
+  report.receipt_line(afresh(() => revision.revise(shop, name, changes, options.plate)))
 }
 
-fn print_location(location: shop.Location) { Console.print(report.location_line(location)) }
+fn find(shop: Shop, name: Name) -> Text {
+  report.location_line(submission.find(shop, submission.lock_part(shop, name)))
+}
+
+fn set_pin(shop: Shop, name: Name, is_pinned: Bool) -> Text {
+  report.location_line(submission.set_pin(shop, name, is_pinned))
+}
+
+fn draw(shop: Shop, number: PlateNumber) -> Text {
+  (status, plate) = shop.read_plate(number) else fail shop.absent(number)
+  drawing.layout(number, plate, is_sealed: status == :sealed).trim_end()
+}
+
+fn print_answer<E>(folder: Path, command: fn(Shop) -> Text fails Moved | E) {
+  shop = Shop.at(folder)
+  Console.print(afresh(() => command(shop)))
+}
 
 fn run(folder: Path, command: Command) {
   match command {
     :init(options) => shop.create(folder, options.printer())
+    // These two start again by themselves, since an outline can only be read once.
     :submit(name, file, options) => Console.print(submit(Shop.at(folder), name, file, options))
     :revise(name, options) => Console.print(revise(Shop.at(folder), name, options))
     :withdraw(name) =>
-      Console.print(report.withdrawal_line(revision.withdraw(Shop.at(folder), name)))
-    :find(name) => {
-      shop = Shop.at(folder)
-      print_location(submission.find(shop, submission.lock_part(shop, name)))
-    }
-    :pin(name) => print_location(submission.set_pin(Shop.at(folder), name, true))
-    :unpin(name) => print_location(submission.set_pin(Shop.at(folder), name, false))
-    :list => Console.print(report.plate_table(Shop.at(folder).snapshot()))
-    :draw(number) => {
-      shop = Shop.at(folder)
-      (status, plate) = shop.read_plate(number) else fail shop.absent(number)
-      Console.print(drawing.layout(number, plate, is_sealed: status == :sealed).trim_end())
-    }
-    :seal(number) => Console.print(Shop.at(folder).seal(number))
+      print_answer(folder, shop => report.withdrawal_line(revision.withdraw(shop, name)))
+    :find(name) => print_answer(folder, shop => find(shop, name))
+    :pin(name) => print_answer(folder, shop => set_pin(shop, name, true))
+    :unpin(name) => print_answer(folder, shop => set_pin(shop, name, false))
+    :list => print_answer(folder, shop => report.plate_table(shop.snapshot()))
+    :draw(number) => print_answer(folder, shop => draw(shop, number))
+    :seal(number) => print_answer(folder, shop => shop.seal(number))
   }
 }
 

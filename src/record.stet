@@ -142,9 +142,15 @@ fn Record.fate(self) -> Fate {
   if @lists.is_empty() { :unknown } else { :archived }
 }
 
-// The failure for a plate that isn't in the shop.
+// The failure for a plate that wasn't found. One that has turned up since isn't called archived.
 pub fn Shop.absent(self, number: PlateNumber) -> NoSuchPlate {
-  if not @recorded_numbers().has(number) { return NoSuchPlate { number, fate: :unknown } }
-  if @root.exists(emptied_folder(number)) { return NoSuchPlate { number, fate: :emptied } }
-  NoSuchPlate { number, fate: @lock_record(number).fate() }
+  fate = @fate(number)
+  if Status.all.any(status => @root.exists("{status.name}/{number}")) { fail Moved {} }
+  NoSuchPlate { number, fate }
+}
+
+fn Shop.fate(self, number: PlateNumber) -> Fate {
+  if not @recorded_numbers().has(number) { return :unknown }
+  if @root.exists(emptied_folder(number)) { return :emptied }
+  @lock_record(number).fate()
 }

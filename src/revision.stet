@@ -6,8 +6,8 @@ import ./outline { Outline }
 import ./part { Millimetres, Name, Part, Placed }
 import ./planning { Obstacle, Search }
 import ./plate { Change, Plate, Proposal }
-import ./shop { Location, NameLock, PartWithdrawn, PlateNumber, Shop }
-import ./submission { PlateSealed, Receipt, find, lock_part }
+import ./shop { Location, Moved, NameLock, PartWithdrawn, PlateNumber, Shop, Status }
+import ./submission { PlateSealed, Receipt, fail_if_sealed, find, lock_part }
 
 pub data Withdrawal { name: Name, number: PlateNumber, saved_seconds: Int }
 pub data PartPinned { name: Name, number: PlateNumber }
@@ -53,8 +53,9 @@ pub fn withdraw(shop: Shop, name: Name) -> Withdrawal {
     return Withdrawal { name, number: earlier.number, saved_seconds: 0 }
   }
 
+  fail_if_sealed(location)
   number = location.number
-  was = shop.withdraw(name_lock, number) else fail PlateSealed { number }
+  was = shop.withdraw(name_lock, number) else fail Moved {}
   Withdrawal { name, number, saved_seconds: was.seconds_for(location.placed.part) }
 }
 
@@ -101,8 +102,7 @@ pub fn revise(shop: Shop, name: Name, revision: Revision, named: PlateNumber?) -
   own_plate = planning.new_plate(shop.printer, part, false)
   var search = Search(part, false)
   loop {
-    if location.status == :sealed { fail PlateSealed { number: location.number } }
-
+    fail_if_sealed(location)
     revised = if named is some(number) {
       try_named(shop, name_lock, location, part, number)
     } else if has_to_stay(location.placed, part) {
@@ -113,7 +113,12 @@ pub fn revise(shop: Shop, name: Name, revision: Revision, named: PlateNumber?) -
 
     if revised is some(receipt) { return receipt }
 
-    location = find(shop, name_lock)
+    latest = find(shop, name_lock)
+    if latest.number != location.number or latest.placed.part != location.placed.part {
+      fail Moved {}
+    }
+
+    location = latest
   }
 }
 
@@ -248,12 +253,7 @@ fn try_named(
   seen = if number == location.number {
     try read_home(shop, location)
   } else {
-    read_open(shop, number)
-  }
-
-  if number != location.number and seen.find(name) is not none {
-    if read_home(shop, location) is none { return none }  // Its plate has just been renumbered.
-    fail shop.duplicated(name, number)
+    try read_other(shop, location, number)
   }
 
   var search = Search(part, is_pinned)
@@ -316,18 +316,20 @@ fn read_home(shop: Shop, location: Location) -> Plate? {
   if home.find(location.placed.part.name) is none { none } else { home }
 }
 
-// Reads an open plate with no lock, or fails with what has become of it.
-fn read_open(shop: Shop, number: PlateNumber) -> Plate {
-  if shop.peek(number) is some(plate) { return plate }
-
-  (status, plate) = shop.read_plate(number) else {
-    absence = shop.absent(number)
-
-    // One that's just been opened and drawn looks archived.
-    shop.read_plate(number) else fail absence
+// Reads another open plate with no lock, or fails with what has become of it. Returns none if it's
+// the part's own plate, which has just been given that number.
+fn read_other(shop: Shop, location: Location, number: PlateNumber) -> Plate? {
+  (status, plate) = if shop.peek(number) is some(open) {
+    (Status.open, open)
+  } else {
+    shop.read_plate(number) else fail shop.absent(number)
   }
 
+  name = location.placed.part.name
+  has_name = plate.find(name) is not none
+  if has_name and read_home(shop, location) is none { return none }
   if status == :sealed { fail PlateSealed { number } }
+  if has_name { fail shop.duplicated(name, number) }
   plate
 }
 

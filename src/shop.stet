@@ -54,6 +54,17 @@ pub data NoSuchPart { name: Name }
 pub data PartArchived { name: Name, number: PlateNumber }
 pub data OtherPrinter {}
 
+// A plate wasn't where it had just been seen, and the command has changed no plate yet. That says
+// nothing of where the plate went, since the operator may move it anywhere.
+pub data Moved {}
+
+// Starts the command again whenever a plate moves under it, so that it runs wholly after the move.
+pub fn afresh<T, E>(command: fn() -> T fails Moved | E) -> T fails E {
+  loop {
+    return command() catch Moved(_) { continue }
+  }
+}
+
 pub program_only type Shop { root: io.Folder, pub readonly printer: Printer }
 
 // Doing this again with the same printer changes nothing.
@@ -265,7 +276,11 @@ pub fn Shop.survey(self) -> Survey {
 
   var survey = Survey { numbers: [], plates: [], next_number: @next_number() }
   for number in @numbers(:open) {
-    plate = @peek(number) else continue
+    plate = @peek(number) else {
+      if not @root.exists("open/{number}") { fail Moved {} }
+      continue
+    }
+
     survey.plates.push(plate)
     survey.numbers.push(number)
   }
@@ -316,7 +331,7 @@ data Stamp { stat: system.Stat?, text: List<u8>, names: List<Text> }
 fn Shop.stamps(self) -> Map<PlateNumber, Stamp> {
   var stamps = Map<PlateNumber, Stamp>()
   for number in @numbers(:open) {
-    folder = @plate_folder(:open, number) else continue
+    folder = @plate_folder(:open, number) else fail Moved {}
     stamps[number] = Stamp {
       stat: folder.stat(plate_file),
       text: folder.read(plate_file),
@@ -439,7 +454,10 @@ fn Shop.add_if_next(self, _open: Locked, number: PlateNumber, plate: Plate) -> B
 
   @root.make_folders(new_plate_folder)
   save_plate(Locked(@root.subfolder(new_plate_folder)), plate)
-  @root.rename_new(new_plate_folder, "open/{number}")
+  @root.rename_new(new_plate_folder, "open/{number}") catch io.Error { reason: :exists, .. } {
+    return false  // The operator takes no lock.
+  }
+
   @sync_plate_names()
   true
 }
@@ -496,6 +514,7 @@ fn Shop.save_drawing(self, locked: Locked, number: PlateNumber, plate: Plate) {
   // If the plate has been taken out, its parts may have been sent again, so it mustn't be drawn. If
   // it's taken out after this, whoever misses it waits for the record.
   if not @is_still_under(:sealed, number, locked) {
+    if @is_still_open(number, locked) { fail Moved {} }
     fail NoSuchPlate { number, fate: record.fate() }
   }
 
@@ -550,9 +569,9 @@ pub fn Shop.duplicated(self, name: Name, number: PlateNumber) -> Damaged {
 pub data Location { number: PlateNumber, status: Status, placed: Placed }
 
 // A pointer only says where to look first, since the operator may have given that plate another
-// number. Searching open/, sealed/ and drawn/ in that order means that a plate which is sealed or
-// archived meanwhile is still seen, and the name's lock keeps the part on its plate. Fails if the
-// part is withdrawn or archived.
+// number. Searching the plates before the records means that a plate which is archived meanwhile is
+// still seen, and the name's lock keeps the part on its plate. Fails if the part is withdrawn or
+// archived.
 pub fn Shop.locate(self, name_lock: NameLock) -> Location? {
   // A name that has a pointer is only free if no record has it.
   claim if succeeds and result is none {
@@ -563,7 +582,7 @@ pub fn Shop.locate(self, name_lock: NameLock) -> Location? {
   // A withdrawn part is never found, and its name is never free.
   claim if succeeds { last Shop.withdrawn_from(name_lock: name_lock) returned none }
 
-  claim before Shop.archived_under { last Shop.search(_, :sealed, name_lock.name) returned none }
+  claim before Shop.archived_under { last Shop.search(name: name_lock.name) returned none }
 
   name = name_lock.name
   if @withdrawn_from(name_lock) is some(number) { fail PartWithdrawn { name, number } }
@@ -579,7 +598,7 @@ pub fn Shop.locate(self, name_lock: NameLock) -> Location? {
     return Location { number: pointer.plate, status, placed: plate.parts[index] }
   }
 
-  location = @search(:open, name) else @search(:sealed, name)
+  location = @search(name)
   if location is none and @archived_under(name) is some(number) {
     fail PartArchived { name, number }
   }
@@ -587,49 +606,78 @@ pub fn Shop.locate(self, name_lock: NameLock) -> Location? {
   location
 }
 
-// Locks only the plate that has the part. One whose files are gone has been taken out of the shop.
-fn Shop.search(self, under: Status, name: Name) -> Location? {
-  for number in @numbers(under) {
-    {
-      folder = @plate_folder(under, number) else continue
-      if load_plate(folder, @printer)?.find(name) is none { continue }
+// Locks only the plate that has the part.
+fn Shop.search(self, name: Name) -> Location? {
+  var found: (Status, PlateNumber)? = none
+  @scan((status, number, plate) => {
+    if plate.find(name) is not none { found = (status, number) }
+    found is not none
+  })
 
-      (status, plate) = @read_folder(number, folder) else continue
-      index = plate.find(name) else continue
-      return Location { number, status, placed: plate.parts[index] }
+  (status, number) = try found
+  plate = @read_at(status, number) else fail Moved {}
+  Location { number, status, placed: plate.parts[plate.find(name) else fail Moved {}] }
+}
+
+// Reads each plate with no lock, and passes it on until `is_enough` returns true. One that's sealed
+// meanwhile is in the second listing, and one that's reopened is in the third.
+fn Shop.scan(self, is_enough: fn(Status, PlateNumber, Plate) -> Bool) {
+  open = @numbers(:open)
+  if @scan_under(:open, open, is_enough) { return }
+
+  sealed = @numbers(:sealed)
+  reopened = @numbers(:open).filter(number => not open.has(number))
+  _ = @scan_under(:open, reopened, is_enough) or @scan_under(:sealed, sealed, is_enough)
+}
+
+// A plate whose files are gone has been taken out of the shop.
+fn Shop.scan_under(
+  self,
+  status: Status,
+  numbers: [PlateNumber],
+  is_enough: fn(Status, PlateNumber, Plate) -> Bool,
+) -> Bool {
+  for number in numbers {
+    {
+      plate = load_plate(@plate_folder(status, number) else fail Moved {}, @printer) else continue
+      if is_enough(status, number, plate) { return true }
     } catch io.Error { reason: :missing | :not_folder, .. } {}
   }
 
-  none
+  false
 }
 
 // Reads a plate once any change that's under way is done, so what's read as sealed is final.
 // Returns none if it isn't in the shop, or is empty.
 pub fn Shop.read_plate(self, number: PlateNumber) -> (Status, Plate)? {
-  claim Locked.new.calls.size <= 1
-  claim before Shop.load_locked(_, held) {
-    (is_plate(held.folder, :open, number) or is_plate(held.folder, :sealed, number))
-      and Shop.is_still_open(number: number, locked: held) returned _
-  }
-
   claim if succeeds and result is some((status, plate)) {
-    last Shop.load_locked returned some(loaded)
-      and plate == loaded
-      and last Shop.is_still_open returned is_open
-      and is_open == (status == :open)
+    last Shop.read_at(_, status, number) returned some(loaded) and plate == loaded
   }
 
-  @read_folder(number, try (@plate_folder(:open, number) else @plate_folder(:sealed, number)))
+  for status in Status.all {
+    if @read_at(status, number) is some(plate) { return (status, plate) }
+  }
+
+  none
 }
 
-fn Shop.read_folder(self, number: PlateNumber, take folder: io.Folder) -> (Status, Plate)? {
-  locked = Locked(folder)
-  @make_durable(number, locked.folder)
-  status: Status = if @is_still_open(number, locked) { :open } else { :sealed }
-  plate = @load_locked(locked) else {
-    @retire(number, locked)
-    return none
+fn Shop.read_at(self, status: Status, number: PlateNumber) -> Plate? {
+  // A plate only has the status and the number that it was seen to have under its lock.
+  claim Locked.new.calls.size <= 1
+  claim before Shop.load_locked(_, held) {
+    is_plate(held.folder, status, number)
+      and last Shop.is_still_under(_, status, number, held) returned true
   }
 
-  (status, plate)
+  claim if succeeds and result is some(plate) {
+    last Shop.load_locked returned some(loaded) and plate == loaded
+  }
+
+  locked = Locked(try @plate_folder(status, number))
+  @make_durable(number, locked.folder)
+  if not @is_still_under(status, number, locked) { fail Moved {} }
+
+  plate = @load_locked(locked)
+  if plate is none { @retire(number, locked) }
+  plate
 }

@@ -2,13 +2,12 @@
 import ./packing
 import ./part { Name, Part, Placed }
 import ./planning { Choice, Search }
-import ./shop { Location, NameLock, NoSuchPart, PlateNumber, Shop, Survey }
+import ./shop { Location, Moved, NameLock, NoSuchPart, PlateNumber, Shop, Survey }
 import ./plate { Plate }
 
 pub data Receipt { location: Location, added_seconds: Int = 0, moved_count: Int = 0 }
 pub data NameTaken { name: Name, number: PlateNumber }
 pub data PlateSealed { number: PlateNumber }
-data PlateTakenOut {}
 
 // Searches with no lock, and searches again if the spot is gone by the time that the plate is
 // locked. That only happens when another command has got its own work done, so there's no limit on
@@ -54,10 +53,10 @@ pub fn submit(shop: Shop, part: Part, is_pinned: Bool) -> Receipt {
       found is not none or search.full.has(plate)
     }
 
-    survey = shop.survey()
+    survey = shop.survey() catch Moved(_) { continue }
     best = search.choose(survey.plates)
     name_lock = shop.lock_name(part.name)
-    placed = try_to_place(shop, name_lock, part, survey, best, own_plate) catch PlateTakenOut(_) {
+    placed = try_to_place(shop, name_lock, part, survey, best, own_plate) catch Moved(_) {
       continue
     }
 
@@ -164,7 +163,7 @@ fn look_up(shop: Shop, name_lock: NameLock, earlier: Survey) -> Location? {
   location = shop.locate(name_lock)
   if location is none and has_part(earlier, name) {
     if has_part(shop.survey(), name) { fail shop.misdirected(name) }
-    fail PlateTakenOut {}
+    fail Moved {}
   }
 
   location
@@ -186,12 +185,13 @@ pub fn lock_part(shop: Shop, name: Name) -> NameLock {
 }
 
 pub fn find(shop: Shop, name_lock: NameLock) -> Location {
-  location = (shop.locate(name_lock)
-      else look_up(shop, name_lock, shop.survey())) catch PlateTakenOut(_) {
-    none
-  }
-
+  location = shop.locate(name_lock) else look_up(shop, name_lock, shop.survey())
   location else fail NoSuchPart { name: name_lock.name }
+}
+
+// A plate is only called sealed if that's where it was seen.
+pub fn fail_if_sealed(location: Location) {
+  if location.status == :sealed { fail PlateSealed { number: location.number } }
 }
 
 // Returns where the part lay when the plate was locked, since it may be moved until then.
@@ -210,8 +210,11 @@ pub fn set_pin(shop: Shop, name: Name, is_pinned: Bool) -> Location {
   }
 
   name_lock = lock_part(shop, name)
-  number = find(shop, name_lock).number
-  was = shop.change_plate(number, :set_pin(name, is_pinned)) else fail PlateSealed { number }
+  location = find(shop, name_lock)
+  fail_if_sealed(location)
+
+  number = location.number
+  was = shop.change_plate(number, :set_pin(name, is_pinned)) else fail Moved {}
   index = was.find(name) else panic("the plate took its pin")
   Location { number, status: :open, placed: Placed { ..was.parts[index], is_pinned } }
 }
