@@ -2274,3 +2274,16 @@ test "the only plate isn't missed if it's renumbered during a list" with scenari
     expect answer.stdout.lines().size == 2
   })
 }
+
+test "a plate that's sealed by hand, drawn and archived isn't printed again" with scenarios {
+  with_shop(() => {
+    output(submitting("strut", "cube"))
+    rename_by_hand("shop/open/1", "shop/sealed/1")
+    drawing = run_command("draw 1").stdout
+    expect drawing.contains("(sealed)")
+
+    rename_by_hand("shop/sealed/1", "archive")
+    expect run_command(submitting("strut", "cube")) == archived_part("strut", 1)
+    expect read_file("archive/layout.svg") == drawing
+  })
+}
