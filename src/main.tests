@@ -973,6 +973,7 @@ type Chore =
   | send(Brick)
   | seal(Few)
   | seal_by_hand(Few)
+  | draw(Few)
   | archive(Few)
   | take_out(Few)
   | put_back
@@ -1027,8 +1028,20 @@ fn ModelShop.seal(edit self, number: Int) {
 
   output("seal {number}")
   @trays[at].status = :sealed
+  @remember(at)
+}
+
+// Any drawing that's headed as sealed counts, however it was got.
+fn ModelShop.draw(edit self, number: Int) {
+  at = @find(number) else return
+  is_sealed = output("draw {number}").contains("(sealed)")
+  expect is_sealed == (@trays[at].status == :sealed)
+  if is_sealed { @remember(at) }
+}
+
+fn ModelShop.remember(edit self, at: Size) {
   @trays[at].has_drawing = true
-  @drawn += @trays[at].bricks.map(brick => (brick, number))
+  @drawn += @trays[at].bricks.map(brick => (brick, @trays[at].number))
 }
 
 fn ModelShop.move(edit self, at: Size, status: shop.Status, number: Int) {
@@ -1054,6 +1067,7 @@ fn ModelShop.carry_out(edit self, chore: Chore) {
     :seal_by_hand(number) => if @find(number) is some(at) and @trays[at].status == :open {
       @move(at, :sealed, number)
     }
+    :draw(number) => @draw(number)
     :archive(number) => {
       @seal(number)
       @take_out(number)
@@ -2285,5 +2299,53 @@ test "a plate that's sealed by hand, drawn and archived isn't printed again" wit
     rename_by_hand("shop/sealed/1", "archive")
     expect run_command(submitting("strut", "cube")) == archived_part("strut", 1)
     expect read_file("archive/layout.svg") == drawing
+  })
+}
+
+test "however a plate came to be in sealed/, a sealed drawing keeps its number and its names"
+    with scenarios {
+  with_shop(() => {
+    output(submitting("a", "cube"))
+    number = each(1, 7)
+    if each(false, true) {
+      output("seal 1")
+      if each(false, true) { delete_by_hand("shop/drawn") }  // This is how older versions left it.
+      if number != 1 { rename_by_hand("shop/sealed/1", "shop/sealed/{number}") }
+    } else {
+      rename_by_hand("shop/open/1", "shop/sealed/{number}")
+      if each(false, true) { write_file("shop/sealed/{number}/layout.svg", "") }  // As `>` does.
+    }
+
+    drawing = run_command("draw {number}").stdout
+    expect drawing.contains("Plate {number}: Ti64 (sealed)")
+    delete_by_hand("shop/sealed/{number}")
+    expect run_command(submitting("a", "cube")) == archived_part("a", number)
+    expect output(submitting("b", "cube")).contains("plate={number + 1} ")
+  })
+}
+
+test "whatever stops a draw, what it printed is remembered" with scenarios {
+  with_shop(() => {
+    output(submitting("a", "cube"))
+    main_host()
+      .run_function(() => io.rename("shop/open/1", "shop/sealed/1") catch e { panic("{e}") })
+    printed = simulate(() => run_command("draw 1")).stdout
+    archive_durably()
+    expect printed == "" or is_on_archived_drawing("a")
+    expect_printed_once("a", run_command(submitting("a", "cube")))
+  })
+}
+
+test "a draw never seals an open plate, or changes a drawing that's remembered" with scenarios {
+  with_shop(() => {
+    output(submitting("a", "cube"))
+    if each(false, true) {
+      output("seal 1")
+      write_file("shop/sealed/1/layout.svg", drawing_of(1) + "<!-- checked -->")
+    }
+
+    before = tree("shop")
+    output("draw 1")
+    expect tree("shop") == before
   })
 }
