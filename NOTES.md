@@ -15,8 +15,8 @@
 6. My part is placed once, however often my script submits it.
 7. Of the plates where the search finds room, my part goes on the one where it adds the least time,
    unless I name its plate.
-8. Once a plate has its drawing, archiving it never gets one of its parts placed again or its number
-   reused, even with a race or a crash.
+8. Once I have a drawing headed "(sealed)", from `seal` or from `draw`, archiving that plate never gets
+   one of its parts placed again or its number reused, even with a race or a crash.
 9. If a plate has no pinned part, and my part would fit with its parts in plain rows, that plate counts
    as having room.
 10. Whatever races or crashes, a part that I revise is on exactly one plate, as its old version or its
@@ -105,8 +105,10 @@
 - If the plate that `--plate` names has a second part of that name, as it may if it was taken out and put
   back, it's reported as damaged.
 - A plate that's renamed to another number keeps its parts, and they're reported under that number.
-  Its new number is remembered once `seal` is run on it. An archived part is reported under the
-  highest number that it was drawn under.
+  Its new number is remembered once `seal` is run on it, or `draw` if it's sealed. An archived part is
+  reported under the highest number that it was drawn under.
+- `draw` leaves a sealed plate's layout.svg alone if the shop remembers that drawing. If it doesn't, as
+  after renumbering, `draw` replaces the file as `seal` would.
 - Parts are looked up through the shop's parts/ folder, so a backup has to include it. If a part isn't
   where its entry says, every plate and record is searched, and a damaged one stops that. A missing
   entry is reported if the part is on an open plate. If it's on a sealed or archived one, or was

@@ -24,7 +24,10 @@ claim never uses shop.save_plate except [
   Shop.move_to_new_plate,
 ]
 
-claim never uses shop.Record.save_drawing except [Shop.seal]
+claim never uses shop.Record.save_drawing except [Shop.draw_sealed]
+
+// Nor can it give out a drawing that the shop doesn't know of.
+claim never uses drawing.layout except [Shop.draw, Shop.draw_sealed]
 
 claim never uses io.Folder.save except [
   shop.save_plate,
@@ -44,6 +47,7 @@ claim never uses files except [
   Shop.move_to_new_plate,
   Shop.withdrawn_from,
   Shop.seal,
+  Shop.draw_sealed,
   Shop.read_at,
   Shop.lock_record,
   Shop.sync_record,
@@ -197,11 +201,6 @@ fn set_pin(shop: Shop, name: Name, is_pinned: Bool) -> Text {
   report.location_line(submission.set_pin(shop, name, is_pinned))
 }
 
-fn draw(shop: Shop, number: PlateNumber) -> Text {
-  (status, plate) = shop.read_plate(number) else fail shop.absent(number)
-  drawing.layout(number, plate, is_sealed: status == :sealed).trim_end()
-}
-
 fn print_answer<E>(folder: Path, command: fn(Shop) -> Text fails Moved | E) {
   shop = Shop.at(folder)
   Console.print(afresh(() => command(shop)))
@@ -219,7 +218,7 @@ fn run(folder: Path, command: Command) {
     :pin(name) => print_answer(folder, shop => set_pin(shop, name, true))
     :unpin(name) => print_answer(folder, shop => set_pin(shop, name, false))
     :list => print_answer(folder, shop => report.plate_table(shop.snapshot()))
-    :draw(number) => print_answer(folder, shop => draw(shop, number))
+    :draw(number) => print_answer(folder, shop => shop.draw(number).trim_end())
     :seal(number) => print_answer(folder, shop => shop.seal(number))
   }
 }

@@ -721,7 +721,8 @@ test "a submission isn't lost if its plate is taken away, even if the number is 
     race = paused_for(submitting("b", "cube"), () => {
       if is_number_freed {
         rename_by_hand("shop/open/1", "shop/sealed/1")
-        write_file("shop/sealed/1/layout.svg", output("draw 1"))  // This leaves no record.
+        output("draw 1")
+        delete_by_hand("shop/drawn")
       } else {
         output("seal 1")
       }
@@ -1125,7 +1126,7 @@ test "whatever stops a seal, its parts are remembered just if it made the drawin
     _ = simulate(() => run_command("seal 1"))
     if read_file("shop/open/1/plate.json") is not none { return }
 
-    if each(false, true) { output("draw 1") }  // This syncs the plate's folder.
+    if each(false, true) { output(each("find a", "draw 1")) }  // These sync the plate's folder.
     archive_durably()
     expect_printed_once("a", run_command(submitting("a", "cube")))
   })

@@ -469,30 +469,62 @@ fn Shop.add_if_next(self, _open: Locked, number: PlateNumber, plate: Plate) -> B
 // a command that holds the lock already can still change the plate, and the drawing waits for that
 // one.
 pub fn Shop.seal(self, number: PlateNumber) -> Text {
+  claim if succeeds { Shop.draw_sealed(_, number, :replace) returned _ }
+
+  @root.rename_new("open/{number}", "sealed/{number}") catch io.Error { reason: :missing, .. } {}
+  _ = @draw_sealed(number, :replace)
+  @root.name_of("sealed/{number}/{drawing_file}")
+}
+
+// Returns the plate's drawing. One that's headed as sealed may be printed from, so it's only given
+// out once the shop remembers it.
+pub fn Shop.draw(self, number: PlateNumber) -> Text {
+  claim Shop.seal never called
+  claim if succeeds {
+    (last Shop.draw_sealed(number: number) returned svg and result == svg)
+      or last drawing.layout(number, _, false) returned preview and result == preview
+  }
+
+  plate = @read_at(:open, number) else return @draw_sealed(number, :keep)
+  drawing.layout(number, plate, is_sealed: false)
+}
+
+// What to do with a drawing that the plate has already, if the shop remembers it.
+type Earlier = keep | replace
+
+fn Shop.draw_sealed(self, number: PlateNumber, earlier: Earlier) -> Text {
   // The steps are: find it under its sealed name, and then under one hold of its lock, read it and
   // draw what was read. The only other lock that it takes is the record's.
   claim Locked.new.calls.size <= 2
   claim before Record.save_drawing { Shop.lock_record returned _ }
   claim before Shop.load_locked(_, held) { is_plate(held.folder, :sealed, number) }
-  claim before Shop.save_drawing(_, held, titled, drawn) {
+  claim before Shop.save_drawing(_, held, titled, drawn, _) {
     titled == number and last Shop.load_locked(locked: held) returned some(plate) and drawn == plate
   }
 
-  claim if succeeds { Shop.save_drawing returned _ }
+  claim if succeeds {
+    last Shop.save_drawing(earlier: earlier) returned svg and result == svg
+  }
 
-  @root.rename_new("open/{number}", "sealed/{number}") catch io.Error { reason: :missing, .. } {}
   locked = Locked(@plate_folder(:sealed, number) else fail @absent(number))
   @make_durable(number, locked.folder)
+  if not @is_still_under(:sealed, number, locked) { @fail_as_gone(number, locked, @fate(number)) }
+
   plate = @load_locked(locked) else {
     @retire(number, locked)
     fail NoSuchPlate { number, fate: :emptied }
   }
 
-  @save_drawing(locked, number, plate)
-  locked.folder.name_of(drawing_file)
+  @save_drawing(locked, number, plate, earlier)
 }
 
-fn Shop.save_drawing(self, locked: Locked, number: PlateNumber, plate: Plate) {
+fn Shop.save_drawing(
+  self,
+  locked: Locked,
+  number: PlateNumber,
+  plate: Plate,
+  earlier: Earlier,
+) -> Text {
   claim before Record.save_drawing(_, held, _, text) {
     held == locked and last drawing.layout(number, plate, true) returned svg and text == svg
   }
@@ -505,7 +537,18 @@ fn Shop.save_drawing(self, locked: Locked, number: PlateNumber, plate: Plate) {
       and last Shop.is_still_under(_, :sealed, number, locked) returned true
   }
 
-  claim if succeeds { Record.save_drawing returned _ }
+  // It returns a drawing of this plate, and only once that record has those names.
+  claim if succeeds {
+    last drawing.layout(number, plate, true) returned svg and result == svg
+  }
+
+  claim if succeeds {
+    Record.save_drawing returned _
+      or earlier == :keep
+        and any Shop.lock_record(_, asked) returned record {
+          asked == number and record.lists.has(plate.parts.map(placed => placed.part.name))
+        }
+  }
 
   svg = drawing.layout(number, plate, is_sealed: true)
   @reserve_number(number)
@@ -513,12 +556,19 @@ fn Shop.save_drawing(self, locked: Locked, number: PlateNumber, plate: Plate) {
 
   // If the plate has been taken out, its parts may have been sent again, so it mustn't be drawn. If
   // it's taken out after this, whoever misses it waits for the record.
-  if not @is_still_under(:sealed, number, locked) {
-    if @is_still_open(number, locked) { fail Moved {} }
-    fail NoSuchPlate { number, fate: record.fate() }
-  }
+  if not @is_still_under(:sealed, number, locked) { @fail_as_gone(number, locked, record.fate()) }
 
-  record.save_drawing(locked, plate.parts.map(placed => placed.part.name), svg)
+  names = plate.parts.map(placed => placed.part.name)
+  is_kept = earlier == :keep and record.lists.has(names) and locked.folder.exists(drawing_file)
+  if not is_kept { record.save_drawing(locked, names, svg) }
+  svg
+}
+
+// A seal only starts again for the same plate, and not for a new one that has been given its
+// number.
+fn Shop.fail_as_gone(self, number: PlateNumber, locked: Locked, fate: Fate) -> never {
+  if @is_still_open(number, locked) { fail Moved {} }
+  fail NoSuchPlate { number, fate }
 }
 
 // Call this before telling anyone of a change that another command made, and may not have synced.
