@@ -2350,3 +2350,31 @@ test "a draw never seals an open plate, or changes a drawing that's remembered" 
     expect tree("shop") == before
   })
 }
+
+fn outdated(folder: Str, why: Str) -> CommandResult {
+  failure(3, "shop/{folder} can't be drawn: {why}. README.md says how to carry on")
+}
+
+// Runs a scene in which strut is on plate 3, and also on plate 1, which was set aside meanwhile.
+fn with_two_struts(scene: fn()) {
+  with_shop(() => {
+    output(submitting("strut", "cube"))
+    output(submitting("z", "cube", alloy: "Q"))
+    rename_by_hand("shop/open/1", "held")
+    expect output(submitting("strut", "cube")).contains("plate=3 ")
+    rename_by_hand("held", "shop/open/1")
+    scene()
+  })
+}
+
+test "a plate that's put back isn't drawn with a part that was withdrawn or placed again"
+    with scenarios {
+  with_two_struts(() => {
+    is_withdrawn = each(true, false)
+    if is_withdrawn { output("withdraw strut") }
+    since = if is_withdrawn { "withdrawn" } else { "placed on plate 3" }
+    expect run_command("seal 1") == outdated("sealed/1", "strut has since been {since}")
+    expect names_in("shop/sealed/1") == ["plate.json"]
+    if not is_withdrawn { expect output("seal 3") == "shop/sealed/3/layout.svg" }
+  })
+}
