@@ -34,6 +34,8 @@
 17. Opening a plate never changes or moves anything that I put in the shop.
 18. If the operator moves a plate by hand while my command runs, I get the answer from wholly before
     the move or wholly after it.
+19. A part that I withdrew is on no sealed drawing, and no part is on two, even if a plate is set aside
+    and put back.
 
 ## Other rules
 - A due date never outweighs running time. It breaks ties between plates, and tells the operator which

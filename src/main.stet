@@ -2,6 +2,7 @@
 import cli
 import io
 import settings
+import system
 import time
 import ./drawing
 import ./grid { Clearance, Side }
@@ -11,8 +12,8 @@ import ./printer { CellSize, Delay, MeltRate, Misfit, Printer }
 import ./report
 import ./revision { KeptOff, PartPinned, Revision }
 import ./shop {
-  Damaged, Moved, NoShop, NoSuchPart, NoSuchPlate, OtherPrinter, PartArchived, PartWithdrawn,
-  PlateNumber, Shop, afresh,
+  Damaged, Moved, NoShop, NoSuchPart, NoSuchPlate, OtherPrinter, Outdated, PartArchived,
+  PartWithdrawn, PlateNumber, Shop, afresh,
 }
 import ./submission { NameTaken, PlateSealed }
 
@@ -33,7 +34,7 @@ claim never uses io.Folder.save except [
   shop.save_plate,
   shop.save_draft,
   shop.Record.save_drawing,
-  shop.NameLock.point_to,
+  shop.NameLock.save_entry,
 ]
 
 claim never uses files except [
@@ -49,12 +50,14 @@ claim never uses files except [
   Shop.seal,
   Shop.draw_sealed,
   Shop.read_at,
+  Shop.lock_entries,
+  Shop.is_last_copy,
   Shop.lock_record,
   Shop.sync_record,
   Shop.lock_name,
   Shop.lock_known_name,
-  shop.NameLock.point_to,
-  shop.NameLock.clear,
+  shop.NameLock.save_entry,
+  Shop.clear,
 ]
 
 // Nor can it place a part without looking for its name first.
@@ -73,7 +76,7 @@ claim never uses Shop.move_to_new_plate except [revision.revise]
 claim never uses Shop.withdraw except [revision.withdraw]
 
 // Nor can it free a part's name.
-claim never uses shop.NameLock.clear except [submission.submit]
+claim never uses Shop.clear except [submission.submit]
 
 // Places parts on shared metal printing plates.
 data Arguments {
@@ -257,6 +260,13 @@ fn main() -> u8 {
       OtherPrinter(_) => io.report(refused, "plate: that shop exists, with other settings")
       BadOutline(e) => io.report(bad_input, "plate: {e.message}")
       NoShop(_) => io.report(bad_input, "plate: there's no shop at {folder}. Make one with init")
+      Outdated(e) => {
+        why = system.unquoted_line(report.outdated_parts(e))
+        io.report(
+          shop_trouble,
+          "plate: {e.folder} can't be drawn: {why}. README.md says how to carry on",
+        )
+      }
       Damaged(e) => io.report(shop_trouble, "plate: {e.file} is damaged: {e.why}")
       io.Error(e) => io.report(shop_trouble, "plate: {e}")
     }

@@ -17,6 +17,12 @@ fn is_name(text: Str) -> Bool {
 pub type Thousandths = Decimal(3)
 pub type Millimetres = Thousandths where 0 < it <= 10_000, "has to be from 0.001 to 10000 mm"
 
+// Tells a part from other copies of its name, as src/copies.stet explains. A revision keeps it.
+pub type Serial = Int where it >= 0
+
+// A part has this until it's placed, and for good if an older version placed it.
+pub const no_serial = 0
+
 pub data Part {
   name: Name,
   alloy: Name,
@@ -24,7 +30,10 @@ pub data Part {
   due: time.Date,
   clearance: Clearance,
   outline: Outline,
+  serial: Serial = no_serial,
 }
+
+pub fn Part.is_copy_of(self, other: Part) -> Bool { Part { ..self, serial: other.serial } == other }
 
 // Turns are clockwise.
 pub table Turn   | degrees: Int | is_sideways: Bool {

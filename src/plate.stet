@@ -1,7 +1,7 @@
 // A plate and its rules. Only this module can make or change a Plate, so the rules hold for every
 // one in the program, whatever the search proposes and whatever a file holds.
 import time
-import ./part { Millimetres, Name, Part, Placed, Spot, keep_clearance }
+import ./part { Millimetres, Name, Part, Placed, Serial, Spot, keep_clearance }
 import ./printer { Printer }
 
 // Parts are listed in the order of their acceptance.
@@ -64,6 +64,10 @@ pub data Move { name: Name, to: Spot }
 
 // A new part, and the moves that make room for it.
 pub data Proposal { newcomer: Placed, moves: List<Move> }
+
+pub fn Proposal.with_serial(self, serial: Serial) -> Proposal {
+  Proposal { ..self, newcomer: Placed { ..@newcomer, part: Part { ..@newcomer.part, serial } } }
+}
 
 // The newcomer is there as proposed. Nobody else's pin has changed, and each other part lies where
 // the proposal put it, or else where it did.

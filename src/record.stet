@@ -98,7 +98,7 @@ fn Record.save_drawing(self, plate: Locked, names: [Name], svg: Str) {
   plate.folder.sync()
 }
 
-// Call this for a name that's on no plate in the shop.
+// Returns the highest number whose record has the name.
 fn Shop.archived_under(self, name: Name) -> PlateNumber? {
   claim if succeeds and result is none {
     last Shop.recorded_numbers returned recorded
@@ -119,6 +119,18 @@ fn Shop.archived_under(self, name: Name) -> PlateNumber? {
   }
 
   none
+}
+
+// The same for every name, in one pass.
+fn Shop.recorded_names(self) -> Map<Name, PlateNumber> {
+  var numbers = Map<Name, PlateNumber>()
+  for number in @recorded_numbers() {
+    for names in @lock_record(number).lists {
+      for name in names { numbers[name] = number }
+    }
+  }
+
+  numbers
 }
 
 // Moves an empty plate out of the operator's way and the search's, even if it's being sealed. Call

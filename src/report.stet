@@ -2,7 +2,7 @@
 import unicode
 import ./plate { Plate }
 import ./revision { Withdrawal }
-import ./shop { Location, PlateNumber, Survey }
+import ./shop { Location, Outdated, PlateNumber, Survey }
 import ./submission { Receipt }
 import ./units { hours_and_minutes, millimetres }
 
@@ -21,6 +21,15 @@ pub fn receipt_line(receipt: Receipt) -> Text {
 pub fn withdrawal_line(withdrawal: Withdrawal) -> Text {
   "part={withdrawal.name} plate={withdrawal.number} status=withdrawn"
     + " saved_seconds={withdrawal.saved_seconds}"
+}
+
+pub fn outdated_parts(outdated: Outdated) -> Text {
+  outdated.parts
+    .map(((name, rival)) => match rival {
+      some(number) => "{name} has since been placed on plate {number}"
+      none => "{name} has since been withdrawn"
+    })
+    .join(", and ")
 }
 
 fn yes_or_no(answer: Bool) -> Str {

@@ -30,6 +30,7 @@ fn Revision.applied_to(self, part: Part) -> Part {
     due: @due else part.due,
     clearance: @clearance else part.clearance,
     outline: @outline else part.outline,
+    serial: part.serial,
   }
 }
 
@@ -54,6 +55,7 @@ pub fn withdraw(shop: Shop, name: Name) -> Withdrawal {
   }
 
   fail_if_sealed(location)
+  shop.adopt(name_lock, location)
   number = location.number
   was = shop.withdraw(name_lock, number) else fail Moved {}
   Withdrawal { name, number, saved_seconds: was.seconds_for(location.placed.part) }
@@ -103,6 +105,7 @@ pub fn revise(shop: Shop, name: Name, revision: Revision, named: PlateNumber?) -
   var search = Search(part, false)
   loop {
     fail_if_sealed(location)
+    shop.adopt(name_lock, location)
     revised = if named is some(number) {
       try_named(shop, name_lock, location, part, number)
     } else if has_to_stay(location.placed, part) {
@@ -200,7 +203,7 @@ fn try_anywhere(
     :new_plate => {
       number = survey.next_number
       was = try shop.move_to_new_plate(name_lock, from, number, own_plate)
-      name_lock.point_to(number)
+      shop.point_to(name_lock, number)
       Receipt {
         location: Location { number, status: :open, placed: own_plate.parts[0] },
         added_seconds: own_plate.run_seconds() - was.seconds_for(former),
@@ -281,7 +284,7 @@ fn try_to_move(
     return none
   }
 
-  name_lock.point_to(number)
+  shop.point_to(name_lock, number)
   placed = proposal.newcomer
   Receipt {
     location: Location { number, status: :open, placed },

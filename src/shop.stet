@@ -4,7 +4,7 @@
 //   open/N/plate.json
 //   sealed/N/plate.json
 //   sealed/N/layout.svg
-//   parts/NAME/last.json        the last plate that the part was offered to
+//   parts/NAME/last.json        the last plate that the part was offered to, and its copies
 //   parts/NAME/withdrawn.json   the plate that it was withdrawn from
 //   drawn/N/                    the names on the plate's drawing, which outlast its folder
 //   drawn/N/emptied/            the folder of a plate that lost its last part
@@ -13,14 +13,14 @@
 // A plate is a folder, and its lock is an flock on that folder, which stays with it through a
 // rename. Files are only ever replaced whole, so reading one needs no lock. A plate's folder may
 // also hold drafts, which src/departure.stet explains.
-part departure, record
+part copies, departure, record
 
 import io
 import json { Json }
 import system
 import ./drawing
 import ./locking { Locked }
-import ./part { Name, Placed }
+import ./part { Name, Part, Placed, Serial, no_serial }
 import ./plate { Change, Plate, Proposal, has_parts, is_harmless, is_made, others }
 import ./printer { Printer }
 
@@ -471,9 +471,21 @@ fn Shop.add_if_next(self, _open: Locked, number: PlateNumber, plate: Plate) -> B
 pub fn Shop.seal(self, number: PlateNumber) -> Text {
   claim if succeeds { Shop.draw_sealed(_, number, :replace) returned _ }
 
-  @root.rename_new("open/{number}", "sealed/{number}") catch io.Error { reason: :missing, .. } {}
+  @root.rename_new("open/{number}", "sealed/{number}") catch e {
+    if e.reason == :exists { @fail_if_either_is_outdated(number) }
+    if e.reason != :missing { fail e }
+  }
+
   _ = @draw_sealed(number, :replace)
   @root.name_of("sealed/{number}/{drawing_file}")
+}
+
+// A plate that's put back may meet the one that was given its number, and its parts, meanwhile.
+fn Shop.fail_if_either_is_outdated(self, number: PlateNumber) {
+  for status in Status.all {
+    plate = @read_at(status, number) else continue
+    @adopt_all(status, number, plate.parts.map(placed => placed.part.name))
+  }
 }
 
 // Returns the plate's drawing. One that's headed as sealed may be printed from, so it's only given
@@ -492,10 +504,26 @@ pub fn Shop.draw(self, number: PlateNumber) -> Text {
 // What to do with a drawing that the plate has already, if the shop remembers it.
 type Earlier = keep | replace
 
+// These parts of a plate aren't their names' last copies.
+data InDoubt { names: List<Name> }
+
 fn Shop.draw_sealed(self, number: PlateNumber, earlier: Earlier) -> Text {
+  claim if succeeds {
+    last Shop.try_to_draw(_, number, earlier) returned svg and result == svg
+  }
+
+  loop {
+    return @try_to_draw(number, earlier) catch InDoubt(doubt) {
+      @adopt_all(:sealed, number, doubt.names)
+      continue
+    }
+  }
+}
+
+fn Shop.try_to_draw(self, number: PlateNumber, earlier: Earlier) -> Text {
   // The steps are: find it under its sealed name, and then under one hold of its lock, read it and
-  // draw what was read. The only other lock that it takes is the record's.
-  claim Locked.new.calls.size <= 2
+  // draw what was read. The only other locks that it takes are the entries' and the record's.
+  claim Locked.new.calls.size <= 3
   claim before Record.save_drawing { Shop.lock_record returned _ }
   claim before Shop.load_locked(_, held) { is_plate(held.folder, :sealed, number) }
   claim before Shop.save_drawing(_, held, titled, drawn, _) {
@@ -515,6 +543,13 @@ fn Shop.draw_sealed(self, number: PlateNumber, earlier: Earlier) -> Text {
     fail NoSuchPlate { number, fate: :emptied }
   }
 
+  _entries = @lock_entries()
+  var doubted = List<Name>()
+  for placed in plate.parts {
+    if not @is_last_copy(number, placed.part) { doubted.push(placed.part.name) }
+  }
+
+  if not doubted.is_empty() { fail InDoubt { names: doubted } }
   @save_drawing(locked, number, plate, earlier)
 }
 
@@ -592,17 +627,6 @@ pub fn Shop.lock_known_name(self, name: Name) -> NameLock? {
   NameLock { name, locked: Locked(folder) }
 }
 
-// Call this before each try at a plate. A name with no pointer is then on no plate, whatever fails,
-// so a new part doesn't take a search of every plate that was ever sealed. Call it too once a part
-// has changed plates.
-pub fn NameLock.point_to(self, number: PlateNumber) {
-  @locked.folder.save(pointer_file, pointer_text(number))
-}
-
-// Call this once a try is known to have placed nothing, so that the next needn't search every
-// plate.
-pub fn NameLock.clear(self) { @locked.folder.remove(pointer_file, durable: false) }
-
 // The failure for a part that was seen on a plate, but that `locate` doesn't find.
 pub fn Shop.misdirected(self, name: Name) -> Damaged {
   Damaged {
@@ -618,55 +642,43 @@ pub fn Shop.duplicated(self, name: Name, number: PlateNumber) -> Damaged {
 
 pub data Location { number: PlateNumber, status: Status, placed: Placed }
 
-// A pointer only says where to look first, since the operator may have given that plate another
-// number. Searching the plates before the records means that a plate which is archived meanwhile is
-// still seen, and the name's lock keeps the part on its plate. Fails if the part is withdrawn or
-// archived.
+// Finds the copy that counts. An entry only says where to look first, since the operator may have
+// given that plate another number. Searching the plates before the records means that a plate which
+// is archived meanwhile is still seen, and the name's lock keeps the part on its plate. Fails if
+// the part is withdrawn or archived.
 pub fn Shop.locate(self, name_lock: NameLock) -> Location? {
-  // A name that has a pointer is only free if no record has it.
+  // A name that has an entry is only free if no record has it.
   claim if succeeds and result is none {
-    not read_json<Pointer> returned _
-      or last Shop.archived_under(name: name_lock.name) returned none
+    not read_json<Entry> returned _ or last Shop.archived_under(name: name_lock.name) returned none
   }
 
   // A withdrawn part is never found, and its name is never free.
   claim if succeeds { last Shop.withdrawn_from(name_lock: name_lock) returned none }
 
-  claim before Shop.archived_under { last Shop.search(name: name_lock.name) returned none }
+  claim before Shop.archived_under { Shop.sightings returned _ }
 
   name = name_lock.name
   if @withdrawn_from(name_lock) is some(number) { fail PartWithdrawn { name, number } }
 
-  pointer = read_json<Pointer>(
-    @root,
-    "parts/{name}/{pointer_file}",
-  ) catch io.Error { reason: :missing, .. } {
+  entry = try @entry(name)
+  if @read_plate(entry.plate) is some((status, plate))
+      and plate.find(name) is some(index)
+      and entry.names(entry.plate, plate.parts[index].part.serial)
+      and (entry.is_sure() or status == :sealed or not @root.exists("sealed/{entry.plate}")) {
+    return Location { number: entry.plate, status, placed: plate.parts[index] }
+  }
+
+  sightings = @sightings(Map.of_pairs([(name, entry)]))[name]
+  is_last_seen = sightings.any(seen => entry.names(seen.number, seen.serial))
+  archived = if is_last_seen { none } else { @archived_under(name) }
+  seen = @counting(name, entry, sightings, archived is not none) else {
+    if archived is some(number) { fail PartArchived { name, number } }
     return none
   }
 
-  if @read_plate(pointer.plate) is some((status, plate)) and plate.find(name) is some(index) {
-    return Location { number: pointer.plate, status, placed: plate.parts[index] }
-  }
-
-  location = @search(name)
-  if location is none and @archived_under(name) is some(number) {
-    fail PartArchived { name, number }
-  }
-
-  location
-}
-
-// Locks only the plate that has the part.
-fn Shop.search(self, name: Name) -> Location? {
-  var found: (Status, PlateNumber)? = none
-  @scan((status, number, plate) => {
-    if plate.find(name) is not none { found = (status, number) }
-    found is not none
-  })
-
-  (status, number) = try found
-  plate = @read_at(status, number) else fail Moved {}
-  Location { number, status, placed: plate.parts[plate.find(name) else fail Moved {}] }
+  plate = @read_at(seen.status, seen.number) else fail Moved {}
+  placed = plate.parts[plate.find(name) else fail Moved {}]
+  Location { number: seen.number, status: seen.status, placed }
 }
 
 // Reads each plate with no lock, and passes it on until `is_enough` returns true. One that's sealed

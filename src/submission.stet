@@ -26,7 +26,9 @@ pub fn submit(shop: Shop, part: Part, is_pinned: Bool) -> Receipt {
   claim before Search.choose(asked, _) { asked.part == part and asked.is_pinned == is_pinned }
 
   claim before Shop.add_plate(_, _, plate) {
-    last planning.new_plate(part: part, is_pinned: is_pinned) returned own and plate == own
+    last planning.new_plate(part: part, is_pinned: is_pinned) returned own
+      and last Shop.enter returned serial
+      and own.with_version(Part { ..part, serial }) == plate
   }
 
   // The first try that succeeds is the last, and gives the receipt.
@@ -35,15 +37,15 @@ pub fn submit(shop: Shop, part: Part, is_pinned: Bool) -> Receipt {
     last try_to_place returned some(receipt) and result == receipt
   }
 
-  claim if succeeds { result.location.placed.part == part }
+  claim if succeeds { result.location.placed.part.is_copy_of(part) }
 
   // However many races it loses, it never repeats a search that found no room.
   claim before packing.find_room(plate, _, _) {
     every packing.find_room(earlier, _, _) returned found { found is not none or earlier != plate }
   }
 
-  // A part that may have been saved keeps its pointer.
-  claim before NameLock.clear { last try_to_place returned none }
+  // A part that may have been saved keeps its entry.
+  claim before Shop.clear { last try_to_place returned none }
 
   own_plate = planning.new_plate(shop.printer, part, is_pinned)
   var search = Search(part, is_pinned)
@@ -62,7 +64,7 @@ pub fn submit(shop: Shop, part: Part, is_pinned: Bool) -> Receipt {
 
     if placed is some(receipt) { return receipt }
 
-    name_lock.clear()
+    shop.clear(name_lock)
   }
 }
 
@@ -77,22 +79,24 @@ fn try_to_place(
   own_plate: Plate,
 ) -> Receipt? {
   // The part is only offered to a plate after it was found on none, and its name was pointed there.
-  claim before NameLock.point_to { last Shop.locate(name_lock: name_lock) returned none }
-  claim before Shop.change_plate(_, offered, _) {
-    last NameLock.point_to(number: offered) returned _
-  }
+  claim before Shop.enter { last Shop.locate(name_lock: name_lock) returned none }
+  claim before Shop.change_plate(_, offered, _) { last Shop.enter(number: offered) returned _ }
+  claim before Shop.add_plate(_, offered, _) { last Shop.enter(number: offered) returned _ }
 
-  claim before Shop.add_plate(_, offered, _) { last NameLock.point_to(number: offered) returned _ }
-
-  // It's offered to the plate that was chosen, and to no other.
+  // It's offered to the plate that was chosen, and to no other, with the serial that it was given.
   claim Shop.change_plate.calls.size + Shop.add_plate.calls.size <= 1
   claim before Shop.change_plate(_, offered, change) {
     best is some(choice)
       and survey.numbers.get(choice.index) == offered
-      and change == :add(choice.proposal)
+      and last Shop.enter returned serial
+      and change == :add(choice.proposal.with_serial(serial))
   }
 
-  claim before Shop.add_plate(_, _, plate) { best is none and plate == own_plate }
+  claim before Shop.add_plate(_, _, plate) {
+    best is none
+      and last Shop.enter returned serial
+      and own_plate.with_version(Part { ..part, serial }) == plate
+  }
 
   // There's a receipt just when the part is on a plate, and it names that plate and that spot.
   claim if succeeds {
@@ -108,17 +112,20 @@ fn try_to_place(
   }
 
   if look_up(shop, name_lock, survey) is some(location) {
-    if location.placed.part != part { fail NameTaken { name: part.name, number: location.number } }
+    if not location.placed.part.is_copy_of(part) {
+      fail NameTaken { name: part.name, number: location.number }
+    }
 
     return Receipt { location }
   }
 
   number = if best is some(choice) { survey.numbers[choice.index] } else { survey.next_number }
-  name_lock.point_to(number)
+  serial = shop.enter(name_lock, number)
   if best is some(choice) {
-    was = shop.change_plate(number, :add(choice.proposal)) else {
+    proposal = choice.proposal.with_serial(serial)
+    was = shop.change_plate(number, :add(proposal)) else {
       // A proposal that never fitted would be made again and again.
-      if survey.plates[choice.index].accepting(choice.proposal) is none {
+      if survey.plates[choice.index].accepting(proposal) is none {
         panic("the search only proposes what fits the plate that it saw")
       }
 
@@ -126,16 +133,17 @@ fn try_to_place(
     }
 
     return Receipt {
-      location: Location { number, status: :open, placed: choice.proposal.newcomer },
+      location: Location { number, status: :open, placed: proposal.newcomer },
       added_seconds: was.added_seconds(part),
-      moved_count: was.moved_count(choice.proposal.moves),
+      moved_count: was.moved_count(proposal.moves),
     }
   }
 
-  if not shop.add_plate(number, own_plate) { return none }
+  plate = own_plate.with_version(Part { ..part, serial }) else panic("a serial breaks no rule")
+  if not shop.add_plate(number, plate) { return none }
   Receipt {
-    location: Location { number, status: :open, placed: own_plate.parts[0] },
-    added_seconds: own_plate.run_seconds(),
+    location: Location { number, status: :open, placed: plate.parts[0] },
+    added_seconds: plate.run_seconds(),
   }
 }
 
@@ -152,7 +160,7 @@ spec fn is_confirmed(location: Location) -> Bool {
     }
 }
 
-// A part gets its pointer before it's saved, so if the survey saw it, the lookup has to find it,
+// A part gets its entry before it's saved, so if the survey saw it, the lookup has to find it,
 // unless its plate has been taken out since.
 fn look_up(shop: Shop, name_lock: NameLock, earlier: Survey) -> Location? {
   claim if succeeds and result is none {

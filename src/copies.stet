@@ -1,0 +1,199 @@
+// Which copy of a part counts. A plate that's set aside with no drawing is forgotten, so its parts
+// may be placed again, and it may then be put back under any number. So each copy has a serial, and
+// the name's entry lists those that it has given out. The last one's copy counts, or if that isn't
+// in the shop, the latest that is.
+//
+// Only the last one is drawn, revised or withdrawn, so an earlier one is first adopted, by listing
+// its serial again. Once a record has the name, no other copy ever counts.
+part of shop
+
+// `plate` is the last plate that the part was offered to. Older versions gave out no serials.
+data Entry { plate: PlateNumber, serials: List<Serial> = [no_serial] }
+Entry is Json { is_saved = true }
+
+// A plate can't be drawn, since these parts have been placed on those plates, or else withdrawn.
+pub data Outdated { folder: Text, parts: List<(Name, PlateNumber?)> }
+
+data Sighting { status: Status, number: PlateNumber, serial: Serial }
+
+// Whether that's the last copy. One with no serial is known only by its plate's number.
+fn Entry.names(self, number: PlateNumber, serial: Serial) -> Bool {
+  @serials.last() == serial and (serial != no_serial or number == @plate)
+}
+
+// Whether its last copy is known wherever it lies.
+fn Entry.is_sure(self) -> Bool { @serials.last() is some(serial) and serial != no_serial }
+
+fn Entry.passed_to(self, number: PlateNumber, serial: Serial) -> Entry {
+  Entry { plate: number, serials: @serials + [serial] }
+}
+
+// Between copies with no serials, the best guess is the higher number.
+fn Entry.latest(self, sightings: [Sighting]) -> Sighting? {
+  sightings.max_by(seen => {
+    age = @serials.find_last_where(serial => serial == seen.serial) else -1
+    (age, seen.number == @plate, seen.number, seen.status == :sealed)
+  })
+}
+
+fn Shop.entry(self, name: Name) -> Entry? {
+  read_json<Entry>(@root, "parts/{name}/{pointer_file}") catch io.Error { reason: :missing, .. } {
+    return none
+  }
+}
+
+fn NameLock.save_entry(self, entry: Entry) {
+  @locked.folder.save(pointer_file, json.encode(entry) + "\n")
+}
+
+// This is held while a plate is checked and drawn, and while a name passes to another copy. So
+// whoever passes it on sees every drawing. Take it after a plate's lock, and before a record's.
+fn Shop.lock_entries(self) -> Locked { Locked(@root.subfolder("parts")) }
+
+// Call this before each try at a plate, and give the part the serial that it returns. A name with
+// no entry is then on no plate, whatever fails, so a new part doesn't take a search of every plate
+// that was ever sealed.
+pub fn Shop.enter(self, name_lock: NameLock, number: PlateNumber) -> Serial {
+  earlier = @entry(name_lock.name) else {
+    name_lock.save_entry(Entry { plate: number, serials: [1] })
+    return 1
+  }
+
+  // Its plate may have been put back and drawn since it was looked for.
+  _entries = @lock_entries()
+  if @archived_under(name_lock.name) is not none { fail Moved {} }
+
+  serial = (earlier.serials.max() else no_serial) + 1
+  name_lock.save_entry(earlier.passed_to(number, serial))
+  serial
+}
+
+// Takes the serial back, once its try is known to have placed nothing. A new name's next try then
+// needn't search every plate.
+pub fn Shop.clear(self, name_lock: NameLock) {
+  var entry = @entry(name_lock.name) else return
+  _ = entry.serials.pop()
+  if entry.serials.is_empty() {
+    name_lock.locked.folder.remove(pointer_file, durable: false)
+  } else {
+    name_lock.save_entry(entry)
+  }
+}
+
+// Call this once a part has changed plates.
+pub fn Shop.point_to(self, name_lock: NameLock, number: PlateNumber) {
+  entry = @entry(name_lock.name) else fail @misdirected(name_lock.name)
+  name_lock.save_entry(Entry { ..entry, plate: number })
+}
+
+// Finds each name's copies with no lock. It stops early once it has seen all the last ones.
+fn Shop.sightings(self, entries: Map<Name, Entry>) -> Map<Name, List<Sighting>> {
+  var found = Map.of_pairs(entries.map((name, _) => (name, List<Sighting>())))
+  var certain = Set<Name>()
+  @scan((status, number, plate) => {
+    for placed in plate.parts {
+      (name, serial) = (placed.part.name, placed.part.serial)
+      entry = entries.get(name) else continue
+      found[name].push(Sighting { status, number, serial })
+      if entry.is_sure() and entry.names(number, serial) { certain.add(name) }
+    }
+
+    certain.size == entries.size
+  })
+
+  found
+}
+
+// Picks the copy that counts. `is_recorded` says whether any record has the name.
+fn Shop.counting(
+  self,
+  name: Name,
+  entry: Entry,
+  sightings: [Sighting],
+  is_recorded: Bool,
+) -> Sighting? {
+  entry.latest(sightings.filter(seen => {
+    not is_recorded
+      or entry.names(seen.number, seen.serial)
+      or not entry.is_sure() and @looks_drawn(name, seen)
+  }))
+}
+
+// With no serial to go by, this tells the copy that was drawn, unless its plate has been both
+// reopened and renumbered.
+fn Shop.looks_drawn(self, name: Name, seen: Sighting) -> Bool {
+  @root.exists("{seen.status.name}/{seen.number}/{drawing_file}")
+    or @root.exists("drawn/{seen.number}")
+      and @lock_record(seen.number).lists.any(names => names.has(name))
+}
+
+// Whether the name's entry has this as its last copy, and it hasn't been withdrawn.
+fn Shop.is_last_copy(self, number: PlateNumber, part: Part) -> Bool {
+  entry = @entry(part.name) else return false
+
+  // Whoever adopted it may have been killed before making that durable.
+  if entry.serials.size > 1 { @root.sync("parts/{part.name}") }
+  entry.names(number, part.serial) and not @root.exists("parts/{part.name}/{withdrawal_file}")
+}
+
+// Call this before changing a part that `locate` found.
+pub fn Shop.adopt(self, name_lock: NameLock, location: Location) {
+  part = location.placed.part
+  if @is_last_copy(location.number, part) { return }
+
+  entry = @entry(part.name) else fail @misdirected(part.name)
+  seen = Sighting { status: location.status, number: location.number, serial: part.serial }
+  _entries = @lock_entries()
+  is_recorded = @archived_under(part.name) is not none
+  if @counting(part.name, entry, [seen], is_recorded) is none { fail Moved {} }
+  name_lock.save_entry(entry.passed_to(seen.number, seen.serial))
+}
+
+// Each lock keeps files open, and a plate may have thousands of parts.
+const names_at_once = 200
+
+// Adopts that plate's copies of these parts, or fails if others count. Call it with no lock held.
+fn Shop.adopt_all(self, status: Status, number: PlateNumber, names: [Name]) {
+  for batch in names.sorted().chunks(names_at_once) {
+    @adopt_batch(status, number, batch.map(name => @lock_name(name)))
+  }
+}
+
+fn Shop.adopt_batch(self, status: Status, number: PlateNumber, name_locks: [NameLock]) {
+  entries = Map.of(name_locks, name_lock => {
+    (name_lock.name, @entry(name_lock.name) else Entry { plate: number, serials: [] })
+  })
+
+  sightings = @sightings(entries)
+  if not @root.exists("{status.name}/{number}") { fail Moved {} }
+
+  _entries = @lock_entries()
+  recorded = @recorded_names()
+  var outdated = List<(Name, PlateNumber?)>(), adopted = Map<Name, Entry>()
+  for name_lock in name_locks {
+    name = name_lock.name
+    if @withdrawn_from(name_lock) is not none {
+      outdated.push((name, none))
+      continue
+    }
+
+    seen = @counting(name, entries[name], sightings[name], recorded.has(name)) else {
+      outdated.push((name, recorded.get(name) else fail Moved {}))
+      continue
+    }
+
+    if (seen.status, seen.number) != (status, number) {
+      outdated.push((name, seen.number))
+    } else if not entries[name].names(number, seen.serial) {
+      adopted[name] = entries[name].passed_to(number, seen.serial)
+    }
+  }
+
+  if not outdated.is_empty() {
+    fail Outdated { folder: @root.name_of("{status.name}/{number}"), parts: outdated }
+  }
+
+  for name_lock in name_locks {
+    name_lock.save_entry(adopted.get(name_lock.name) else continue)
+  }
+}
