@@ -1,7 +1,10 @@
 #!/usr/bin/env python3
 """Runs each command on the largest plate, with the largest and the most intricate outlines."""
+import json
 import os
+import resource
 import subprocess
+from pathlib import Path
 
 SIDE = 2000
 
@@ -48,3 +51,22 @@ assert "plate=5 " in plate("revise", "teeth", "--alloy=IN718", "--plate=5")
 for name in ["n" * 200, "comb", "teeth"]:
     assert "status=withdrawn" in plate("withdraw", name)
 assert len(plate("list").splitlines()) == 2
+
+# A plate with more parts than a process may have open files is put back, renumbered and sealed.
+os.environ["PLATE_SHOP"] = "many"
+plate("init", "--width=40", "--depth=40", "--max-height=10000", "--clearance=0")
+submit("p0", ["#"])
+saved = json.loads(Path("many/open/1/plate.json").read_text())
+first = saved["parts"].pop()
+del first["part"]["serial"]  # As older versions left it, which makes every part doubtful.
+for index in range(1600):
+    part = {**first["part"], "name": f"p{index}"}
+    spot = {**first["spot"], "x": index % 40, "y": index // 40}
+    saved["parts"].append({**first, "part": part, "spot": spot})
+    os.makedirs(f"many/parts/p{index}", exist_ok=True)
+    Path(f"many/parts/p{index}/last.json").write_text('{"plate":1}')
+Path("many/open/1/plate.json").write_text(json.dumps(saved))
+os.rename("many/open/1", "many/sealed/7")
+resource.setrlimit(resource.RLIMIT_NOFILE, (1024, 1024))
+assert plate("draw", "7").count("<title>") == 1600
+assert Path(plate("seal", "7").strip()).exists()
