@@ -112,10 +112,12 @@ fn Shop.counting(
   sightings: [Sighting],
   is_recorded: Bool,
 ) -> Sighting? {
+  claim if succeeds and not is_recorded { (result is none) == sightings.is_empty() }
+
+  if not is_recorded { return entry.latest(sightings) }
+
   entry.latest(sightings.filter(seen => {
-    not is_recorded
-      or entry.names(seen.number, seen.serial)
-      or not entry.is_sure() and @looks_drawn(name, seen)
+    entry.names(seen.number, seen.serial) or not entry.is_sure() and @looks_drawn(name, seen)
   }))
 }
 

@@ -6,7 +6,7 @@ import ./outline { Outline }
 import ./part { Millimetres, Name, Part, Placed }
 import ./planning { Obstacle, Search }
 import ./plate { Change, Plate, Proposal }
-import ./shop { Location, Moved, NameLock, PartWithdrawn, PlateNumber, Shop, Status }
+import ./shop { Damaged, Location, Moved, NameLock, PartWithdrawn, PlateNumber, Shop, Status }
 import ./submission { PlateSealed, Receipt, fail_if_sealed, find, lock_part }
 
 pub data Withdrawal { name: Name, number: PlateNumber, saved_seconds: Int }
@@ -250,13 +250,13 @@ fn try_named(
   // There's a receipt just when that plate took the part, and nothing is refused after that.
   claim if succeeds { (result is not none) == is_taken() }
   claim if succeeds and result is some(receipt) { receipt.location.number == number }
-  claim if fails and is_taken() { fails io.Error }
+  claim if fails and is_taken() { fails io.Error or fails Damaged }
 
   (name, is_pinned) = (part.name, location.placed.is_pinned)
   seen = if number == location.number {
     try read_home(shop, location)
   } else {
-    try read_other(shop, location, number)
+    try read_other(shop, location, name, number)
   }
 
   var search = Search(part, is_pinned)
@@ -321,14 +321,15 @@ fn read_home(shop: Shop, location: Location) -> Plate? {
 
 // Reads another open plate with no lock, or fails with what has become of it. Returns none if it's
 // the part's own plate, which has just been given that number.
-fn read_other(shop: Shop, location: Location, number: PlateNumber) -> Plate? {
+fn read_other(shop: Shop, location: Location, name: Name, number: PlateNumber) -> Plate? {
+  claim if succeeds and result is some(plate) { plate.find(name) is none }
+
   (status, plate) = if shop.peek(number) is some(open) {
     (Status.open, open)
   } else {
     shop.read_plate(number) else fail shop.absent(number)
   }
 
-  name = location.placed.part.name
   has_name = plate.find(name) is not none
   if has_name and read_home(shop, location) is none { return none }
   if status == :sealed { fail PlateSealed { number } }
