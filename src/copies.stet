@@ -37,23 +37,38 @@ fn Entry.latest(self, sightings: [Sighting]) -> Sighting? {
 }
 
 fn Shop.entry(self, name: Name) -> Entry? {
-  read_json<Entry>(@root, "parts/{name}/{pointer_file}") catch io.Error { reason: :missing, .. } {
+  read_json<Entry>(@root, "parts/{name}/{entry_file}") catch io.Error { reason: :missing, .. } {
     return none
   }
 }
 
 fn NameLock.save_entry(self, entry: Entry) {
-  @locked.folder.save(pointer_file, json.encode(entry) + "\n")
+  @locked.folder.save(entry_file, json.encode(entry) + "\n")
 }
 
 // This is held while a plate is checked and drawn, and while a name passes to another copy. So
 // whoever passes it on sees every drawing. Take it after a plate's lock, and before a record's.
 fn Shop.lock_entries(self) -> Locked { Locked(@root.subfolder("parts")) }
 
+spec fn was_unrecorded(name: Name) -> Bool { last Shop.archived_under(name: name) returned none }
+
 // Call this before each try at a plate, and give the part the serial that it returns. A name with
 // no entry is then on no plate, whatever fails, so a new part doesn't take a search of every plate
 // that was ever sealed.
 pub fn Shop.enter(self, name_lock: NameLock, number: PlateNumber) -> Serial {
+  claim before Shop.archived_under { Shop.lock_entries returned _ }
+  claim before NameLock.save_entry { Shop.entry returned none or was_unrecorded(name_lock.name) }
+
+  // No earlier copy has that serial, and it's saved as the last.
+  claim if succeeds {
+    result != no_serial
+      and (every Shop.entry returned found {
+        if found is some(entry) { not entry.serials.has(result) }
+      })
+      and last NameLock.save_entry(name_lock, saved) returned _
+      and saved.serials.last() == result
+  }
+
   earlier = @entry(name_lock.name) else {
     name_lock.save_entry(Entry { plate: number, serials: [1] })
     return 1
@@ -74,7 +89,7 @@ pub fn Shop.clear(self, name_lock: NameLock) {
   var entry = @entry(name_lock.name) else return
   _ = entry.serials.pop()
   if entry.serials.is_empty() {
-    name_lock.locked.folder.remove(pointer_file, durable: false)
+    name_lock.locked.folder.remove(entry_file, durable: false)
   } else {
     name_lock.save_entry(entry)
   }
@@ -131,6 +146,14 @@ fn Shop.looks_drawn(self, name: Name, seen: Sighting) -> Bool {
 
 // Whether the name's entry has this as its last copy, and it hasn't been withdrawn.
 fn Shop.is_last_copy(self, number: PlateNumber, part: Part) -> Bool {
+  claim if succeeds and result {
+    last Shop.entry(name: part.name) returned some(entry)
+      and entry.serials.last() == part.serial
+      and (part.serial != no_serial or entry.plate == number)
+      and last io.Folder.exists(_, path) returned false
+      and path == "parts/{part.name}/{withdrawal_file}"
+  }
+
   entry = @entry(part.name) else return false
 
   // Whoever adopted it may have been killed before making that durable.
@@ -140,6 +163,19 @@ fn Shop.is_last_copy(self, number: PlateNumber, part: Part) -> Bool {
 
 // Call this before changing a part that `locate` found.
 pub fn Shop.adopt(self, name_lock: NameLock, location: Location) {
+  // A recorded name only passes to a copy that may be the one that was drawn.
+  claim before Shop.archived_under { Shop.lock_entries returned _ }
+  claim before NameLock.save_entry {
+    was_unrecorded(location.placed.part.name)
+      or last Shop.counting(is_recorded: true) returned some(_)
+  }
+
+  claim if succeeds {
+    Shop.is_last_copy(_, location.number, location.placed.part) returned true
+      or last NameLock.save_entry(name_lock, saved) returned _
+        and saved.names(location.number, location.placed.part.serial)
+  }
+
   part = location.placed.part
   if @is_last_copy(location.number, part) { return }
 

@@ -40,6 +40,7 @@ pub fn withdraw(shop: Shop, name: Name) -> Withdrawal {
     name_lock.name == name
       and last find(name_lock: name_lock) returned found
       and number == found.number
+      and Shop.adopt(_, name_lock, found) returned _
   }
 
   // It only succeeds if the part has been withdrawn, and it's only refused if this did nothing.
@@ -72,6 +73,11 @@ pub fn revise(shop: Shop, name: Name, revision: Revision, named: PlateNumber?) -
       and not found.placed.is_pinned
       and search.part != Part { ..found.placed.part, due: search.part.due }
   }
+
+  // Only a name's last copy is revised.
+  claim before try_in_place(_, location, _) { last Shop.adopt(location: location) returned _ }
+  claim before try_anywhere(_, _, location, _, _) { last Shop.adopt(location: location) returned _ }
+  claim before try_named(_, _, location, _, _) { last Shop.adopt(location: location) returned _ }
 
   // The first try that succeeds is the last, and gives the receipt.
   claim before try_in_place { not is_revised() }

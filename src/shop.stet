@@ -28,7 +28,7 @@ const folders: List<Text> = ["open", "sealed", "parts"]
 const printer_file = "printer.json"
 const plate_file = "plate.json"
 const drawing_file = "layout.svg"
-const pointer_file = "last.json"
+const entry_file = "last.json"
 const withdrawal_file = "withdrawn.json"
 
 // Work in progress lies among the operator's files, so its name ends as none of theirs would.
@@ -102,7 +102,7 @@ fn is_shop(root: io.Folder) -> Bool {
       names_under(root, folder).any(name => number_named(name) is not none)
     })
     or names_under(root, "parts").any(name => {
-      names_under(root, "parts/{name}").any(file => file == pointer_file or file == withdrawal_file)
+      names_under(root, "parts/{name}").any(file => file == entry_file or file == withdrawal_file)
     })
 }
 
@@ -530,6 +530,12 @@ fn Shop.try_to_draw(self, number: PlateNumber, earlier: Earlier) -> Text {
     titled == number and last Shop.load_locked(locked: held) returned some(plate) and drawn == plate
   }
 
+  // Every part that's drawn was seen to be its name's last copy, under the entries' lock.
+  claim before Shop.is_last_copy { Shop.lock_entries returned _ }
+  claim before Shop.save_drawing(_, _, _, drawn, _) {
+    every placed in drawn.parts { Shop.is_last_copy(_, number, placed.part) returned true }
+  }
+
   claim if succeeds {
     last Shop.save_drawing(earlier: earlier) returned svg and result == svg
   }
@@ -545,7 +551,13 @@ fn Shop.try_to_draw(self, number: PlateNumber, earlier: Earlier) -> Text {
 
   _entries = @lock_entries()
   var doubted = List<Name>()
-  for placed in plate.parts {
+  for index, placed in plate.parts {
+    invariant if doubted.is_empty() {
+      every i in 0..index {
+        Shop.is_last_copy(_, number, plate.parts[i].part) returned true
+      }
+    }
+
     if not @is_last_copy(number, placed.part) { doubted.push(placed.part.name) }
   }
 
@@ -630,7 +642,7 @@ pub fn Shop.lock_known_name(self, name: Name) -> NameLock? {
 // The failure for a part that was seen on a plate, but that `locate` doesn't find.
 pub fn Shop.misdirected(self, name: Name) -> Damaged {
   Damaged {
-    file: @root.name_of("parts/{name}/{pointer_file}"),
+    file: @root.name_of("parts/{name}/{entry_file}"),
     why: "it doesn't name the part's plate",
   }
 }
