@@ -1,9 +1,9 @@
 # Notes
 
 ## Open questions
-- Should `revise --plate` move a pinned part? The ticket says that the part goes on that plate, and
-  doesn't mention pins. Rule 4 says that a pinned part is never moved, so for now it's refused with
-  "pinned", and has to be unpinned first.
+- What if the newer copy of a part is itself out of the shop, with no drawing, when the older one is put
+  back? For now the older one counts. Once it's drawn, revised or withdrawn it's the newer of the two, so
+  the other plate is refused if that's put back too.
 
 ## Rules that must always hold
 1. All the parts on a plate are of one alloy.
@@ -12,7 +12,8 @@
    change its plate. No rearrangement, race or crash does.
 4. While my part is pinned, it's neither moved nor turned.
 5. If I submit while the operator seals, my part is on the sealed drawing or on another plate.
-6. My part is placed once, however often my script submits it.
+6. My part is placed once, however often my script submits it, unless its plate is taken out of the shop
+   with no drawing.
 7. Of the plates where the search finds room, my part goes on the one where it adds the least time,
    unless I name its plate.
 8. Once I have a drawing headed "(sealed)", from `seal` or from `draw`, archiving that plate never gets
@@ -98,6 +99,11 @@
 - If a command is killed just after a plate's last part has left, the empty folder may stay until a
   `seal`, a `draw` or a `--plate` names it. If it's deleted before that, they say that there's no such
   plate, and not "empty". Its number stays used.
+- A command on a part's name acts on the copy that counts. An outdated copy still takes up its room, is
+  counted by `list` and shows when its open plate is drawn.
+- A `seal` that's refused for an outdated part leaves the plate in sealed/, so that no part joins it. If
+  sealed/ has that number already, it stays in open/.
+- Seals of different plates, and draws of sealed ones, take turns to save their drawings.
 - The shop remembers the names that were on a drawing. So a part that joined a reopened plate is
   remembered only once that plate is sealed again.
 - A submission that died before placing its part leaves its name free.
@@ -115,3 +121,5 @@
   where its entry says, every plate and record is searched, and a damaged one stops that. A missing
   entry is reported if the part is on an open plate. If it's on a sealed or archived one, or was
   withdrawn, its name is free.
+- Drawing a sealed plate reads its parts' entries. A damaged one stops that, and a missing one is made
+  again.

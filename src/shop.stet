@@ -4,7 +4,7 @@
 //   open/N/plate.json
 //   sealed/N/plate.json
 //   sealed/N/layout.svg
-//   parts/NAME/last.json        the last plate that the part was offered to, and its copies
+//   parts/NAME/last.json        the name's entry, which src/copies.stet explains
 //   parts/NAME/withdrawn.json   the plate that it was withdrawn from
 //   drawn/N/                    the names on the plate's drawing, which outlast its folder
 //   drawn/N/emptied/            the folder of a plate that lost its last part
