@@ -2764,3 +2764,11 @@ test "both copies are sealed, revised and withdrawn at once" with scenarios {
     expect strut_count() == answers[2].exit_code
   })
 }
+
+test "an entry that leaves no serial for a new copy is reported as damaged" with scenarios {
+  with_shop(() => {
+    write_file("shop/parts/a/last.json", `{"plate":1,"serials":[9223372036854775807]}`)
+    expect run_command(submitting("a", "cube"))
+      == failure(3, "shop/parts/a/last.json is damaged: it has a serial that's too high")
+  })
+}
