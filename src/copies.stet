@@ -78,7 +78,15 @@ pub fn Shop.enter(self, name_lock: NameLock, number: PlateNumber) -> Serial {
   _entries = @lock_entries()
   if @archived_under(name_lock.name) is not none { fail Moved {} }
 
-  serial = (earlier.serials.max() else no_serial) + 1
+  highest = earlier.serials.max() else no_serial
+  if highest == Int.max_value() {
+    fail Damaged {
+      file: name_lock.locked.folder.name_of(entry_file),
+      why: "it has a serial that's too high",
+    }
+  }
+
+  serial = highest + 1
   name_lock.save_entry(earlier.passed_to(number, serial))
   serial
 }
