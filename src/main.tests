@@ -6,6 +6,12 @@ import server/scenarios {
   CommandResult, check_all_or_nothing, check_concurrent, main_host, read_file, run_command,
   write_file,
 }
+import ./scenes/helpers/commands { open_plate_count, output, state, submitting }
+import ./scenes/helpers/files { drawing_of, is_drawn, names_in, tree }
+import ./scenes/helpers/refusals {
+  archived_part, archived_plate, empty_plate, failure, kept_off, must_move, no_room, on_plate_3,
+  other_alloy, outdated, pinned_part, refusal, withdrawn_part,
+}
 
 // Runs a scene in a shop whose plates are 8 by 2 cells, with a clearance of 1.
 fn with_shop(scene: fn()) { with_printer("--width 8 --depth 2 --clearance 1", scene) }
@@ -23,28 +29,9 @@ fn with_printer(options: Str, scene: fn()) {
   })
 }
 
-fn submitting(name: Str, file: Str, height: Str = "10", alloy: Str = "Ti64") -> Text {
-  "submit {name} {file} --height {height} --alloy {alloy} --due 2027-03-15"
-}
-
-// Runs a command that has to succeed, and returns what it printed.
-fn output(arguments: Str) -> ignorable Text {
-  result = run_command(arguments)
-  expect (result.exit_code, result.stderr) == (0, "")
-  result.stdout.trim_end()
-}
-
 // Renames with no lock and no sync, as mv does.
 fn rename_by_hand(from: Path, to: Path) {
   main_host().run_function(() => io.rename(from, to, durable: false) catch e { panic("{e}") })
-}
-
-fn names_in(folder: Path) -> List<Text> {
-  main_host().run_function(() => io.list_names(folder) catch e { panic("{e}") })
-}
-
-fn failure(exit_code: Int, message: Str) -> CommandResult {
-  CommandResult { exit_code, stderr: "plate: {message}\n" }
 }
 
 test "parts share a plate if they have its alloy and there's room" with scenarios {
@@ -608,12 +595,6 @@ test "a pin that comes during a search stops the move that it planned" with scen
   })
 }
 
-fn drawing_of(number: Int) -> Text {
-  read_file("shop/sealed/{number}/layout.svg") else panic("the plate has no drawing")
-}
-
-fn is_drawn(name: Str, number: Int) -> Bool { drawing_of(number).contains("<title>{name}</title>") }
-
 test "a sealed plate is drawn, and takes no more parts" with scenarios {
   with_shop(() => {
     output(submitting("a", "cube"))
@@ -773,8 +754,6 @@ fn Action.arguments(self) -> Text {
   }
 }
 
-const state: List<Text> = ["list", "find a", "find b", "find c", "find d", "find e"]
-
 test "two commands at once act as if one ran after the other" (first: Action, second: Action)
     with scenarios {
   with_shop(() => {
@@ -910,14 +889,6 @@ fn with_archived_plate(scene: fn()) {
     scene()
   })
 }
-
-fn archived_plate(number: Int) -> CommandResult { failure(1, "plate {number} is archived") }
-
-fn archived_part(name: Str, number: Int) -> CommandResult {
-  failure(1, "{name} is on plate {number}, which is archived. A reprint needs a new name")
-}
-
-fn open_plate_count() -> Int { output("list").lines().size - 1 }
 
 fn delete_by_hand(folder: Path) {
   main_host().run_function(() => io.remove_tree(folder, durable: false) catch e { panic("{e}") })
@@ -1336,12 +1307,6 @@ test "no command finds a sound shop damaged because a plate is taken out meanwhi
   })
 }
 
-fn withdrawn_part(name: Str, number: Int) -> CommandResult {
-  failure(1, "{name} was withdrawn from plate {number}")
-}
-
-fn empty_plate(number: Int) -> CommandResult { failure(1, "plate {number} is empty") }
-
 test "a withdrawal moves nothing else, and says how much time it saved" with scenarios {
   with_shop(() => {
     output(submitting("a", "cube", "20") + each("", " --pin"))
@@ -1457,10 +1422,6 @@ test "the ticket's shop is withdrawn from and revised" with scenarios {
           4  316L       1       2%    10 mm  2h31m  2027-03-10
       """
   })
-}
-
-fn pinned_part(name: Str, number: Int) -> CommandResult {
-  failure(1, "{name} is pinned on plate {number}, and its new version can't lie there")
 }
 
 test "a revision is checked as a submission is" with scenarios {
@@ -1789,31 +1750,6 @@ test "parts swap plates, and one is revised twice, while the operator seals" wit
   })
 }
 
-fn kept_off(name: Str, number: Int, why: Str, is_pinned: Bool = false) -> CommandResult {
-  failure(
-    1,
-    "{name} {if is_pinned { "is pinned, and " } else { "" }}can't go on plate {number}: {why}",
-  )
-}
-
-const other_alloy = "the other parts there are of a different alloy"
-const no_room = "the search found no room there"
-const must_move = "it would have to move"
-
-// Runs a revision that's to be refused, and checks that none of the first plates has changed.
-fn refusal(arguments: Str) -> CommandResult {
-  before = plate_files()
-  answer = run_command("revise {arguments}")
-  expect plate_files() == before
-  answer
-}
-
-fn plate_files() -> List<Text?> {
-  [1, 2, 3, 4, 5].flat_map(number => {
-    shop.Status.all.map(status => read_file("shop/{status.name}/{number}/plate.json"))
-  })
-}
-
 test "the ticket's parts are sent to chosen plates" with scenarios {
   with_printer("--width 20 --depth 10 --clearance 1", () => {
     write_file("bracket", "######\n##\n##\n")
@@ -2100,12 +2036,6 @@ test "parts are sent opposite ways and to the last room, while the operator seal
   })
 }
 
-// Everything under a folder, with what each file holds.
-fn tree(folder: Path) -> Map<Text, Text?> {
-  entries = main_host().run_function(() => io.walk(folder, _ => true) catch e { panic("{e}") })
-  Map.of(entries, entry => (entry.name, read_file("{folder}/{entry.name}")))
-}
-
 test "a plate that's set aside as next is left alone when another is opened" with scenarios {
   with_shop(() => {
     output(submitting("strut", "cube"))
@@ -2351,10 +2281,6 @@ test "a draw never seals an open plate, or changes a drawing that's remembered" 
   })
 }
 
-fn outdated(folder: Str, why: Str) -> CommandResult {
-  failure(3, "shop/{folder} can't be drawn: {why}. README.md says how to carry on")
-}
-
 // Runs a scene in which strut is on plate 3, and also on plate 1, which was set aside meanwhile.
 fn with_two_struts(scene: fn()) {
   with_shop(() => {
@@ -2588,8 +2514,6 @@ fn with_old_strut(folder: Str, scene: fn()) {
 }
 
 fn record_old_strut() { write_file("shop/drawn/3/1.json", `{"names":["strut"]}`) }
-
-const on_plate_3 = "strut has since been placed on plate 3"
 
 test "an older version's plate isn't drawn if its part has since been withdrawn" with scenarios {
   with_old_strut("open/1", () => {
