@@ -1,6 +1,5 @@
 // These tests run the real main on a simulated machine.
 import io
-import sim
 import tasks
 import server/scenarios {
   CommandResult, check_all_or_nothing, check_concurrent, main_host, read_file, run_command,
@@ -8,6 +7,9 @@ import server/scenarios {
 }
 import ./scenes/helpers/commands { open_plate_count, output, state, submitting }
 import ./scenes/helpers/files { drawing_of, is_drawn, names_in, tree }
+import ./scenes/helpers/pausing {
+  answer_despite, operation_limit, outputs_despite, run_paused, run_paused_at,
+}
 import ./scenes/helpers/refusals {
   archived_part, archived_plate, empty_plate, failure, kept_off, must_move, no_room, on_plate_3,
   other_alloy, outdated, pinned_part, refusal, withdrawn_part,
@@ -515,7 +517,7 @@ test "a submission that loses a race doesn't read the sealed plates" with scenar
     output("seal 1")
     write_file("shop/sealed/1/plate.json", "unreadable")
     (first, second) =
-      paused_for(submitting("b", "cube"), () => output(submitting("c", "cube"))) else return
+      outputs_despite(submitting("b", "cube"), () => output(submitting("c", "cube"))) else return
     expect first.contains("plate=2") and second.contains("plate=2")
   })
 }
@@ -646,26 +648,16 @@ test "the open plates are listed by their most urgent parts" with scenarios {
   })
 }
 
-fn seal_first_plate(by_hand: Bool) {
-  if by_hand { rename_by_hand("shop/open/1", "shop/sealed/1") }
-  output("seal 1")
-}
-
 test "a submission that's overtaken by a seal is on the drawing or on another plate"
     with scenarios {
   with_shop(() => {
     output(submitting("a", "cube"))
     by_hand = each(false, true)
-    operation = each(1..=150)
-    (receipt, sealing) = sim.pause_at_file_operation(
-      operation,
-      5s,
-      () => output(submitting("b", "cube")),
-      _ => seal_first_plate(by_hand),
-    )
+    (receipt, _) = outputs_despite(submitting("b", "cube"), () => {
+      if by_hand { rename_by_hand("shop/open/1", "shop/sealed/1") }
+      output("seal 1")
+    }) else return
 
-    if operation == 150 { expect sealing is none }  // So no operation was left out.
-    if sealing is none { return }
     expect is_drawn("a", 1)
     expect is_drawn("b", 1) == receipt.contains("plate=1")
     if not is_drawn("b", 1) {
@@ -675,21 +667,10 @@ test "a submission that's overtaken by a seal is on the drawing or on another pl
   })
 }
 
-// Pauses the command at each of its file operations in turn, and lets others act meanwhile. Returns
-// what each side printed, or none if the command had finished by then.
-fn paused_for(arguments: Str, others: concurrent fn() -> Text) -> (Text, Text)? {
-  operation = each(1..=150)
-  (paused, overtaking) =
-    sim.pause_at_file_operation(operation, 5s, () => output(arguments), _ => others())
-
-  if operation == 150 { expect overtaking is none }  // So no operation was left out.
-  (paused, try overtaking)
-}
-
 test "a part that's sent again while its plate is being sealed isn't placed twice" with scenarios {
   with_shop(() => {
     output(submitting("a", "cube"))
-    (receipt, _) = paused_for(submitting("a", "cube"), () => output("seal 1")) else return
+    (receipt, _) = outputs_despite(submitting("a", "cube"), () => output("seal 1")) else return
     expect receipt.contains("plate=1") and output("list").lines().size == 1
   })
 }
@@ -699,7 +680,7 @@ test "a submission isn't lost if its plate is taken away, even if the number is 
   with_shop(() => {
     output(submitting("a", "cube"))
     is_number_freed = each(false, true)
-    race = paused_for(submitting("b", "cube"), () => {
+    race = outputs_despite(submitting("b", "cube"), () => {
       if is_number_freed {
         rename_by_hand("shop/open/1", "shop/sealed/1")
         output("draw 1")
@@ -764,7 +745,7 @@ test "two commands at once act as if one ran after the other" (first: Action, se
 
 test "scripts that each begin with init can start at once" with scenarios {
   scenarios.run(main, autostart: false, () => {
-    if paused_for("init", () => output("init")) is none { return }
+    if outputs_despite("init", () => output("init")) is none { return }
     expect output("list").starts_with("plate")
   })
 }
@@ -841,7 +822,7 @@ test "whatever fails, a rearrangement or an unpin happens wholly or not at all" 
 }
 
 fn overtaken(first: Shuffle, second: Shuffle) -> (Text, Text)? {
-  paused_for(first.arguments(), () => output(second.arguments()))
+  outputs_despite(first.arguments(), () => output(second.arguments()))
 }
 
 // Returns what the brick's submission and the other command printed, whichever is overtaken.
@@ -1126,18 +1107,11 @@ test "a plate that's taken out during its seal is remembered just if it gets its
   with_shop(() => {
     output(submitting("a", "cube"))
     rename_by_hand("shop/open/1", "shop/sealed/1")
-    operation = each(1..=150)
-    (sealing, resent) = sim.pause_at_file_operation(
-      operation,
-      5s,
-      () => run_command("seal 1"),
-      _ => {
-        rename_by_hand("shop/sealed/1", "archive")
-        run_command(submitting("a", "cube"))
-      },
-    )
+    (sealing, resent) = run_paused("seal 1", () => {
+      rename_by_hand("shop/sealed/1", "archive")
+      run_command(submitting("a", "cube"))
+    })
 
-    if operation == 150 { expect resent is none }  // So no operation was left out.
     expect_printed_once("a", resent else return)
 
     // A seal that hadn't begun finds the new plate 1.
@@ -1153,20 +1127,12 @@ test "a submission that's overtaken by archiving takes neither a drawn name nor 
     // It's sent before the other script's a, or after it, or it's another part.
     (name, is_first_to_come) = each(("a", true), ("a", false), ("b", true))
     if not is_first_to_come { output(submitting("a", "cube")) }
-    operation = each(1..=150)
-    (sent, archiving) = sim.pause_at_file_operation(
-      operation,
-      5s,
-      () => run_command(submitting(name, "cube")),
-      _ => {
-        output(submitting("a", "cube"))
-        output("seal 1")
-        rename_by_hand("shop/sealed/1", "archive")
-      },
-    )
+    sent = answer_despite(submitting(name, "cube"), () => {
+      output(submitting("a", "cube"))
+      output("seal 1")
+      rename_by_hand("shop/sealed/1", "archive")
+    }) else return
 
-    if operation == 150 { expect archiving is none }  // So no operation was left out.
-    if archiving is none { return }
     if is_on_archived_drawing(name) {
       expect sent.stdout.contains("plate=1 ") or sent == archived_part(name, 1)
       expect open_plate_count() == 0
@@ -1276,7 +1242,7 @@ test "a part that's sent again while its open plate is taken out isn't said to b
     with scenarios {
   with_shop(() => {
     output(submitting("a", "peg"))
-    (receipt, _) = paused_for(submitting("a", "peg"), () => {
+    (receipt, _) = outputs_despite(submitting("a", "peg"), () => {
       rename_by_hand("shop/open/1", "scrapped")
       output("list")
     }) else return
@@ -1291,18 +1257,11 @@ test "no command finds a sound shop damaged because a plate is taken out meanwhi
     command =
       each(submitting("a", "peg"), submitting("b", "peg"), "find a", "pin a", "list", "draw 1")
     is_archived = each(false, true)
-    operation = each(1..=150)
-    (answer, removal) = sim.pause_at_file_operation(
-      operation,
-      5s,
-      () => run_command(command),
-      _ => {
-        if is_archived { output("seal 1") }
-        rename_by_hand(if is_archived { "shop/sealed/1" } else { "shop/open/1" }, "archive")
-      },
-    )
+    (answer, _) = run_paused(command, () => {
+      if is_archived { output("seal 1") }
+      rename_by_hand(if is_archived { "shop/sealed/1" } else { "shop/open/1" }, "archive")
+    })
 
-    if operation == 150 { expect removal is none }  // So no operation was left out.
     expect answer.exit_code is 0 | 1
   })
 }
@@ -1562,22 +1521,15 @@ test "an amendment that's overtaken by a seal of either plate gives a true answe
     (amendment, sealed) =
       each((Amendment.withdraw, 1), (:stay, 1), (:move, 1), (:move, 2), (:open, 1))
     by_hand = each(false, true)
-    operation = each(1..=200)
-    (answer, sealing) = sim.pause_at_file_operation(
-      operation,
-      5s,
-      () => run_command(amendment.arguments),
-      _ => {
-        if by_hand {
-          rename_if_there("shop/open/{sealed}", "shop/sealed/{sealed}")
-        }
+    (answer, sealing) = run_paused(amendment.arguments, () => {
+      if by_hand {
+        rename_if_there("shop/open/{sealed}", "shop/sealed/{sealed}")
+      }
 
-        _ = run_command("seal {sealed}")
-        read_file("shop/sealed/{sealed}/layout.svg")
-      },
-    )
+      _ = run_command("seal {sealed}")
+      read_file("shop/sealed/{sealed}/layout.svg")
+    })
 
-    if operation == 200 { expect sealing is none }  // So no operation was left out.
     first_drawing = sealing else return
     versions = drawn_versions()
     expect read_file("shop/sealed/{sealed}/layout.svg") == first_drawing
@@ -1884,24 +1836,6 @@ fn sending_to(number: Int) -> Text {
   "revise a --height 7 --plate {number} --alloy {if number == 1 { "Ti64" } else { "316L" }}"
 }
 
-// Runs a command that's paused at each of its file operations in turn, while others act. Returns
-// none if it had finished by then.
-fn answer_despite(arguments: Str, others: concurrent fn()) -> CommandResult? {
-  operation = each(1..=200)
-  (answer, overtaking) = sim.pause_at_file_operation(
-    operation,
-    5s,
-    () => run_command(arguments),
-    _ => {
-      others()
-      true
-    },
-  )
-
-  if operation == 200 { expect overtaking is none }  // So no operation was left out.
-  if overtaking is none { none } else { answer }
-}
-
 test "a part that's sent while either plate is sealed goes on the named one, or stays as it was"
     with scenarios {
   set_time_limit(120s)
@@ -2163,24 +2097,13 @@ fn check_with_each_shift(command: Str) {
     shift.carry_out()
     after = Outcome(run_command(command))
 
-    for operation in 1..=300 {
+    for operation in 1..=operation_limit {
       restore_shop(start)
-      (paused, moving) = sim.pause_at_file_operation(
-        operation,
-        5s,
-        () => run_command(command),
-        _ => {
-          shift.carry_out()
-          true
-        },
-      )
-
+      (paused, moving) = run_paused_at(operation, command, () => shift.carry_out())
       if moving is none { return }
       outcome = Outcome(paused)
       if outcome != before { expect (operation, outcome) == (operation, after) }
     }
-
-    panic("some operations were left out")
   })
 }
 
