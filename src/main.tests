@@ -1,10 +1,9 @@
 // These tests run the real main on a simulated machine.
-import io
 import tasks
 import server/scenarios {
-  CommandResult, check_all_or_nothing, check_concurrent, main_host, read_file, run_command,
-  write_file,
+  CommandResult, check_all_or_nothing, check_concurrent, read_file, run_command, write_file,
 }
+import ./scenes/helpers/by_hand { delete_by_hand, move_by_hand }
 import ./scenes/helpers/commands { open_plate_count, output, state, submitting }
 import ./scenes/helpers/files { drawing_of, is_drawn, names_in, tree }
 import ./scenes/helpers/pausing {
@@ -29,11 +28,6 @@ fn with_printer(options: Str, scene: fn()) {
     expect run_command("init {options}") == CommandResult {}
     scene()
   })
-}
-
-// Renames with no lock and no sync, as mv does.
-fn rename_by_hand(from: Path, to: Path) {
-  main_host().run_function(() => io.rename(from, to, durable: false) catch e { panic("{e}") })
 }
 
 test "parts share a plate if they have its alloy and there's room" with scenarios {
@@ -347,7 +341,7 @@ test "a damaged plate is reported, and left as it is" with scenarios {
 test "an open plate isn't said to be absent because sealed/ was moved away" with scenarios {
   with_shop(() => {
     output(submitting("a", "cube"))
-    rename_by_hand("shop/sealed", "shop/archive")
+    move_by_hand("shop/sealed", "shop/archive")
     expect run_command("seal 1") == failure(3, "shop/sealed is damaged: it's missing")
   })
 }
@@ -355,7 +349,7 @@ test "an open plate isn't said to be absent because sealed/ was moved away" with
 test "init doesn't give another printer to plates that have lost theirs" with scenarios {
   with_shop(() => {
     output(submitting("a", "cube"))
-    rename_by_hand("shop/printer.json", "shop/lost")
+    move_by_hand("shop/printer.json", "shop/lost")
     expect run_command("init --cell 0.1 --clearance 0")
       == failure(3, "shop/printer.json is damaged: it's missing")
   })
@@ -378,13 +372,13 @@ test "whichever piece of a shop is missing, every command reports it and changes
     before = state.map(command => run_command(command))
 
     piece = each("printer.json", "open", "sealed", "parts")
-    rename_by_hand("shop/{piece}", "shop/lost")
+    move_by_hand("shop/{piece}", "shop/lost")
     commands = Action.all.map(action => action.arguments()) + state + ["draw 1", "unpin b"]
     for command in commands + [submitting("a", "cube"), "init"] {
       expect run_command(command) == failure(3, "shop/{piece} is damaged: it's missing")
     }
 
-    rename_by_hand("shop/lost", "shop/{piece}")
+    move_by_hand("shop/lost", "shop/{piece}")
     expect state.map(command => run_command(command)) == before
   })
 }
@@ -395,7 +389,7 @@ test "once a shop has taken a part it stays a shop, whatever becomes of its plat
     match each("sealed", "archived", "archived with no record", "emptied", "set aside") {
       "sealed" => output("seal 1")
       "emptied" => output("withdraw a")
-      "set aside" => rename_by_hand("shop/open/1", "held")
+      "set aside" => move_by_hand("shop/open/1", "held")
       fate => {
         output("seal 1")
         delete_by_hand("shop/sealed/1")
@@ -407,7 +401,7 @@ test "once a shop has taken a part it stays a shop, whatever becomes of its plat
     if names_in("shop").has("drawn") and each(false, true) { delete_by_hand("shop/parts/a") }
 
     piece = each("printer.json", "open", "sealed", "parts")
-    rename_by_hand("shop/{piece}", "lost")
+    move_by_hand("shop/{piece}", "lost")
     commands = Action.all.map(action => action.arguments()) + state
     for command in commands + ["draw 1", "withdraw a", "revise a --height 7", "init"] {
       expect run_command(command) == failure(3, "shop/{piece} is damaged: it's missing")
@@ -434,12 +428,12 @@ test "a plate that was given the wrong name is reported, and other files are ign
   with_shop(() => {
     write_file("shop/open/notes.txt", "")
     output(submitting("a", "cube"))
-    rename_by_hand("shop/open/1", "shop/sealed/monday")
+    move_by_hand("shop/open/1", "shop/sealed/monday")
     expect run_command(submitting("a", "cube"))
       == failure(3, "shop/sealed/monday is damaged: a plate's name has to be just its number")
-    rename_by_hand("shop/sealed/monday", "shop/sealed/01")
+    move_by_hand("shop/sealed/monday", "shop/sealed/01")
     expect run_command(submitting("a", "cube")).exit_code == 3
-    rename_by_hand("shop/sealed/01", "shop/sealed/1")
+    move_by_hand("shop/sealed/01", "shop/sealed/1")
     expect output(submitting("a", "cube")).contains("plate=1 status=sealed")
   })
 }
@@ -481,7 +475,7 @@ test "a part whose pointer is damaged isn't placed again" with scenarios {
 test "a part isn't placed again if its plate was sealed under another number" with scenarios {
   with_shop(() => {
     output(submitting("a", "cube"))
-    rename_by_hand("shop/open/1", "shop/sealed/20270108")
+    move_by_hand("shop/open/1", "shop/sealed/20270108")
     location = "part=a plate=20270108 status=sealed x=0 y=0 turn=0 pinned=no"
     expect output(submitting("a", "cube")) == "{location} added_seconds=0 moved=0"
     expect output("find a") == location
@@ -491,7 +485,7 @@ test "a part isn't placed again if its plate was sealed under another number" wi
 test "a part on an open plate isn't said to be absent if its pointer is lost" with scenarios {
   with_shop(() => {
     output(submitting("a", "cube"))
-    rename_by_hand("shop/parts/a", "shop/lost")
+    move_by_hand("shop/parts/a", "shop/lost")
     expect run_command(each("find a", "pin a", "unpin a", submitting("a", "cube")))
       == failure(3, "shop/parts/a/last.json is damaged: it doesn't name the part's plate")
   })
@@ -502,10 +496,10 @@ test "a name is free once its plate is taken out with no drawing, whatever is le
   with_shop(() => {
     output(submitting("a", "cube"))
     output(submitting("b", "slab"))
-    rename_by_hand("shop/open/1", "shop/sealed/1")
+    move_by_hand("shop/open/1", "shop/sealed/1")
     output("seal 2")
-    rename_by_hand("shop/sealed/1", "shop/printed")
-    rename_by_hand("shop/sealed/2/plate.json", "shop/printing.json")
+    move_by_hand("shop/sealed/1", "shop/printed")
+    move_by_hand("shop/sealed/2/plate.json", "shop/printing.json")
     write_file("shop/sealed/3", "")
     expect output(submitting("a", "cube")).contains("plate=4 status=open")
   })
@@ -541,7 +535,7 @@ test "a part that's in the shop is found where it lies, however plates and point
     for mishap in mishaps {
       match mishap {
         :rename_plate(part, to) => if slots.has(part) and not slots.values().has(to) {
-          rename_by_hand(slots[part].path(), to.path())
+          move_by_hand(slots[part].path(), to.path())
           slots[part] = to
         }
         :misdirect(part, to) => write_file("shop/parts/p{part}/last.json", "\{\"plate\":{to}}")
@@ -614,11 +608,11 @@ test "a plate that's moved back to open/ isn't changed while it has its drawing"
   with_shop(() => {
     output(submitting("a", "cube"))
     output("seal 1")
-    rename_by_hand("shop/sealed/1", "shop/open/1")
+    move_by_hand("shop/sealed/1", "shop/open/1")
     expect run_command(each(submitting("b", "cube"), "pin a"))
       == failure(3, "shop/open/1 is damaged: it was sealed. To reopen it, remove its layout.svg")
 
-    rename_by_hand("shop/open/1/layout.svg", "shop/old.svg")
+    move_by_hand("shop/open/1/layout.svg", "shop/old.svg")
     expect output(submitting("b", "cube")).contains("plate=1 status=open")
   })
 }
@@ -654,7 +648,7 @@ test "a submission that's overtaken by a seal is on the drawing or on another pl
     output(submitting("a", "cube"))
     by_hand = each(false, true)
     (receipt, _) = outputs_despite(submitting("b", "cube"), () => {
-      if by_hand { rename_by_hand("shop/open/1", "shop/sealed/1") }
+      if by_hand { move_by_hand("shop/open/1", "shop/sealed/1") }
       output("seal 1")
     }) else return
 
@@ -682,14 +676,14 @@ test "a submission isn't lost if its plate is taken away, even if the number is 
     is_number_freed = each(false, true)
     race = outputs_despite(submitting("b", "cube"), () => {
       if is_number_freed {
-        rename_by_hand("shop/open/1", "shop/sealed/1")
+        move_by_hand("shop/open/1", "shop/sealed/1")
         output("draw 1")
         delete_by_hand("shop/drawn")
       } else {
         output("seal 1")
       }
 
-      rename_by_hand("shop/sealed/1", "shop/printed")
+      move_by_hand("shop/sealed/1", "shop/printed")
       output(submitting("c", "cube"))
     })
 
@@ -866,13 +860,9 @@ fn with_archived_plate(scene: fn()) {
   with_shop(() => {
     output(submitting("left", "cube"))
     output("seal 1")
-    rename_by_hand("shop/sealed/1", "archive")
+    move_by_hand("shop/sealed/1", "archive")
     scene()
   })
-}
-
-fn delete_by_hand(folder: Path) {
-  main_host().run_function(() => io.remove_tree(folder, durable: false) catch e { panic("{e}") })
 }
 
 test "an archived plate's number isn't used again" with scenarios {
@@ -895,7 +885,7 @@ test "an archived part isn't placed again, and is found once its plate is put ba
     expect run_command(command) == archived_part("left", 1)
     expect open_plate_count() == 0
 
-    rename_by_hand("archive", "shop/sealed/1")
+    move_by_hand("archive", "shop/sealed/1")
     expect output(submitting("left", "cube"))
       == "part=left plate=1 status=sealed x=0 y=0 turn=0 pinned=no added_seconds=0 moved=0"
   })
@@ -999,14 +989,14 @@ fn ModelShop.remember(edit self, at: Size) {
 
 fn ModelShop.move(edit self, at: Size, status: shop.Status, number: Int) {
   moved = Tray { ..@trays[at], status, number }
-  rename_by_hand(@trays[at].path(), moved.path())
+  move_by_hand(@trays[at].path(), moved.path())
   @trays[at] = moved
 }
 
 fn ModelShop.take_out(edit self, number: Int) {
   tray = @trays.remove(@find(number) else return)
   if tray.has_drawing {
-    rename_by_hand(tray.path(), "archive{@archive.size}")
+    move_by_hand(tray.path(), "archive{@archive.size}")
     @archive.push(tray)
   } else {
     delete_by_hand(tray.path())
@@ -1027,7 +1017,7 @@ fn ModelShop.carry_out(edit self, chore: Chore) {
     }
     :take_out(number) => @take_out(number)
     :put_back => if @archive.last() is some(tray) and @find(tray.number) is none {
-      rename_by_hand("archive{@archive.size - 1}", tray.path())
+      move_by_hand("archive{@archive.size - 1}", tray.path())
       @trays.push(@archive.pop() else panic("it has a last"))
     }
     :reopen(number) => if @find(number) is some(at) and @trays[at].has_drawing {
@@ -1053,11 +1043,6 @@ test "the shop agrees with a plain model of which names and numbers are taken" (
   })
 }
 
-// A power cut would undo a plain mv, and put the plate back in the shop.
-fn archive_durably() {
-  main_host().run_function(() => io.rename("shop/sealed/1", "archive") catch e { panic("{e}") })
-}
-
 fn is_on_archived_drawing(name: Str) -> Bool {
   read_file("archive/layout.svg") is some(drawing) and drawing.contains("<title>{name}</title>")
 }
@@ -1079,7 +1064,7 @@ test "whatever stops a seal, its parts are remembered just if it made the drawin
     if read_file("shop/open/1/plate.json") is not none { return }
 
     if each(false, true) { output(each("find a", "draw 1")) }  // These sync the plate's folder.
-    archive_durably()
+    move_by_hand("shop/sealed/1", "archive", is_durable: true)
     expect_printed_once("a", run_command(submitting("a", "cube")))
   })
 }
@@ -1088,7 +1073,7 @@ test "whatever stops the seal of a reopened plate, its first drawing is remember
   with_shop(() => {
     output(submitting("a", "cube"))
     output("seal 1")
-    rename_by_hand("shop/sealed/1", "shop/open/1")
+    move_by_hand("shop/sealed/1", "shop/open/1")
     scenarios.remove_file("shop/open/1/layout.svg")
     output(submitting("b", "cube"))
     _ = simulate(() => run_command("seal 1"))
@@ -1096,7 +1081,7 @@ test "whatever stops the seal of a reopened plate, its first drawing is remember
 
     is_sealed_again = each(false, true)
     if is_sealed_again { output("seal 1") }
-    archive_durably()
+    move_by_hand("shop/sealed/1", "archive", is_durable: true)
     expect run_command(submitting("a", "cube")) == archived_part("a", 1)
     expect_printed_once("b", run_command(submitting("b", "cube")))
   })
@@ -1106,9 +1091,9 @@ test "a plate that's taken out during its seal is remembered just if it gets its
     with scenarios {
   with_shop(() => {
     output(submitting("a", "cube"))
-    rename_by_hand("shop/open/1", "shop/sealed/1")
+    move_by_hand("shop/open/1", "shop/sealed/1")
     (sealing, resent) = run_paused("seal 1", () => {
-      rename_by_hand("shop/sealed/1", "archive")
+      move_by_hand("shop/sealed/1", "archive")
       run_command(submitting("a", "cube"))
     })
 
@@ -1130,7 +1115,7 @@ test "a submission that's overtaken by archiving takes neither a drawn name nor 
     sent = answer_despite(submitting(name, "cube"), () => {
       output(submitting("a", "cube"))
       output("seal 1")
-      rename_by_hand("shop/sealed/1", "archive")
+      move_by_hand("shop/sealed/1", "archive")
     }) else return
 
     if is_on_archived_drawing(name) {
@@ -1147,7 +1132,7 @@ test "a submission that's stopped before it places its part leaves the name free
     output(submitting("a", "cube"))
     _ = simulate(() => run_command(submitting("b", "cube")))
     output("seal 1")
-    archive_durably()
+    move_by_hand("shop/sealed/1", "archive", is_durable: true)
     expect_printed_once("b", run_command(submitting("b", "cube")))
   })
 }
@@ -1243,7 +1228,7 @@ test "a part that's sent again while its open plate is taken out isn't said to b
   with_shop(() => {
     output(submitting("a", "peg"))
     (receipt, _) = outputs_despite(submitting("a", "peg"), () => {
-      rename_by_hand("shop/open/1", "scrapped")
+      move_by_hand("shop/open/1", "scrapped")
       output("list")
     }) else return
 
@@ -1259,7 +1244,7 @@ test "no command finds a sound shop damaged because a plate is taken out meanwhi
     is_archived = each(false, true)
     (answer, _) = run_paused(command, () => {
       if is_archived { output("seal 1") }
-      rename_by_hand(if is_archived { "shop/sealed/1" } else { "shop/open/1" }, "archive")
+      move_by_hand(if is_archived { "shop/sealed/1" } else { "shop/open/1" }, "archive")
     })
 
     expect answer.exit_code is 0 | 1
@@ -1310,11 +1295,11 @@ test "a part isn't withdrawn from a plate that's sealed, archived or drawn" with
     expect run_command("withdraw a") == failure(1, "there's no part a")
 
     output(submitting("a", "cube"))
-    rename_by_hand("shop/open/2", "shop/sealed/2")
+    move_by_hand("shop/open/2", "shop/sealed/2")
     expect run_command("withdraw a") == failure(1, "plate 2 is sealed")
 
     output("seal 2")
-    rename_by_hand("shop/sealed/2", "shop/open/2")
+    move_by_hand("shop/sealed/2", "shop/open/2")
     expect run_command("withdraw a")
       == failure(3, "shop/open/2 is damaged: it was sealed. To reopen it, remove its layout.svg")
     expect names_in("shop/open/2") == ["layout.svg", "plate.json"]
@@ -1358,7 +1343,7 @@ test "the ticket's shop is withdrawn from and revised" with scenarios {
     output(submitting("done", "cube", alloy: "IN718"))
     write_file("square", "###\n###\n###\n")
     output(submitting("hub", "square", "20", "316L") + " --due 2027-03-20")
-    rename_by_hand("shop/open/2", "shop/sealed/2")
+    move_by_hand("shop/open/2", "shop/sealed/2")
     expect output("find tower").contains("plate=1 status=open x=10 y=0 turn=0")
 
     expect output("withdraw tower") == "part=tower plate=1 status=withdrawn saved_seconds=10880"
@@ -1458,7 +1443,7 @@ test "a part isn't revised onto or off a plate that has its drawing" with scenar
     output(submitting("b", "cube"))
     output(submitting("c", "cube", alloy: "316L"))
     output("seal 1")
-    rename_by_hand("shop/sealed/1", "shop/open/1")
+    move_by_hand("shop/sealed/1", "shop/open/1")
     before = state.map(command => run_command(command))
     revision = each("a --height 5", "a --alloy 316L", "a --alloy IN718", "c --alloy Ti64")
     expect run_command("revise {revision}")
@@ -1523,7 +1508,7 @@ test "an amendment that's overtaken by a seal of either plate gives a true answe
     by_hand = each(false, true)
     (answer, sealing) = run_paused(amendment.arguments, () => {
       if by_hand {
-        rename_if_there("shop/open/{sealed}", "shop/sealed/{sealed}")
+        move_by_hand("shop/open/{sealed}", "shop/sealed/{sealed}", unless: [:missing])
       }
 
       _ = run_command("seal {sealed}")
@@ -1542,11 +1527,6 @@ test "an amendment that's overtaken by a seal of either plate gives a true answe
       expect answer.stdout.contains("plate={number} ")
     }
   })
-}
-
-fn rename_if_there(from: Path, to: Path) {
-  main_host()
-    .run_function(() => io.rename(from, to, durable: false) catch e { expect e.reason == :missing })
 }
 
 test "whatever fails, a revision happens wholly or not at all" with scenarios {
@@ -1595,7 +1575,7 @@ test "whatever stops an amendment, later commands all see one version with nothi
 
     // The old plate is changed again, or is sealed by hand just as it was left.
     if each(false, true) {
-      rename_if_there("shop/open/1", "shop/sealed/1")
+      move_by_hand("shop/open/1", "shop/sealed/1", unless: [:missing])
     } else {
       output(submitting("e", "peg"))
       output("withdraw e")
@@ -1627,7 +1607,7 @@ test "an emptied plate's number isn't used again, even if a killed command left 
   with_shop(() => {
     output(submitting("a", "cube"))
     answer = simulate(() => run_command("withdraw a"))
-    main_host().run_function(() => io.remove_tree("shop/open/1") catch e { panic("{e}") })
+    delete_by_hand("shop/open/1", is_durable: true)
     if run_command("find a") == withdrawn_part("a", 1) {
       expect output(submitting("b", "cube")).contains("plate=2 ")
     } else {
@@ -1708,7 +1688,7 @@ test "the ticket's parts are sent to chosen plates" with scenarios {
     write_file("square", "###\n###\n###\n")
     write_file("wide", "#################\n".repeat(10))
     output(submitting("done", "cube") + " --due 2027-03-01")
-    rename_by_hand("shop/open/1", "shop/sealed/1")
+    move_by_hand("shop/open/1", "shop/sealed/1")
     output(submitting("left", "bracket", "40"))
     output(submitting("right", "bracket", "35") + " --due 2027-03-12")
     output(submitting("tower", "cube", "100") + " --due 2027-03-05")
@@ -1823,9 +1803,9 @@ test "only the named plate's damage stops a part from being sent there" with sce
 
 test "a part isn't sent to a plate that was put back with its namesake" with scenarios {
   with_two_plates(() => {
-    rename_by_hand("shop/open/1", "scrapped")
+    move_by_hand("shop/open/1", "scrapped")
     output(submitting("a", "cube"))
-    rename_by_hand("scrapped", "shop/open/1")
+    move_by_hand("scrapped", "shop/open/1")
     expect refusal("a --plate 1")
       == failure(3, "shop/open/1 is damaged: it has a second part named a")
   })
@@ -1845,7 +1825,7 @@ test "a part that's sent while either plate is sealed goes on the named one, or 
     by_hand = each(false, true)
     answer = answer_despite(sending_to(named), () => {
       if by_hand {
-        rename_if_there("shop/open/{sealed}", "shop/sealed/{sealed}")
+        move_by_hand("shop/open/{sealed}", "shop/sealed/{sealed}", unless: [:missing])
       }
 
       if run_command("seal {sealed}").exit_code == 0 { write_file("first.svg", drawing_of(sealed)) }
@@ -1942,7 +1922,7 @@ test "a part isn't its own namesake if its plate gets the named number meanwhile
   with_shop(() => {
     output(submitting("a", "cube"))
     answer =
-      answer_despite(sending_to(2), () => rename_by_hand("shop/open/1", "shop/open/2")) else return
+      answer_despite(sending_to(2), () => move_by_hand("shop/open/1", "shop/open/2")) else return
     if answer.exit_code == 0 {
       expect drawn_versions() == [(2, 7)]
     } else {
@@ -1975,7 +1955,7 @@ test "a plate that's set aside as next is left alone when another is opened" wit
     output(submitting("strut", "cube"))
     is_sealed = each(false, true)
     if is_sealed { output("seal 1") }
-    rename_by_hand(if is_sealed { "shop/sealed/1" } else { "shop/open/1" }, "shop/next")
+    move_by_hand(if is_sealed { "shop/sealed/1" } else { "shop/open/1" }, "shop/next")
     write_file("shop/next/todo.txt", "print this next")
     before = tree("shop/next")
 
@@ -2031,7 +2011,9 @@ test "a plate that's moved while a command waits for it isn't called sealed" wit
     output(submitting("strut", "cube"))
     (command, to) = each((submitting("strut", "cube"), "scrapped"), ("withdraw strut", "7"))
     answer = answer_despite(command, () => {
-      rename_if_there("shop/open/1", if to == "7" { "shop/open/7" } else { "scrapped" })
+      move_by_hand("shop/open/1", if to == "7" { "shop/open/7" } else { "scrapped" }, unless: [
+        :missing,
+      ])
     }) else return
 
     expect answer.exit_code == 0 and not answer.stdout.contains("sealed")
@@ -2040,27 +2022,19 @@ test "a plate that's moved while a command waits for it isn't called sealed" wit
 
 // What the operator may do by hand, where plates 2 and 3 are open, 4 is sealed and one is set
 // aside.
-table Shift       | from: Str  | to: Str {
-  take_out        | "open/2"   | "scrapped"
-  renumber        | "open/2"   | "open/1"
-  take_next       | "open/2"   | "open/5"
-  seal_as_other   | "open/2"   | "sealed/1"
-  renumber_other  | "open/3"   | "open/1"
-  reopen          | "sealed/4" | "open/4"
-  renumber_sealed | "sealed/4" | "sealed/1"
-  put_back        | "held"     | "open/1"
+table Shift       | from: Path      | to: Path {
+  take_out        | "shop/open/2"   | "shop/scrapped"
+  renumber        | "shop/open/2"   | "shop/open/1"
+  take_next       | "shop/open/2"   | "shop/open/5"
+  seal_as_other   | "shop/open/2"   | "shop/sealed/1"
+  renumber_other  | "shop/open/3"   | "shop/open/1"
+  reopen          | "shop/sealed/4" | "shop/open/4"
+  renumber_sealed | "shop/sealed/4" | "shop/sealed/1"
+  put_back        | "shop/held"     | "shop/open/1"
 }
 
 // Does nothing if the plate has gone, or its new name is taken.
-fn Shift.carry_out(self) {
-  main_host().run_function(() => {
-    {
-      io.Folder.open_to_edit("shop").rename_new(@from, @to, durable: false)
-    } catch e {
-      expect e.reason is :missing | :exists
-    }
-  })
-}
+fn Shift.carry_out(self) { move_by_hand(@from, @to, unless: [:missing, :exists]) }
 
 // What a command answered, and the plates and drawings that it left.
 data Outcome { answer: CommandResult, plates: Map<Text, Text?> }
@@ -2085,8 +2059,8 @@ fn check_with_each_shift(command: Str) {
       output(submitting(name, "cube", alloy: alloy))
     }
 
-    rename_by_hand("shop/open/1", "shop/held")
-    rename_by_hand("shop/open/4", "shop/sealed/4")
+    move_by_hand("shop/open/1", "shop/held")
+    move_by_hand("shop/open/4", "shop/sealed/4")
     (shift, start) = (each(Shift.all), tree("shop"))
 
     answer = run_command(command)
@@ -2138,7 +2112,7 @@ test "a command on plates acts wholly before a move by hand, or wholly after it"
 test "the only plate isn't missed if it's renumbered during a list" with scenarios {
   with_shop(() => {
     output(submitting("a", "cube"))
-    answer = answer_despite("list", () => rename_by_hand("shop/open/1", "shop/open/7")) else return
+    answer = answer_despite("list", () => move_by_hand("shop/open/1", "shop/open/7")) else return
     expect answer.stdout.lines().size == 2
   })
 }
@@ -2146,11 +2120,11 @@ test "the only plate isn't missed if it's renumbered during a list" with scenari
 test "a plate that's sealed by hand, drawn and archived isn't printed again" with scenarios {
   with_shop(() => {
     output(submitting("strut", "cube"))
-    rename_by_hand("shop/open/1", "shop/sealed/1")
+    move_by_hand("shop/open/1", "shop/sealed/1")
     drawing = run_command("draw 1").stdout
     expect drawing.contains("(sealed)")
 
-    rename_by_hand("shop/sealed/1", "archive")
+    move_by_hand("shop/sealed/1", "archive")
     expect run_command(submitting("strut", "cube")) == archived_part("strut", 1)
     expect read_file("archive/layout.svg") == drawing
   })
@@ -2164,9 +2138,9 @@ test "however a plate came to be in sealed/, a sealed drawing keeps its number a
     if each(false, true) {
       output("seal 1")
       if each(false, true) { delete_by_hand("shop/drawn") }  // This is how older versions left it.
-      if number != 1 { rename_by_hand("shop/sealed/1", "shop/sealed/{number}") }
+      if number != 1 { move_by_hand("shop/sealed/1", "shop/sealed/{number}") }
     } else {
-      rename_by_hand("shop/open/1", "shop/sealed/{number}")
+      move_by_hand("shop/open/1", "shop/sealed/{number}")
       if each(false, true) { write_file("shop/sealed/{number}/layout.svg", "") }  // As `>` does.
     }
 
@@ -2181,10 +2155,9 @@ test "however a plate came to be in sealed/, a sealed drawing keeps its number a
 test "whatever stops a draw, what it printed is remembered" with scenarios {
   with_shop(() => {
     output(submitting("a", "cube"))
-    main_host()
-      .run_function(() => io.rename("shop/open/1", "shop/sealed/1") catch e { panic("{e}") })
+    move_by_hand("shop/open/1", "shop/sealed/1", is_durable: true)
     printed = simulate(() => run_command("draw 1")).stdout
-    archive_durably()
+    move_by_hand("shop/sealed/1", "archive", is_durable: true)
     expect printed == "" or is_on_archived_drawing("a")
     expect_printed_once("a", run_command(submitting("a", "cube")))
   })
@@ -2209,9 +2182,9 @@ fn with_two_struts(scene: fn()) {
   with_shop(() => {
     output(submitting("strut", "cube"))
     output(submitting("z", "cube", alloy: "Q"))
-    rename_by_hand("shop/open/1", "held")
+    move_by_hand("shop/open/1", "held")
     expect output(submitting("strut", "cube")).contains("plate=3 ")
-    rename_by_hand("held", "shop/open/1")
+    move_by_hand("held", "shop/open/1")
     scene()
   })
 }
@@ -2327,7 +2300,7 @@ fn CopyShop.put(edit self, at: Int, slot: (shop.Status, Int)?) {
   if pile.slot == slot or slot is not none and is_taken { return }
 
   moved = Pile { ..pile, slot }
-  rename_by_hand(pile.path(), moved.path())
+  move_by_hand(pile.path(), moved.path())
   if slot is some((:open, _)) { delete_by_hand("{moved.path()}/layout.svg") }
   @piles[at] = moved
 }
@@ -2456,7 +2429,7 @@ test "an older version's plate isn't drawn if its part is on a newer one" with s
     expect output("seal 3") == "shop/sealed/3/layout.svg"
     expect run_command(command) == outdated("sealed/1", on_plate_3)
 
-    rename_by_hand("shop/sealed/3", "shop/sealed/7")
+    move_by_hand("shop/sealed/3", "shop/sealed/7")
     expect output("seal 7") == "shop/sealed/7/layout.svg"
     expect run_command(command).exit_code == 3
   })
@@ -2470,7 +2443,7 @@ test "an older version's part that was archived isn't drawn or withdrawn from an
     expect run_command("seal 1") == outdated("sealed/1", on_plate_3)
 
     // That's also how plate 3 looks if it's reopened and renumbered, and this is the way out.
-    rename_by_hand("shop/sealed/1", "shop/sealed/3")
+    move_by_hand("shop/sealed/1", "shop/sealed/3")
     output("seal 3")
   })
 }
@@ -2505,10 +2478,10 @@ test "a plate that's put back beside the sealed one with its number is refused" 
       write_file("shop/parts/strut/last.json", `{"plate":1}`)
       write_old_plate("sealed/1", "strut")
     } else {
-      rename_by_hand("shop/open/1", "held")
+      move_by_hand("shop/open/1", "held")
       output(submitting("strut", "cube"))
       output("seal 1")
-      rename_by_hand("held", "shop/open/1")
+      move_by_hand("held", "shop/open/1")
     }
 
     expect run_command("withdraw strut") == failure(1, "plate 1 is sealed")
@@ -2521,7 +2494,7 @@ test "the other parts of a plate that can't be drawn are saved as README.md says
     expect output(submitting("other", "cube")).contains("plate=1 ")
     expect run_command("seal 1") == outdated("sealed/1", on_plate_3)
     if each(false, true) {
-      rename_by_hand("shop/sealed/1", "shop/open/1")
+      move_by_hand("shop/sealed/1", "shop/open/1")
       output("revise other --plate 3")
       delete_by_hand("shop/open/1")
     } else {
@@ -2537,7 +2510,7 @@ test "the other parts of a plate that can't be drawn are saved as README.md says
 test "a plate is sealed without reading the others, even if it was renumbered" with scenarios {
   with_two_plates(() => {
     write_file("shop/open/2/plate.json", "unreadable")
-    rename_by_hand("shop/open/1", "shop/open/7")
+    move_by_hand("shop/open/1", "shop/open/7")
     output("seal 7")
   })
 }
@@ -2566,22 +2539,24 @@ test "a command on one copy can't do harm if the other is put back and drawn mea
   set_time_limit(120s)
   with_two_struts(() => {
     (own, other) = each((1, 3), (3, 1))
-    rename_by_hand("shop/open/{other}", "held")
+    move_by_hand("shop/open/{other}", "held")
     command =
       each("seal {own}", "withdraw strut", "revise strut --alloy Q", submitting("strut", "cube"))
     is_own_gone = command.starts_with("submit") or each(false, true)
-    if command.starts_with("submit") { rename_by_hand("shop/open/{own}", "shop/earlier") }
+    if command.starts_with("submit") { move_by_hand("shop/open/{own}", "shop/earlier") }
     answer = answer_despite(command, () => {
       if is_own_gone {
-        for status in shop.Status.all { rename_if_there("shop/{status.name}/{own}", "shop/aside") }
+        for status in shop.Status.all {
+          move_by_hand("shop/{status.name}/{own}", "shop/aside", unless: [:missing])
+        }
       }
 
-      rename_by_hand("held", "shop/sealed/4")
+      move_by_hand("held", "shop/sealed/4")
       _ = run_command("seal 4")
     }) else return
 
-    rename_if_there("shop/earlier", "shop/sealed/8")
-    rename_if_there("shop/aside", "shop/sealed/9")
+    move_by_hand("shop/earlier", "shop/sealed/8", unless: [:missing])
+    move_by_hand("shop/aside", "shop/sealed/9", unless: [:missing])
     is_withdrawn = command == "withdraw strut" and answer.exit_code == 0
     expect strut_count() == if is_withdrawn { 0 } else { 1 }
   })
@@ -2590,14 +2565,14 @@ test "a command on one copy can't do harm if the other is put back and drawn mea
 test "whatever stops the seal of an earlier copy, only one copy is drawn" with scenarios {
   set_time_limit(120s)
   with_two_struts(() => {
-    main_host().run_function(() => io.rename("shop/open/3", "held") catch e { panic("{e}") })
+    move_by_hand("shop/open/3", "held", is_durable: true)
     _ = simulate(() => run_command("seal 1"))
     if each(false, true) {
       output("seal 1")
       scenarios.power_loss()
     }
 
-    rename_by_hand("held", "shop/sealed/3")
+    move_by_hand("held", "shop/sealed/3")
     _ = run_command("seal 3")
     expect strut_count() == 1
   })
