@@ -4,6 +4,9 @@ import server/scenarios {
   CommandResult, check_all_or_nothing, check_concurrent, read_file, run_command, write_file,
 }
 import ./scenes/helpers/by_hand { delete_by_hand, move_by_hand }
+import ./scenes/helpers/command_sets {
+  Action, Amendment, Shuffle, crowded_state, drawn_versions, untidied,
+}
 import ./scenes/helpers/commands { open_plate_count, output, state, submitting }
 import ./scenes/helpers/files { drawing_of, is_drawn, names_in, tree }
 import ./scenes/helpers/pausing {
@@ -13,21 +16,15 @@ import ./scenes/helpers/refusals {
   archived_part, archived_plate, empty_plate, failure, kept_off, must_move, no_room, on_plate_3,
   other_alloy, outdated, pinned_part, refusal, withdrawn_part,
 }
+import ./scenes/helpers/shops {
+  with_archived_plate, with_crowded_plate, with_printer, with_shop, with_three_discs,
+  with_two_plates,
+}
+import ./scenes/helpers/slots { Few, Slot }
 
-// Runs a scene in a shop whose plates are 8 by 2 cells, with a clearance of 1.
-fn with_shop(scene: fn()) { with_printer("--width 8 --depth 2 --clearance 1", scene) }
-
-fn with_printer(options: Str, scene: fn()) {
-  files: [(Str, [u8])] = [
-    ("peg", "#\n#\n"),
-    ("cube", "##\n##\n"),
-    ("bar", "####\n####\n"),
-    ("slab", "########\n########\n"),
-  ]
-  scenarios.run(main, autostart: false, files: files, () => {
-    expect run_command("init {options}") == CommandResult {}
-    scene()
-  })
+// Runs a scene on a simulated machine that has these files, and the real main as its program.
+pub fn with_files(files: [(Str, [u8])], scene: fn()) {
+  scenarios.run(main, autostart: false, files: files, scene)
 }
 
 test "parts share a plate if they have its alloy and there's room" with scenarios {
@@ -42,8 +39,6 @@ test "parts share a plate if they have its alloy and there's room" with scenario
     expect run_command(submitting("f", "-"), input: "#").stdout.contains("plate=1")
   })
 }
-
-type Few = Int where 1 <= it <= 4
 
 // A part that's one cell deep. Its height is in centimetres, and it's due on that day of March.
 data Stick { length: Few, height: Few, day: Few, is_steel: Bool }
@@ -417,7 +412,7 @@ test "a folder isn't a shop just for having folders with a shop's names" with sc
     ("shop/parts/b/b.txt", "#"),
     ("shop/drawn/b.svg", ""),
   ]
-  scenarios.run(main, autostart: false, files: files, () => {
+  with_files(files, () => {
     expect run_command("list") == failure(2, "there's no shop at shop. Make one with init")
     output("init")
   })
@@ -516,11 +511,8 @@ test "a submission that loses a race doesn't read the sealed plates" with scenar
   })
 }
 
-data Slot { status: shop.Status, number: Few }
 type Mishap = rename_plate(of_part: Few, to: Slot) | misdirect(part: Few, to: Few)
 type Mishaps = List<Mishap> where it.size <= 8
-
-fn Slot.path(self) -> Path { "shop/{@status.name}/{@number}" }
 
 test "a part that's in the shop is found where it lies, however plates and pointers are mixed up" (
   mishaps: Mishaps,
@@ -714,21 +706,6 @@ test "three engineers and the operator act at once" with scenarios {
   })
 }
 
-// Commands to race and to interrupt, in a shop where plate 1 has the cube a.
-type Action = add_cube | add_bar | add_steel | add_more_steel | add_namesake | pin | seal
-
-fn Action.arguments(self) -> Text {
-  match self {
-    :add_cube => submitting("b", "cube")
-    :add_bar => submitting("c", "bar", "20")
-    :add_steel => submitting("d", "cube", alloy: "316L")
-    :add_more_steel => submitting("e", "cube", alloy: "316L")
-    :add_namesake => submitting("b", "cube", alloy: "316L")
-    :pin => "pin a"
-    :seal => "seal 1"
-  }
-}
-
 test "two commands at once act as if one ran after the other" (first: Action, second: Action)
     with scenarios {
   with_shop(() => {
@@ -738,14 +715,14 @@ test "two commands at once act as if one ran after the other" (first: Action, se
 }
 
 test "scripts that each begin with init can start at once" with scenarios {
-  scenarios.run(main, autostart: false, () => {
+  with_files([], () => {
     if outputs_despite("init", () => output("init")) is none { return }
     expect output("list").starts_with("plate")
   })
 }
 
 test "init and any other first command act as if one ran after the other" with scenarios {
-  scenarios.run(main, autostart: false, files: [("cube", "##\n##\n")], () => {
+  with_files([("cube", "##\n##\n")], () => {
     other = each("init", "init --layer 1", submitting("a", "cube"))
     check_concurrent("init", other, reads: [submitting("b", "cube"), "list"])
   })
@@ -758,38 +735,6 @@ test "whatever fails, a command happens wholly or not at all, and can be run aga
     check_all_or_nothing(each(Action.all).arguments(), reads: state)
   })
 }
-
-// Runs a scene in which both rows of plate 1 are "..aaaaffff..", and there's no clearance.
-fn with_crowded_plate(is_a_pinned: Bool, scene: fn()) {
-  with_printer("--width 12 --depth 2 --clearance 0", () => {
-    write_file("rod", "###\n")
-    write_file("brick", "###\n###\n")
-    write_file("hook", "...#\n####\n")
-    output(submitting("a", "bar") + if is_a_pinned { " --pin" } else { "" })
-    output(submitting("f", "bar"))
-    saved = read_file("shop/open/1/plate.json") else panic("it was saved")
-    write_file("shop/open/1/plate.json", saved.replace(`"x":4`, `"x":6`).replace(`"x":0`, `"x":2`))
-    scene()
-  })
-}
-
-// Commands for the crowded plate. The first three each push both its parts to the left. There's
-// then room for the rod and the hook together, or for the brick. The peg takes a's new spot.
-type Shuffle = add_rod | add_hook | add_brick | add_peg | pin | unpin | seal
-
-fn Shuffle.arguments(self) -> Text {
-  match self {
-    :add_rod => submitting("b", "rod")
-    :add_hook => submitting("c", "hook")
-    :add_brick => submitting("d", "brick") + " --pin"
-    :add_peg => submitting("e", "peg") + " --pin"
-    :pin => "pin a"
-    :unpin => "unpin a"
-    :seal => "seal 1"
-  }
-}
-
-const crowded_state: List<Text> = state + ["find f"]
 
 test "a wide part moves both parts of the crowded plate" with scenarios {
   with_crowded_plate(false, () => {
@@ -852,16 +797,6 @@ test "of two submissions that plan the same moves, only one says that it made th
     (rod, hook) = overtaken(:add_rod, :add_hook) else return
     expect rod.contains("plate=1") and hook.contains("plate=1")
     expect [rod.last_bytes(7), hook.last_bytes(7)].sorted() == ["moved=0", "moved=2"]
-  })
-}
-
-// Runs a scene in a shop whose only plate had the part "left", and has been moved to archive.
-fn with_archived_plate(scene: fn()) {
-  with_shop(() => {
-    output(submitting("left", "cube"))
-    output("seal 1")
-    move_by_hand("shop/sealed/1", "archive")
-    scene()
   })
 }
 
@@ -1161,21 +1096,6 @@ test "a new part is placed without reading the archived plates' names" with scen
   })
 }
 
-const disc = "..###..\n.#####.\n#######\n#######\n#######\n.#####.\n..###..\n"
-
-// Runs a scene in which three discs lie in a triangle on plate 1, where four would fit two by two.
-fn with_three_discs(scene: fn()) {
-  with_printer("--width 15 --depth 15 --clearance 1", () => {
-    write_file("disc", disc)
-    expect ["d1", "d2", "d3"].map(name => output(submitting(name, "disc", "20"))) == [
-      "part=d1 plate=1 status=open x=0 y=0 turn=0 pinned=no added_seconds=10948 moved=0",
-      "part=d2 plate=1 status=open x=8 y=0 turn=0 pinned=no added_seconds=148 moved=0",
-      "part=d3 plate=1 status=open x=4 y=7 turn=0 pinned=no added_seconds=148 moved=0",
-    ]
-    scene()
-  })
-}
-
 test "four discs share a plate, in rows" with scenarios {
   with_three_discs(() => {
     expect output(submitting("d4", "disc", "20"))
@@ -1316,11 +1236,6 @@ test "a plate that loses its last part is finished" with scenarios {
   })
 }
 
-// A command that's stopped after a has left plate 1 doesn't tidy these, and nobody needs to.
-const untidied: List<Text> = [
-  "shop/parts/a/last.json", "shop/open/1/plate.json", "shop/drawn/1/emptied/plate.json",
-]
-
 test "whatever fails, a withdrawal happens wholly or not at all" with scenarios {
   set_time_limit(120s)
   with_shop(() => {
@@ -1452,51 +1367,11 @@ test "a part isn't revised onto or off a plate that has its drawing" with scenar
   })
 }
 
-// Runs a scene in which plate 1 has the cubes a and b, and plate 2 has the steel cubes c and d.
-fn with_two_plates(scene: fn()) {
-  with_shop(() => {
-    for name in ["a", "b"] { output(submitting(name, "cube")) }
-    for name in ["c", "d"] { output(submitting(name, "cube", alloy: "316L")) }
-    scene()
-  })
-}
-
 test "a list that's overtaken by a revision counts the part once" with scenarios {
   with_two_plates(() => {
     revision = each("revise a --alloy 316L", "revise c --alloy Ti64", "revise a --alloy IN718")
     check_concurrent("list", revision, reads: ["list"])
   })
-}
-
-// Ways to drop or replace the cube a, of the two plates. Each new version is 7 mm tall.
-table Amendment | arguments: Str                      | number: Int {
-  withdraw      | "withdraw a"                        | 0
-  stay          | "revise a --height 7"               | 1
-  move          | "revise a --height 7 --alloy 316L"  | 2
-  open          | "revise a --height 7 --alloy IN718" | 3
-}
-
-// Seals each plate that isn't empty, and returns the number and a's height for each drawing with a.
-fn drawn_versions() -> List<(Int, Int)> {
-  var versions = List<(Int, Int)>()
-  for number in 1..=5 {
-    sealing = run_command("seal {number}")
-    if sealing == empty_plate(number) or sealing == failure(1, "there's no plate {number}") {
-      continue
-    }
-
-    expect sealing.exit_code == 0
-    versions += [7, 10]
-      .filter(height => drawing_of(number).contains(". a: {height} mm"))
-      .map(height => (number, height))
-  }
-
-  versions
-}
-
-// What the drawings have to show once it has taken effect.
-fn Amendment.versions(self) -> List<(Int, Int)> {
-  if self == :withdraw { [] } else { [(@number, 7)] }
 }
 
 test "an amendment that's overtaken by a seal of either plate gives a true answer" with scenarios {
