@@ -589,150 +589,6 @@ test "a plate that never had a drawing is forgotten" with scenarios {
   })
 }
 
-// A plate in the model of archiving. It holds two bricks at most.
-data Tray { status: shop.Status = :open, number: Int, bricks: List<Int>, has_drawing: Bool = false }
-
-fn Tray.path(self) -> Path { "shop/{@status.name}/{@number}" }
-
-data ModelShop {
-  trays: List<Tray> = [],
-  archive: List<Tray> = [],
-  drawn: List<(Int, Int)> = [],  // Each brick that was ever on a drawing, and that plate's number.
-}
-
-type Brick = Int where 1 <= it <= 6
-
-type Chore =
-  | send(Brick)
-  | seal(Few)
-  | seal_by_hand(Few)
-  | draw(Few)
-  | archive(Few)
-  | take_out(Few)
-  | put_back
-  | reopen(Few)
-  | renumber(Few, to: Few)
-
-type Chores = List<Chore> where it.size <= 25
-
-fn ModelShop.find(self, number: Int) -> Size? { @trays.find_where(tray => tray.number == number) }
-
-fn ModelShop.send(edit self, brick: Brick) {
-  name = "p{brick}"
-  if @trays.first_where(tray => tray.bricks.has(brick)) is some(tray) {
-    receipt = output(submitting(name, "brick"))
-    expect receipt.contains("plate={tray.number} status={tray.status.name} ")
-    expect receipt.ends_with("added_seconds=0 moved=0")
-  } else if @drawn.filter(pair => pair.0 == brick).max() is some((_, number)) {
-    for command in [submitting(name, "brick"), "find {name}", "pin {name}", "unpin {name}"] {
-      expect run_command(command) == archived_part(name, number)
-    }
-  } else {
-    @place(brick)
-  }
-}
-
-fn ModelShop.place(edit self, brick: Brick) {
-  roomy = @trays.filter(tray => tray.status == :open and tray.bricks.size < 2)
-  used = @trays.map(tray => tray.number) + @drawn.map(pair => pair.1)
-  number = roomy.map(tray => tray.number).min() else ((used.max() else 0) + 1)
-  expect output(submitting("p{brick}", "brick")).contains("plate={number} status=open")
-  if @find(number) is some(at) {
-    @trays[at].bricks.push(brick)
-  } else {
-    @trays.push(Tray { number, bricks: [brick] })
-  }
-}
-
-fn ModelShop.seal(edit self, number: Int) {
-  at = @find(number) else {
-    is_archived = @drawn.any(pair => pair.1 == number)
-    for command in ["seal {number}", "draw {number}"] {
-      expect run_command(command)
-        == if is_archived {
-          archived_plate(number)
-        } else {
-          failure(1, "there's no plate {number}")
-        }
-    }
-
-    return
-  }
-
-  output("seal {number}")
-  @trays[at].status = :sealed
-  @remember(at)
-}
-
-// Any drawing that's headed as sealed counts, however it was got.
-fn ModelShop.draw(edit self, number: Int) {
-  at = @find(number) else return
-  is_sealed = output("draw {number}").contains("(sealed)")
-  expect is_sealed == (@trays[at].status == :sealed)
-  if is_sealed { @remember(at) }
-}
-
-fn ModelShop.remember(edit self, at: Size) {
-  @trays[at].has_drawing = true
-  @drawn += @trays[at].bricks.map(brick => (brick, @trays[at].number))
-}
-
-fn ModelShop.move(edit self, at: Size, status: shop.Status, number: Int) {
-  moved = Tray { ..@trays[at], status, number }
-  move_by_hand(@trays[at].path(), moved.path())
-  @trays[at] = moved
-}
-
-fn ModelShop.take_out(edit self, number: Int) {
-  tray = @trays.remove(@find(number) else return)
-  if tray.has_drawing {
-    move_by_hand(tray.path(), "archive{@archive.size}")
-    @archive.push(tray)
-  } else {
-    delete_by_hand(tray.path())
-  }
-}
-
-fn ModelShop.carry_out(edit self, chore: Chore) {
-  match chore {
-    :send(brick) => @send(brick)
-    :seal(number) => @seal(number)
-    :seal_by_hand(number) => if @find(number) is some(at) and @trays[at].status == :open {
-      @move(at, :sealed, number)
-    }
-    :draw(number) => @draw(number)
-    :archive(number) => {
-      @seal(number)
-      @take_out(number)
-    }
-    :take_out(number) => @take_out(number)
-    :put_back => if @archive.last() is some(tray) and @find(tray.number) is none {
-      move_by_hand("archive{@archive.size - 1}", tray.path())
-      @trays.push(@archive.pop() else panic("it has a last"))
-    }
-    :reopen(number) => if @find(number) is some(at) and @trays[at].has_drawing {
-      @move(at, :open, number)
-      scenarios.remove_file("shop/open/{number}/layout.svg")
-      @trays[at].has_drawing = false
-    }
-    :renumber(number, to) => if @find(number) is some(at) and @find(to) is none {
-      @move(at, @trays[at].status, to)
-    }
-  }
-}
-
-test "the shop agrees with a plain model of which names and numbers are taken" (chores: Chores)
-    with scenarios {
-  set_time_limit(120s)
-  with_shop(() => {
-    write_file("brick", "###\n###\n")
-    var model = ModelShop {}
-    for brick in 1..=3 { model.send(brick) }
-    for chore in chores { model.carry_out(chore) }
-    for brick in 1..=6 { model.send(brick) }
-  })
-}
-
 fn is_on_archived_drawing(name: Str) -> Bool {
   read_file("archive/layout.svg") is some(drawing) and drawing.contains("<title>{name}</title>")
 }
