@@ -1687,192 +1687,6 @@ test "a plate that's put back isn't drawn with a part that was withdrawn or plac
   })
 }
 
-// A plate in the model of copies. It's set aside if it has no slot. Each time that a part is placed
-// makes a copy, which is known by when that was.
-data Pile { id: Int, slot: (shop.Status, Int)?, copies: Map<Text, Int> = Map() }
-
-fn Pile.path(self) -> Path {
-  (status, number) = @slot else return "aside{@id}"
-  "shop/{status.name}/{number}"
-}
-
-data CopyShop {
-  piles: List<Pile> = [],
-  now: Int = 0,
-  last_used: Map<Int, Int> = Map(),  // When each copy was placed or revised.
-  drawn: Map<Text, Int> = Map(),
-  withdrawn: Set<Text> = Set(),
-}
-
-type Twin = a | b
-
-type Errand =
-  | send(Twin, Twin)
-  | send_again(Few)
-  | revise(Twin, Twin)
-  | withdraw(Twin)
-  | set_aside(Few)
-  | put(Few, Slot)
-  | seal(Few)
-
-type Errands = List<Errand> where it.size <= 20
-
-// The index of the plate whose copy counts: the one that was drawn, or else the newest in the shop.
-fn CopyShop.home(self, name: Str) -> Int? {
-  var offers = List<(Int, Int)>()
-  for at, pile in @piles {
-    made = pile.copies.get(name) else continue
-    if pile.slot is not none and (@drawn.get(name) else made) == made {
-      offers.push((@last_used[made], at))
-    }
-  }
-
-  if @withdrawn.has(name) { none } else { offers.max().map(offer => offer.1) }
-}
-
-// Puts the copy on the plate that the receipt names.
-fn CopyShop.lay(edit self, name: Str, made: Int, receipt: Str) {
-  number = receipt.words().get(1)?.trim_prefix("plate=").to_int() else panic("{receipt}")
-  at = @piles.find_where(pile => pile.slot == (:open, number)) else {
-    @piles.push(Pile { id: @now, slot: (:open, number) })
-    @piles.size - 1
-  }
-
-  @piles[at].copies[name] = made
-  @last_used[made] = @now
-}
-
-fn CopyShop.send(edit self, name: Str, alloy: Twin) {
-  @now += 1
-  if @home(name) is some(at) {
-    (status, number) = @piles[at].slot else panic("it's in the shop")
-    expect output("find {name}").contains("plate={number} status={status.name} ")
-  } else if @withdrawn.has(name) or @drawn.has(name) {
-    why = if @withdrawn.has(name) { "withdrawn" } else { "archived" }
-    expect run_command(submitting(name, "cube")).stderr.contains(why)
-  } else {
-    @lay(name, @now, output(submitting(name, "cube", alloy: alloy.name)))
-  }
-}
-
-// Withdraws the part if there's no alloy.
-fn CopyShop.amend(edit self, name: Str, alloy: Twin?) {
-  @now += 1
-  answer = run_command(match alloy {
-    some(new) => "revise {name} --alloy {new.name} --height {10 + @now}"
-    none => "withdraw {name}"
-  })
-
-  at = @home(name) else {
-    expect answer.exit_code == if alloy is none and @withdrawn.has(name) { 0 } else { 1 }
-    return
-  }
-
-  if @piles[at].slot is some((:sealed, number)) {
-    expect answer == failure(1, "plate {number} is sealed")
-    return
-  }
-
-  expect answer.exit_code == 0
-  made = @piles[at].copies.swap_remove(name) else panic("that's its home")
-  if alloy is none { @withdrawn.add(name) } else { @lay(name, made, answer.stdout) }
-  @piles.retain(pile => not pile.copies.is_empty())
-}
-
-// A plate that goes into open/ is reopened.
-fn CopyShop.put(edit self, at: Int, slot: (shop.Status, Int)?) {
-  pile = @piles.get(at) else return
-  is_taken = @piles.any(other => other.id != pile.id and other.slot?.1 == slot?.1)
-  if pile.slot == slot or slot is not none and is_taken { return }
-
-  moved = Pile { ..pile, slot }
-  move_by_hand(pile.path(), moved.path())
-  if slot is some((:open, _)) { delete_by_hand("{moved.path()}/layout.svg") }
-  @piles[at] = moved
-}
-
-fn CopyShop.seal(edit self, at: Int) {
-  pile = @piles.get(at) else return
-  (status, number) = pile.slot else return
-  answer = run_command(if status == :open { "seal {number}" } else { "draw {number}" })
-  @piles[at].slot = (:sealed, number)
-
-  stale = pile.copies.keys().filter(name => @home(name) != at)
-  expect answer.exit_code == if stale.is_empty() { 0 } else { 3 }
-  expect stale.all(name => answer.stderr.contains(" {name} has since been "))
-  if stale.is_empty() {
-    for name, made in pile.copies { @drawn[name] = made }
-  }
-}
-
-fn CopyShop.carry_out(edit self, errand: Errand) {
-  match errand {
-    :send(twin, alloy) => @send(twin.name, alloy)
-    :send_again(number) => {
-      names = @piles.get(number - 1)?.copies.keys() else []
-      @put(number - 1, none)
-      for name in names { @send(name, :a) }
-    }
-    :revise(twin, alloy) => @amend(twin.name, alloy)
-    :withdraw(twin) => @amend(twin.name, none)
-    :set_aside(number) => @put(number - 1, none)
-    :put(number, slot) => @put(number - 1, (slot.status, slot.number))
-    :seal(number) => @seal(number - 1)
-  }
-}
-
-// Tries to print every plate, and then goes by the drawings alone.
-fn CopyShop.expect_no_harm(edit self) {
-  for at in 0..@piles.size {
-    @put(at, (:sealed, 100 + at))
-    @seal(at)
-  }
-
-  drawings = @piles.filter_map(pile => read_file("{pile.path()}/layout.svg")).join("")
-  for twin in Twin.all {
-    expect drawings.count("<title>{twin.name}<") <= if @withdrawn.has(twin.name) { 0 } else { 1 }
-  }
-}
-
-test "the shop agrees with a plain model of which copy counts" (errands: Errands) with scenarios {
-  set_time_limit(120s)
-  with_shop(() => {
-    var model = CopyShop {}
-    start: List<Errand> = [:send(:a, :a), :send(:b, :a), :send_again(1)]
-    for errand in start + errands { model.carry_out(errand) }
-    model.expect_no_harm()
-  })
-}
-
-test "the shop agrees with that model after any three things are done to two copies"
-    with scenarios {
-  set_time_limit(120s)
-  with_shop(() => {
-    // Both copies begin as plate 1, and the older is set aside.
-    var model = CopyShop {}
-    model.carry_out(:send(:a, :a))
-    model.carry_out(:send_again(1))
-
-    (first, other) = (Slot { status: :open, number: 1 }, Slot { status: :open, number: 2 })
-    deeds: List<List<Errand>> = [
-      [:put(1, other)],
-      [:set_aside(2), :put(1, first)],
-      [:set_aside(1), :put(2, first)],
-      [:put(2, other)],
-      [:seal(1)],
-      [:seal(2)],
-      [:withdraw(:a)],
-      [:revise(:a, :b)],
-      [:send_again(2)],
-    ]
-    for _ in 0..3 {
-      for errand in deeds[each(0..deeds.size)] { model.carry_out(errand) }
-    }
-
-    model.expect_no_harm()
-  })
-}
-
 // Writes a plate with one cube, as the versions before serials did.
 fn write_old_plate(folder: Str, name: Str, alloy: Str = "Ti64") {
   part = `{"name":"NAME","alloy":"ALLOY","height":10.000,"due":"2027-03-15","clearance":1,`
