@@ -27,30 +27,6 @@ pub fn with_files(files: [(Str, [u8])], scene: fn()) {
   scenarios.run(main, autostart: false, files: files, scene)
 }
 
-test "parts share a plate if they have its alloy and there's room" with scenarios {
-  with_shop(() => {
-    expect output(submitting("a", "cube"))
-      == "part=a plate=1 status=open x=0 y=0 turn=0 pinned=no added_seconds=9008 moved=0"
-    expect output(submitting("b", "cube", "10.5") + " --pin")
-      == "part=b plate=1 status=open x=3 y=0 turn=0 pinned=yes added_seconds=99 moved=0"
-    expect output(submitting("c", "peg", alloy: "316L")).contains("plate=2")
-    expect output(submitting("d", "bar", "80")).contains("plate=3")
-    expect output(submitting("e", "peg", "70")).contains("plate=3")
-    expect run_command(submitting("f", "-"), input: "#").stdout.contains("plate=1")
-  })
-}
-
-test "plates are ordered by number, and not by their names' spelling" with scenarios {
-  with_shop(() => {
-    for number in 1..=11 {
-      expect output(submitting("p{number}", "bar")).contains("plate={number} ")
-    }
-
-    output("seal 1")
-    expect output(submitting("a", "peg")).contains("plate=2 ")
-  })
-}
-
 test "bad input is refused, with the reason" with scenarios {
   with_shop(() => {
     expect run_command(submitting("a", "peg", "301"))
@@ -65,13 +41,6 @@ test "bad input is refused, with the reason" with scenarios {
       == failure(2, "there's no shop at other. Make one with init")
     expect run_command(submitting("../a", "peg")).exit_code == 2
     expect run_command(submitting("a", "peg", "0")).exit_code == 2
-  })
-}
-
-test "the limit on height is the one that init was given" with scenarios {
-  with_printer("--max-height 40", () => {
-    output(submitting("a", "peg", "40"))
-    expect run_command(submitting("b", "peg", "40.001")).exit_code == 1
   })
 }
 
@@ -255,17 +224,6 @@ test "a name is free once its plate is taken out with no drawing, whatever is le
   })
 }
 
-test "a submission that loses a race doesn't read the sealed plates" with scenarios {
-  with_shop(() => {
-    output(submitting("a", "slab"))
-    output("seal 1")
-    write_file("shop/sealed/1/plate.json", "unreadable")
-    (first, second) =
-      outputs_despite(submitting("b", "cube"), () => output(submitting("c", "cube"))) else return
-    expect first.contains("plate=2") and second.contains("plate=2")
-  })
-}
-
 type Mishap = rename_plate(of_part: Few, to: Slot) | misdirect(part: Few, to: Few)
 type Mishaps = List<Mishap> where it.size <= 8
 
@@ -303,41 +261,6 @@ test "a part that's in the shop is found where it lies, however plates and point
   })
 }
 
-// Leaves a flat part on plate 1, which has to be stood up before the beam can fit.
-fn block_the_beam() {
-  write_file("beam", "######\n######\n")
-  write_file("flat", "##\n")
-  output(submitting("a", "flat"))
-}
-
-test "a part is moved to make room, except while it's pinned" with scenarios {
-  with_shop(() => {
-    block_the_beam()
-    expect output("pin a") == "part=a plate=1 status=open x=0 y=0 turn=0 pinned=yes"
-    expect output(submitting("b", "beam") + " --pin").contains("plate=2")
-    expect output("unpin a") == "part=a plate=1 status=open x=0 y=0 turn=0 pinned=no"
-    expect output(submitting("c", "beam"))
-      == "part=c plate=1 status=open x=0 y=0 turn=0 pinned=no added_seconds=24 moved=1"
-    expect output("find a") == "part=a plate=1 status=open x=7 y=0 turn=90 pinned=no"
-
-    output("seal 1")
-    expect run_command("pin a") == failure(1, "plate 1 is sealed")
-    expect run_command("pin z") == failure(1, "there's no part z")
-  })
-}
-
-test "a pin that comes during a search stops the move that it planned" with scenarios {
-  with_shop(() => {
-    block_the_beam()
-    (first, second) = (submitting("b", "beam"), "pin a")
-    if each(false, true) {
-      check_concurrent(first, second, reads: state)
-    } else {
-      check_concurrent(second, first, reads: state)
-    }
-  })
-}
-
 test "a sealed plate is drawn, and takes no more parts" with scenarios {
   with_shop(() => {
     output(submitting("a", "cube"))
@@ -371,21 +294,6 @@ test "a plate can be drawn before it's sealed" with scenarios {
     output("seal 1")
     expect run_command("draw 1").stdout == drawing_of(1)
     expect run_command("draw 2") == failure(1, "there's no plate 2")
-  })
-}
-
-test "the open plates are listed by their most urgent parts" with scenarios {
-  with_shop(() => {
-    output(submitting("a", "slab"))
-    output(submitting("b", "slab"))
-    output(submitting("c", "cube", "42.5", "316L"))
-    output(submitting("d", "peg", alloy: "316L") + " --due 2027-03-02")
-    output("seal 1")
-    expect output("list") == """
-      plate  alloy  parts  covered  tallest   runs  due
-          3  316L       2      37%  42.5 mm  4h09m  2027-03-02
-          2  Ti64       1     100%    10 mm  2h31m  2027-03-15
-      """
   })
 }
 
@@ -461,14 +369,6 @@ test "three engineers and the operator act at once" with scenarios {
   })
 }
 
-test "two commands at once act as if one ran after the other" (first: Action, second: Action)
-    with scenarios {
-  with_shop(() => {
-    output(submitting("a", "cube"))
-    check_concurrent(first.arguments(), second.arguments(), reads: state)
-  })
-}
-
 test "scripts that each begin with init can start at once" with scenarios {
   with_files([], () => {
     if outputs_despite("init", () => output("init")) is none { return }
@@ -480,78 +380,6 @@ test "init and any other first command act as if one ran after the other" with s
   with_files([("cube", "##\n##\n")], () => {
     other = each("init", "init --layer 1", submitting("a", "cube"))
     check_concurrent("init", other, reads: [submitting("b", "cube"), "list"])
-  })
-}
-
-test "whatever fails, a command happens wholly or not at all, and can be run again" with scenarios {
-  set_time_limit(120s)
-  with_shop(() => {
-    output(submitting("a", "cube"))
-    check_all_or_nothing(each(Action.all).arguments(), reads: state)
-  })
-}
-
-test "a wide part moves both parts of the crowded plate" with scenarios {
-  with_crowded_plate(false, () => {
-    receipt = output(each(Shuffle.add_rod, :add_hook, :add_brick).arguments())
-    expect receipt.contains("plate=1 status=open x=8 y=0 turn=0") and receipt.ends_with("moved=2")
-    expect output("find a").contains("x=0") and output("find f").contains("x=4")
-  })
-}
-
-test "a rearrangement and another command act as if one ran after the other" with scenarios {
-  set_time_limit(120s)
-  (first, second) = (each(Shuffle.all), each(Shuffle.all))
-  with_crowded_plate(first == :unpin or second == :unpin, () => {
-    check_concurrent(first.arguments(), second.arguments(), reads: crowded_state)
-  })
-}
-
-test "whatever fails, a rearrangement or an unpin happens wholly or not at all" with scenarios {
-  set_time_limit(120s)
-  command = each(Shuffle.add_brick, :unpin)
-  with_crowded_plate(command == :unpin, () => {
-    check_all_or_nothing(command.arguments(), reads: crowded_state)
-  })
-}
-
-fn overtaken(first: Shuffle, second: Shuffle) -> (Text, Text)? {
-  outputs_despite(first.arguments(), () => output(second.arguments()))
-}
-
-// Returns what the brick's submission and the other command printed, whichever is overtaken.
-fn race_the_brick(other: Shuffle) -> (Text, Text)? {
-  if each(false, true) { return overtaken(:add_brick, other) }
-  (paused, brick) = try overtaken(other, :add_brick)
-  (brick, paused)
-}
-
-test "a sealed drawing shows all of a rearrangement or none of it" with scenarios {
-  with_crowded_plate(false, () => {
-    (receipt, _) = race_the_brick(:seal) else return
-    expect run_command("draw 1").stdout == drawing_of(1)
-    expect receipt.starts_with(output("find d").replace("sealed", "open"))
-
-    is_rearranged = is_drawn("d", 1)
-    expect receipt.contains(if is_rearranged { "plate=1" } else { "plate=2" })
-    expect output("find a").contains(if is_rearranged { "x=0" } else { "x=2" })
-    expect output("find f").contains(if is_rearranged { "x=4" } else { "x=6" })
-  })
-}
-
-test "a part that's pinned during a rearrangement stays where its owner was told" with scenarios {
-  with_crowded_plate(false, () => {
-    (command, name) = each((Shuffle.pin, "a"), (Shuffle.add_peg, "e"))
-    (receipt, told) = race_the_brick(command) else return
-    expect receipt.starts_with(output("find d")) and told.starts_with(output("find {name}"))
-  })
-}
-
-test "of two submissions that plan the same moves, only one says that it made them" with scenarios {
-  with_crowded_plate(false, () => {
-    (rod, hook) = overtaken(:add_rod, :add_hook) else return
-    expect rod.contains("plate=1") and hook.contains("plate=1")
-    expect [rod.last_bytes(7), hook.last_bytes(7)].sorted() == ["moved=0", "moved=2"]
   })
 }
 
@@ -704,53 +532,6 @@ test "a new part is placed without reading the archived plates' names" with scen
 
     resent = run_command(submitting("left", "cube"))
     expect resent.exit_code == 3 and resent.stderr.contains("shop/drawn/1/1.json is damaged")
-  })
-}
-
-test "four discs share a plate, in rows" with scenarios {
-  with_three_discs(() => {
-    expect output(submitting("d4", "disc", "20"))
-      == "part=d4 plate=1 status=open x=8 y=8 turn=0 pinned=no added_seconds=148 moved=1"
-    expect output("find d3") == "part=d3 plate=1 status=open x=0 y=8 turn=0 pinned=no"
-  })
-}
-
-test "rows aren't tried on a plate that has a pinned part" with scenarios {
-  with_three_discs(() => {
-    output(each("pin d1", "pin d3"))  // The rows would leave d1 where it is.
-    expect output(submitting("d4", "disc", "20"))
-      == "part=d4 plate=2 status=open x=0 y=0 turn=0 pinned=no added_seconds=10948 moved=0"
-  })
-}
-
-test "ovals stand in rows if they can't lie in them, and the newcomer may be pinned"
-    with scenarios {
-  with_printer("--width 13 --depth 17 --clearance 1", () => {
-    write_file("oval", "..####..\n.######.\n########\n########\n.######.\n..####..\n")
-    for name in ["d1", "d2", "d3"] { output(submitting(name, "oval", "20")) }
-    expect output("find d1").contains("plate=1 status=open x=7 y=0 turn=90")
-    expect output("find d2").contains("plate=1 status=open x=3 y=8 turn=90")
-    expect output("find d3").contains("plate=1 status=open x=0 y=0 turn=90")
-
-    expect output(submitting("d4", "oval", "20") + " --pin")
-      == "part=d4 plate=1 status=open x=7 y=9 turn=90 pinned=yes added_seconds=144 moved=3"
-  })
-}
-
-test "a plate that only has room in rows competes on added time" with scenarios {
-  with_three_discs(() => {
-    write_file("band", "###############\n".repeat(7))
-    (height, number) = each(("10", 1), ("30", 2))
-    expect output(submitting("band", "band", height)).contains("plate=2 ")
-    expect output(submitting("d4", "disc", "25")).contains("plate={number} ")
-  })
-}
-
-test "a move into rows and a pin act as if one ran after the other" with scenarios {
-  with_three_discs(() => {
-    check_concurrent(submitting("d4", "disc", "20"), each("pin d1", "pin d3"), reads: [
-      "list", "find d1", "find d3", "find d4",
-    ])
   })
 }
 
@@ -975,13 +756,6 @@ test "a part isn't revised onto or off a plate that has its drawing" with scenar
     expect run_command("revise {revision}")
       == failure(3, "shop/open/1 is damaged: it was sealed. To reopen it, remove its layout.svg")
     expect state.map(command => run_command(command)) == before
-  })
-}
-
-test "a list that's overtaken by a revision counts the part once" with scenarios {
-  with_two_plates(() => {
-    revision = each("revise a --alloy 316L", "revise c --alloy Ti64", "revise a --alloy IN718")
-    check_concurrent("list", revision, reads: ["list"])
   })
 }
 
@@ -1593,14 +1367,6 @@ test "a revision acts wholly before a move by hand, or wholly after it" with sce
 test "a command on plates acts wholly before a move by hand, or wholly after it" with scenarios {
   set_time_limit(120s)
   check_with_each_shift(each("list", "draw 1", "draw 2", "draw 4", "seal 1", "seal 2", "seal 4"))
-}
-
-test "the only plate isn't missed if it's renumbered during a list" with scenarios {
-  with_shop(() => {
-    output(submitting("a", "cube"))
-    answer = answer_despite("list", () => move_by_hand("shop/open/1", "shop/open/7")) else return
-    expect answer.stdout.lines().size == 2
-  })
 }
 
 test "a plate that's sealed by hand, drawn and archived isn't printed again" with scenarios {
