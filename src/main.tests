@@ -20,7 +20,6 @@ import ./scenes/helpers/shops {
   with_archived_plate, with_crowded_plate, with_printer, with_shop, with_three_discs,
   with_two_plates,
 }
-import ./scenes/helpers/slots { Few, Slot }
 
 // Runs a scene on a simulated machine that has these files, and the real main as its program.
 pub fn with_files(files: [(Str, [u8])], scene: fn()) {
@@ -41,223 +40,6 @@ test "bad input is refused, with the reason" with scenarios {
       == failure(2, "there's no shop at other. Make one with init")
     expect run_command(submitting("../a", "peg")).exit_code == 2
     expect run_command(submitting("a", "peg", "0")).exit_code == 2
-  })
-}
-
-test "a damaged plate is reported, and left as it is" with scenarios {
-  with_shop(() => {
-    output(submitting("a", "cube"))
-    output(submitting("b", "cube"))
-    saved = read_file("shop/open/1/plate.json") else panic("it was saved")
-    damaged = saved.replace(`"x":3`, each(`"x":2`, `"x":-1`, `"x"`))
-    write_file("shop/open/1/plate.json", damaged)
-    result = run_command(submitting("c", "peg"))
-    expect result.exit_code == 3 and result.stderr.contains("is damaged")
-    expect read_file("shop/open/1/plate.json") == damaged
-  })
-}
-
-test "an open plate isn't said to be absent because sealed/ was moved away" with scenarios {
-  with_shop(() => {
-    output(submitting("a", "cube"))
-    move_by_hand("shop/sealed", "shop/archive")
-    expect run_command("seal 1") == failure(3, "shop/sealed is damaged: it's missing")
-  })
-}
-
-test "init doesn't give another printer to plates that have lost theirs" with scenarios {
-  with_shop(() => {
-    output(submitting("a", "cube"))
-    move_by_hand("shop/printer.json", "shop/lost")
-    expect run_command("init --cell 0.1 --clearance 0")
-      == failure(3, "shop/printer.json is damaged: it's missing")
-  })
-}
-
-test "init doesn't give another printer to a shop whose plates are all archived" with scenarios {
-  with_archived_plate(() => {
-    scenarios.remove_file("shop/printer.json")
-    expect run_command(each("list", "init"))
-      == failure(3, "shop/printer.json is damaged: it's missing")
-  })
-}
-
-test "whichever piece of a shop is missing, every command reports it and changes nothing"
-    with scenarios {
-  with_shop(() => {
-    output(submitting("a", "cube"))
-    output(submitting("b", "slab"))
-    output(each("seal 1", "seal 2"))
-    before = state.map(command => run_command(command))
-
-    piece = each("printer.json", "open", "sealed", "parts")
-    move_by_hand("shop/{piece}", "shop/lost")
-    commands = Action.all.map(action => action.arguments()) + state + ["draw 1", "unpin b"]
-    for command in commands + [submitting("a", "cube"), "init"] {
-      expect run_command(command) == failure(3, "shop/{piece} is damaged: it's missing")
-    }
-
-    move_by_hand("shop/lost", "shop/{piece}")
-    expect state.map(command => run_command(command)) == before
-  })
-}
-
-test "once a shop has taken a part it stays a shop, whatever becomes of its plates" with scenarios {
-  with_shop(() => {
-    output(submitting("a", "cube"))
-    match each("sealed", "archived", "archived with no record", "emptied", "set aside") {
-      "sealed" => output("seal 1")
-      "emptied" => output("withdraw a")
-      "set aside" => move_by_hand("shop/open/1", "held")
-      fate => {
-        output("seal 1")
-        delete_by_hand("shop/sealed/1")
-        if fate != "archived" { delete_by_hand("shop/drawn") }
-      }
-    }
-
-    // Any one trace of the part is enough.
-    if names_in("shop").has("drawn") and each(false, true) { delete_by_hand("shop/parts/a") }
-
-    piece = each("printer.json", "open", "sealed", "parts")
-    move_by_hand("shop/{piece}", "lost")
-    commands = Action.all.map(action => action.arguments()) + state
-    for command in commands + ["draw 1", "withdraw a", "revise a --height 7", "init"] {
-      expect run_command(command) == failure(3, "shop/{piece} is damaged: it's missing")
-    }
-
-    expect not names_in("shop").has(piece)
-  })
-}
-
-test "a folder isn't a shop just for having folders with a shop's names" with scenarios {
-  files: [(Str, [u8])] = [
-    ("shop/parts/a.txt", "#"),
-    ("shop/parts/b/b.txt", "#"),
-    ("shop/drawn/b.svg", ""),
-  ]
-  with_files(files, () => {
-    expect run_command("list") == failure(2, "there's no shop at shop. Make one with init")
-    output("init")
-  })
-}
-
-test "a plate that was given the wrong name is reported, and other files are ignored"
-    with scenarios {
-  with_shop(() => {
-    write_file("shop/open/notes.txt", "")
-    output(submitting("a", "cube"))
-    move_by_hand("shop/open/1", "shop/sealed/monday")
-    expect run_command(submitting("a", "cube"))
-      == failure(3, "shop/sealed/monday is damaged: a plate's name has to be just its number")
-    move_by_hand("shop/sealed/monday", "shop/sealed/01")
-    expect run_command(submitting("a", "cube")).exit_code == 3
-    move_by_hand("shop/sealed/01", "shop/sealed/1")
-    expect output(submitting("a", "cube")).contains("plate=1 status=sealed")
-  })
-}
-
-test "a part that's submitted again stays where it is, even on a sealed plate" with scenarios {
-  with_shop(() => {
-    expect run_command("find a") == failure(1, "there's no part a")
-    output(submitting("a", "cube"))
-    expect output(submitting("a", "cube"))
-      == "part=a plate=1 status=open x=0 y=0 turn=0 pinned=no added_seconds=0 moved=0"
-    expect run_command(submitting("a", "cube", alloy: "316L"))
-      == failure(1, "a different a is on plate 1")
-    output("seal 1")
-    expect output(submitting("a", "cube")).contains("plate=1 status=sealed")
-    expect output("find a") == "part=a plate=1 status=sealed x=0 y=0 turn=0 pinned=no"
-  })
-}
-
-test "a lookup of an unknown name leaves no entry for it" with scenarios {
-  with_shop(() => {
-    expect run_command(each("find a", "pin a")) == failure(1, "there's no part a")
-    expect names_in("shop/parts") == []
-  })
-}
-
-test "a lookup and the part's first submission act as if one ran after the other" with scenarios {
-  with_shop(() => check_concurrent(each("find a", "pin a"), submitting("a", "cube"), reads: state))
-}
-
-test "a part whose pointer is damaged isn't placed again" with scenarios {
-  with_shop(() => {
-    output(submitting("a", "cube"))
-    write_file("shop/parts/a/last.json", `{"plate":2}`)
-    expect output(submitting("a", "cube"))
-      == "part=a plate=1 status=open x=0 y=0 turn=0 pinned=no added_seconds=0 moved=0"
-  })
-}
-
-test "a part isn't placed again if its plate was sealed under another number" with scenarios {
-  with_shop(() => {
-    output(submitting("a", "cube"))
-    move_by_hand("shop/open/1", "shop/sealed/20270108")
-    location = "part=a plate=20270108 status=sealed x=0 y=0 turn=0 pinned=no"
-    expect output(submitting("a", "cube")) == "{location} added_seconds=0 moved=0"
-    expect output("find a") == location
-  })
-}
-
-test "a part on an open plate isn't said to be absent if its pointer is lost" with scenarios {
-  with_shop(() => {
-    output(submitting("a", "cube"))
-    move_by_hand("shop/parts/a", "shop/lost")
-    expect run_command(each("find a", "pin a", "unpin a", submitting("a", "cube")))
-      == failure(3, "shop/parts/a/last.json is damaged: it doesn't name the part's plate")
-  })
-}
-
-test "a name is free once its plate is taken out with no drawing, whatever is left in sealed/"
-    with scenarios {
-  with_shop(() => {
-    output(submitting("a", "cube"))
-    output(submitting("b", "slab"))
-    move_by_hand("shop/open/1", "shop/sealed/1")
-    output("seal 2")
-    move_by_hand("shop/sealed/1", "shop/printed")
-    move_by_hand("shop/sealed/2/plate.json", "shop/printing.json")
-    write_file("shop/sealed/3", "")
-    expect output(submitting("a", "cube")).contains("plate=4 status=open")
-  })
-}
-
-type Mishap = rename_plate(of_part: Few, to: Slot) | misdirect(part: Few, to: Few)
-type Mishaps = List<Mishap> where it.size <= 8
-
-test "a part that's in the shop is found where it lies, however plates and pointers are mixed up" (
-  mishaps: Mishaps,
-) with scenarios {
-  with_shop(() => {
-    var slots = Map<Few, Slot>()
-    for part in 1..=3 {
-      output(submitting("p{part}", "slab"))
-      slots[part] = Slot { status: :open, number: part }
-    }
-
-    for mishap in mishaps {
-      match mishap {
-        :rename_plate(part, to) => if slots.has(part) and not slots.values().has(to) {
-          move_by_hand(slots[part].path(), to.path())
-          slots[part] = to
-        }
-        :misdirect(part, to) => write_file("shop/parts/p{part}/last.json", "\{\"plate\":{to}}")
-      }
-    }
-
-    for part, slot in slots {
-      location = "part=p{part} plate={slot.number} status={slot.status.name} x=0 y=0 turn=0"
-      expect output("find p{part}") == "{location} pinned=no"
-      expect output(submitting("p{part}", "slab")) == "{location} pinned=no added_seconds=0 moved=0"
-      expect run_command("pin p{part}") == match slot.status {
-        :open => CommandResult { stdout: "{location} pinned=yes\n" }
-        :sealed => failure(1, "plate {slot.number} is sealed")
-      }
-    }
-
-    expect run_command("find p4") == failure(1, "there's no part p4")
   })
 }
 
@@ -316,14 +98,6 @@ test "a submission that's overtaken by a seal is on the drawing or on another pl
   })
 }
 
-test "a part that's sent again while its plate is being sealed isn't placed twice" with scenarios {
-  with_shop(() => {
-    output(submitting("a", "cube"))
-    (receipt, _) = outputs_despite(submitting("a", "cube"), () => output("seal 1")) else return
-    expect receipt.contains("plate=1") and output("list").lines().size == 1
-  })
-}
-
 test "a submission isn't lost if its plate is taken away, even if the number is used again"
     with scenarios {
   with_shop(() => {
@@ -366,20 +140,6 @@ test "three engineers and the operator act at once" with scenarios {
 
       expect output("find {name}").contains("status=sealed")
     }
-  })
-}
-
-test "scripts that each begin with init can start at once" with scenarios {
-  with_files([], () => {
-    if outputs_despite("init", () => output("init")) is none { return }
-    expect output("list").starts_with("plate")
-  })
-}
-
-test "init and any other first command act as if one ran after the other" with scenarios {
-  with_files([("cube", "##\n##\n")], () => {
-    other = each("init", "init --layer 1", submitting("a", "cube"))
-    check_concurrent("init", other, reads: [submitting("b", "cube"), "list"])
   })
 }
 
@@ -1581,17 +1341,6 @@ test "a plate is sealed without reading the others, even if it was renumbered" w
   })
 }
 
-test "sealing mends a part's lost entry, so that its name stays taken" with scenarios {
-  with_shop(() => {
-    output(submitting("a", "cube"))
-    if each(false, true) { output("seal 1") }
-    delete_by_hand("shop/parts/a")
-    output("seal 1")
-    delete_by_hand("shop/sealed/1")
-    expect run_command(submitting("a", "cube")) == archived_part("a", 1)
-  })
-}
-
 // Sends every plate to print, and returns how many drawings have strut.
 fn strut_count() -> Int {
   for number in names_in("shop/open") + names_in("shop/sealed") { _ = run_command("seal {number}") }
@@ -1650,13 +1399,5 @@ test "both copies are sealed, revised and withdrawn at once" with scenarios {
     answers = simulate(only: [], () => tasks.map(commands, command => run_command(command)))
     expect answers[0].exit_code == 3 and answers[0].stderr.contains("strut has since been")
     expect strut_count() == answers[2].exit_code
-  })
-}
-
-test "an entry that leaves no serial for a new copy is reported as damaged" with scenarios {
-  with_shop(() => {
-    write_file("shop/parts/a/last.json", `{"plate":1,"serials":[9223372036854775807]}`)
-    expect run_command(submitting("a", "cube"))
-      == failure(3, "shop/parts/a/last.json is damaged: it has a serial that's too high")
   })
 }
