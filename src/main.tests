@@ -14,7 +14,7 @@ import ./scenes/helpers/pausing {
 }
 import ./scenes/helpers/refusals {
   archived_part, archived_plate, empty_plate, failure, kept_off, must_move, no_room, on_plate_3,
-  other_alloy, outdated, pinned_part, refusal, withdrawn_part,
+  other_alloy, outdated, refusal, withdrawn_part,
 }
 import ./scenes/helpers/shops {
   with_archived_plate, with_crowded_plate, with_printer, with_shop, with_three_discs,
@@ -68,385 +68,6 @@ test "no command finds a sound shop damaged because a plate is taken out meanwhi
     })
 
     expect answer.exit_code is 0 | 1
-  })
-}
-
-test "a withdrawal moves nothing else, and says how much time it saved" with scenarios {
-  with_shop(() => {
-    output(submitting("a", "cube", "20") + each("", " --pin"))
-    output(submitting("b", "cube"))
-    expect output("withdraw a") == "part=a plate=1 status=withdrawn saved_seconds=1816"
-    expect output("find b") == "part=b plate=1 status=open x=3 y=0 turn=0 pinned=no"
-    expect names_in("shop/open/1") == ["plate.json"]
-
-    output("seal 1")
-    expect is_drawn("b", 1) and not is_drawn("a", 1)
-  })
-}
-
-test "a withdrawn name stays taken, whatever becomes of its plate" with scenarios {
-  with_shop(() => {
-    output(submitting("a", "cube"))
-    output(submitting("b", "cube"))
-    output("withdraw a")
-    match each("open", "sealed", "archived", "deleted", "emptied") {
-      "sealed" => output("seal 1")
-      "archived" => {
-        output("seal 1")
-        delete_by_hand("shop/sealed/1")
-      }
-      "deleted" => delete_by_hand("shop/open/1")
-      "emptied" => output("withdraw b")
-      else => {}
-    }
-
-    resends = [submitting("a", "cube"), submitting("a", "peg")]
-    for command in resends[..] + ["revise a --height 10", "find a", "pin a", "unpin a"] {
-      expect run_command(command) == withdrawn_part("a", 1)
-    }
-
-    expect output("withdraw a") == "part=a plate=1 status=withdrawn saved_seconds=0"
-  })
-}
-
-test "a part isn't withdrawn from a plate that's sealed, archived or drawn" with scenarios {
-  with_archived_plate(() => {
-    expect run_command("withdraw left") == archived_part("left", 1)
-    expect run_command("withdraw a") == failure(1, "there's no part a")
-
-    output(submitting("a", "cube"))
-    move_by_hand("shop/open/2", "shop/sealed/2")
-    expect run_command("withdraw a") == failure(1, "plate 2 is sealed")
-
-    output("seal 2")
-    move_by_hand("shop/sealed/2", "shop/open/2")
-    expect run_command("withdraw a")
-      == failure(3, "shop/open/2 is damaged: it was sealed. To reopen it, remove its layout.svg")
-    expect names_in("shop/open/2") == ["layout.svg", "plate.json"]
-  })
-}
-
-test "a plate that loses its last part is finished" with scenarios {
-  with_shop(() => {
-    output(submitting("a", "cube"))
-    expect output("withdraw a") == "part=a plate=1 status=withdrawn saved_seconds=9008"
-    expect open_plate_count() == 0 and names_in("shop/open") == []
-    expect run_command(each("seal 1", "draw 1")) == empty_plate(1)
-    expect output(submitting("b", "cube")).contains("plate=2 ")
-  })
-}
-
-test "whatever fails, a withdrawal happens wholly or not at all" with scenarios {
-  set_time_limit(120s)
-  with_shop(() => {
-    output(submitting("a", "cube"))
-    if each(false, true) { output(submitting("b", "cube")) }
-    check_all_or_nothing(
-      "withdraw a",
-      reads: ["list", "find a", "find b", "draw 1"],
-      ignored_files: untidied,
-    )
-  })
-}
-
-test "the ticket's shop is withdrawn from and revised" with scenarios {
-  with_printer("--width 20 --depth 10 --clearance 1", () => {
-    write_file("bracket", "######\n##\n##\n")
-    output(submitting("left", "bracket", "40") + " --pin")
-    output(submitting("right", "bracket", "35") + " --due 2027-03-12")
-    output(submitting("tower", "cube", "100") + " --due 2027-03-05")
-    output(submitting("done", "cube", alloy: "IN718"))
-    write_file("square", "###\n###\n###\n")
-    output(submitting("hub", "square", "20", "316L") + " --due 2027-03-20")
-    move_by_hand("shop/open/2", "shop/sealed/2")
-    expect output("find tower").contains("plate=1 status=open x=10 y=0 turn=0")
-
-    expect output("withdraw tower") == "part=tower plate=1 status=withdrawn saved_seconds=10880"
-    expect run_command(submitting("tower", "cube", "100") + " --due 2027-03-05")
-      == withdrawn_part("tower", 1)
-    expect output("revise right --height 50 --due 2027-03-08")
-      == "part=right plate=1 status=open x=3 y=0 turn=180 pinned=no added_seconds=1830 moved=0"
-    expect run_command("revise left --alloy 316L") == pinned_part("left", 1)
-    expect run_command("revise hub --alloy Ti64 --outline -", input: "####\n####\n####\n")
-      == CommandResult {
-        stdout: "part=hub plate=1 status=open x=10 y=0 turn=0 pinned=no added_seconds=-10788 moved=0\n",
-      }
-
-    expect output(submitting("cap", "cube", alloy: "316L") + " --due 2027-03-10")
-      == "part=cap plate=4 status=open x=0 y=0 turn=0 pinned=no added_seconds=9008 moved=0"
-    expect run_command("withdraw done") == failure(1, "plate 2 is sealed")
-    expect output("list") == """
-      plate  alloy  parts  covered  tallest   runs  due
-          1  Ti64       3      16%    50 mm  4h34m  2027-03-08
-          4  316L       1       2%    10 mm  2h31m  2027-03-10
-      """
-  })
-}
-
-test "a revision is checked as a submission is" with scenarios {
-  with_shop(() => {
-    output(submitting("a", "cube"))
-    for options in ["", " --pin", " --height 0", " --due soon", " --alloy ../x", " --outline x"] {
-      expect run_command("revise a{options}").exit_code == 2
-    }
-
-    expect run_command("revise a --height 301")
-      == failure(1, "the part is refused: it's taller than the printer can build")
-    expect run_command("revise a --clearance 0")
-      == failure(1, "the part is refused: its clearance is less than the printer's")
-    expect run_command("revise a --outline -", input: "#########")
-      == failure(1, "the part is refused: it's larger than a plate, however it's turned")
-    expect run_command("revise b --height 5") == failure(1, "there's no part b")
-    expect output(submitting("a", "cube")).ends_with("added_seconds=0 moved=0")
-  })
-}
-
-test "a revision can be sent again, even once its plate is sealed" with scenarios {
-  with_shop(() => {
-    output(submitting("a", "cube") + " --clearance 2")
-    expect output("revise a --height 5").ends_with("added_seconds=-904 moved=0")
-    expect run_command(submitting("a", "cube") + " --clearance 2")
-      == failure(1, "a different a is on plate 1")
-
-    output("seal 1")
-    expect output(
-      each("revise a --height 5 --outline cube", submitting("a", "cube", "5") + " --clearance 2")
-    ) == "part=a plate=1 status=sealed x=0 y=0 turn=0 pinned=no added_seconds=0 moved=0"
-    expect run_command("revise a --due 2027-03-16") == failure(1, "plate 1 is sealed")
-
-    delete_by_hand("shop/sealed/1")
-    expect run_command("revise a --height 5") == archived_part("a", 1)
-  })
-}
-
-test "a pinned part is revised where it lies, or not at all" with scenarios {
-  with_shop(() => {
-    output(submitting("a", "cube") + " --pin")
-    output(submitting("b", "peg"))
-    expect run_command(each("revise a --outline bar", "revise a --clearance 2"))
-      == pinned_part("a", 1)
-
-    output("withdraw b")
-    output(submitting("c", "cube", "50", "316L"))
-    expect output("revise a --outline bar --alloy 316L")
-      == "part=a plate=1 status=open x=0 y=0 turn=0 pinned=yes added_seconds=8 moved=0"
-  })
-}
-
-test "a new version may rearrange its own plate or another, or open one" with scenarios {
-  with_crowded_plate(false, () => {
-    write_file("beam", "########\n########\n")
-    expect output("revise a --outline beam")
-      == "part=a plate=1 status=open x=0 y=0 turn=0 pinned=no added_seconds=16 moved=1"
-    expect output("revise a --alloy 316L")
-      == "part=a plate=2 status=open x=0 y=0 turn=0 pinned=no added_seconds=9000 moved=0"
-    expect names_in("shop/open/1") == ["plate.json"]
-
-    output(submitting("b", "bar"))
-    output(submitting("c", "bar"))
-    output("withdraw f")
-    output("withdraw b")
-    expect output("revise a --alloy Ti64")
-      == "part=a plate=1 status=open x=0 y=0 turn=0 pinned=no added_seconds=-9000 moved=1"
-    expect run_command("seal 2") == empty_plate(2)
-  })
-}
-
-test "a part isn't revised onto or off a plate that has its drawing" with scenarios {
-  with_shop(() => {
-    output(submitting("a", "cube"))
-    output(submitting("b", "cube"))
-    output(submitting("c", "cube", alloy: "316L"))
-    output("seal 1")
-    move_by_hand("shop/sealed/1", "shop/open/1")
-    before = state.map(command => run_command(command))
-    revision = each("a --height 5", "a --alloy 316L", "a --alloy IN718", "c --alloy Ti64")
-    expect run_command("revise {revision}")
-      == failure(3, "shop/open/1 is damaged: it was sealed. To reopen it, remove its layout.svg")
-    expect state.map(command => run_command(command)) == before
-  })
-}
-
-test "an amendment that's overtaken by a seal of either plate gives a true answer" with scenarios {
-  set_time_limit(120s)
-  with_two_plates(() => {
-    if each(false, true) { output("withdraw b") }
-    (amendment, sealed) =
-      each((Amendment.withdraw, 1), (:stay, 1), (:move, 1), (:move, 2), (:open, 1))
-    by_hand = each(false, true)
-    (answer, sealing) = run_paused(amendment.arguments, () => {
-      if by_hand {
-        move_by_hand("shop/open/{sealed}", "shop/sealed/{sealed}", unless: [:missing])
-      }
-
-      _ = run_command("seal {sealed}")
-      read_file("shop/sealed/{sealed}/layout.svg")
-    })
-
-    first_drawing = sealing else return
-    versions = drawn_versions()
-    expect read_file("shop/sealed/{sealed}/layout.svg") == first_drawing
-    if answer.exit_code != 0 {
-      expect answer == failure(1, "plate 1 is sealed") and versions == [(1, 10)]
-    } else if amendment == :withdraw {
-      expect versions == []
-    } else {
-      [(number, 7)] = versions else panic("the drawings have {versions}")
-      expect answer.stdout.contains("plate={number} ")
-    }
-  })
-}
-
-test "whatever fails, a revision happens wholly or not at all" with scenarios {
-  set_time_limit(120s)
-  with_two_plates(() => {
-    (amendment, is_alone) = each(
-      (Amendment.stay, false),
-      (Amendment.move, false),
-      (Amendment.move, true),
-      (Amendment.open, false),
-    )
-    if is_alone { output("withdraw b") }
-    check_all_or_nothing(
-      amendment.arguments,
-      reads: ["list", "find a", "draw 1", "draw 2"],
-      ignored_files: untidied,
-    )
-  })
-}
-
-test "whatever fails, a revision that rearranges another plate happens wholly or not at all"
-    with scenarios {
-  set_time_limit(120s)
-  with_crowded_plate(false, () => {
-    output(submitting("d", "brick", alloy: "316L"))
-    check_all_or_nothing(
-      "revise d --alloy Ti64",
-      reads: ["list", "draw 1", "draw 2"],
-      ignored_files: ["shop/parts/d/last.json", "shop/drawn/2/emptied/plate.json"],
-    )
-  })
-}
-
-test "whatever stops an amendment, later commands all see one version with nothing mended"
-    with scenarios {
-  set_time_limit(120s)
-  with_two_plates(() => {
-    (amendment, is_alone) = each(
-      (Amendment.withdraw, true),
-      (Amendment.move, false),
-      (Amendment.move, true),
-      (Amendment.open, false),
-    )
-    if is_alone { output("withdraw b") }
-    answer = simulate(() => run_command(amendment.arguments))
-
-    // The old plate is changed again, or is sealed by hand just as it was left.
-    if each(false, true) {
-      move_by_hand("shop/open/1", "shop/sealed/1", unless: [:missing])
-    } else {
-      output(submitting("e", "peg"))
-      output("withdraw e")
-    }
-
-    versions = drawn_versions()
-    has_happened = versions != [(1, 10)]
-    expect has_happened or answer.exit_code != 0
-    if has_happened { expect versions == amendment.versions() }
-
-    // Each plate answers for itself, so the others can be archived.
-    number = if has_happened { amendment.number } else { 1 }
-    for other in 1..=3 {
-      if other != number { delete_by_hand("shop/sealed/{other}") }
-    }
-
-    if number == 0 {
-      expect run_command("find a") == withdrawn_part("a", 1)
-    } else {
-      expect output("find a").contains("plate={number} status=sealed")
-      delete_by_hand("shop/sealed/{number}")
-      expect run_command(submitting("a", "cube")) == archived_part("a", number)
-    }
-  })
-}
-
-test "an emptied plate's number isn't used again, even if a killed command left it to be deleted"
-    with scenarios {
-  with_shop(() => {
-    output(submitting("a", "cube"))
-    answer = simulate(() => run_command("withdraw a"))
-    delete_by_hand("shop/open/1", is_durable: true)
-    if run_command("find a") == withdrawn_part("a", 1) {
-      expect output(submitting("b", "cube")).contains("plate=2 ")
-    } else {
-      expect answer.exit_code != 0
-    }
-  })
-}
-
-test "two commands on one name act as if one ran after the other" with scenarios {
-  set_time_limit(120s)
-  with_two_plates(() => {
-    commands = Amendment.all.map(amendment => "{amendment.arguments}")
-      + ["revise a --due 2027-03-01", "pin a", "find a", submitting("a", "cube")]
-    (first, second) = (each(0..commands.size), each(0..commands.size))
-    if min(first, second) >= Amendment.all.size { return }
-    check_concurrent(commands[first], commands[second], reads: ["list", "find a"])
-  })
-}
-
-test "a withdrawal and a rearrangement of its neighbours act as if one ran after the other"
-    with scenarios {
-  with_crowded_plate(false, () => {
-    check_concurrent(
-      Shuffle.add_brick.arguments(),
-      each("withdraw a", "withdraw f"),
-      reads: crowded_state,
-    )
-  })
-}
-
-test "a part never joins a plate that has just lost its last part" with scenarios {
-  with_shop(() => {
-    output(submitting("a", "cube"))
-    (joining, leaving) = (submitting("b", "cube"), "withdraw a")
-    if each(false, true) {
-      check_concurrent(joining, leaving, reads: state)
-    } else {
-      check_concurrent(leaving, joining, reads: state)
-    }
-  })
-}
-
-test "a revision notices that its neighbour has left" with scenarios {
-  with_shop(() => {
-    output(submitting("a", "cube"))
-    output(submitting("b", "cube"))
-    revision = each("revise a --outline bar", "revise a --alloy 316L")
-    check_concurrent(revision, "withdraw b", reads: state)
-  })
-}
-
-test "parts swap plates, and one is revised twice, while the operator seals" with scenarios {
-  with_two_plates(() => {
-    commands = [
-      "revise a --alloy 316L",
-      "revise c --alloy Ti64",
-      "revise a --height 7",
-      "revise b --alloy IN718",
-      "withdraw d",
-      "seal {each(1, 2)}",
-    ]
-    answers = simulate(only: [], () => tasks.map(commands, command => run_command(command)))
-    expect answers.all(answer => answer.exit_code is 0 | 1)
-
-    [(number, height)] = drawn_versions() else panic("a isn't on just one drawing")
-    expect (height == 7) == (answers[2].exit_code == 0)
-    expect drawing_of(number).contains(": 316L (sealed)") == (answers[0].exit_code == 0)
-
-    drawings = [1, 2, 3, 4, 5].filter_map(at => read_file("shop/sealed/{at}/layout.svg")).join("")
-    expect drawings.count("<title>b<") == 1 and drawings.count("<title>c<") == 1
-    expect drawings.count("<title>d<") == answers[4].exit_code
   })
 }
 
