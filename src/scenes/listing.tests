@@ -1,8 +1,9 @@
 // What `list` shows.
-import server/scenarios { check_concurrent }
+import server/scenarios { check_concurrent, run_command }
 import ./helpers/by_hand { move_by_hand }
 import ./helpers/commands { output, submitting }
 import ./helpers/pausing { answer_despite }
+import ./helpers/refusals { failure }
 import ./helpers/shops { with_shop, with_two_plates }
 
 test "the open plates are listed by their most urgent parts" with scenarios {
@@ -32,5 +33,14 @@ test "the only plate isn't missed if it's renumbered during a list" with scenari
     output(submitting("a", "cube"))
     answer = answer_despite("list", () => move_by_hand("shop/open/1", "shop/open/7")) else return
     expect answer.stdout.lines().size == 2
+  })
+}
+
+test "a list is stopped by a sealed plate that was given the wrong name" with scenarios {
+  with_shop(() => {
+    output(submitting("a", "cube"))
+    move_by_hand("shop/open/1", "shop/sealed/monday")
+    expect run_command("list")
+      == failure(3, "shop/sealed/monday is damaged: a plate's name has to be just its number")
   })
 }

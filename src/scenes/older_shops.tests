@@ -106,3 +106,15 @@ test "a plate that's put back beside the sealed one with its number is refused" 
     expect run_command("seal 1") == outdated("open/1", "strut has since been placed on plate 1")
   })
 }
+
+test "a lookup stops at the highest record with its name, but a seal in doubt reads them all"
+    with scenarios {
+  with_old_strut("open/4", () => {
+    record_old_strut()
+    write_file("shop/drawn/1/1.json", "unreadable")
+    expect run_command("find strut") == archived_part("strut", 3)
+
+    sealing = run_command("seal 4")
+    expect sealing.exit_code == 3 and sealing.stderr.contains("shop/drawn/1/1.json is damaged")
+  })
+}
