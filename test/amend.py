@@ -6,34 +6,21 @@ answer."""
 import os
 import random
 import re
-import subprocess
 import time
 from concurrent.futures import ThreadPoolExecutor
 from pathlib import Path
 
-PROGRAM = os.environ["PROGRAM"]
+from program import plate, run, submitting
+
 ALLOYS = ["Ti64", "316L", "IN718"]
 WITHDRAWN = None
-
-
-def run(*arguments, kill_after=None):
-    """Returns the exit code, which is negative after a kill, and all that was printed."""
-    pipes = {"stdout": subprocess.PIPE, "stderr": subprocess.STDOUT, "text": True}
-    limit = ["timeout", "100"] if kill_after is None else []
-    with subprocess.Popen([*limit, PROGRAM, *arguments], **pipes) as process:
-        if kill_after is not None:
-            time.sleep(kill_after)
-            process.kill()
-        printed, _ = process.communicate()
-    return process.returncode, printed
 
 
 def amend(name):
     """Returns the versions that the part may have now. Each is an alloy and a height."""
     rng = random.Random(name)
     started = time.monotonic()
-    code, printed = run("submit", name, "stick1", "--height=1", "--alloy=Ti64", "--due=2027-03-15")
-    assert code == 0, printed
+    plate(*submitting(name, "stick1", height=1))
     usual_seconds = time.monotonic() - started
 
     possible = {("Ti64", 1)}
@@ -50,7 +37,8 @@ def amend(name):
                 arguments.append(f"--plate={named}")
 
         kill_after = rng.random() * 2 * usual_seconds if rng.random() < 0.5 else None
-        code, printed = run(*arguments, kill_after=kill_after)
+        done = run(*arguments, kill_after=kill_after)
+        code, printed = done.returncode, done.stdout + done.stderr
         if code == 0:
             assert named is None or f"plate={named} " in printed, (name, named, printed)
             possible = {version}
@@ -75,16 +63,16 @@ def seal(number, is_by_hand):
             os.rename(f"shop/open/{number}", f"shop/sealed/{number}")
         except FileNotFoundError:
             pass  # It has just lost its last part.
-    code, printed = run("seal", number)
-    if code == 0:
-        drawings[number] = Path(printed.strip()).read_text()
+    done = run("seal", number)
+    if done.returncode == 0:
+        drawings[number] = Path(done.stdout.strip()).read_text()
     else:
-        assert code == 1 and "empty" in printed, (number, code, printed)
+        assert done.returncode == 1 and "empty" in done.stderr, done
 
 
 for length in range(1, 5):
     Path(f"stick{length}").write_text("#" * length)
-assert run("init", "--width=6", "--depth=1", "--clearance=0")[0] == 0
+plate("init", "--width=6", "--depth=1", "--clearance=0")
 operator = random.Random(1)
 drawings = {}
 named_plates = {}  # For a part and a height, the plate that this version was sent to.
@@ -92,7 +80,7 @@ with ThreadPoolExecutor(6) as pool:
     jobs = {f"p{index}": pool.submit(amend, f"p{index}") for index in range(120)}
     for job in list(jobs.values())[::3]:
         job.result()
-        assert run("list")[0] == 0
+        plate("list")
         if numbers := os.listdir("shop/open"):
             seal(operator.choice(numbers), operator.random() < 0.5)
 
@@ -110,7 +98,8 @@ for name, job in jobs.items():
     for number, _, height in drawn:
         assert named_plates.get((name, height), number) == number, (name, drawn)
     expected = f"plate={drawn[0][0]} status=sealed" if drawn else "was withdrawn"
-    assert expected in run("find", name)[1], name
+    found = run("find", name)
+    assert expected in found.stdout + found.stderr, found
 
 emptied = len(list(Path("shop/drawn").glob("*/emptied")))
 print(f"{len(jobs)} parts on {len(drawings)} drawings, and {emptied} plates were emptied")

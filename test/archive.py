@@ -4,21 +4,20 @@ seal that was killed. In the end, each part has to be on just one of the archive
 import os
 import random
 import re
-import subprocess
 import time
 from concurrent.futures import ThreadPoolExecutor
 from pathlib import Path
 
-PROGRAM = os.environ["PROGRAM"]
+from program import plate, run, submitting
+
 NAMES = [f"p{index}" for index in range(40)]
 rng = random.Random(1)
 deadline = time.monotonic() + 200
 
 
 def send_until_archived(name):
-    command = [PROGRAM, "submit", name, "peg", "--height=10", "--alloy=Ti64", "--due=2027-03-15"]
     while time.monotonic() < deadline:
-        done = subprocess.run(command, capture_output=True, text=True, timeout=100)
+        done = run(*submitting(name, "peg"))
         if done.returncode != 0:
             assert done.returncode == 1 and "archived" in done.stderr, done
             return re.search(r"plate (\d+)", done.stderr)[1]
@@ -27,15 +26,12 @@ def send_until_archived(name):
 
 def seal_and_take_out(number, to):
     os.rename(f"shop/open/{number}", f"shop/sealed/{number}")
-    with subprocess.Popen([PROGRAM, "seal", number], stdout=subprocess.DEVNULL) as sealing:
-        if rng.random() < 0.7:
-            time.sleep(rng.random() * 0.02)
-            sealing.kill()
+    run("seal", number, kill_after=rng.random() * 0.02 if rng.random() < 0.7 else None)
     os.rename(f"shop/sealed/{number}", to)
 
 
 Path("peg").write_text("#")
-subprocess.run([PROGRAM, "init", "--width=2", "--depth=1", "--clearance=0"], check=True)
+plate("init", "--width=2", "--depth=1", "--clearance=0")
 os.mkdir("archive")
 taken_out = []
 with ThreadPoolExecutor(4) as pool:

@@ -1,14 +1,6 @@
 #!/usr/bin/env python3
 """On the default printer, a batch of discs that fits in rows takes one plate."""
-import os
-import subprocess
-
-
-def plate(*arguments, picture=""):
-    command = [os.environ["PROGRAM"], *arguments]
-    done = subprocess.run(command, input=picture, capture_output=True, text=True, timeout=120)
-    assert done.returncode == 0, (arguments, done.stderr)
-    return done.stdout
+from program import plate, submitting
 
 
 def disc(diameter):
@@ -21,6 +13,5 @@ for count, diameter in [(4, 110), (9, 80), (16, 60)]:
     shop = f"--shop=discs{diameter}"
     plate(shop, "init")
     for index in range(count):
-        options = ["--height=20", "--alloy=Ti64", "--due=2027-03-15"]
-        receipt = plate(shop, "submit", f"d{index}", "-", *options, picture=disc(diameter))
+        receipt = plate(shop, *submitting(f"d{index}", "-", height=20), picture=disc(diameter))
         assert "plate=1 " in receipt, (diameter, receipt)

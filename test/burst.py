@@ -4,25 +4,13 @@ cost much more than submitting one after another, even when a full plate is slow
 import fcntl
 import os
 import resource
-import subprocess
 import time
 from pathlib import Path
 
-PROGRAM = os.environ["PROGRAM"]
+from program import output, plate, start, submitting
+
 RADIUS = 45
 SCRIPTS = 16
-
-
-def submit(name):
-    options = ["--height=10", "--alloy=Ti64", "--due=2027-03-15"]
-    command = ["timeout", "300", PROGRAM, "submit", name, "disc", *options]
-    return subprocess.Popen(command, stdout=subprocess.PIPE, text=True)
-
-
-def output(process):
-    printed, _ = process.communicate()
-    assert process.returncode == 0, process.args
-    return printed
 
 
 def cpu_seconds():
@@ -34,7 +22,7 @@ def submit_together(names):
     """Holds the second plate's lock until they have all planned their spot on it."""
     folder = os.open("shop/open/2", os.O_RDONLY)
     fcntl.flock(folder, fcntl.LOCK_EX)
-    processes = [submit(name) for name in names]
+    processes = [start(*submitting(name, "disc")) for name in names]
     deadline = time.monotonic() + 200
     while not all(os.path.exists(f"shop/parts/{name}/last.json") for name in names):
         assert time.monotonic() < deadline, "a search never ended"
@@ -46,17 +34,17 @@ def submit_together(names):
 span = range(-RADIUS, RADIUS + 1)
 rows = ["".join("#" if x * x + y * y <= RADIUS**2 else "." for x in span) for y in span]
 Path("disc").write_text("\n".join(rows))
-subprocess.run([PROGRAM, "init", "--width=800", "--depth=800"], check=True)
-assert any("plate=2 " in output(submit(f"p{index}")) for index in range(100))
+plate("init", "--width=800", "--depth=800")
+assert any("plate=2 " in plate(*submitting(f"p{index}", "disc")) for index in range(100))
 
-start = cpu_seconds()
+spent = cpu_seconds()
 for index in range(4):
-    output(submit(f"alone{index}"))
-in_turn = (cpu_seconds() - start) / 4 * SCRIPTS
+    plate(*submitting(f"alone{index}", "disc"))
+in_turn = (cpu_seconds() - spent) / 4 * SCRIPTS
 
-start = cpu_seconds()
+spent = cpu_seconds()
 receipts = submit_together([f"together{index}" for index in range(SCRIPTS)])
-at_once = cpu_seconds() - start
+at_once = cpu_seconds() - spent
 
 assert all("plate=2 " in receipt for receipt in receipts)
 print(f"{SCRIPTS} submissions take {in_turn:.1f} s of CPU in turn, and {at_once:.1f} s at once")

@@ -3,22 +3,15 @@
 import json
 import os
 import resource
-import subprocess
 from pathlib import Path
+
+from program import plate, submitting
 
 SIDE = 2000
 
 
-def plate(*arguments, picture=""):
-    command = [os.environ["PROGRAM"], *arguments]
-    done = subprocess.run(command, input=picture, capture_output=True, text=True, timeout=120)
-    assert done.returncode == 0, (arguments, done.stderr)
-    return done.stdout
-
-
 def submit(name, rows):
-    options = ["--height=10000", "--alloy=Ti64", "--due=9999-12-31"]
-    return plate("submit", name, "-", *options, picture="\n".join(rows))
+    return plate(*submitting(name, "-", height=10000, due="9999-12-31"), picture="\n".join(rows))
 
 
 def stripes(width):
@@ -69,4 +62,4 @@ Path("many/open/1/plate.json").write_text(json.dumps(saved))
 os.rename("many/open/1", "many/sealed/7")
 resource.setrlimit(resource.RLIMIT_NOFILE, (1024, 1024))
 assert plate("draw", "7").count("<title>") == 1600
-assert Path(plate("seal", "7").strip()).exists()
+assert Path(plate("seal", "7")).exists()

@@ -2,24 +2,10 @@
 """Holds a plate's real flock, to see what the commands do without it and what they wait for."""
 import fcntl
 import os
-import subprocess
 import time
 from pathlib import Path
 
-
-def start(*arguments):
-    command = ["timeout", "120", os.environ["PROGRAM"], *arguments]
-    return subprocess.Popen(command, stdout=subprocess.PIPE, text=True)
-
-
-def output(process):
-    printed, _ = process.communicate()
-    assert process.returncode == 0, process.args
-    return printed.strip()
-
-
-def submit(name):
-    return start("submit", name, "peg", "--height=10", "--alloy=Ti64", "--due=2027-03-15")
+from program import finish, output, plate, start, submitting
 
 
 def wait_for(path):
@@ -30,8 +16,8 @@ def wait_for(path):
 
 
 Path("peg").write_text("#")
-output(start("init"))
-output(submit("a"))
+plate("init")
+plate(*submitting("a", "peg"))
 saved = Path("shop/open/1/plate.json").read_text()
 
 # A shared lock only keeps out those who ask for an exclusive one.
@@ -39,7 +25,7 @@ folder = os.open("shop/open/1", os.O_RDONLY)
 fcntl.flock(folder, fcntl.LOCK_SH)
 
 # Neither the search nor the rename needs the lock.
-submission = submit("b")
+submission = start(*submitting("b", "peg"))
 wait_for("shop/parts/b/last.json")
 sealing = start("seal", "1")
 wait_for("shop/sealed/1")
@@ -56,27 +42,26 @@ assert "<title>a</title>" in drawing and "<title>b</title>" not in drawing
 assert Path("shop/sealed/1/plate.json").read_text() == saved
 
 # A revision that waits for the other plate is refused if its own is sealed meanwhile.
-output(submit("c"))
-output(start("revise", "c", "--alloy=316L"))
+plate(*submitting("c", "peg"))
+plate("revise", "c", "--alloy=316L")
 folder = os.open("shop/open/3", os.O_RDONLY)
 fcntl.flock(folder, fcntl.LOCK_SH)
 revision = start("revise", "b", "--alloy=316L")
 time.sleep(0.5)
-assert revision.poll() is None and len(output(start("list")).splitlines()) == 3
+assert revision.poll() is None and len(plate("list").splitlines()) == 3
 os.rename("shop/open/2", "shop/sealed/2")
 
 os.close(folder)
-revision.communicate()
-assert revision.returncode == 1
-drawing = Path(output(start("seal", "2"))).read_text()
+assert finish(revision).returncode == 1
+drawing = Path(plate("seal", "2")).read_text()
 assert "Ti64" in drawing and "<title>b</title>" in drawing
 
 # Revisions that go opposite ways don't wait for each other if a plate is renumbered between them.
 for attempt in range(6):
     os.environ["PLATE_SHOP"] = shop = f"renumbered{attempt}"
-    output(start("init"))
+    plate("init")
     for name, alloy in [("a", "A"), ("b", "A"), ("y", "Q"), ("z", "Q")]:
-        output(start("submit", name, "peg", "--height=10", f"--alloy={alloy}", "--due=2027-03-15"))
+        plate(*submitting(name, "peg", alloy=alloy))
     folder = os.open(f"{shop}/open/2", os.O_RDONLY)
     fcntl.flock(folder, fcntl.LOCK_SH)
     first = start("revise", "a", "--alloy=Q", "--plate=2")

@@ -4,21 +4,14 @@ rename. Some submissions are killed and sent again. The drawings are then checke
 import os
 import random
 import re
-import subprocess
-import time
 from concurrent.futures import ThreadPoolExecutor
 from xml.etree import ElementTree
 
-PROGRAM = os.environ["PROGRAM"]
+from program import plate, run, submitting
+
 SVG = "{http://www.w3.org/2000/svg}"
 SIDE = 40
 rng = random.Random(1)
-
-
-def plate(*arguments):
-    done = subprocess.run([PROGRAM, *arguments], capture_output=True, text=True, timeout=300)
-    assert done.returncode == 0, (arguments, done)
-    return done.stdout.strip()
 
 
 def make_part(name):
@@ -39,15 +32,13 @@ def make_part(name):
 
 
 def submit(part):
-    arguments = ["submit", part["name"], part["name"], "--due=2027-03-15"]
-    arguments += [f"--{key}={part[key]}" for key in ["alloy", "height", "clearance"]]
+    arguments = submitting(part["name"], part["name"], part["height"], part["alloy"])
+    arguments.append(f"--clearance={part['clearance']}")
     if part["kill_after"] is not None:
-        with subprocess.Popen([PROGRAM, *arguments], stdout=subprocess.DEVNULL) as doomed:
-            time.sleep(part["kill_after"])
-            doomed.kill()
+        run(*arguments, kill_after=part["kill_after"])
     line = plate(*arguments)
     if part["is_pinned"]:
-        pin = subprocess.run([PROGRAM, "pin", part["name"]], capture_output=True, text=True)
+        pin = run("pin", part["name"])
         assert pin.returncode == 0 or (pin.returncode == 1 and "is sealed" in pin.stderr), pin
         line += " " + pin.stdout
     return dict(field.split("=") for field in line.split())
