@@ -9,7 +9,7 @@
 //   drawn/N/                    the names on the plate's drawing, which outlast its folder
 //   drawn/N/emptied/            the folder of a plate that lost its last part
 //   new.kept-by-plate/          a new plate, until it's renamed into open/
-part copies, departure, record, storage
+part changes, copies, departure, record, storage, survey
 
 import io
 import json { Json }
@@ -110,166 +110,6 @@ fn read_json<T: Json + Owned>(folder: io.Folder, name: Str) -> T {
 }
 
 fn pointer_text(number: PlateNumber) -> Text { json.encode(Pointer { plate: number }) + "\n" }
-
-// The open plates, as read with no lock. They may have changed since.
-pub data Survey { numbers: List<PlateNumber>, plates: List<Plate>, next_number: PlateNumber }
-
-pub fn Shop.survey(self) -> Survey {
-  claim never uses files except [files.read]
-
-  // Each plate is listed under its own number, and none that's still open is left out.
-  claim if succeeds { result.is_what_was_read() }
-  claim if succeeds {
-    last Shop.numbers(status: :open) returned listed
-      and every number in listed { Shop.peek(number: number) returned _ }
-  }
-
-  var survey = Survey { numbers: [], plates: [], next_number: @next_number() }
-  for number in @numbers(:open) {
-    plate = @peek(number) else {
-      if not @root.exists("open/{number}") { fail Moved {} }
-      continue
-    }
-
-    survey.plates.push(plate)
-    survey.numbers.push(number)
-  }
-
-  survey
-}
-
-spec fn Survey.is_what_was_read(self) -> Bool {
-  @numbers.size == @plates.size
-    and (every i in 0..@plates.size {
-      any Shop.peek(_, number) returned some(plate) {
-        @numbers[i] == number and @plates[i] == plate
-      }
-    })
-    and every Shop.peek(_, number) returned found { found is none or @numbers.has(number) }
-}
-
-// The open plates as they all were at one moment, still with no lock. A survey may see a part
-// that's changing plates on both of them, or on neither.
-pub fn Shop.snapshot(self) -> Survey {
-  claim never uses files except [files.read]
-
-  var stamps = Map<PlateNumber, Stamp>(), plates = Map<PlateNumber, Plate?>()
-  loop {
-    latest = @stamps()
-    if latest == stamps { break }
-
-    // Only the plates that have changed are checked again, so this catches up with a busy shop.
-    for number, stamp in latest {
-      if stamps.get(number) != stamp { plates[number] = @peek(number) }
-    }
-
-    stamps = latest
-  }
-
-  var survey = Survey { numbers: [], plates: [], next_number: @next_number() }
-  for number, _ in stamps {
-    survey.plates.push(plates[number] else continue)
-    survey.numbers.push(number)
-  }
-
-  survey
-}
-
-// This differs once a plate has changed, or a draft has left its folder.
-data Stamp { stat: system.Stat?, text: List<u8>, names: List<Text> }
-
-fn Shop.stamps(self) -> Map<PlateNumber, Stamp> {
-  var stamps = Map<PlateNumber, Stamp>()
-  for number in @numbers(:open) {
-    folder = @plate_folder(:open, number) else fail Moved {}
-    stamps[number] = Stamp {
-      stat: folder.stat(plate_file),
-      text: folder.read(plate_file),
-      names: folder.list_names(),
-    }
-  }
-
-  stamps
-}
-
-// Locks the plate, and makes the change if it still fits. Returns the plate as it was just
-// before. Returns none, and changes nothing, if it doesn't fit or the plate is sealed or empty.
-pub fn Shop.change_plate(self, number: PlateNumber, change: Change) -> Plate? {
-  // Under one hold of this plate's lock, the steps are: see that it's open, read it, and save what
-  // was read with just this change.
-  claim Locked.new.calls.size <= 1
-  claim before Shop.load_locked(_, held) {
-    is_plate(held.folder, :open, number)
-      and last Shop.is_still_open(number: number, locked: held) returned true
-  }
-
-  claim before save_plate(held, now) {
-    last Shop.load_locked(locked: held) returned some(was)
-      and is_made(was.parts, change, now.parts)
-      and is_harmless(was.parts, change, now.parts)
-  }
-
-  claim if succeeds { (result is not none) == (save_plate returned _) }
-  claim if succeeds {
-    after save_plate returned _ { Shop.sync_plate_names returned _ }
-  }
-
-  // Unless the plate isn't open, only its own rules refuse the change.
-  claim if succeeds {
-    Shop.plate_folder returned none
-      or Shop.is_still_open returned false
-      or Shop.load_locked returned _
-  }
-
-  claim if succeeds and last Shop.load_locked returned some(was) {
-    if was.changed(change) is none { result is none } else { result == was }
-  }
-
-  held = try @hold(number)
-  save_plate(held.locked, try held.plate.changed(change))
-  @sync_plate_names()
-  held.plate
-}
-
-// Opens a new plate, unless someone else has taken that number, whose plate may well have room.
-pub fn Shop.add_plate(self, number: PlateNumber, plate: Plate) -> Bool {
-  claim before Shop.add_if_next(_, held, _, _) {
-    any io.Folder.subfolder(_, path) returned found { path == "open" and found == held.folder }
-  }
-
-  claim if succeeds {
-    last Shop.add_if_next(number: number, plate: plate) returned is_added and result == is_added
-  }
-
-  @add_if_next(Locked(@root.subfolder("open")), number, plate)
-}
-
-// The lock on open/ keeps others from taking the number, or the new folder, until this returns.
-fn Shop.add_if_next(self, _open: Locked, number: PlateNumber, plate: Plate) -> Bool {
-  claim before save_plate(_, saved) {
-    saved == plate and last Shop.next_number returned next and next == number
-  }
-
-  claim before io.Folder.rename_new(_, _, to, _, _) {
-    save_plate returned _ and to == "open/{number}"
-  }
-
-  claim if succeeds { result == (io.Folder.rename_new returned _) }
-  claim if succeeds {
-    after io.Folder.rename_new returned _ { Shop.sync_plate_names returned _ }
-  }
-
-  if @next_number() != number { return false }
-
-  @root.make_folders(new_plate_folder)
-  save_plate(Locked(@root.subfolder(new_plate_folder)), plate)
-  @root.rename_new(new_plate_folder, "open/{number}") catch io.Error { reason: :exists, .. } {
-    return false  // The operator takes no lock.
-  }
-
-  @sync_plate_names()
-  true
-}
 
 // Seals the plate, saves its drawing and returns that file's name. If the plate is sealed already,
 // as by a plain mv, this only draws it.
@@ -493,32 +333,4 @@ pub fn Shop.locate(self, name_lock: NameLock) -> Location? {
   plate = @read_at(seen.status, seen.number) else fail Moved {}
   placed = plate.parts[plate.find(name) else fail Moved {}]
   Location { number: seen.number, status: seen.status, placed }
-}
-
-// Reads each plate with no lock, and passes it on until `is_enough` returns true. One that's sealed
-// meanwhile is in the second listing, and one that's reopened is in the third.
-fn Shop.scan(self, is_enough: fn(Status, PlateNumber, Plate) -> Bool) {
-  open = @numbers(:open)
-  if @scan_under(:open, open, is_enough) { return }
-
-  sealed = @numbers(:sealed)
-  reopened = @numbers(:open).filter(number => not open.has(number))
-  _ = @scan_under(:open, reopened, is_enough) or @scan_under(:sealed, sealed, is_enough)
-}
-
-// A plate whose files are gone has been taken out of the shop.
-fn Shop.scan_under(
-  self,
-  status: Status,
-  numbers: [PlateNumber],
-  is_enough: fn(Status, PlateNumber, Plate) -> Bool,
-) -> Bool {
-  for number in numbers {
-    {
-      plate = load_plate(@plate_folder(status, number) else fail Moved {}, @printer) else continue
-      if is_enough(status, number, plate) { return true }
-    } catch io.Error { reason: :missing | :not_folder, .. } {}
-  }
-
-  false
 }
