@@ -25,7 +25,7 @@ claim never uses shop.save_plate except [
   Shop.move_to_new_plate,
 ]
 
-claim never uses shop.Record.save_drawing except [Shop.draw_sealed]
+claim never uses shop.Record.deliver except [Shop.draw_sealed]
 
 // Nor can it give out a drawing that the shop doesn't know of.
 claim never uses drawing.layout except [Shop.draw, Shop.draw_sealed]
@@ -33,7 +33,7 @@ claim never uses drawing.layout except [Shop.draw, Shop.draw_sealed]
 claim never uses io.Folder.save except [
   shop.save_plate,
   shop.save_draft,
-  shop.Record.save_drawing,
+  shop.Record.deliver,
   shop.NameLock.save_entry,
 ]
 

@@ -53,7 +53,7 @@ fn record_files(index: Size) -> (Text, Text) { ("{index + 1}.json", "{index + 1}
 fn list_text(names: [Name]) -> Text { json.encode(SavedNames { names }) + "\n" }
 
 // Saves the drawing in the plate's folder, and the names in the record, both or neither.
-fn Record.save_drawing(self, plate: Locked, names: [Name], svg: Str) {
+fn Record.deliver(self, plate: Locked, names: [Name], svg: Str) {
   // The drawing is saved in the plate's folder, or it's saved here and then renamed into it.
   claim before io.Folder.save(folder, name, text, _, durable) {
     durable
