@@ -7,10 +7,6 @@
 // its serial again. Once a record has the name, no other copy ever counts.
 part of shop
 
-// `plate` is the last plate that the part was offered to. Older versions gave out no serials.
-data Entry { plate: PlateNumber, serials: List<Serial> = [no_serial] }
-Entry is Json { is_saved = true }
-
 // A plate can't be drawn, since these parts have been placed on those plates, or else withdrawn.
 pub data Outdated { folder: Text, parts: List<(Name, PlateNumber?)> }
 
@@ -34,79 +30,6 @@ fn Entry.latest(self, sightings: [Sighting]) -> Sighting? {
     age = @serials.find_last_where(serial => serial == seen.serial) else -1
     (age, seen.number == @plate, seen.number, seen.status == :sealed)
   })
-}
-
-fn Shop.entry(self, name: Name) -> Entry? {
-  read_json<Entry>(@root, "parts/{name}/{entry_file}") catch io.Error { reason: :missing, .. } {
-    return none
-  }
-}
-
-fn NameLock.save_entry(self, entry: Entry) {
-  @locked.folder.save(entry_file, json.encode(entry) + "\n")
-}
-
-// This is held while a plate is checked and drawn, and while a name passes to another copy. So
-// whoever passes it on sees every drawing. Take it after a plate's lock, and before a record's.
-fn Shop.lock_entries(self) -> Locked { Locked(@root.subfolder("parts")) }
-
-spec fn was_unrecorded(name: Name) -> Bool { last Shop.archived_under(name: name) returned none }
-
-// Call this before each try at a plate, and give the part the serial that it returns. A name with
-// no entry is then on no plate, whatever fails, so a new part doesn't take a search of every plate
-// that was ever sealed.
-pub fn Shop.enter(self, name_lock: NameLock, number: PlateNumber) -> Serial {
-  claim before Shop.archived_under { Shop.lock_entries returned _ }
-  claim before NameLock.save_entry { Shop.entry returned none or was_unrecorded(name_lock.name) }
-
-  // No earlier copy has that serial, and it's saved as the last.
-  claim if succeeds {
-    result != no_serial
-      and (every Shop.entry returned found {
-        if found is some(entry) { not entry.serials.has(result) }
-      })
-      and last NameLock.save_entry(name_lock, saved) returned _
-      and saved.serials.last() == result
-  }
-
-  earlier = @entry(name_lock.name) else {
-    name_lock.save_entry(Entry { plate: number, serials: [1] })
-    return 1
-  }
-
-  // Its plate may have been put back and drawn since it was looked for.
-  _entries = @lock_entries()
-  if @archived_under(name_lock.name) is not none { fail Moved {} }
-
-  highest = earlier.serials.max() else no_serial
-  if highest == Int.max_value() {
-    fail Damaged {
-      file: name_lock.locked.folder.name_of(entry_file),
-      why: "it has a serial that's too high",
-    }
-  }
-
-  serial = highest + 1
-  name_lock.save_entry(earlier.passed_to(number, serial))
-  serial
-}
-
-// Takes the serial back, once its try is known to have placed nothing. A new name's next try then
-// needn't search every plate.
-pub fn Shop.clear(self, name_lock: NameLock) {
-  var entry = @entry(name_lock.name) else return
-  _ = entry.serials.pop()
-  if entry.serials.is_empty() {
-    name_lock.locked.folder.remove(entry_file, durable: false)
-  } else {
-    name_lock.save_entry(entry)
-  }
-}
-
-// Call this once a part has changed plates.
-pub fn Shop.point_to(self, name_lock: NameLock, number: PlateNumber) {
-  entry = @entry(name_lock.name) else fail @misdirected(name_lock.name)
-  name_lock.save_entry(Entry { ..entry, plate: number })
 }
 
 // Finds each name's copies with no lock. It stops early once it has seen all the last ones.

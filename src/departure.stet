@@ -16,8 +16,6 @@ part of shop
 // `to` is the plate that it's going to, or none if it's being withdrawn.
 pub data Leaving { name: Name, draft: Text, to: PlateNumber? }
 
-pub data PartWithdrawn { name: Name, number: PlateNumber }
-
 // Whether this is the plate that was found open under that number, and read, once it was locked.
 spec fn is_held(held: Held, number: PlateNumber) -> Bool {
   any Shop.hold(_, asked) returned some(found) { asked == number and found == held }
@@ -237,16 +235,4 @@ fn Shop.sync_departure(self, home: Locked, leaving: Leaving) {
 
 fn Shop.sync_plate(self, number: PlateNumber) {
   for status in Status.all { @root.sync("{status.name}/{number}") }
-}
-
-// Returns the number that the part's plate had, if it was withdrawn. The command that withdrew it
-// may have been killed before making that durable.
-fn Shop.withdrawn_from(self, name_lock: NameLock) -> PlateNumber? {
-  folder = name_lock.locked.folder
-  if not folder.exists(withdrawal_file) { return none }
-
-  number = read_json<Pointer>(folder, withdrawal_file).plate
-  @sync_plate(number)
-  folder.sync()
-  number
 }

@@ -196,9 +196,7 @@ fn revise(shop: Shop, name: Name, options: RevisionOptions) -> Text {
   report.receipt_line(afresh(() => revision.revise(shop, name, changes, options.plate)))
 }
 
-fn find(shop: Shop, name: Name) -> Text {
-  report.location_line(submission.find(shop, submission.lock_part(shop, name)))
-}
+fn find(shop: Shop, name: Name) -> Text { report.location_line(shop.find(shop.lock_part(name))) }
 
 fn set_pin(shop: Shop, name: Name, is_pinned: Bool) -> Text {
   report.location_line(submission.set_pin(shop, name, is_pinned))

@@ -7,7 +7,7 @@ import ./part { Millimetres, Name, Part, Placed }
 import ./planning { Obstacle, Search }
 import ./plate { Change, Plate, Proposal }
 import ./shop { Damaged, Location, Moved, NameLock, PartWithdrawn, PlateNumber, Shop, Status }
-import ./submission { PlateSealed, Receipt, fail_if_sealed, find, lock_part }
+import ./submission { PlateSealed, Receipt, fail_if_sealed }
 
 pub data Withdrawal { name: Name, number: PlateNumber, saved_seconds: Int }
 pub data PartPinned { name: Name, number: PlateNumber }
@@ -38,20 +38,20 @@ fn Revision.applied_to(self, part: Part) -> Part {
 pub fn withdraw(shop: Shop, name: Name) -> Withdrawal {
   claim before Shop.withdraw(_, name_lock, number) {
     name_lock.name == name
-      and last find(name_lock: name_lock) returned found
+      and last Shop.find(name_lock: name_lock) returned found
       and number == found.number
       and Shop.adopt(_, name_lock, found) returned _
   }
 
   // It only succeeds if the part has been withdrawn, and it's only refused if this did nothing.
   claim if succeeds {
-    Shop.withdraw returned some(_) or find failed PartWithdrawn(_)
+    Shop.withdraw returned some(_) or Shop.find failed PartWithdrawn(_)
   }
 
   claim if fails { Shop.withdraw never returned some(_) }
 
-  name_lock = lock_part(shop, name)
-  location = find(shop, name_lock) catch PartWithdrawn(earlier) {
+  name_lock = shop.lock_part(name)
+  location = shop.find(name_lock) catch PartWithdrawn(earlier) {
     return Withdrawal { name, number: earlier.number, saved_seconds: 0 }
   }
 
@@ -68,7 +68,7 @@ pub fn revise(shop: Shop, name: Name, revision: Revision, named: PlateNumber?) -
   // A plate is only chosen for a part that's unpinned, if more than its due date has changed.
   claim before try_anywhere(_, name_lock, location, search, _) {
     name_lock.name == name
-      and last find(name_lock: name_lock) returned found
+      and last Shop.find(name_lock: name_lock) returned found
       and location == found
       and not found.placed.is_pinned
       and search.part != Part { ..found.placed.part, due: search.part.due }
@@ -92,17 +92,17 @@ pub fn revise(shop: Shop, name: Name, revision: Revision, named: PlateNumber?) -
   claim before try_named(_, name_lock, location, _, number) {
     named == number
       and name_lock.name == name
-      and last find(name_lock: name_lock) returned found
+      and last Shop.find(name_lock: name_lock) returned found
       and location == found
   }
 
   // It only succeeds with no change if the part was found where the receipt says.
   claim if succeeds {
-    is_revised() or last find returned found and found == result.location
+    is_revised() or last Shop.find returned found and found == result.location
   }
 
-  name_lock = lock_part(shop, name)
-  var location = find(shop, name_lock)
+  name_lock = shop.lock_part(name)
+  var location = shop.find(name_lock)
   part = revision.applied_to(location.placed.part)
   is_sent_away = named is not none and named != location.number
   if part == location.placed.part and not is_sent_away { return Receipt { location } }
@@ -122,7 +122,7 @@ pub fn revise(shop: Shop, name: Name, revision: Revision, named: PlateNumber?) -
 
     if revised is some(receipt) { return receipt }
 
-    latest = find(shop, name_lock)
+    latest = shop.find(name_lock)
     if latest.number != location.number or latest.placed.part != location.placed.part {
       fail Moved {}
     }

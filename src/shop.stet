@@ -4,12 +4,11 @@
 //   open/N/plate.json
 //   sealed/N/plate.json
 //   sealed/N/layout.svg
-//   parts/NAME/last.json        the name's entry, which src/copies.stet explains
-//   parts/NAME/withdrawn.json   the plate that it was withdrawn from
+//   parts/NAME/                 what's known of a part's name
 //   drawn/N/                    the names on the plate's drawing, which outlast its folder
 //   drawn/N/emptied/            the folder of a plate that lost its last part
 //   new.kept-by-plate/          a new plate, until it's renamed into open/
-part changes, copies, departure, record, sealing, storage, survey
+part changes, copies, departure, names, record, sealing, storage, survey
 
 import io
 import json { Json }
@@ -30,9 +29,6 @@ const withdrawal_file = "withdrawn.json"
 // Work in progress lies among the operator's files, so its name ends as none of theirs would.
 const own_ending = ".kept-by-plate"
 const new_plate_folder = "new{own_ending}"
-
-data Pointer { plate: PlateNumber }
-Pointer is Json { is_saved = true }
 
 pub type PlateNumber = Int where it >= 1
 pub type Status = open | sealed
@@ -107,74 +103,4 @@ fn read_json<T: Json + Owned>(folder: io.Folder, name: Str) -> T {
   json.decode_saved<T>(folder.read(name)) catch json.Error(e) {
     fail Damaged { file: folder.name_of(name), why: "{e}" }
   }
-}
-
-fn pointer_text(number: PlateNumber) -> Text { json.encode(Pointer { plate: number }) + "\n" }
-
-// One command's turn at a part's name. Take it before a plate's lock, and never after.
-pub program_only type NameLock { pub readonly name: Name, locked: Locked }
-
-pub fn Shop.lock_name(self, name: Name) -> NameLock {
-  @root.make_folders("parts/{name}")
-  NameLock { name, locked: Locked(@root.subfolder("parts/{name}")) }
-}
-
-// Returns none, and makes nothing, if the shop has no entry for that name.
-pub fn Shop.lock_known_name(self, name: Name) -> NameLock? {
-  folder = @root.subfolder("parts/{name}") catch io.Error { reason: :missing, .. } { return none }
-  NameLock { name, locked: Locked(folder) }
-}
-
-// The failure for a part that was seen on a plate, but that `locate` doesn't find.
-pub fn Shop.misdirected(self, name: Name) -> Damaged {
-  Damaged {
-    file: @root.name_of("parts/{name}/{entry_file}"),
-    why: "it doesn't name the part's plate",
-  }
-}
-
-// The failure for a part that was seen on this plate as well as on its own.
-pub fn Shop.duplicated(self, name: Name, number: PlateNumber) -> Damaged {
-  Damaged { file: @root.name_of("open/{number}"), why: "it has a second part named {name}" }
-}
-
-pub data Location { number: PlateNumber, status: Status, placed: Placed }
-
-// Finds the copy that counts. An entry only says where to look first, since the operator may have
-// given that plate another number. Searching the plates before the records means that a plate which
-// is archived meanwhile is still seen, and the name's lock keeps the part on its plate. Fails if
-// the part is withdrawn or archived.
-pub fn Shop.locate(self, name_lock: NameLock) -> Location? {
-  // A name that has an entry is only free if no record has it.
-  claim if succeeds and result is none {
-    not read_json<Entry> returned _ or last Shop.archived_under(name: name_lock.name) returned none
-  }
-
-  // A withdrawn part is never found, and its name is never free.
-  claim if succeeds { last Shop.withdrawn_from(name_lock: name_lock) returned none }
-
-  claim before Shop.archived_under { Shop.sightings returned _ }
-
-  name = name_lock.name
-  if @withdrawn_from(name_lock) is some(number) { fail PartWithdrawn { name, number } }
-
-  entry = try @entry(name)
-  if @read_plate(entry.plate) is some((status, plate))
-      and plate.find(name) is some(index)
-      and entry.names(entry.plate, plate.parts[index].part.serial)
-      and (entry.is_sure() or status == :sealed or not @root.exists("sealed/{entry.plate}")) {
-    return Location { number: entry.plate, status, placed: plate.parts[index] }
-  }
-
-  sightings = @sightings(Map.of_pairs([(name, entry)]))[name]
-  is_last_seen = sightings.any(seen => entry.names(seen.number, seen.serial))
-  archived = if is_last_seen { none } else { @archived_under(name) }
-  seen = @counting(name, entry, sightings, archived is not none) else {
-    if archived is some(number) { fail PartArchived { name, number } }
-    return none
-  }
-
-  plate = @read_at(seen.status, seen.number) else fail Moved {}
-  placed = plate.parts[plate.find(name) else fail Moved {}]
-  Location { number: seen.number, status: seen.status, placed }
 }

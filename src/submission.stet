@@ -2,7 +2,7 @@
 import ./packing
 import ./part { Name, Part, Placed }
 import ./planning { Choice, Search }
-import ./shop { Location, Moved, NameLock, NoSuchPart, PlateNumber, Shop, Survey }
+import ./shop { Location, Moved, NameLock, PlateNumber, Shop, Survey }
 import ./plate { Plate }
 
 pub data Receipt { location: Location, added_seconds: Int = 0, moved_count: Int = 0 }
@@ -111,7 +111,7 @@ fn try_to_place(
     result is some(receipt) and receipt.added_seconds == was.added_seconds(part)
   }
 
-  if look_up(shop, name_lock, survey) is some(location) {
+  if shop.look_up(name_lock, survey) is some(location) {
     if not location.placed.part.is_copy_of(part) {
       fail NameTaken { name: part.name, number: location.number }
     }
@@ -160,43 +160,6 @@ spec fn is_confirmed(location: Location) -> Bool {
     }
 }
 
-// A part gets its entry before it's saved, so if the survey saw it, the lookup has to find it,
-// unless its plate has been taken out since.
-fn look_up(shop: Shop, name_lock: NameLock, earlier: Survey) -> Location? {
-  claim if succeeds and result is none {
-    every plate in earlier.plates { plate.find(name_lock.name) is none }
-  }
-
-  name = name_lock.name
-  location = shop.locate(name_lock)
-  if location is none and has_part(earlier, name) {
-    if has_part(shop.survey(), name) { fail shop.misdirected(name) }
-    fail Moved {}
-  }
-
-  location
-}
-
-fn has_part(survey: Survey, name: Name) -> Bool {
-  survey.plates.any(plate => plate.find(name) is not none)
-}
-
-// Waits for other commands on this name. It leaves no trace of a name that the shop doesn't know.
-pub fn lock_part(shop: Shop, name: Name) -> NameLock {
-  claim if succeeds { result.name == name }
-
-  if shop.lock_known_name(name) is some(name_lock) { return name_lock }
-  if not has_part(shop.survey(), name) { fail NoSuchPart { name } }
-
-  // It has just been submitted, or its entry is lost.
-  shop.lock_known_name(name) else fail shop.misdirected(name)
-}
-
-pub fn find(shop: Shop, name_lock: NameLock) -> Location {
-  location = shop.locate(name_lock) else look_up(shop, name_lock, shop.survey())
-  location else fail NoSuchPart { name: name_lock.name }
-}
-
 // A plate is only called sealed if that's where it was seen.
 pub fn fail_if_sealed(location: Location) {
   if location.status == :sealed { fail PlateSealed { number: location.number } }
@@ -217,8 +180,8 @@ pub fn set_pin(shop: Shop, name: Name, is_pinned: Bool) -> Location {
     }
   }
 
-  name_lock = lock_part(shop, name)
-  location = find(shop, name_lock)
+  name_lock = shop.lock_part(name)
+  location = shop.find(name_lock)
   fail_if_sealed(location)
 
   number = location.number

@@ -4,6 +4,8 @@ part of shop
 // The open plates, as read with no lock. They may have changed since.
 pub data Survey { numbers: List<PlateNumber>, plates: List<Plate>, next_number: PlateNumber }
 
+fn Survey.has_part(self, name: Name) -> Bool { @plates.any(plate => plate.find(name) is not none) }
+
 pub fn Shop.survey(self) -> Survey {
   claim never uses files except [files.read]
 
