@@ -9,7 +9,7 @@ pub fn Shop.change_plate(self, number: PlateNumber, change: Change) -> Plate? {
   claim Locked.new.calls.size <= 1
   claim before Shop.load_locked(_, held) {
     is_plate(held.folder, :open, number)
-      and last Shop.is_still_open(number: number, locked: held) returned true
+      and last Shop.is_still_under(_, :open, number, held) returned true
   }
 
   claim before save_plate(held, now) {
@@ -26,7 +26,7 @@ pub fn Shop.change_plate(self, number: PlateNumber, change: Change) -> Plate? {
   // Unless the plate isn't open, only its own rules refuse the change.
   claim if succeeds {
     Shop.plate_folder returned none
-      or Shop.is_still_open returned false
+      or Shop.is_still_under returned false
       or Shop.load_locked returned _
   }
 

@@ -13,7 +13,7 @@ pub data Outdated { folder: Text, parts: List<(Name, PlateNumber?)> }
 data Sighting { status: Status, number: PlateNumber, serial: Serial }
 
 // Whether that's the last copy. One with no serial is known only by its plate's number.
-fn Entry.names(self, number: PlateNumber, serial: Serial) -> Bool {
+fn Entry.is_last(self, number: PlateNumber, serial: Serial) -> Bool {
   @serials.last() == serial and (serial != no_serial or number == @plate)
 }
 
@@ -41,7 +41,7 @@ fn Shop.sightings(self, entries: Map<Name, Entry>) -> Map<Name, List<Sighting>> 
       (name, serial) = (placed.part.name, placed.part.serial)
       entry = entries.get(name) else continue
       found[name].push(Sighting { status, number, serial })
-      if entry.is_sure() and entry.names(number, serial) { certain.add(name) }
+      if entry.is_sure() and entry.is_last(number, serial) { certain.add(name) }
     }
 
     certain.size == entries.size
@@ -63,7 +63,7 @@ fn Shop.counting(
   if not is_recorded { return entry.latest(sightings) }
 
   entry.latest(sightings.filter(seen => {
-    entry.names(seen.number, seen.serial) or not entry.is_sure() and @looks_drawn(name, seen)
+    entry.is_last(seen.number, seen.serial) or not entry.is_sure() and @looks_drawn(name, seen)
   }))
 }
 
@@ -89,7 +89,7 @@ fn Shop.is_last_copy(self, number: PlateNumber, part: Part) -> Bool {
 
   // Whoever adopted it may have been killed before making that durable.
   if entry.serials.size > 1 { @root.sync("parts/{part.name}") }
-  entry.names(number, part.serial) and not @root.exists("parts/{part.name}/{withdrawal_file}")
+  entry.is_last(number, part.serial) and not @root.exists("parts/{part.name}/{withdrawal_file}")
 }
 
 // Call this before changing a part that `locate` found.
@@ -104,7 +104,7 @@ pub fn Shop.adopt(self, name_lock: NameLock, location: Location) {
   claim if succeeds {
     Shop.is_last_copy(_, location.number, location.placed.part) returned true
       or last NameLock.save_entry(name_lock, saved) returned _
-        and saved.names(location.number, location.placed.part.serial)
+        and saved.is_last(location.number, location.placed.part.serial)
   }
 
   part = location.placed.part
@@ -153,7 +153,7 @@ fn Shop.adopt_batch(self, status: Status, number: PlateNumber, name_locks: [Name
 
     if (seen.status, seen.number) != (status, number) {
       outdated.push((name, seen.number))
-    } else if not entries[name].names(number, seen.serial) {
+    } else if not entries[name].is_last(number, seen.serial) {
       adopted[name] = entries[name].passed_to(number, seen.serial)
     }
   }

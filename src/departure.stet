@@ -28,7 +28,7 @@ pub fn Shop.withdraw(self, name_lock: NameLock, number: PlateNumber) -> Plate? {
   claim before Shop.send_off(_, home, leaving, other, new_name) {
     is_held(home, number)
       and leaving.name == name_lock.name
-      and last save_draft(home: home, text: pointer_text(number)) returned drafted
+      and last save_draft(home: home, text: mark_text(number)) returned drafted
       and drafted == leaving
       and other == name_lock.locked.folder
       and new_name == withdrawal_file
@@ -40,7 +40,7 @@ pub fn Shop.withdraw(self, name_lock: NameLock, number: PlateNumber) -> Plate? {
   home = try @hold(number)
   if home.plate.find(name_lock.name) is none { return none }
 
-  leaving = save_draft(home, name_lock.name, none, pointer_text(number))
+  leaving = save_draft(home, name_lock.name, none, mark_text(number))
   @send_off(home, leaving, name_lock.locked.folder, withdrawal_file)
   home.plate
 }
@@ -103,7 +103,7 @@ fn Shop.hold_both(self, from: PlateNumber, to: PlateNumber) -> (Held, Held)? {
 
   first = try @hold(if own < other { from } else { to })
   second = try @hold(if own < other { to } else { from })
-  if not @is_still_open(first.number, first.locked) { return none }
+  if not @is_still_under(:open, first.number, first.locked) { return none }
   if own < other { (first, second) } else { (second, first) }
 }
 
@@ -136,7 +136,7 @@ pub fn Shop.move_to_new_plate(
   if home.plate.find(name_lock.name) is none or home.plate.parts.size == 1 { return none }
 
   open = Locked(@root.subfolder("open"))  // Take this after a plate's lock, and never before.
-  if @next_number() != to or not @is_still_open(from, home.locked) { return none }
+  if @next_number() != to or not @is_still_under(:open, from, home.locked) { return none }
 
   fail_if_drawn(home.locked)
   leaving = Leaving { name: name_lock.name, draft: "{name_lock.name}.new{own_ending}", to }

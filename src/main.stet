@@ -57,7 +57,7 @@ claim never uses files except [
   Shop.lock_name,
   Shop.lock_known_name,
   shop.NameLock.save_entry,
-  Shop.clear,
+  Shop.take_back_serial,
 ]
 
 // Nor can it place a part without looking for its name first.
@@ -76,7 +76,7 @@ claim never uses Shop.move_to_new_plate except [revision.revise]
 claim never uses Shop.withdraw except [revision.withdraw]
 
 // Nor can it free a part's name.
-claim never uses Shop.clear except [submission.submit]
+claim never uses Shop.take_back_serial except [submission.submit]
 
 // Places parts on shared metal printing plates.
 data Arguments {

@@ -55,7 +55,7 @@ spec fn was_unrecorded(name: Name) -> Bool { last Shop.archived_under(name: name
 // Call this before each try at a plate, and give the part the serial that it returns. A name with
 // no entry is then on no plate, whatever fails, so a new part doesn't take a search of every plate
 // that was ever sealed.
-pub fn Shop.enter(self, name_lock: NameLock, number: PlateNumber) -> Serial {
+pub fn Shop.give_serial(self, name_lock: NameLock, number: PlateNumber) -> Serial {
   claim before Shop.archived_under { Shop.lock_entries returned _ }
   claim before NameLock.save_entry { Shop.entry returned none or was_unrecorded(name_lock.name) }
 
@@ -93,7 +93,7 @@ pub fn Shop.enter(self, name_lock: NameLock, number: PlateNumber) -> Serial {
 
 // Takes the serial back, once its try is known to have placed nothing. A new name's next try then
 // needn't search every plate.
-pub fn Shop.clear(self, name_lock: NameLock) {
+pub fn Shop.take_back_serial(self, name_lock: NameLock) {
   var entry = @entry(name_lock.name) else return
   _ = entry.serials.pop()
   if entry.serials.is_empty() {
@@ -109,10 +109,11 @@ pub fn Shop.point_to(self, name_lock: NameLock, number: PlateNumber) {
   name_lock.save_entry(Entry { ..entry, plate: number })
 }
 
-data Pointer { plate: PlateNumber }
-Pointer is Json { is_saved = true }
+// This says which plate the part was withdrawn from.
+data WithdrawalMark { plate: PlateNumber }
+WithdrawalMark is Json { is_saved = true }
 
-fn pointer_text(number: PlateNumber) -> Text { json.encode(Pointer { plate: number }) + "\n" }
+fn mark_text(number: PlateNumber) -> Text { json.encode(WithdrawalMark { plate: number }) + "\n" }
 
 pub data PartWithdrawn { name: Name, number: PlateNumber }
 
@@ -122,7 +123,7 @@ fn Shop.withdrawn_from(self, name_lock: NameLock) -> PlateNumber? {
   folder = name_lock.locked.folder
   if not folder.exists(withdrawal_file) { return none }
 
-  number = read_json<Pointer>(folder, withdrawal_file).plate
+  number = read_json<WithdrawalMark>(folder, withdrawal_file).plate
   @sync_plate(number)
   folder.sync()
   number
@@ -151,13 +152,13 @@ pub fn Shop.locate(self, name_lock: NameLock) -> Location? {
   entry = try @entry(name)
   if @read_plate(entry.plate) is some((status, plate))
       and plate.find(name) is some(index)
-      and entry.names(entry.plate, plate.parts[index].part.serial)
+      and entry.is_last(entry.plate, plate.parts[index].part.serial)
       and (entry.is_sure() or status == :sealed or not @root.exists("sealed/{entry.plate}")) {
     return Location { number: entry.plate, status, placed: plate.parts[index] }
   }
 
   sightings = @sightings(Map.of_pairs([(name, entry)]))[name]
-  is_last_seen = sightings.any(seen => entry.names(seen.number, seen.serial))
+  is_last_seen = sightings.any(seen => entry.is_last(seen.number, seen.serial))
   archived = if is_last_seen { none } else { @archived_under(name) }
   seen = @counting(name, entry, sightings, archived is not none) else {
     if archived is some(number) { fail PartArchived { name, number } }

@@ -165,10 +165,6 @@ pub fn Shop.peek(self, number: PlateNumber) -> Plate? {
   load_plate(try @plate_folder(:open, number), @printer)
 }
 
-fn Shop.is_still_open(self, number: PlateNumber, locked: Locked) -> Bool {
-  @is_still_under(:open, number, locked)
-}
-
 fn Shop.is_still_under(self, status: Status, number: PlateNumber, locked: Locked) -> Bool {
   @root.stat("{status.name}/{number}") is some(named)
     and locked.folder.stat() is some(held)
@@ -183,7 +179,7 @@ fn Shop.hold(self, number: PlateNumber) -> Held? {
   claim Locked.new.calls.size <= 1
   claim before Shop.load_locked(_, locked) {
     is_plate(locked.folder, :open, number)
-      and last Shop.is_still_open(number: number, locked: locked) returned true
+      and last Shop.is_still_under(_, :open, number, locked) returned true
   }
 
   claim if succeeds and result is some(held) {
@@ -193,7 +189,7 @@ fn Shop.hold(self, number: PlateNumber) -> Held? {
   }
 
   locked = Locked(try @plate_folder(:open, number))
-  if not @is_still_open(number, locked) { return none }
+  if not @is_still_under(:open, number, locked) { return none }
 
   plate = try @load_locked(locked)
   Held { number, locked, plate }

@@ -27,7 +27,7 @@ pub fn submit(shop: Shop, part: Part, is_pinned: Bool) -> Receipt {
 
   claim before Shop.add_plate(_, _, plate) {
     last planning.new_plate(part: part, is_pinned: is_pinned) returned own
-      and last Shop.enter returned serial
+      and last Shop.give_serial returned serial
       and own.with_version(Part { ..part, serial }) == plate
   }
 
@@ -45,7 +45,7 @@ pub fn submit(shop: Shop, part: Part, is_pinned: Bool) -> Receipt {
   }
 
   // A part that may have been saved keeps its entry.
-  claim before Shop.clear { last try_to_place returned none }
+  claim before Shop.take_back_serial { last try_to_place returned none }
 
   own_plate = planning.new_plate(shop.printer, part, is_pinned)
   var search = Search(part, is_pinned)
@@ -64,7 +64,7 @@ pub fn submit(shop: Shop, part: Part, is_pinned: Bool) -> Receipt {
 
     if placed is some(receipt) { return receipt }
 
-    shop.clear(name_lock)
+    shop.take_back_serial(name_lock)
   }
 }
 
@@ -79,22 +79,25 @@ fn try_to_place(
   own_plate: Plate,
 ) -> Receipt? {
   // The part is only offered to a plate after it was found on none, and its name was pointed there.
-  claim before Shop.enter { last Shop.locate(name_lock: name_lock) returned none }
-  claim before Shop.change_plate(_, offered, _) { last Shop.enter(number: offered) returned _ }
-  claim before Shop.add_plate(_, offered, _) { last Shop.enter(number: offered) returned _ }
+  claim before Shop.give_serial { last Shop.locate(name_lock: name_lock) returned none }
+  claim before Shop.change_plate(_, offered, _) {
+    last Shop.give_serial(number: offered) returned _
+  }
+
+  claim before Shop.add_plate(_, offered, _) { last Shop.give_serial(number: offered) returned _ }
 
   // It's offered to the plate that was chosen, and to no other, with the serial that it was given.
   claim Shop.change_plate.calls.size + Shop.add_plate.calls.size <= 1
   claim before Shop.change_plate(_, offered, change) {
     best is some(choice)
       and survey.numbers.get(choice.index) == offered
-      and last Shop.enter returned serial
+      and last Shop.give_serial returned serial
       and change == :add(choice.proposal.with_serial(serial))
   }
 
   claim before Shop.add_plate(_, _, plate) {
     best is none
-      and last Shop.enter returned serial
+      and last Shop.give_serial returned serial
       and own_plate.with_version(Part { ..part, serial }) == plate
   }
 
@@ -120,7 +123,7 @@ fn try_to_place(
   }
 
   number = if best is some(choice) { survey.numbers[choice.index] } else { survey.next_number }
-  serial = shop.enter(name_lock, number)
+  serial = shop.give_serial(name_lock, number)
   if best is some(choice) {
     proposal = choice.proposal.with_serial(serial)
     was = shop.change_plate(number, :add(proposal)) else {
