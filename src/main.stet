@@ -8,12 +8,13 @@ import ./drawing
 import ./grid { Clearance, Side }
 import ./outline
 import ./part { Millimetres, Name, Part }
+import ./plate { PlateNumber }
 import ./printer { CellSize, Delay, MeltRate, Misfit, Printer }
 import ./report
 import ./revision { KeptOff, PartPinned, Revision }
 import ./shop {
   Damaged, Moved, NoShop, NoSuchPart, NoSuchPlate, OtherPrinter, Outdated, PartArchived,
-  PartWithdrawn, PlateNumber, Shop, afresh,
+  PartWithdrawn, Shop, afresh,
 }
 import ./submission { NameTaken, PlateSealed }
 

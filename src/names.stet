@@ -174,7 +174,7 @@ pub fn Shop.locate(self, name_lock: NameLock) -> Location? {
 // survey saw it, the lookup has to find it, unless its plate has been taken out since.
 pub fn Shop.look_up(self, name_lock: NameLock, earlier: Survey) -> Location? {
   claim if succeeds and result is none {
-    every plate in earlier.plates { plate.find(name_lock.name) is none }
+    every seen in earlier.plates { seen.plate.find(name_lock.name) is none }
   }
 
   name = name_lock.name

@@ -2,10 +2,10 @@
 import time
 import ./packing
 import ./part { Part, Placed, Spot, Turn }
-import ./plate { Change, Plate, Proposal }
+import ./plate { Change, Numbered, Plate, Proposal }
 import ./printer { Printer }
 
-pub data Choice { index: Size, proposal: Proposal }
+pub data Choice { target: Numbered, proposal: Proposal }
 
 spec fn has_room(plate: Plate, part: Part, is_pinned: Bool) -> Bool {
   plate.alloy() == part.alloy and packing.find_room(plate, part, is_pinned) is not none
@@ -29,46 +29,50 @@ pub fn Search.new(take part: Part, is_pinned: Bool) -> Search { Search { part, i
 // Returns the plate with room to which the part adds the least time. A tie goes to the plate whose
 // due date is nearest the part's, and then to the first. Returns none if it takes a new plate,
 // which is never quicker than one that has room.
-pub fn Search.choose(edit self, plates: [Plate]) -> Choice? {
+pub fn Search.choose(edit self, plates: [Numbered]) -> Choice? {
   claim @part == old @part and @is_pinned == old @is_pinned
   claim if result is some(choice) {
-    choice.index < plates.size
-      and plates[choice.index].alloy() == @part.alloy
-      and packing.find_room(plates[choice.index], @part, @is_pinned) == choice.proposal
+    plates.has(choice.target)
+      and choice.target.plate.alloy() == @part.alloy
+      and packing.find_room(choice.target.plate, @part, @is_pinned) == choice.proposal
   }
 
-  claim every plate in plates {
-    if has_room(plate, @part, @is_pinned) {
+  claim every other in plates {
+    if has_room(other.plate, @part, @is_pinned) {
       result is some(choice)
-        and plates[choice.index].added_seconds(@part) <= plate.added_seconds(@part)
+        and choice.target.plate.added_seconds(@part) <= other.plate.added_seconds(@part)
     }
   }
 
   // This one doesn't take the search's word for where there's room.
-  claim every plate in plates {
-    if plate.alloy() == @part.alloy
-        and (packing.fits_as_it_lies(plate, @part) or packing.fits_in_rows(plate, @part)) {
+  claim every other in plates {
+    if other.plate.alloy() == @part.alloy
+        and (packing.fits_as_it_lies(other.plate, @part)
+          or packing.fits_in_rows(other.plate, @part)) {
       result is some(choice)
-        and plates[choice.index].added_seconds(@part) <= plate.added_seconds(@part)
+        and choice.target.plate.added_seconds(@part) <= other.plate.added_seconds(@part)
     }
   }
 
   order = cheapest_first(plates, @part)
   for done, index in order {
     invariant every i in 0..done {
-      plates[order[i]].alloy() != @part.alloy or @full.has(plates[order[i]])
+      plates[order[i]].plate.alloy() != @part.alloy or @full.has(plates[order[i]].plate)
     }
 
-    plate = plates[index]
-    if plate.alloy() != @part.alloy or @full.has(plate) { continue }
-    if packing.find_room(plate, @part, @is_pinned) is some(proposal) {
-      return Choice { index, proposal }
-    }
-
-    @full.push(plate)
+    target = plates[index]
+    if @room_on(target.plate) is some(proposal) { return Choice { target, proposal } }
   }
 
   none
+}
+
+fn Search.room_on(edit self, plate: Plate) -> Proposal? {
+  if plate.alloy() != @part.alloy or @full.has(plate) { return none }
+
+  proposal = packing.find_room(plate, @part, @is_pinned)
+  if proposal is none { @full.push(plate) }
+  proposal
 }
 
 // Where a part's new version goes.
@@ -96,20 +100,21 @@ spec fn is_at_home(home: Plate, part: Part, change: Change) -> Bool {
 
 // Chooses as for a new part, with the old version gone from its own plate, which wins a tie. That
 // plate may be among the others too.
-pub fn Search.choose_again(edit self, home: Plate, plates: [Plate]) -> Plan {
+pub fn Search.choose_again(edit self, home: Plate, plates: [Numbered]) -> Plan {
   claim @part == old @part and @is_pinned == old @is_pinned
   claim if succeeds and result is :move(choice) {
-    choice.index < plates.size
-      and is_rival(plates[choice.index], @part, @is_pinned)
-      and packing.find_room(plates[choice.index], @part, @is_pinned) == choice.proposal
+    plates.has(choice.target)
+      and is_rival(choice.target.plate, @part, @is_pinned)
+      and packing.find_room(choice.target.plate, @part, @is_pinned) == choice.proposal
   }
 
   // No other plate that has room is quicker.
-  claim every plate in plates {
-    if succeeds and is_rival(plate, @part, @is_pinned) {
+  claim every other in plates {
+    if succeeds and is_rival(other.plate, @part, @is_pinned) {
       match result {
-        :stay(_) => home.seconds_for(@part) <= plate.added_seconds(@part)
-        :move(choice) => plates[choice.index].added_seconds(@part) <= plate.added_seconds(@part)
+        :stay(_) => home.seconds_for(@part) <= other.plate.added_seconds(@part)
+        :move(choice) =>
+          choice.target.plate.added_seconds(@part) <= other.plate.added_seconds(@part)
         :new_plate => false
       }
     }
@@ -119,7 +124,7 @@ pub fn Search.choose_again(edit self, home: Plate, plates: [Plate]) -> Plan {
   claim if succeeds and has_room_at_home(home, @part, @is_pinned) {
     match result {
       :stay(_) => true
-      :move(choice) => plates[choice.index].added_seconds(@part) < home.seconds_for(@part)
+      :move(choice) => choice.target.plate.added_seconds(@part) < home.seconds_for(@part)
       :new_plate => false
     }
   }
@@ -128,15 +133,12 @@ pub fn Search.choose_again(edit self, home: Plate, plates: [Plate]) -> Plan {
 
   at_home = @room_at_home(home)
   home_seconds = home.seconds_for(@part)
-  rivals = List.filled_by(plates.size, index => index).filter(index => {
-    plates[index].find(@part.name) is none
-      and (at_home is none or plates[index].added_seconds(@part) < home_seconds)
+  rivals = plates.filter(other => {
+    other.plate.find(@part.name) is none
+      and (at_home is none or other.plate.added_seconds(@part) < home_seconds)
   })
 
-  if @choose(rivals.map(index => plates[index])) is some(choice) {
-    return :move(Choice { index: rivals[choice.index], proposal: choice.proposal })
-  }
-
+  if @choose(rivals) is some(choice) { return :move(choice) }
   if at_home is some(change) { :stay(change) } else { :new_plate }
 }
 
@@ -156,8 +158,7 @@ fn Search.room_at_home(edit self, home: Plate) -> Change? {
     return :relocate(Proposal { newcomer, moves: [] })
   }
 
-  choice = try @choose([rest])
-  :relocate(choice.proposal)
+  :relocate(try @room_on(rest))
 }
 
 // What keeps a part's new version off the plate that was named for it.
@@ -205,7 +206,7 @@ pub fn Search.change_for(edit self, plate: Plate) -> Change {
   }
 
   found = if plate.find(@part.name) is none {
-    @choose([plate]).map(choice => Change.add(choice.proposal))
+    @room_on(plate).map(proposal => Change.add(proposal))
   } else {
     @room_at_home(plate)
   }
@@ -215,17 +216,19 @@ pub fn Search.change_for(edit self, plate: Plate) -> Change {
   change
 }
 
-fn cheapest_first(plates: [Plate], part: Part) -> List<Int> {
+fn cheapest_first(plates: [Numbered], part: Part) -> List<Int> {
   claim every index in result { 0 <= index < plates.size }
   claim every index in 0..plates.size { result.has(index) }
   claim every i in 0..result.size {
     every j in 0..i {
-      plates[result[j]].added_seconds(part) <= plates[result[i]].added_seconds(part)
+      plates[result[j]].plate.added_seconds(part) <= plates[result[i]].plate.added_seconds(part)
     }
   }
 
-  costs =
-    plates.map(plate => (plate.added_seconds(part), time.days_between(plate.due(), part.due).abs()))
+  costs = plates.map(other => {
+    (other.plate.added_seconds(part), time.days_between(other.plate.due(), part.due).abs())
+  })
+
   List.filled_by(plates.size, index => index).sorted_by(index => costs[index])
 }
 

@@ -6,24 +6,29 @@ fn holding(picture: Str, height: Millimetres, day: time.Day = 15) -> Plate {
   plate_of(3, 1, [loose(Part { ..shaped("first", picture, height), due }, at(0, 0))])
 }
 
-fn chosen(plates: [Plate], part: Part = shaped("new", "#", 50)) -> Size? {
+fn numbered(plates: [Plate]) -> List<Numbered> {
+  List.filled_by(plates.size, index => Numbered { number: index + 1, plate: plates[index] })
+}
+
+// The plates are numbered from 1.
+fn chosen(plates: [Plate], part: Part = shaped("new", "#", 50)) -> Int? {
   var search = Search(part, false)
-  search.choose(plates)?.index
+  search.choose(numbered(plates))?.target.number
 }
 
 test "a tall part joins tall parts" {
-  expect chosen([holding("#", 10), holding("#", 40), holding("#", 20)]) == 1
-  expect chosen([holding("#", 49), holding("#", 90, day: 1)]) == 1
+  expect chosen([holding("#", 10), holding("#", 40), holding("#", 20)]) == 2
+  expect chosen([holding("#", 49), holding("#", 90, day: 1)]) == 2
 }
 
 test "a full plate is passed over for the next quickest" {
-  expect chosen([holding("#", 10), holding("###", 50), holding("#", 20)]) == 2
+  expect chosen([holding("#", 10), holding("###", 50), holding("#", 20)]) == 3
 }
 
 test "a tie goes to the nearest due date, and then to the first plate" {
   expect chosen([holding("#", 50, day: 2), holding("#", 60, day: 16), holding("#", 70, day: 30)])
-    == 1
-  expect chosen([holding("#", 60), holding("#", 50)]) == 0
+    == 2
+  expect chosen([holding("#", 60), holding("#", 50)]) == 1
 }
 
 test "it takes a new plate if none has the alloy and room" {
@@ -35,8 +40,8 @@ test "it takes a new plate if none has the alloy and room" {
 test "a plate that had no room is searched again once it has changed" {
   peg = shaped("peg", "#")
   var search = Search(shaped("new", "##"), false)
-  expect search.choose([plate_of(3, 1, [pinned(peg, at(1, 0))])]) is none
-  expect search.choose([plate_of(3, 1, [loose(peg, at(1, 0))])])?.index == 0
+  expect search.choose(numbered([plate_of(3, 1, [pinned(peg, at(1, 0))])])) is none
+  expect search.choose(numbered([plate_of(3, 1, [loose(peg, at(1, 0))])]))?.target.number == 1
 }
 
 test "a new plate turns its first part if it has to" {
@@ -53,7 +58,7 @@ fn home_of_a(b_height: Millimetres? = none) -> Plate {
 
 fn planned(part: Part, home: Plate, others: [Plate] = []) -> Plan {
   var search = Search(part, false)
-  search.choose_again(home, [home] + others)
+  search.choose_again(home, numbered([home] + others))
 }
 
 test "a revised part leaves its plate only for one that's quicker, whatever the due dates" {
@@ -61,13 +66,14 @@ test "a revised part leaves its plate only for one that's quicker, whatever the 
   expect planned(part, home_of_a(20), [holding("#", 20, day: 1)]) == :stay(:revise(part))
   expect planned(part, home_of_a(20), [holding("###", 50)]) == :stay(:revise(part))
   expect planned(part, home_of_a(20), [holding("#", 10), holding("#", 21)])
-    is :move(Choice { index: 2, .. })
+    is :move(Choice { target: Numbered { number: 3, .. }, .. })
 }
 
 test "a revised part that has no room on its plate takes a slower one, or a new one" {
   part = each(shaped("a", "###", 50), Part { ..shaped("a", "#", 50), alloy: "316L" })
   roomy = plate_of(4, 1, [loose(Part { ..shaped("first", "#"), alloy: part.alloy }, at(0, 0))])
-  expect planned(part, home_of_a(50), [roomy]) is :move(Choice { index: 1, .. })
+  expect planned(part, home_of_a(50), [roomy])
+    is :move(Choice { target: Numbered { number: 2, .. }, .. })
   expect planned(part, home_of_a(50)) == :new_plate
 }
 
@@ -91,7 +97,7 @@ test "a part that's sent to another plate gets a new part's spot there" {
   plate = plate_of(3, 1, [loose(shaped("b", "#"), at(each(0, 1), 0))])
   var search = Search(part, false)
   :add(proposal) = change_on(plate, part) else panic("it's new to that plate")
-  expect search.choose([plate])?.proposal == proposal
+  expect search.choose(numbered([plate]))?.proposal == proposal
 }
 
 test "a part that's sent to its own plate keeps its spot if it can" {

@@ -9,6 +9,9 @@ pub type Plate { pub readonly printer: Printer, pub readonly parts: List<Placed>
   claim @parts.size > 0
   claim is_sound(@printer, @parts)
 
+pub type PlateNumber = Int where it >= 1
+pub data Numbered { number: PlateNumber, plate: Plate }
+
 spec fn is_sound(printer: Printer, parts: [Placed]) -> Bool {
   every i in 0..parts.size {
     is_printable(printer, parts[i]) and every j in 0..i {

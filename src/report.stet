@@ -1,8 +1,8 @@
 // What the commands print.
 import unicode
-import ./plate { Plate }
+import ./plate { Plate, PlateNumber }
 import ./revision { Withdrawal }
-import ./shop { Location, Outdated, PlateNumber, Survey }
+import ./shop { Location, Outdated, Survey }
 import ./submission { Receipt }
 import ./units { hours_and_minutes, millimetres }
 
@@ -39,11 +39,8 @@ fn yes_or_no(answer: Bool) -> Str {
 // The most urgent plate comes first.
 pub fn plate_table(survey: Survey) -> Text {
   var rows: List<List<Text>> = [["plate", "alloy", "parts", "covered", "tallest", "runs", "due"]]
-  indexes = List.filled_by(survey.plates.size, index => index)
-  for index in indexes.sorted_by(index => survey.plates[index].due()) {
-    rows.push(plate_row(survey.numbers[index], survey.plates[index]))
-  }
-
+  dated = survey.plates.map(seen => (seen.plate.due(), plate_row(seen.number, seen.plate)))
+  rows += dated.sorted_by(((due, _)) => due).map(((_, row)) => row)
   unicode.format_table(rows, [:right, :left, :right, :right, :right, :right]).trim_end()
 }
 

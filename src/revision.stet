@@ -5,8 +5,8 @@ import ./grid { Clearance }
 import ./outline { Outline }
 import ./part { Millimetres, Name, Part, Placed }
 import ./planning { Obstacle, Search }
-import ./plate { Change, Plate, Proposal }
-import ./shop { Damaged, Location, Moved, NameLock, PartWithdrawn, PlateNumber, Shop, Status }
+import ./plate { Change, Numbered, Plate, PlateNumber, Proposal }
+import ./shop { Damaged, Location, Moved, NameLock, PartWithdrawn, Shop, Status }
 import ./submission { PlateSealed, Receipt, fail_if_sealed }
 
 pub data Withdrawal { name: Name, number: PlateNumber, saved_seconds: Int }
@@ -179,7 +179,7 @@ fn try_anywhere(
       and from == location.number
       and last Shop.survey returned survey
       and last Search.choose_again(plates: survey.plates) returned :move(choice)
-      and survey.numbers.get(choice.index) == to
+      and choice.target.number == to
       and proposal == choice.proposal
   }
 
@@ -202,10 +202,7 @@ fn try_anywhere(
   survey = shop.survey()
   match search.choose_again(home, survey.plates) {
     :stay(change) => try_at_home(shop, location, home, change)
-    :move(choice) => {
-      (number, seen) = (survey.numbers[choice.index], survey.plates[choice.index])
-      try_to_move(shop, name_lock, location, number, seen, choice.proposal)
-    }
+    :move(choice) => try_to_move(shop, name_lock, location, choice.target, choice.proposal)
     :new_plate => {
       number = survey.next_number
       was = try shop.move_to_new_plate(name_lock, from, number, own_plate)
@@ -271,7 +268,7 @@ fn try_named(
   }
 
   if change is :add(proposal) {
-    try_to_move(shop, name_lock, location, number, seen, proposal)
+    try_to_move(shop, name_lock, location, Numbered { number, plate: seen }, proposal)
   } else {
     try_at_home(shop, location, seen, change)
   }
@@ -281,12 +278,12 @@ fn try_to_move(
   shop: Shop,
   name_lock: NameLock,
   location: Location,
-  number: PlateNumber,
-  seen: Plate,
+  seen: Numbered,
   proposal: Proposal,
 ) -> Receipt? {
+  number = seen.number
   (was, target) = shop.move_part(name_lock, location.number, number, proposal) else {
-    expect_to_fit(seen, :add(proposal))
+    expect_to_fit(seen.plate, :add(proposal))
     return none
   }
 

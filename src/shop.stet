@@ -16,7 +16,9 @@ import system
 import ./drawing
 import ./locking { Locked }
 import ./part { Name, Part, Placed, Serial, no_serial }
-import ./plate { Change, Plate, Proposal, has_parts, is_harmless, is_made, others }
+import ./plate {
+  Change, Numbered, Plate, PlateNumber, Proposal, has_parts, is_harmless, is_made, others,
+}
 import ./printer { Printer }
 
 const folders: List<Text> = ["open", "sealed", "parts"]
@@ -30,7 +32,6 @@ const withdrawal_file = "withdrawn.json"
 const own_ending = ".kept-by-plate"
 const new_plate_folder = "new{own_ending}"
 
-pub type PlateNumber = Int where it >= 1
 pub type Status = open | sealed
 
 // What became of a plate that isn't in the shop.

@@ -2,8 +2,8 @@
 import ./packing
 import ./part { Name, Part, Placed }
 import ./planning { Choice, Search }
-import ./shop { Location, Moved, NameLock, PlateNumber, Shop, Survey }
-import ./plate { Plate }
+import ./shop { Location, Moved, NameLock, Shop, Survey }
+import ./plate { Plate, PlateNumber }
 
 pub data Receipt { location: Location, added_seconds: Int = 0, moved_count: Int = 0 }
 pub data NameTaken { name: Name, number: PlateNumber }
@@ -90,7 +90,7 @@ fn try_to_place(
   claim Shop.change_plate.calls.size + Shop.add_plate.calls.size <= 1
   claim before Shop.change_plate(_, offered, change) {
     best is some(choice)
-      and survey.numbers.get(choice.index) == offered
+      and choice.target.number == offered
       and last Shop.give_serial returned serial
       and change == :add(choice.proposal.with_serial(serial))
   }
@@ -122,13 +122,13 @@ fn try_to_place(
     return Receipt { location }
   }
 
-  number = if best is some(choice) { survey.numbers[choice.index] } else { survey.next_number }
+  number = if best is some(choice) { choice.target.number } else { survey.next_number }
   serial = shop.give_serial(name_lock, number)
   if best is some(choice) {
     proposal = choice.proposal.with_serial(serial)
     was = shop.change_plate(number, :add(proposal)) else {
       // A proposal that never fitted would be made again and again.
-      if survey.plates[choice.index].accepting(proposal) is none {
+      if choice.target.plate.accepting(proposal) is none {
         panic("the search only proposes what fits the plate that it saw")
       }
 

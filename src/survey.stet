@@ -2,9 +2,11 @@
 part of shop
 
 // The open plates, as read with no lock. They may have changed since.
-pub data Survey { numbers: List<PlateNumber>, plates: List<Plate>, next_number: PlateNumber }
+pub data Survey { plates: List<Numbered>, next_number: PlateNumber }
 
-fn Survey.has_part(self, name: Name) -> Bool { @plates.any(plate => plate.find(name) is not none) }
+fn Survey.has_part(self, name: Name) -> Bool {
+  @plates.any(seen => seen.plate.find(name) is not none)
+}
 
 pub fn Shop.survey(self) -> Survey {
   claim never uses files except [files.read]
@@ -16,28 +18,26 @@ pub fn Shop.survey(self) -> Survey {
       and every number in listed { Shop.peek(number: number) returned _ }
   }
 
-  var survey = Survey { numbers: [], plates: [], next_number: @next_number() }
+  var survey = Survey { plates: [], next_number: @next_number() }
   for number in @numbers(:open) {
     plate = @peek(number) else {
       if not @root.exists("open/{number}") { fail Moved {} }
       continue
     }
 
-    survey.plates.push(plate)
-    survey.numbers.push(number)
+    survey.plates.push(Numbered { number, plate })
   }
 
   survey
 }
 
 spec fn Survey.is_what_was_read(self) -> Bool {
-  @numbers.size == @plates.size
-    and (every i in 0..@plates.size {
-      any Shop.peek(_, number) returned some(plate) {
-        @numbers[i] == number and @plates[i] == plate
-      }
-    })
-    and every Shop.peek(_, number) returned found { found is none or @numbers.has(number) }
+  (every seen in @plates {
+    any Shop.peek(_, number) returned some(plate) { seen.number == number and seen.plate == plate }
+  })
+    and every Shop.peek(_, number) returned found {
+      found is none or any seen in @plates { seen.number == number }
+    }
 }
 
 // The open plates as they all were at one moment, still with no lock. A survey may see a part
@@ -58,13 +58,10 @@ pub fn Shop.snapshot(self) -> Survey {
     stamps = latest
   }
 
-  var survey = Survey { numbers: [], plates: [], next_number: @next_number() }
-  for number, _ in stamps {
-    survey.plates.push(plates[number] else continue)
-    survey.numbers.push(number)
+  Survey {
+    plates: stamps.filter_map((number, _) => Numbered { number, plate: try plates[number] }),
+    next_number: @next_number(),  // This also reports a sealed plate that has the wrong name.
   }
-
-  survey
 }
 
 // This differs once a plate has changed, or a draft has left its folder.
