@@ -114,7 +114,7 @@ pub fn Shop.adopt(self, name_lock: NameLock, location: Location) {
   seen = Sighting { status: location.status, number: location.number, serial: part.serial }
   _entries = @lock_entries()
   is_recorded = @archived_under(part.name) is not none
-  if @counting(part.name, entry, [seen], is_recorded) is none { fail Moved {} }
+  if @counting(part.name, entry, [seen], is_recorded) is none { fail TryAgain {} }
   name_lock.save_entry(entry.passed_to(seen.number, seen.serial))
 }
 
@@ -134,7 +134,7 @@ fn Shop.adopt_batch(self, status: Status, number: PlateNumber, name_locks: [Name
   })
 
   sightings = @sightings(entries)
-  if not @root.exists("{status.name}/{number}") { fail Moved {} }
+  if not @root.exists("{status.name}/{number}") { fail TryAgain {} }
 
   _entries = @lock_entries()
   recorded = @recorded_names()
@@ -147,7 +147,7 @@ fn Shop.adopt_batch(self, status: Status, number: PlateNumber, name_locks: [Name
     }
 
     seen = @counting(name, entries[name], sightings[name], recorded.has(name)) else {
-      outdated.push((name, recorded.get(name) else fail Moved {}))
+      outdated.push((name, recorded.get(name) else fail TryAgain {}))
       continue
     }
 

@@ -18,13 +18,12 @@ pub data Leaving { name: Name, draft: Text, to: PlateNumber? }
 
 // Whether this is the plate that was found open under that number, and read, once it was locked.
 spec fn is_held(held: Held, number: PlateNumber) -> Bool {
-  any Shop.hold(_, asked) returned some(found) { asked == number and found == held }
+  any Shop.hold(_, asked) returned found { asked == number and found == held }
 }
 
 // Takes the part off that plate, and keeps its name from being used again. Returns the plate as it
-// was just before. Returns none, and changes nothing, unless the part is there and the plate is
-// open.
-pub fn Shop.withdraw(self, name_lock: NameLock, number: PlateNumber) -> Plate? {
+// was just before. It's TryAgain unless the part is there and the plate is open.
+pub fn Shop.withdraw(self, name_lock: NameLock, number: PlateNumber) -> Plate {
   claim before Shop.send_off(_, home, leaving, other, new_name) {
     is_held(home, number)
       and leaving.name == name_lock.name
@@ -34,11 +33,11 @@ pub fn Shop.withdraw(self, name_lock: NameLock, number: PlateNumber) -> Plate? {
       and new_name == withdrawal_file
   }
 
-  claim if succeeds { (result is not none) == (Shop.send_off returned _) }
-  claim if succeeds and result is none { save_draft never called }
+  claim if succeeds { Shop.send_off returned _ }
+  claim if fails TryAgain(_) { save_draft never called }
 
-  home = try @hold(number)
-  if home.plate.find(name_lock.name) is none { return none }
+  home = @hold(number)
+  if home.plate.find(name_lock.name) is none { fail TryAgain {} }
 
   leaving = save_draft(home, name_lock.name, none, mark_text(number))
   @send_off(home, leaving, name_lock.locked.folder, withdrawal_file)
@@ -46,20 +45,20 @@ pub fn Shop.withdraw(self, name_lock: NameLock, number: PlateNumber) -> Plate? {
 }
 
 // Takes the part off one plate, and carries out the proposal for its new version on another.
-// Returns both as they were just before. Returns none, and changes nothing, if it doesn't fit or
-// either plate has been sealed.
+// Returns both as they were just before. It's TryAgain if that doesn't fit, or either plate has
+// been sealed.
 pub fn Shop.move_part(
   self,
   name_lock: NameLock,
   from: PlateNumber,
   to: PlateNumber,
   proposal: Proposal,
-) -> (Plate, Plate)? {
+) -> (Plate, Plate) {
   // The draft is the other plate as it was read, with just this proposal, and it replaces that.
   claim before Shop.send_off(_, home, leaving, other, new_name) {
     leaving.name == name_lock.name
       and new_name == plate_file
-      and any Shop.hold_both(_, first, second) returned some((own, target)) {
+      and any Shop.hold_both(_, first, second) returned (own, target) {
         (first, second) == (from, to)
           and home == own
           and other == target.locked.folder
@@ -70,13 +69,13 @@ pub fn Shop.move_part(
       }
   }
 
-  claim if succeeds { (result is not none) == (Shop.send_off returned _) }
-  claim if succeeds and result is none { save_draft never called }
+  claim if succeeds { Shop.send_off returned _ }
+  claim if fails TryAgain(_) { save_draft never called }
 
-  (home, target) = try @hold_both(from, to)
-  if home.plate.find(name_lock.name) is none { return none }
+  (home, target) = @hold_both(from, to)
+  if home.plate.find(name_lock.name) is none { fail TryAgain {} }
 
-  now = try target.plate.accepting(proposal)
+  now = target.plate.accepting(proposal) else fail TryAgain {}
   fail_if_drawn(target.locked)
   @sync_plate_names()  // A power cut mustn't undo the opening of the plate that has the part.
   leaving = save_draft(home, name_lock.name, to, plate_text(now))
@@ -85,41 +84,40 @@ pub fn Shop.move_part(
 }
 
 // Plates are locked in one order, so that parts which go opposite ways don't wait for each other.
-fn Shop.hold_both(self, from: PlateNumber, to: PlateNumber) -> (Held, Held)? {
-  claim if succeeds and result is some((home, target)) {
-    is_held(home, from) and is_held(target, to)
-  }
-
+fn Shop.hold_both(self, from: PlateNumber, to: PlateNumber) -> (Held, Held) {
+  claim if succeeds { is_held(result.0, from) and is_held(result.1, to) }
   claim before Shop.hold(_, later) {
     every Shop.hold(_, earlier) returned _ {
-      any Shop.lock_order(_, a) returned some(low) {
-        a == earlier and any Shop.lock_order(_, b) returned some(high) { b == later and low < high }
+      any Shop.lock_order(_, a) returned low {
+        a == earlier and any Shop.lock_order(_, b) returned high { b == later and low < high }
       }
     }
   }
 
-  (own, other) = (try @lock_order(from), try @lock_order(to))
-  if own == other { return none }
+  (own, other) = (@lock_order(from), @lock_order(to))
+  if own == other { fail TryAgain {} }
 
-  first = try @hold(if own < other { from } else { to })
-  second = try @hold(if own < other { to } else { from })
-  if not @is_still_under(:open, first.number, first.locked) { return none }
+  first = @hold(if own < other { from } else { to })
+  second = @hold(if own < other { to } else { from })
+  if not @is_still_under(:open, first.number, first.locked) { fail TryAgain {} }
   if own < other { (first, second) } else { (second, first) }
 }
 
 // An open plate's number won't do, since that can change while a command waits.
-fn Shop.lock_order(self, number: PlateNumber) -> Int? { @root.stat("open/{number}")?.inode }
+fn Shop.lock_order(self, number: PlateNumber) -> Int {
+  @root.stat("open/{number}")?.inode else fail TryAgain {}
+}
 
 // Takes the part off its plate, and opens a new plate that has its new version. Returns the old
-// plate as it was just before. Returns none, and changes nothing, if that has been sealed or now
-// has no other part, or if someone else has taken the number.
+// plate as it was just before. It's TryAgain if that has been sealed or now has no other
+// part, or if someone else has taken the number.
 pub fn Shop.move_to_new_plate(
   self,
   name_lock: NameLock,
   from: PlateNumber,
   to: PlateNumber,
   plate: Plate,
-) -> Plate? {
+) -> Plate {
   claim before Shop.send_off(_, home, leaving, _, new_name) {
     is_held(home, from)
       and leaving.name == name_lock.name
@@ -129,14 +127,16 @@ pub fn Shop.move_to_new_plate(
       and new_name == "{to}"
   }
 
-  claim if succeeds { (result is not none) == (Shop.send_off returned _) }
-  claim if succeeds and result is none { save_plate never called }
+  claim if succeeds { Shop.send_off returned _ }
+  claim if fails TryAgain(_) {
+    Shop.send_off never returned _ and (save_plate never called or Shop.send_off failed _)
+  }
 
-  home = try @hold(from)
-  if home.plate.find(name_lock.name) is none or home.plate.parts.size == 1 { return none }
+  home = @hold(from)
+  if home.plate.find(name_lock.name) is none or home.plate.parts.size == 1 { fail TryAgain {} }
 
   open = Locked(@root.subfolder("open"))  // Take this after a plate's lock, and never before.
-  if @next_number() != to or not @is_still_under(:open, from, home.locked) { return none }
+  if @next_number() != to or not @is_still_under(:open, from, home.locked) { fail TryAgain {} }
 
   fail_if_drawn(home.locked)
   leaving = Leaving { name: name_lock.name, draft: "{name_lock.name}.new{own_ending}", to }
@@ -147,7 +147,7 @@ pub fn Shop.move_to_new_plate(
     reason: :not_empty | :exists,
     ..,
   } {
-    fail Moved {}  // The operator has just given that number to a plate.
+    fail TryAgain {}  // The operator has just given that number to a plate.
   }
 
   home.plate

@@ -11,10 +11,11 @@ import ./part { Millimetres, Name, Part }
 import ./plate { PlateNumber }
 import ./printer { CellSize, Delay, MeltRate, Misfit, Printer }
 import ./report
+import ./retry { TryAgain, with_retries }
 import ./revision { KeptOff, PartPinned, Revision }
 import ./shop {
-  Damaged, Moved, NoShop, NoSuchPart, NoSuchPlate, OtherPrinter, Outdated, PartArchived,
-  PartWithdrawn, Shop, afresh,
+  Damaged, NoShop, NoSuchPart, NoSuchPlate, OtherPrinter, Outdated, PartArchived, PartWithdrawn,
+  Shop,
 }
 import ./submission { NameTaken, PlateSealed }
 
@@ -77,7 +78,7 @@ claim never uses Shop.move_to_new_plate except [revision.revise]
 claim never uses Shop.withdraw except [revision.withdraw]
 
 // Nor can it free a part's name.
-claim never uses Shop.take_back_serial except [submission.submit]
+claim never uses Shop.take_back_serial except [submission.try_to_place]
 
 // Places parts on shared metal printing plates.
 data Arguments {
@@ -194,7 +195,7 @@ fn revise(shop: Shop, name: Name, options: RevisionOptions) -> Text {
     clearance: options.clearance,
   }
 
-  report.receipt_line(afresh(() => revision.revise(shop, name, changes, options.plate)))
+  report.receipt_line(revision.revise(shop, name, changes, options.plate))
 }
 
 fn find(shop: Shop, name: Name) -> Text { report.location_line(shop.find(shop.lock_part(name))) }
@@ -203,15 +204,15 @@ fn set_pin(shop: Shop, name: Name, is_pinned: Bool) -> Text {
   report.location_line(submission.set_pin(shop, name, is_pinned))
 }
 
-fn print_answer<E>(folder: Path, command: fn(Shop) -> Text fails Moved | E) {
+fn print_answer<E>(folder: Path, command: fn(Shop) -> Text fails TryAgain | E) {
   shop = Shop.at(folder)
-  Console.print(afresh(() => command(shop)))
+  Console.print(with_retries(() => command(shop)))
 }
 
 fn run(folder: Path, command: Command) {
   match command {
     :init(options) => shop.create(folder, options.printer())
-    // These two start again by themselves, since an outline can only be read once.
+    // These two retry by themselves, since they keep their outlines and searches between tries.
     :submit(name, file, options) => Console.print(submit(Shop.at(folder), name, file, options))
     :revise(name, options) => Console.print(revise(Shop.at(folder), name, options))
     :withdraw(name) =>

@@ -76,7 +76,7 @@ pub fn Shop.give_serial(self, name_lock: NameLock, number: PlateNumber) -> Seria
 
   // Its plate may have been put back and drawn since it was looked for.
   _entries = @lock_entries()
-  if @archived_under(name_lock.name) is not none { fail Moved {} }
+  if @archived_under(name_lock.name) is not none { fail TryAgain {} }
 
   highest = earlier.serials.max() else no_serial
   if highest == Int.max_value() {
@@ -165,8 +165,8 @@ pub fn Shop.locate(self, name_lock: NameLock) -> Location? {
     return none
   }
 
-  plate = @read_at(seen.status, seen.number) else fail Moved {}
-  placed = plate.parts[plate.find(name) else fail Moved {}]
+  plate = @read_at(seen.status, seen.number) else fail TryAgain {}
+  placed = plate.parts[plate.find(name) else fail TryAgain {}]
   Location { number: seen.number, status: seen.status, placed }
 }
 
@@ -181,7 +181,7 @@ pub fn Shop.look_up(self, name_lock: NameLock, earlier: Survey) -> Location? {
   location = @locate(name_lock)
   if location is none and earlier.has_part(name) {
     if @survey().has_part(name) { fail @misdirected(name) }
-    fail Moved {}
+    fail TryAgain {}
   }
 
   location

@@ -216,6 +216,13 @@ pub fn Search.change_for(edit self, plate: Plate) -> Change {
   change
 }
 
+// Call this when a plate hasn't taken a change. One that never fitted would be tried for ever.
+pub fn expect_to_fit(seen: Plate, change: Change) {
+  if seen.changed(change) is none {
+    panic("the search only proposes what fits the plate that it saw")
+  }
+}
+
 fn cheapest_first(plates: [Numbered], part: Part) -> List<Int> {
   claim every index in result { 0 <= index < plates.size }
   claim every index in 0..plates.size { result.has(index) }

@@ -157,7 +157,7 @@ fn Record.fate(self) -> Fate {
 // The failure for a plate that wasn't found. One that has turned up since isn't called archived.
 pub fn Shop.absent(self, number: PlateNumber) -> NoSuchPlate {
   fate = @fate(number)
-  if Status.all.any(status => @root.exists("{status.name}/{number}")) { fail Moved {} }
+  if Status.all.any(status => @root.exists("{status.name}/{number}")) { fail TryAgain {} }
   NoSuchPlate { number, fate }
 }
 

@@ -4,9 +4,10 @@ import time
 import ./grid { Clearance }
 import ./outline { Outline }
 import ./part { Millimetres, Name, Part, Placed }
-import ./planning { Obstacle, Search }
+import ./planning { Obstacle, Search, expect_to_fit }
 import ./plate { Change, Numbered, Plate, PlateNumber, Proposal }
-import ./shop { Damaged, Location, Moved, NameLock, PartWithdrawn, Shop, Status }
+import ./retry { TryAgain, with_retries }
+import ./shop { Damaged, Location, NameLock, PartWithdrawn, Shop, Status }
 import ./submission { PlateSealed, Receipt, fail_if_sealed }
 
 pub data Withdrawal { name: Name, number: PlateNumber, saved_seconds: Int }
@@ -45,10 +46,10 @@ pub fn withdraw(shop: Shop, name: Name) -> Withdrawal {
 
   // It only succeeds if the part has been withdrawn, and it's only refused if this did nothing.
   claim if succeeds {
-    Shop.withdraw returned some(_) or Shop.find failed PartWithdrawn(_)
+    Shop.withdraw returned _ or Shop.find failed PartWithdrawn(_)
   }
 
-  claim if fails { Shop.withdraw never returned some(_) }
+  claim if fails { Shop.withdraw never returned _ }
 
   name_lock = shop.lock_part(name)
   location = shop.find(name_lock) catch PartWithdrawn(earlier) {
@@ -58,16 +59,38 @@ pub fn withdraw(shop: Shop, name: Name) -> Withdrawal {
   fail_if_sealed(location)
   shop.adopt(name_lock, location)
   number = location.number
-  was = shop.withdraw(name_lock, number) else fail Moved {}
+  was = shop.withdraw(name_lock, number)
   Withdrawal { name, number, saved_seconds: was.seconds_for(location.placed.part) }
 }
 
 // Searches with no plate's lock, and again if another command gets in first, as a submission does.
 // If a plate is named, the part goes there or the revision is refused.
 pub fn revise(shop: Shop, name: Name, revision: Revision, named: PlateNumber?) -> Receipt {
+  claim before try_to_revise(_, name_lock, asked, wanted, _) {
+    name_lock.name == name and asked == revision and wanted == named
+  }
+
+  // The first try that succeeds is the last, and gives the receipt.
+  claim before try_to_revise { not is_revised() }
+  claim if fails { not is_revised() }
+  claim if succeeds { last try_to_revise returned receipt and result == receipt }
+
+  name_lock = with_retries(() => shop.lock_part(name))
+  var search: Search? = none
+  with_retries(() => try_to_revise(shop, name_lock, revision, named, edit search))
+}
+
+// `kept` is the search of an earlier try, which remembers the plates that had no room.
+fn try_to_revise(
+  shop: Shop,
+  name_lock: NameLock,
+  revision: Revision,
+  named: PlateNumber?,
+  edit kept: Search?,
+) -> Receipt {
   // A plate is only chosen for a part that's unpinned, if more than its due date has changed.
-  claim before try_anywhere(_, name_lock, location, search, _) {
-    name_lock.name == name
+  claim before try_anywhere(_, held, location, search, _) {
+    held == name_lock
       and last Shop.find(name_lock: name_lock) returned found
       and location == found
       and not found.placed.is_pinned
@@ -79,19 +102,17 @@ pub fn revise(shop: Shop, name: Name, revision: Revision, named: PlateNumber?) -
   claim before try_anywhere(_, _, location, _, _) { last Shop.adopt(location: location) returned _ }
   claim before try_named(_, _, location, _, _) { last Shop.adopt(location: location) returned _ }
 
-  // The first try that succeeds is the last, and gives the receipt.
-  claim before try_in_place { not is_revised() }
-  claim before try_anywhere { not is_revised() }
-  claim before try_named { not is_revised() }
+  // It's revised in just one way, and nothing is refused after that.
+  claim try_in_place.calls.size + try_anywhere.calls.size + try_named.calls.size <= 1
   claim if fails { not is_revised() }
 
   // If a plate is named, no other is tried or opened, and the receipt has that plate.
   claim before try_in_place { named is none }
   claim before try_anywhere { named is none }
   claim if succeeds and named is some(number) { result.location.number == number }
-  claim before try_named(_, name_lock, location, _, number) {
+  claim before try_named(_, held, location, _, number) {
     named == number
-      and name_lock.name == name
+      and held == name_lock
       and last Shop.find(name_lock: name_lock) returned found
       and location == found
   }
@@ -101,54 +122,40 @@ pub fn revise(shop: Shop, name: Name, revision: Revision, named: PlateNumber?) -
     is_revised() or last Shop.find returned found and found == result.location
   }
 
-  name_lock = shop.lock_part(name)
-  var location = shop.find(name_lock)
+  location = shop.find(name_lock)
   part = revision.applied_to(location.placed.part)
   is_sent_away = named is not none and named != location.number
   if part == location.placed.part and not is_sent_away { return Receipt { location } }
 
   own_plate = planning.new_plate(shop.printer, part, false)
-  var search = Search(part, false)
-  loop {
-    fail_if_sealed(location)
-    shop.adopt(name_lock, location)
-    revised = if named is some(number) {
-      try_named(shop, name_lock, location, part, number)
-    } else if has_to_stay(location.placed, part) {
-      try_in_place(shop, location, part)
-    } else {
-      try_anywhere(shop, name_lock, location, edit search, own_plate)
-    }
+  fail_if_sealed(location)
+  shop.adopt(name_lock, location)
+  if named is some(number) { return try_named(shop, name_lock, location, part, number) }
+  if has_to_stay(location.placed, part) { return try_in_place(shop, location, part) }
 
-    if revised is some(receipt) { return receipt }
-
-    latest = shop.find(name_lock)
-    if latest.number != location.number or latest.placed.part != location.placed.part {
-      fail Moved {}
-    }
-
-    location = latest
-  }
+  // Another copy of the part may count by now, and so give another version.
+  if kept?.part != part { kept = Search(part, false) }
+  edit search = kept else panic("it has just been made")
+  try_anywhere(shop, name_lock, location, edit search, own_plate)
 }
 
 spec fn is_revised() -> Bool {
-  try_in_place returned some(_) or try_anywhere returned some(_) or try_named returned some(_)
+  try_in_place returned _ or try_anywhere returned _ or try_named returned _
 }
 
 fn has_to_stay(placed: Placed, part: Part) -> Bool {
   placed.is_pinned or part == Part { ..placed.part, due: part.due }
 }
 
-// Like the functions below, this returns none, and changes nothing, if another command got in
-// first.
-fn try_in_place(shop: Shop, location: Location, part: Part) -> Receipt? {
+fn try_in_place(shop: Shop, location: Location, part: Part) -> Receipt {
   claim before Shop.change_plate(_, number, change) {
     number == location.number and change == :revise(part)
   }
 
-  claim if succeeds { (result is not none) == (Shop.change_plate returned some(_)) }
+  claim if succeeds { Shop.change_plate returned _ }
+  claim if fails TryAgain(_) { Shop.change_plate never returned _ }
 
-  home = try read_home(shop, location)
+  home = read_home(shop, location)
   if home.with_version(part) is none {
     fail PartPinned { name: part.name, number: location.number }
   }
@@ -162,7 +169,7 @@ fn try_anywhere(
   location: Location,
   edit search: Search,
   own_plate: Plate,
-) -> Receipt? {
+) -> Receipt {
   claim search.part == old search.part
 
   // It carries out the plan that was chosen, and no other.
@@ -190,22 +197,18 @@ fn try_anywhere(
       and last Search.choose_again returned :new_plate
   }
 
-  claim if succeeds {
-    (result is not none)
-      == (Shop.change_plate returned some(_)
-        or Shop.move_part returned some(_)
-        or Shop.move_to_new_plate returned some(_))
-  }
+  claim if succeeds { is_taken() or Shop.move_to_new_plate returned _ }
+  claim if fails TryAgain(_) { not is_taken() and Shop.move_to_new_plate never returned _ }
 
   (from, former) = (location.number, location.placed.part)
-  home = try read_home(shop, location)
+  home = read_home(shop, location)
   survey = shop.survey()
   match search.choose_again(home, survey.plates) {
     :stay(change) => try_at_home(shop, location, home, change)
     :move(choice) => try_to_move(shop, name_lock, location, choice.target, choice.proposal)
     :new_plate => {
       number = survey.next_number
-      was = try shop.move_to_new_plate(name_lock, from, number, own_plate)
+      was = shop.move_to_new_plate(name_lock, from, number, own_plate)
       shop.point_to(name_lock, number)
       Receipt {
         location: Location { number, status: :open, placed: own_plate.parts[0] },
@@ -215,9 +218,7 @@ fn try_anywhere(
   }
 }
 
-spec fn is_taken() -> Bool {
-  Shop.change_plate returned some(_) or Shop.move_part returned some(_)
-}
+spec fn is_taken() -> Bool { Shop.change_plate returned _ or Shop.move_part returned _ }
 
 fn try_named(
   shop: Shop,
@@ -225,7 +226,7 @@ fn try_named(
   location: Location,
   part: Part,
   number: PlateNumber,
-) -> Receipt? {
+) -> Receipt {
   // It offers the named plate the change that was worked out for it, and does nothing else.
   claim Shop.change_plate.calls.size + Shop.move_part.calls.size <= 1
   claim Shop.move_to_new_plate never called
@@ -251,15 +252,14 @@ fn try_named(
   }
 
   // There's a receipt just when that plate took the part, and nothing is refused after that.
-  claim if succeeds { (result is not none) == is_taken() }
-  claim if succeeds and result is some(receipt) { receipt.location.number == number }
+  claim if succeeds { is_taken() and result.location.number == number }
   claim if fails and is_taken() { fails io.Error or fails Damaged }
 
   (name, is_pinned) = (part.name, location.placed.is_pinned)
   seen = if number == location.number {
-    try read_home(shop, location)
+    read_home(shop, location)
   } else {
-    try read_other(shop, location, name, number)
+    read_other(shop, location, name, number)
   }
 
   var search = Search(part, is_pinned)
@@ -280,11 +280,13 @@ fn try_to_move(
   location: Location,
   seen: Numbered,
   proposal: Proposal,
-) -> Receipt? {
+) -> Receipt {
   number = seen.number
-  (was, target) = shop.move_part(name_lock, location.number, number, proposal) else {
+  (was, target) = shop.move_part(
+    name_lock, location.number, number, proposal,
+  ) catch TryAgain(again) {
     expect_to_fit(seen.plate, :add(proposal))
-    return none
+    fail again
   }
 
   shop.point_to(name_lock, number)
@@ -296,10 +298,10 @@ fn try_to_move(
   }
 }
 
-fn try_at_home(shop: Shop, location: Location, home: Plate, change: Change) -> Receipt? {
-  was = shop.change_plate(location.number, change) else {
+fn try_at_home(shop: Shop, location: Location, home: Plate, change: Change) -> Receipt {
+  was = shop.change_plate(location.number, change) catch TryAgain(again) {
     expect_to_fit(home, change)
-    return none
+    fail again
   }
 
   former = was.parts[was.find(location.placed.part.name) else panic("the plate took its revision")]
@@ -316,16 +318,16 @@ fn try_at_home(shop: Shop, location: Location, home: Plate, change: Change) -> R
   }
 }
 
-// Reads the part's plate with no lock. Returns none if that's no longer open under its number.
-fn read_home(shop: Shop, location: Location) -> Plate? {
-  home = try shop.peek(location.number)
-  if home.find(location.placed.part.name) is none { none } else { home }
+// Reads the part's plate with no lock. It's TryAgain if that's no longer open under its number.
+fn read_home(shop: Shop, location: Location) -> Plate {
+  home = shop.peek(location.number) else fail TryAgain {}
+  if home.find(location.placed.part.name) is none { fail TryAgain {} }
+  home
 }
 
-// Reads another open plate with no lock, or fails with what has become of it. Returns none if it's
-// the part's own plate, which has just been given that number.
-fn read_other(shop: Shop, location: Location, name: Name, number: PlateNumber) -> Plate? {
-  claim if succeeds and result is some(plate) { plate.find(name) is none }
+// Reads another open plate with no lock, or fails with what has become of it.
+fn read_other(shop: Shop, location: Location, name: Name, number: PlateNumber) -> Plate {
+  claim if succeeds { result.find(name) is none }
 
   (status, plate) = if shop.peek(number) is some(open) {
     (Status.open, open)
@@ -333,16 +335,10 @@ fn read_other(shop: Shop, location: Location, name: Name, number: PlateNumber) -
     shop.read_plate(number) else fail shop.absent(number)
   }
 
+  // It may be the part's own plate, which has just been given that number.
   has_name = plate.find(name) is not none
-  if has_name and read_home(shop, location) is none { return none }
+  if has_name { _ = read_home(shop, location) }
   if status == :sealed { fail PlateSealed { number } }
   if has_name { fail shop.duplicated(name, number) }
   plate
-}
-
-// A change that never fitted would be tried again and again.
-fn expect_to_fit(seen: Plate, change: Change) {
-  if seen.changed(change) is none {
-    panic("the search only proposes what fits the plate that it saw")
-  }
 }

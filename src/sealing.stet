@@ -153,6 +153,6 @@ fn Shop.save_drawing(
 // A seal only starts again for the same plate, and not for a new one that has been given its
 // number.
 fn Shop.fail_as_gone(self, number: PlateNumber, locked: Locked, fate: Fate) -> never {
-  if @is_still_under(:open, number, locked) { fail Moved {} }
+  if @is_still_under(:open, number, locked) { fail TryAgain {} }
   fail NoSuchPlate { number, fate }
 }

@@ -20,6 +20,7 @@ import ./plate {
   Change, Numbered, Plate, PlateNumber, Proposal, has_parts, is_harmless, is_made, others,
 }
 import ./printer { Printer }
+import ./retry { TryAgain }
 
 const folders: List<Text> = ["open", "sealed", "parts"]
 const printer_file = "printer.json"
@@ -43,17 +44,6 @@ pub data NoSuchPlate { number: PlateNumber, fate: Fate }
 pub data NoSuchPart { name: Name }
 pub data PartArchived { name: Name, number: PlateNumber }
 pub data OtherPrinter {}
-
-// A plate wasn't where it had just been seen, and the command has changed no plate yet. That says
-// nothing of where the plate went, since the operator may move it anywhere.
-pub data Moved {}
-
-// Starts the command again whenever a plate moves under it, so that it runs wholly after the move.
-pub fn afresh<T, E>(command: fn() -> T fails Moved | E) -> T fails E {
-  loop {
-    return command() catch Moved(_) { continue }
-  }
-}
 
 pub program_only type Shop { root: io.Folder, pub readonly printer: Printer }
 

@@ -174,24 +174,24 @@ fn Shop.is_still_under(self, status: Status, number: PlateNumber, locked: Locked
 // An open plate, as it was read under a lock that's still held.
 program_only type Held { number: PlateNumber, locked: Locked, plate: Plate }
 
-// Returns none if the plate is no longer open, or is empty.
-fn Shop.hold(self, number: PlateNumber) -> Held? {
+// It's TryAgain if the plate is no longer open, or is empty.
+fn Shop.hold(self, number: PlateNumber) -> Held {
   claim Locked.new.calls.size <= 1
   claim before Shop.load_locked(_, locked) {
     is_plate(locked.folder, :open, number)
       and last Shop.is_still_under(_, :open, number, locked) returned true
   }
 
-  claim if succeeds and result is some(held) {
-    held.number == number
-      and last Shop.load_locked(locked: held.locked) returned some(plate)
-      and plate == held.plate
+  claim if succeeds {
+    result.number == number
+      and last Shop.load_locked(locked: result.locked) returned some(plate)
+      and plate == result.plate
   }
 
-  locked = Locked(try @plate_folder(:open, number))
-  if not @is_still_under(:open, number, locked) { return none }
+  locked = Locked(@plate_folder(:open, number) else fail TryAgain {})
+  if not @is_still_under(:open, number, locked) { fail TryAgain {} }
 
-  plate = try @load_locked(locked)
+  plate = @load_locked(locked) else fail TryAgain {}
   Held { number, locked, plate }
 }
 
@@ -223,7 +223,7 @@ fn Shop.read_at(self, status: Status, number: PlateNumber) -> Plate? {
 
   locked = Locked(try @plate_folder(status, number))
   @make_durable(number, locked.folder)
-  if not @is_still_under(status, number, locked) { fail Moved {} }
+  if not @is_still_under(status, number, locked) { fail TryAgain {} }
 
   plate = @load_locked(locked)
   if plate is none { @retire(number, locked) }

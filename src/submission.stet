@@ -1,17 +1,17 @@
 // What an engineer's commands do.
 import ./packing
 import ./part { Name, Part, Placed }
-import ./planning { Choice, Search }
-import ./shop { Location, Moved, NameLock, Shop, Survey }
-import ./plate { Plate, PlateNumber }
+import ./planning { Choice, Search, expect_to_fit }
+import ./retry { TryAgain, with_retries }
+import ./shop { Location, NameLock, Shop, Survey }
+import ./plate { Numbered, Plate, PlateNumber, Proposal }
 
 pub data Receipt { location: Location, added_seconds: Int = 0, moved_count: Int = 0 }
 pub data NameTaken { name: Name, number: PlateNumber }
 pub data PlateSealed { number: PlateNumber }
 
 // Searches with no lock, and searches again if the spot is gone by the time that the plate is
-// locked. That only happens when another command has got its own work done, so there's no limit on
-// the tries. Submitting the same part again changes nothing, and says where it is.
+// locked. Submitting the same part again changes nothing, and says where it is.
 pub fn submit(shop: Shop, part: Part, is_pinned: Bool) -> Receipt {
   // Each try acts on the choice that was made for this part from the latest survey.
   claim before try_to_place(_, name_lock, offered, seen, best, _) {
@@ -32,44 +32,40 @@ pub fn submit(shop: Shop, part: Part, is_pinned: Bool) -> Receipt {
   }
 
   // The first try that succeeds is the last, and gives the receipt.
-  claim before try_to_place { not try_to_place returned some(_) }
-  claim if succeeds {
-    last try_to_place returned some(receipt) and result == receipt
-  }
+  claim before try_to_place { not try_to_place returned _ }
+  claim if succeeds { last try_to_place returned receipt and result == receipt }
 
   claim if succeeds { result.location.placed.part.is_copy_of(part) }
 
+  // One search serves all its tries.
+  claim keep_searching.calls.size <= 1
+  claim never uses packing.find_room except [keep_searching]
+
+  own_plate = planning.new_plate(shop.printer, part, is_pinned)
+  var search = Search(part, is_pinned)
+  keep_searching(shop, edit search, own_plate)
+}
+
+fn keep_searching(shop: Shop, edit search: Search, own_plate: Plate) -> Receipt {
   // However many races it loses, it never repeats a search that found no room.
   claim before packing.find_room(plate, _, _) {
     every packing.find_room(earlier, _, _) returned found { found is not none or earlier != plate }
   }
 
-  // A part that may have been saved keeps its entry.
-  claim before Shop.take_back_serial { last try_to_place returned none }
-
-  own_plate = planning.new_plate(shop.printer, part, is_pinned)
-  var search = Search(part, is_pinned)
-  loop {
-    invariant search.part == part and search.is_pinned == is_pinned
-    invariant every packing.find_room(plate, _, _) returned found {
-      found is not none or search.full.has(plate)
-    }
-
-    survey = shop.survey() catch Moved(_) { continue }
-    best = search.choose(survey.plates)
-    name_lock = shop.lock_name(part.name)
-    placed = try_to_place(shop, name_lock, part, survey, best, own_plate) catch Moved(_) {
-      continue
-    }
-
-    if placed is some(receipt) { return receipt }
-
-    shop.take_back_serial(name_lock)
+  claim every packing.find_room(plate, _, _) returned found {
+    found is not none or search.full.has(plate)
   }
+
+  claim search.part == old search.part and search.is_pinned == old search.is_pinned
+
+  with_retries(() => {
+    survey = shop.survey()
+    best = search.choose(survey.plates)
+    try_to_place(shop, shop.lock_name(search.part.name), search.part, survey, best, own_plate)
+  })
 }
 
-// Puts the part on the plate that was chosen, or opens its own plate if none was. Returns none, and
-// places nothing, if another command got in first.
+// Puts the part on the plate that was chosen, or opens its own plate if none was.
 fn try_to_place(
   shop: Shop,
   name_lock: NameLock,
@@ -77,7 +73,7 @@ fn try_to_place(
   survey: Survey,
   best: Choice?,
   own_plate: Plate,
-) -> Receipt? {
+) -> Receipt {
   // The part is only offered to a plate after it was found on none, and its name was pointed there.
   claim before Shop.give_serial { last Shop.locate(name_lock: name_lock) returned none }
   claim before Shop.change_plate(_, offered, _) {
@@ -102,16 +98,19 @@ fn try_to_place(
   }
 
   // There's a receipt just when the part is on a plate, and it names that plate and that spot.
-  claim if succeeds {
-    match result {
-      some(receipt) => is_confirmed(receipt.location)
-      none => Shop.change_plate returned none or Shop.add_plate returned false
-    }
+  claim if succeeds { is_confirmed(result.location) }
+  claim if fails TryAgain(_) {
+    Shop.change_plate never returned _ and Shop.add_plate never returned _
+  }
+
+  // A part that may have been saved keeps its entry.
+  claim before Shop.take_back_serial {
+    Shop.change_plate failed TryAgain(_) or Shop.add_plate failed TryAgain(_)
   }
 
   // The time is for the plate as it was under the lock, which may have grown since the survey.
-  claim if succeeds and last Shop.change_plate returned some(was) {
-    result is some(receipt) and receipt.added_seconds == was.added_seconds(part)
+  claim if succeeds and last Shop.change_plate returned was {
+    result.added_seconds == was.added_seconds(part)
   }
 
   if shop.look_up(name_lock, survey) is some(location) {
@@ -124,26 +123,34 @@ fn try_to_place(
 
   number = if best is some(choice) { choice.target.number } else { survey.next_number }
   serial = shop.give_serial(name_lock, number)
-  if best is some(choice) {
-    proposal = choice.proposal.with_serial(serial)
-    was = shop.change_plate(number, :add(proposal)) else {
-      // A proposal that never fitted would be made again and again.
-      if choice.target.plate.accepting(proposal) is none {
-        panic("the search only proposes what fits the plate that it saw")
-      }
-
-      return none
+  {
+    if best is some(choice) {
+      join_plate(shop, choice.target, choice.proposal.with_serial(serial), part)
+    } else {
+      open_plate(shop, number, own_plate, Part { ..part, serial })
     }
+  } catch TryAgain(again) {
+    shop.take_back_serial(name_lock)
+    fail again
+  }
+}
 
-    return Receipt {
-      location: Location { number, status: :open, placed: proposal.newcomer },
-      added_seconds: was.added_seconds(part),
-      moved_count: was.moved_count(proposal.moves),
-    }
+fn join_plate(shop: Shop, seen: Numbered, proposal: Proposal, part: Part) -> Receipt {
+  was = shop.change_plate(seen.number, :add(proposal)) catch TryAgain(again) {
+    expect_to_fit(seen.plate, :add(proposal))
+    fail again
   }
 
-  plate = own_plate.with_version(Part { ..part, serial }) else panic("a serial breaks no rule")
-  if not shop.add_plate(number, plate) { return none }
+  Receipt {
+    location: Location { number: seen.number, status: :open, placed: proposal.newcomer },
+    added_seconds: was.added_seconds(part),
+    moved_count: was.moved_count(proposal.moves),
+  }
+}
+
+fn open_plate(shop: Shop, number: PlateNumber, own_plate: Plate, part: Part) -> Receipt {
+  plate = own_plate.with_version(part) else panic("a serial breaks no rule")
+  shop.add_plate(number, plate)
   Receipt {
     location: Location { number, status: :open, placed: plate.parts[0] },
     added_seconds: plate.run_seconds(),
@@ -153,12 +160,12 @@ fn try_to_place(
 // Whether the shop has found the part there, or has saved it there.
 spec fn is_confirmed(location: Location) -> Bool {
   (any Shop.locate(_, _) returned some(found) { found == location })
-    or (any Shop.change_plate(_, number, change) returned some(_) {
+    or (any Shop.change_plate(_, number, change) returned _ {
       number == location.number
         and change is :add(proposal)
         and proposal.newcomer == location.placed
     })
-    or any Shop.add_plate(_, number, plate) returned true {
+    or any Shop.add_plate(_, number, plate) returned _ {
       number == location.number and plate.parts.has(location.placed)
     }
 }
@@ -178,7 +185,7 @@ pub fn set_pin(shop: Shop, name: Name, is_pinned: Bool) -> Location {
   }
 
   claim if succeeds {
-    last Shop.change_plate(number: result.number) returned some(was) and any placed in was.parts {
+    last Shop.change_plate(number: result.number) returned was and any placed in was.parts {
       placed.part.name == name and result.placed == Placed { ..placed, is_pinned }
     }
   }
@@ -188,7 +195,7 @@ pub fn set_pin(shop: Shop, name: Name, is_pinned: Bool) -> Location {
   fail_if_sealed(location)
 
   number = location.number
-  was = shop.change_plate(number, :set_pin(name, is_pinned)) else fail Moved {}
+  was = shop.change_plate(number, :set_pin(name, is_pinned))
   index = was.find(name) else panic("the plate took its pin")
   Location { number, status: :open, placed: Placed { ..was.parts[index], is_pinned } }
 }

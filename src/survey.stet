@@ -21,7 +21,7 @@ pub fn Shop.survey(self) -> Survey {
   var survey = Survey { plates: [], next_number: @next_number() }
   for number in @numbers(:open) {
     plate = @peek(number) else {
-      if not @root.exists("open/{number}") { fail Moved {} }
+      if not @root.exists("open/{number}") { fail TryAgain {} }
       continue
     }
 
@@ -70,7 +70,7 @@ data Stamp { stat: system.Stat?, text: List<u8>, names: List<Text> }
 fn Shop.stamps(self) -> Map<PlateNumber, Stamp> {
   var stamps = Map<PlateNumber, Stamp>()
   for number in @numbers(:open) {
-    folder = @plate_folder(:open, number) else fail Moved {}
+    folder = @plate_folder(:open, number) else fail TryAgain {}
     stamps[number] = Stamp {
       stat: folder.stat(plate_file),
       text: folder.read(plate_file),
@@ -101,7 +101,8 @@ fn Shop.scan_under(
 ) -> Bool {
   for number in numbers {
     {
-      plate = load_plate(@plate_folder(status, number) else fail Moved {}, @printer) else continue
+      plate =
+        load_plate(@plate_folder(status, number) else fail TryAgain {}, @printer) else continue
       if is_enough(status, number, plate) { return true }
     } catch io.Error { reason: :missing | :not_folder, .. } {}
   }
