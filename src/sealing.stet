@@ -43,42 +43,55 @@ pub fn Shop.draw(self, number: PlateNumber) -> Text {
 // What to do with a drawing that the plate has already, if the shop remembers it.
 type Earlier = keep | replace
 
-// These parts of a plate aren't their names' last copies.
-data InDoubt { names: List<Name> }
-
+// Draws a plate that's in sealed/, if each of its parts is its name's last copy.
 fn Shop.draw_sealed(self, number: PlateNumber, earlier: Earlier) -> Text {
-  claim if succeeds {
-    last Shop.try_to_draw(_, number, earlier) returned svg and result == svg
-  }
-
-  loop {
-    return @try_to_draw(number, earlier) catch InDoubt(doubt) {
-      @adopt_all(:sealed, number, doubt.names)
-      continue
-    }
-  }
-}
-
-fn Shop.try_to_draw(self, number: PlateNumber, earlier: Earlier) -> Text {
   // The steps are: find it under its sealed name, and then under one hold of its lock, read it and
-  // draw what was read. The only other locks that it takes are the entries' and the record's.
-  claim Locked.new.calls.size <= 3
+  // draw what was read. The only other locks that a drawing takes are the entries' and the
+  // record's.
+  claim if succeeds { Locked.new.calls.size <= 3 }
+  claim before Record.deliver { Locked.new.calls.size <= 3 }
   claim before Record.deliver { Shop.lock_record returned _ }
   claim before Shop.load_locked(_, held) { is_plate(held.folder, :sealed, number) }
-  claim before Shop.save_drawing(_, held, titled, drawn, _) {
-    titled == number and last Shop.load_locked(locked: held) returned some(plate) and drawn == plate
+  claim before Shop.save_drawing(_, held, _) {
+    held.number == number
+      and last Shop.load_locked(locked: held.locked) returned some(plate)
+      and held.plate == plate
   }
 
   // Every part that's drawn was seen to be its name's last copy, under the entries' lock.
   claim before Shop.is_last_copy { Shop.lock_entries returned _ }
-  claim before Shop.save_drawing(_, _, _, drawn, _) {
-    every placed in drawn.parts { Shop.is_last_copy(_, number, placed.part) returned true }
+  claim before Shop.save_drawing(_, held, _) {
+    every placed in held.plate.parts { Shop.is_last_copy(_, number, placed.part) returned true }
   }
 
   claim if succeeds {
     last Shop.save_drawing(earlier: earlier) returned svg and result == svg
   }
 
+  held = @hold_sealed(number)
+  entries = @lock_entries()
+  var doubted = List<Name>()
+  for index, placed in held.plate.parts {
+    invariant if doubted.is_empty() {
+      every i in 0..index {
+        Shop.is_last_copy(_, number, held.plate.parts[i].part) returned true
+      }
+    }
+
+    if not @is_last_copy(number, placed.part) { doubted.push(placed.part.name) }
+  }
+
+  if doubted.is_empty() { return @save_drawing(held, earlier) }
+
+  // Adopting takes the names' locks, which come before these.
+  drop(entries)
+  drop(held)
+  @adopt_all(:sealed, number, doubted)
+  fail TryAgain {}
+}
+
+// Waits for any command that's still changing the plate, and reads it.
+fn Shop.hold_sealed(self, number: PlateNumber) -> Held {
   locked = Locked(@plate_folder(:sealed, number) else fail @absent(number))
   @make_durable(number, locked.folder)
   if not @is_still_under(:sealed, number, locked) { @fail_as_gone(number, locked, @fate(number)) }
@@ -88,54 +101,39 @@ fn Shop.try_to_draw(self, number: PlateNumber, earlier: Earlier) -> Text {
     fail NoSuchPlate { number, fate: :emptied }
   }
 
-  _entries = @lock_entries()
-  var doubted = List<Name>()
-  for index, placed in plate.parts {
-    invariant if doubted.is_empty() {
-      every i in 0..index {
-        Shop.is_last_copy(_, number, plate.parts[i].part) returned true
-      }
-    }
-
-    if not @is_last_copy(number, placed.part) { doubted.push(placed.part.name) }
-  }
-
-  if not doubted.is_empty() { fail InDoubt { names: doubted } }
-  @save_drawing(locked, number, plate, earlier)
+  Held { number, locked, plate }
 }
 
-fn Shop.save_drawing(
-  self,
-  locked: Locked,
-  number: PlateNumber,
-  plate: Plate,
-  earlier: Earlier,
-) -> Text {
-  claim before Record.deliver(_, held, _, text) {
-    held == locked and last drawing.layout(number, plate, true) returned svg and text == svg
+fn Shop.save_drawing(self, held: Held, earlier: Earlier) -> Text {
+  claim before Record.deliver(_, locked, _, text) {
+    locked == held.locked
+      and last drawing.layout(held.number, held.plate, true) returned svg
+      and text == svg
   }
 
   // All its names go in its own record, whose lock was held when it was last seen in the shop.
   claim before Shop.is_still_under { Shop.lock_record returned _ }
   claim before Record.deliver(record, _, names, _) {
-    names == plate.parts.map(placed => placed.part.name)
-      and (any Shop.lock_record(_, asked) returned own { asked == number and own == record })
-      and last Shop.is_still_under(_, :sealed, number, locked) returned true
+    names == held.plate.parts.map(placed => placed.part.name)
+      and (any Shop.lock_record(_, asked) returned own { asked == held.number and own == record })
+      and last Shop.is_still_under(_, :sealed, held.number, held.locked) returned true
   }
 
   // It returns a drawing of this plate, and only once that record has those names.
   claim if succeeds {
-    last drawing.layout(number, plate, true) returned svg and result == svg
+    last drawing.layout(held.number, held.plate, true) returned svg and result == svg
   }
 
   claim if succeeds {
     Record.deliver returned _
       or earlier == :keep
         and any Shop.lock_record(_, asked) returned record {
-          asked == number and record.lists.has(plate.parts.map(placed => placed.part.name))
+          asked == held.number
+            and record.lists.has(held.plate.parts.map(placed => placed.part.name))
         }
   }
 
+  Held { number, locked, plate } = held
   svg = drawing.layout(number, plate, is_sealed: true)
   @reserve_number(number)
   record = @lock_record(number)

@@ -171,7 +171,7 @@ fn Shop.is_still_under(self, status: Status, number: PlateNumber, locked: Locked
     and named.is_same_file(held)
 }
 
-// An open plate, as it was read under a lock that's still held.
+// A plate, as it was read under a lock that's still held.
 program_only type Held { number: PlateNumber, locked: Locked, plate: Plate }
 
 // It's TryAgain if the plate is no longer open, or is empty.
