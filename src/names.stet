@@ -36,6 +36,10 @@ pub fn Shop.lock_part(self, name: Name) -> NameLock {
 data Entry { plate: PlateNumber, serials: List<Serial> = [no_serial] }
 Entry is Json { is_saved = true }
 
+fn Entry.passed_to(self, number: PlateNumber, serial: Serial) -> Entry {
+  Entry { plate: number, serials: @serials + [serial] }
+}
+
 fn Shop.entry(self, name: Name) -> Entry? {
   read_json<Entry>(@root, "parts/{name}/{entry_file}") catch io.Error { reason: :missing, .. } {
     return none
@@ -45,10 +49,6 @@ fn Shop.entry(self, name: Name) -> Entry? {
 fn NameLock.save_entry(self, entry: Entry) {
   @locked.folder.save(entry_file, json.encode(entry) + "\n")
 }
-
-// This is held while a plate is checked and drawn, and while a name passes to another copy. So
-// whoever passes it on sees every drawing. Take it after a plate's lock, and before a record's.
-fn Shop.lock_entries(self) -> Locked { Locked(@root.subfolder("parts")) }
 
 spec fn was_unrecorded(name: Name) -> Bool { last Shop.archived_under(name: name) returned none }
 
@@ -131,10 +131,13 @@ fn Shop.withdrawn_from(self, name_lock: NameLock) -> PlateNumber? {
 
 pub data Location { number: PlateNumber, status: Status, placed: Placed }
 
+fn Location.sighting(self) -> Sighting {
+  Sighting { status: @status, number: @number, serial: @placed.part.serial }
+}
+
 // Finds the copy that counts. An entry only says where to look first, since the operator may have
-// given that plate another number. Searching the plates before the records means that a plate which
-// is archived meanwhile is still seen, and the name's lock keeps the part on its plate. Fails if
-// the part is withdrawn or archived.
+// given that plate another number. The name's lock keeps the part on its plate. Fails if the part
+// is withdrawn or archived.
 pub fn Shop.locate(self, name_lock: NameLock) -> Location? {
   // A name that has an entry is only free if no record has it.
   claim if succeeds and result is none {
@@ -150,24 +153,20 @@ pub fn Shop.locate(self, name_lock: NameLock) -> Location? {
   if @withdrawn_from(name_lock) is some(number) { fail PartWithdrawn { name, number } }
 
   entry = try @entry(name)
-  if @read_plate(entry.plate) is some((status, plate))
-      and plate.find(name) is some(index)
-      and entry.is_last(entry.plate, plate.parts[index].part.serial)
-      and (entry.is_sure() or status == :sealed or not @root.exists("sealed/{entry.plate}")) {
-    return Location { number: entry.plate, status, placed: plate.parts[index] }
+  if @read_plate(entry.plate) is some((status, plate)) and plate.find(name) is some(index) {
+    location = Location { number: entry.plate, status, placed: plate.parts[index] }
+    if @is_unrivalled(entry, location.sighting()) { return location }
   }
 
-  sightings = @sightings(Map.of_pairs([(name, entry)]))[name]
-  is_last_seen = sightings.any(seen => entry.is_last(seen.number, seen.serial))
-  archived = if is_last_seen { none } else { @archived_under(name) }
-  seen = @counting(name, entry, sightings, archived is not none) else {
-    if archived is some(number) { fail PartArchived { name, number } }
-    return none
+  match @search(name, entry) {
+    :free => none
+    :archived(number) => fail PartArchived { name, number }
+    :on_plate(seen) => {
+      plate = @read_at(seen.status, seen.number) else fail TryAgain {}
+      placed = plate.parts[plate.find(name) else fail TryAgain {}]
+      Location { number: seen.number, status: seen.status, placed }
+    }
   }
-
-  plate = @read_at(seen.status, seen.number) else fail TryAgain {}
-  placed = plate.parts[plate.find(name) else fail TryAgain {}]
-  Location { number: seen.number, status: seen.status, placed }
 }
 
 // Like `locate`, but it notices a lost entry. A part gets its entry before it's saved, so if the

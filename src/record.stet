@@ -18,6 +18,9 @@ SavedNames is Json { is_saved = true }
 // One plate number's lists of names. Take its lock after a plate's, and never before.
 program_only type Record { locked: Locked, lists: List<List<Name>> }
 
+fn Record.names(self) -> List<Name> { @lists.flat_map(names => names) }
+fn Record.has(self, name: Name) -> Bool { @lists.any(names => names.has(name)) }
+
 // No new plate gets this number, or a lower one.
 fn Shop.reserve_number(self, number: PlateNumber) { @root.make_folders("drawn/{number}") }
 
@@ -112,25 +115,13 @@ fn Shop.archived_under(self, name: Name) -> PlateNumber? {
   }
 
   for number in reverse @recorded_numbers() {
-    if @lock_record(number).lists.any(names => names.has(name)) {
+    if @lock_record(number).has(name) {
       @sync_record(number)
       return number
     }
   }
 
   none
-}
-
-// The same for every name, in one pass.
-fn Shop.recorded_names(self) -> Map<Name, PlateNumber> {
-  var numbers = Map<Name, PlateNumber>()
-  for number in @recorded_numbers() {
-    for names in @lock_record(number).lists {
-      for name in names { numbers[name] = number }
-    }
-  }
-
-  numbers
 }
 
 // Moves an empty plate out of the operator's way and the search's, even if it's being sealed. Call

@@ -8,7 +8,7 @@
 //   drawn/N/                    the names on the plate's drawing, which outlast its folder
 //   drawn/N/emptied/            the folder of a plate that lost its last part
 //   new.kept-by-plate/          a new plate, until it's renamed into open/
-part changes, copies, departure, names, record, sealing, storage, survey
+part adoption, changes, copies, departure, guesses, names, record, sealing, storage, survey
 
 import io
 import json { Json }
