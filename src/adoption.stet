@@ -74,8 +74,8 @@ fn Shop.adopt_batch(self, status: Status, number: PlateNumber, name_locks: [Name
 
   // One pass over all the records is quicker than `archived_under` for each name. A name's highest
   // number comes last, and so wins.
-  recorded = Map.of_pairs(@recorded_numbers()
-    .flat_map(drawn => { @lock_record(drawn).names().map(name => (name, drawn)) }))
+  pairs = @recorded_numbers().flat_map(at => @lock_record(at).names().map(name => (name, at)))
+  recorded = Map.of_pairs(pairs)
 
   var outdated = List<(Name, PlateNumber?)>(), adopted = Map<Name, Entry>()
   for name_lock in name_locks {

@@ -1,11 +1,15 @@
 // What the shop knows of a part's name, and how it finds the part.
 //
-//   parts/NAME/                 its lock, which a command on the name holds throughout
+//   parts/NAME/                 its lock, which commands on the name take in turn
 //   parts/NAME/last.json        its entry, which says where to look first
 //   parts/NAME/withdrawn.json   the mark of its withdrawal
 //
 // If several plates have the name, src/copies.stet says which copy counts.
 part of shop
+
+pub data NoSuchPart { name: Name }
+pub data PartArchived { name: Name, number: PlateNumber }
+pub data PartWithdrawn { name: Name, number: PlateNumber }
 
 // One command's turn at a part's name. Take it before a plate's lock, and never after.
 pub program_only type NameLock { pub readonly name: Name, locked: Locked }
@@ -16,7 +20,7 @@ pub fn Shop.lock_name(self, name: Name) -> NameLock {
 }
 
 // Returns none, and makes nothing, if the shop has no entry for that name.
-pub fn Shop.lock_known_name(self, name: Name) -> NameLock? {
+fn Shop.lock_known_name(self, name: Name) -> NameLock? {
   folder = @root.subfolder("parts/{name}") catch io.Error { reason: :missing, .. } { return none }
   NameLock { name, locked: Locked(folder) }
 }
@@ -115,8 +119,6 @@ WithdrawalMark is Json { is_saved = true }
 
 fn mark_text(number: PlateNumber) -> Text { json.encode(WithdrawalMark { plate: number }) + "\n" }
 
-pub data PartWithdrawn { name: Name, number: PlateNumber }
-
 // Returns the number that the part's plate had, if it was withdrawn. The command that withdrew it
 // may have been killed before making that durable.
 fn Shop.withdrawn_from(self, name_lock: NameLock) -> PlateNumber? {
@@ -138,7 +140,7 @@ fn Location.sighting(self) -> Sighting {
 // Finds the copy that counts. An entry only says where to look first, since the operator may have
 // given that plate another number. The name's lock keeps the part on its plate. Fails if the part
 // is withdrawn or archived.
-pub fn Shop.locate(self, name_lock: NameLock) -> Location? {
+fn Shop.locate(self, name_lock: NameLock) -> Location? {
   // A name that has an entry is only free if no record has it.
   claim if succeeds and result is none {
     not read_json<Entry> returned _ or last Shop.archived_under(name: name_lock.name) returned none
@@ -194,7 +196,7 @@ pub fn Shop.find(self, name_lock: NameLock) -> Location {
 }
 
 // The failure for a part that was seen on a plate, but that `locate` doesn't find.
-pub fn Shop.misdirected(self, name: Name) -> Damaged {
+fn Shop.misdirected(self, name: Name) -> Damaged {
   Damaged {
     file: @root.name_of("parts/{name}/{entry_file}"),
     why: "it doesn't name the part's plate",

@@ -8,6 +8,19 @@
 //   drawn/N/                    the names on the plate's drawing, which outlast its folder
 //   drawn/N/emptied/            the folder of a plate that lost its last part
 //   new.kept-by-plate/          a new plate, until it's renamed into open/
+//
+// This file makes and opens a shop. Each of its parts has one other job:
+//
+//   storage     find, lock, read and save one plate
+//   survey      read many plates
+//   changes     change a plate, or open a new one
+//   departure   take a part off its plate
+//   sealing     seal a plate, and draw it
+//   record      remember the plates that were drawn or emptied
+//   names       lock a part's name, keep its entry, and find the part
+//   copies      say which copy of a part counts
+//   guesses     tell copies apart that have no serial
+//   adoption    make the copy that counts its name's last
 part adoption, changes, copies, departure, guesses, names, record, sealing, storage, survey
 
 import io
@@ -41,8 +54,6 @@ pub type Fate = unknown | archived | emptied
 pub data Damaged { file: Text, why: LogLine }
 pub data NoShop {}
 pub data NoSuchPlate { number: PlateNumber, fate: Fate }
-pub data NoSuchPart { name: Name }
-pub data PartArchived { name: Name, number: PlateNumber }
 pub data OtherPrinter {}
 
 pub program_only type Shop { root: io.Folder, pub readonly printer: Printer }

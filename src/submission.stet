@@ -1,10 +1,10 @@
-// What an engineer's commands do.
+// The commands that submit a part, and that pin or unpin it.
 import ./packing
 import ./part { Name, Part, Placed }
 import ./planning { Choice, Search, expect_to_fit }
+import ./plate { Numbered, Plate, PlateNumber, Proposal }
 import ./retry { TryAgain, with_retries }
 import ./shop { Location, NameLock, Shop, Survey }
-import ./plate { Numbered, Plate, PlateNumber, Proposal }
 
 pub data Receipt { location: Location, added_seconds: Int = 0, moved_count: Int = 0 }
 pub data NameTaken { name: Name, number: PlateNumber }
@@ -74,7 +74,7 @@ fn try_to_place(
   best: Choice?,
   own_plate: Plate,
 ) -> Receipt {
-  // The part is only offered to a plate after it was found on none, and its name was pointed there.
+  // The part is only offered to a plate after it was found on none, and its entry names that plate.
   claim before Shop.give_serial { last Shop.locate(name_lock: name_lock) returned none }
   claim before Shop.change_plate(_, offered, _) {
     last Shop.give_serial(number: offered) returned _

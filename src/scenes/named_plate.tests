@@ -10,7 +10,7 @@ import ./helpers/files { drawing_of }
 import ./helpers/pausing { answer_despite }
 import ./helpers/refusals {
   archived_part, archived_plate, empty_plate, failure, kept_off, must_move, no_room, other_alloy,
-  refusal, withdrawn_part,
+  refused_revision, withdrawn_part,
 }
 import ./helpers/shops {
   with_archived_plate, with_crowded_plate, with_printer, with_shop, with_three_discs,
@@ -35,12 +35,12 @@ test "a named plate takes a part if it's open, and has its alloy and room" with 
       == "part=tower plate=4 status=open x=18 y=0 turn=0 pinned=no added_seconds=3600 moved=0"
     expect output("revise tower --plate 4")
       == "part=tower plate=4 status=open x=18 y=0 turn=0 pinned=no added_seconds=0 moved=0"
-    expect refusal("right --plate 4") == kept_off("right", 4, no_room)
-    expect refusal("hub --plate 2") == kept_off("hub", 2, other_alloy)
+    expect refused_revision("right --plate 4") == kept_off("right", 4, no_room)
+    expect refused_revision("hub --plate 2") == kept_off("hub", 2, other_alloy)
     expect output("revise hub --alloy Ti64 --plate 2")
       == "part=hub plate=2 status=open x=10 y=0 turn=0 pinned=no added_seconds=-10800 moved=0"
-    expect refusal("tower --plate 3") == empty_plate(3)
-    expect refusal("tower --plate 1") == failure(1, "plate 1 is sealed")
+    expect refused_revision("tower --plate 3") == empty_plate(3)
+    expect refused_revision("tower --plate 1") == failure(1, "plate 1 is sealed")
     expect run_command("revise hub --outline - --height 100 --plate 2", input: "##\n##\n")
       == CommandResult {
         stdout: "part=hub plate=2 status=open x=10 y=0 turn=0 pinned=no added_seconds=10844 moved=0\n",
@@ -51,29 +51,30 @@ test "a named plate takes a part if it's open, and has its alloy and room" with 
 test "a named plate has to be open, and the part's own refusals come first" with scenarios {
   with_archived_plate(() => {
     output(submitting("a", "cube"))
-    expect refusal("a --height 7 --plate 1") == archived_plate(1)
+    expect refused_revision("a --height 7 --plate 1") == archived_plate(1)
     for number in [3, Int.max_value()] {
-      expect refusal("a --height 7 --plate {number}") == failure(1, "there's no plate {number}")
+      expect refused_revision("a --height 7 --plate {number}")
+        == failure(1, "there's no plate {number}")
     }
 
     for number in ["0", "-1", "1.5", "two", ""] {
-      expect refusal("a --height 7 --plate={number}").exit_code == 2
+      expect refused_revision("a --height 7 --plate={number}").exit_code == 2
     }
 
     expect run_command(submitting("b", "cube") + " --plate 2").exit_code == 2
-    expect refusal("b --plate 9") == failure(1, "there's no part b")
-    expect refusal("left --plate 9") == archived_part("left", 1)
-    expect refusal("a --height 301 --plate 9")
+    expect refused_revision("b --plate 9") == failure(1, "there's no part b")
+    expect refused_revision("left --plate 9") == archived_part("left", 1)
+    expect refused_revision("a --height 301 --plate 9")
       == failure(1, "the part is refused: it's taller than the printer can build")
 
     output(submitting("b", "cube"))
     output("withdraw b")
-    expect refusal("b --plate 9") == withdrawn_part("b", 2)
+    expect refused_revision("b --plate 9") == withdrawn_part("b", 2)
 
     output("seal 2")
     output(submitting("c", "cube"))
     for options in ["--plate 3", "--plate 9", "--height 7 --plate 2"] {
-      expect refusal("a {options}") == failure(1, "plate 2 is sealed")
+      expect refused_revision("a {options}") == failure(1, "plate 2 is sealed")
     }
 
     expect output("revise a --height 10 --plate 2")
@@ -90,8 +91,8 @@ test "a part stays on a named plate that's slower, until it's revised without on
       == "part=b plate=2 status=open x=5 y=0 turn=0 pinned=no added_seconds=7200 moved=0"
     expect output("revise b --height 40 --plate 2")
       == "part=b plate=2 status=open x=5 y=0 turn=0 pinned=no added_seconds=-1808 moved=0"
-    expect refusal("b --outline bar --plate 2") == kept_off("b", 2, no_room)
-    expect refusal("b --alloy 316L --plate 2") == kept_off("b", 2, other_alloy)
+    expect refused_revision("b --outline bar --plate 2") == kept_off("b", 2, no_room)
+    expect refused_revision("b --alloy 316L --plate 2") == kept_off("b", 2, other_alloy)
     expect output("revise b --height 45").contains("plate=1 ")
   })
 }
@@ -100,7 +101,7 @@ test "a named plate is rearranged as it would be for a submission" with scenario
   with_three_discs(() => {
     output(submitting("d4", "disc", "20", "316L"))
     output("pin d3")
-    expect refusal("d4 --alloy Ti64 --plate 1") == kept_off("d4", 1, no_room)
+    expect refused_revision("d4 --alloy Ti64 --plate 1") == kept_off("d4", 1, no_room)
 
     output("unpin d3")
     expect output("revise d4 --alloy Ti64 --plate 1")
@@ -114,11 +115,11 @@ test "naming a plate never moves a pinned part" with scenarios {
     output(submitting("a", "cube") + " --pin")
     output(submitting("b", "peg"))
     output(submitting("c", "cube", alloy: "316L"))
-    expect refusal("a --alloy 316L --plate 2") == kept_off("a", 2, must_move, true)
-    expect refusal("a --outline bar --plate 1") == kept_off("a", 1, must_move, true)
-    expect refusal("a --outline slab --plate 1") == kept_off("a", 1, no_room, true)
-    expect refusal("a --plate 2") == kept_off("a", 2, other_alloy, true)
-    expect refusal("a --plate 3") == failure(1, "there's no plate 3")
+    expect refused_revision("a --alloy 316L --plate 2") == kept_off("a", 2, must_move, true)
+    expect refused_revision("a --outline bar --plate 1") == kept_off("a", 1, must_move, true)
+    expect refused_revision("a --outline slab --plate 1") == kept_off("a", 1, no_room, true)
+    expect refused_revision("a --plate 2") == kept_off("a", 2, other_alloy, true)
+    expect refused_revision("a --plate 3") == failure(1, "there's no plate 3")
     expect output("revise a --height 20 --plate 1")
       == "part=a plate=1 status=open x=0 y=0 turn=0 pinned=yes added_seconds=1808 moved=0"
 
@@ -131,7 +132,7 @@ test "only the named plate's damage stops a part from being sent there" with sce
   with_two_plates(() => {
     output(submitting("e", "slab"))
     write_file("shop/open/3/plate.json", "unreadable")
-    expect refusal("a --plate 3").exit_code == 3
+    expect refused_revision("a --plate 3").exit_code == 3
     expect output("revise a --alloy 316L --plate 2").contains("plate=2 ")
   })
 }
@@ -141,7 +142,7 @@ test "a part isn't sent to a plate that was put back with its namesake" with sce
     move_by_hand("shop/open/1", "scrapped")
     output(submitting("a", "cube"))
     move_by_hand("scrapped", "shop/open/1")
-    expect refusal("a --plate 1")
+    expect refused_revision("a --plate 1")
       == failure(3, "shop/open/1 is damaged: it has a second part named a")
   })
 }

@@ -3,7 +3,7 @@ import server/scenarios { CommandResult, run_command, write_file }
 import ./helpers/commands { open_plate_count, output }
 import ./helpers/files { is_drawn }
 import ./helpers/refusals {
-  empty_plate, failure, kept_off, no_room, other_alloy, refusal, withdrawn_part,
+  empty_plate, failure, kept_off, no_room, other_alloy, refused_revision, withdrawn_part,
 }
 import ./helpers/shops { with_printer }
 import ./helpers/slots { Few }
@@ -153,7 +153,7 @@ fn PlacementModel.send(edit self, index: Int, version: Stick?, number: Int) {
   options = if version is none { "" } else { " --outline {stick.description()}" }
   arguments = "{name} --plate {number}{options}"
   if @refusal_to_send(name, sent, stick, number) is some(expected) {
-    expect refusal(arguments) == expected
+    expect refused_revision(arguments) == expected
     return
   }
 

@@ -40,7 +40,7 @@ pub fn outdated(folder: Str, why: Str) -> CommandResult {
 pub const on_plate_3 = "strut has since been placed on plate 3"
 
 // Runs a revision that's to be refused, and checks that none of the first plates has changed.
-pub fn refusal(arguments: Str) -> CommandResult {
+pub fn refused_revision(arguments: Str) -> CommandResult {
   before = plate_files()
   answer = run_command("revise {arguments}")
   expect plate_files() == before
