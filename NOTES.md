@@ -48,18 +48,25 @@ There are none.
   another plate has become quicker meanwhile.
 - A plate is rearranged only if the part doesn't fit as it lies. A receipt's `moved` counts the other
   parts that this command itself moved or turned.
+- A rearrangement tries up to 16 packings of the unpinned parts, and then plain rows if none is pinned.
+- In plain rows, each part's box lies with its long side across, at turn 0 if that does it and otherwise
+  at 90. Slots are as wide as the widest box and as deep as the deepest, with the largest clearance between
+  them. Parts fill them from the plate's top left, across and then down, in the order accepted, each in its
+  slot's top left corner. If there are too few slots, the same is tried with long sides down.
 
-### Revising
+### Revising and withdrawing
 - A revised part's own plate wins a tie, whatever the due dates. If the part was alone there, that plate
   takes any alloy, costs what a new one would and is used instead of one.
 - A revised part that keeps its spot keeps its place in the order of acceptance, which the rows and a
   drawing's list follow. Otherwise it comes last.
-- A revision that changes nothing succeeds even if `--plate` names its sealed plate. On an archived one
-  it's refused.
+- A revision that changes nothing prints the part's place, even on a sealed plate, and even if `--plate`
+  names that plate. On an archived one it's refused.
 - A version that the printer can't make is refused as that, even if the part is pinned.
 - With `--plate`, the part's own refusals come first, then the plate's being sealed, archived, empty or
   unknown, then "alloy", and then "room". For a pinned part, those last two also say "pinned". A number
   that doesn't fit in 63 bits exits with 2, as it does for `seal`.
+- A part that's sent to another plate gets the spot that a new part would, rearranging if need be.
+- Withdrawing a part again gives `saved_seconds=0`, and any other command on it says "withdrawn".
 
 ### Sharing a shop
 - Anyone may pin, unpin, withdraw, revise or seal.
@@ -69,9 +76,8 @@ There are none.
   name, `find` too, waits for any revision of that part. Seals take turns to save their drawings.
 - A new plate's number is one more than the highest that's in the shop, archived or emptied. A command
   that was stopped just before it drew a plate, or took its last part, may use up that number too.
-- If a command is killed just after a plate's last part has left, the empty folder may stay until a
-  `seal`, a `draw` or a `--plate` names it. If it's deleted before that, they say that there's no such
-  plate, and not "empty".
+- An emptied plate's folder moves to drawn/N/emptied. After a kill it may stay until a `seal`, a `draw` or
+  a `--plate` names it. If it's deleted before that, they say that there's no such plate, and not "empty".
 
 ### Plates that are moved by hand
 - A plate that's deleted, or moved anywhere but straight into open/ or sealed/, has been taken out. If
